@@ -1,0 +1,22 @@
+# Notes
+
+## Open questions
+SPEC.md is a short brief. These are the choices that the department should confirm.
+
+1. **Does a test hold the whole load?** Assumed yes, since staff release loads and not trays. One
+   tray that needs a test holds every tray beside it.
+2. **Does the test run while the load cools?** Assumed no: the two times are added, so a ready time
+   errs late. A department that overlaps them can pass only the time that the test adds.
+3. **Who goes first when not every tray can be on time?** The brief has no priorities, so the planner
+   goes for the fewest late trays, and then the least total lateness. A tray that's late anyway can
+   therefore be put behind trays that can still be saved.
+
+## Rules that must always hold
+1. **Approved cycle.** A tray goes only into a cycle that's listed for it.
+2. **Limits.** No load is over its weight limit, no shelf is overloaded, and every tray has a place
+   of its own on a shelf that suits it.
+3. **Ready means ready.** A ready time includes the whole run, the cooling and any required test.
+4. **Waiting is harmless.** A load never waits for more trays if that would make one of its own late.
+5. **Machines are really free.** A machine runs one load at a time, and none while it's busy or down.
+6. **No tray is forgotten.** Each tray is in exactly one load, unless no machine can take it, and
+   the late list has exactly the trays that won't be ready when they're needed.
