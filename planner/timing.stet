@@ -1,0 +1,34 @@
+// When a run can start, and when its load is ready.
+
+import ./request { Cycle, Downtime, Seconds }
+import ./rules
+
+// Returns the first time, at or after `from`, when a whole run fits between a machine's downtimes.
+pub fn earliest_start(downtime: [Downtime], from: Int, run: Seconds) -> Int {
+  claim rules.is_first_chance(downtime, from, run, result)
+
+  var start = from
+  loop {
+    invariant start >= from
+    invariant every time in from..start { not rules.avoids(downtime, time, time + run) }
+
+    clash = downtime.first_where(period => start < period.until and period.from < start + run)
+      else return start
+
+    start = clash.until
+  }
+}
+
+// Returns the time from a load's start until it's ready. `needs_test` says whether any of its trays
+// asks for a test.
+pub fn turnaround(cycle: Cycle, needs_test: Bool) -> Int {
+  claim result == cycle.run_seconds + cycle.cooling_seconds + rules.test_seconds(cycle, needs_test)
+
+  testing = match cycle.test {
+    :every_load(seconds) => seconds
+    :on_request(seconds) => if needs_test { seconds } else { 0 }
+    :unavailable => 0
+  }
+
+  cycle.run_seconds + cycle.cooling_seconds + testing
+}
