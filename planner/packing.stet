@@ -1,0 +1,73 @@
+// Which trays can share a run, and where on the shelves they go.
+
+import ./plans { Placement }
+import ./request { Cycle, Machine, Shelf, Tray }
+
+// The trays for one run of a cycle. It holds indexes, so each call has to be given the same trays
+// and machine.
+pub type Batch {
+  pub readonly cycle: Size,
+  pub readonly placements: List<Placement> = [],
+  pub readonly grams: Int = 0,
+  pub readonly needs_test: Bool = false,
+  used: List<ShelfUse>,
+}
+
+data ShelfUse { width_mm: Int = 0, grams: Int = 0 }
+
+pub fn Batch.new(machine: Machine, cycle: Size) -> Batch {
+  Batch { cycle, used: List.filled(machine.shelves.size, ShelfUse {}) }
+}
+
+// Whether a cycle would take the tray if it had room.
+pub fn accepts(cycle: Cycle, tray: Tray) -> Bool {
+  tray.cycles.has(cycle.id) and not (tray.needs_test and cycle.test is :unavailable)
+}
+
+// Whether the tray may join this batch on that shelf.
+fn Batch.has_room(self, machine: Machine, tray: Tray, shelf: Size) -> Bool {
+  cycle = machine.cycles[@cycle]
+  Shelf { space, max_grams } = machine.shelves[shelf]
+  is_right_level = match tray.level {
+    :any_shelf => true
+    :bottom_shelf => shelf == 0
+    :top_shelf => shelf == machine.shelves.size - 1
+  }
+
+  tray.space.width_mm <= space.width_mm - @used[shelf].width_mm
+    and tray.grams <= max_grams - @used[shelf].grams
+    and tray.grams <= cycle.max_grams - @grams
+    and tray.space.depth_mm <= space.depth_mm
+    and tray.space.height_mm <= space.height_mm
+    and is_right_level
+    and accepts(cycle, tray)
+}
+
+// Chooses a shelf for the tray, or returns none if it can't join. The shelf with the least headroom
+// and then the least free width is chosen, which keeps the big gaps for the trays that need them.
+pub fn Batch.shelf_for(self, machine: Machine, tray: Tray) -> Size? {
+  var best: Size? = none, least_room = (0, 0)
+  for at, shelf in machine.shelves {
+    if not @has_room(machine, tray, at) { continue }
+
+    room = (Int(shelf.space.height_mm), shelf.space.width_mm - @used[at].width_mm)
+    if best is none or room < least_room { (best, least_room) = (at, room) }
+  }
+
+  best
+}
+
+// Puts `trays[index]` at the end of a shelf's row. Returns false, and changes nothing, if it may
+// not go there.
+pub fn Batch.add(edit self, machine: Machine, trays: [Tray], index: Size, shelf: Size) -> Bool {
+  tray = trays[index]
+  if shelf >= machine.shelves.size or not @has_room(machine, tray, shelf) { return false }
+
+  offset_mm = @used[shelf].width_mm
+  @placements.push(Placement { tray_id: tray.id, tray_index: index, shelf, offset_mm })
+  @used[shelf].width_mm += tray.space.width_mm
+  @used[shelf].grams += tray.grams
+  @grams += tray.grams
+  @needs_test = @needs_test or tray.needs_test
+  true
+}
