@@ -1,0 +1,131 @@
+// A draft of each machine's runs, which trays are put into one at a time.
+
+import ./cost { Cost }
+import ./packing { Batch }
+import ./request { Machine, Request }
+import ./routes { Route }
+import ./timing { earliest_start, turnaround }
+
+pub type Run { pub readonly batch: Batch, slot: Slot = Slot {} }
+
+// Every run starts as soon as it can. Whether to wait for more trays is decided afterward.
+data Slot { start: Int = 0, end: Int = 0, cost: Cost = Cost {} }
+
+// The runs of each machine, in order. Each call has to be given the same request.
+pub type Schedule { pub readonly queues: List<List<Run>> }
+
+// A place for a tray: in the run at position `at`, or else in a new run before that one.
+data Spot { route: Route, at: Size, is_new_run: Bool, added: Cost }
+
+pub fn Schedule.new(request: Request) -> Schedule {
+  Schedule { queues: List.filled(request.machines.size, List<Run>()) }
+}
+
+pub fn Schedule.cost(self) -> Cost {
+  var total = Cost {}
+  for queue in @queues {
+    for run in queue { total = total.plus(run.slot.cost) }
+  }
+
+  total
+}
+
+// Puts a tray where it adds the least cost. `routes` has to be some of the tray's own.
+pub fn Schedule.insert(edit self, request: Request, tray: Size, routes: [Route]) {
+  // Joining a run is usually cheapest, so trying that first rules out most new runs at a glance.
+  var best: Spot? = none
+  for route in routes { @try_joining(request, tray, route, edit best) }
+  for route in routes { @try_new_runs(request, tray, route, edit best) }
+  spot = best else panic("a tray can always have a new run on one of its routes")
+
+  machine = request.machines[spot.route.machine]
+  edit queue = @queues[spot.route.machine]
+  if spot.is_new_run {
+    queue.insert(spot.at, Run { batch: Batch(machine, spot.route.cycle) })
+  }
+
+  edit batch = queue[spot.at].batch
+  shelf = batch.shelf_for(machine, request.trays[tray]) else panic("the spot has room")
+  if not batch.add(machine, request.trays, tray, shelf) { panic("the shelf has room") }
+
+  retime(request, machine, edit queue, spot.at)
+}
+
+fn Schedule.try_joining(self, request: Request, tray: Size, route: Route, edit best: Spot?) {
+  machine = request.machines[route.machine]
+  joiner = request.trays[tray]
+  for at, run in @queues[route.machine] {
+    if run.batch.cycle != route.cycle or run.batch.shelf_for(machine, joiner) is none { continue }
+
+    // A tray that needs a test holds up those that are already in the run.
+    needs_test = run.batch.needs_test or joiner.needs_test
+    ready_at = run.slot.start + turnaround(machine.cycles[route.cycle], needs_test)
+    added = batch_cost(request, run.batch, ready_at)
+      .minus(run.slot.cost)
+      .plus(tray_cost(request, tray, ready_at))
+
+    if beats(added, best) { best = Spot { route, at, is_new_run: false, added } }
+  }
+}
+
+fn Schedule.try_new_runs(self, request: Request, tray: Size, route: Route, edit best: Spot?) {
+  machine = request.machines[route.machine]
+  cycle = machine.cycles[route.cycle]
+  queue = @queues[route.machine]
+  for at in reverse 0..queue.size + 1 {
+    start =
+      earliest_start(machine.downtime, free_before(request, machine, queue, at), cycle.run_seconds)
+    ready_at = start + turnaround(cycle, request.trays[tray].needs_test)
+    var added = tray_cost(request, tray, ready_at).plus(Cost { loads: 1 })
+
+    // Each run behind it is pushed back, up to the first that had a gap to spare.
+    var free_at = start + cycle.run_seconds
+    for run in queue[at..] {
+      if free_at <= run.slot.start or not beats(added, best) { break }
+
+      pushed = timed(request, machine, run.batch, free_at)
+      added = added.plus(pushed.cost).minus(run.slot.cost)
+      free_at = pushed.end
+    }
+
+    if beats(added, best) { best = Spot { route, at, is_new_run: true, added } }
+  }
+}
+
+fn beats(added: Cost, best: Spot?) -> Bool {
+  spot = best else return true
+  added < spot.added
+}
+
+// Returns when the machine is done with the runs before position `at`.
+fn free_before(request: Request, machine: Machine, queue: [Run], at: Size) -> Int {
+  if at == 0 { max(request.now, machine.free_at) } else { queue[at - 1].slot.end }
+}
+
+// Brings the times and costs up to date, after a change at position `from`.
+fn retime(request: Request, machine: Machine, edit queue: [Run], from: Size) {
+  for at in from..queue.size {
+    queue[at].slot =
+      timed(request, machine, queue[at].batch, free_before(request, machine, queue, at))
+  }
+}
+
+fn timed(request: Request, machine: Machine, batch: Batch, free_at: Int) -> Slot {
+  cycle = machine.cycles[batch.cycle]
+  start = earliest_start(machine.downtime, free_at, cycle.run_seconds)
+  cost = batch_cost(request, batch, start + turnaround(cycle, batch.needs_test))
+  Slot { start, end: start + cycle.run_seconds, cost }
+}
+
+fn batch_cost(request: Request, batch: Batch, ready_at: Int) -> Cost {
+  var total = Cost { loads: 1 }
+  for place in batch.placements {
+    total = total.plus(tray_cost(request, place.tray_index, ready_at))
+  }
+
+  total
+}
+
+fn tray_cost(request: Request, tray: Size, ready_at: Int) -> Cost {
+  Cost.of_tray(ready_at, request.trays[tray].deadline)
+}
