@@ -14,3 +14,32 @@ pub data Placement {
 // Why a tray can't be run even alone. It's said of the machine and cycle that come nearest to
 // taking it, and a later case is nearer.
 pub type Obstacle = no_machine_runs_its_cycles | test_unavailable | too_heavy | no_shelf_suits_it
+
+// One run of a machine.
+pub data Load {
+  cycle_id: Int,
+  cycle_index: Size,
+  placements: List<Placement>,
+  grams: Int,
+  is_tested: Bool,
+  starts_at: Int,
+  // When the machine is free again.
+  ends_at: Int,
+  // When the load has cooled and any test result is in, so that staff may release it.
+  ready_at: Int,
+}
+
+// A machine's loads, in the order that it runs them.
+pub data Queue { machine_id: Int, loads: List<Load> }
+
+// When a tray will be ready, or why it's in no load.
+pub type Outlook = ready_at(Int) | unplanned(Obstacle)
+
+pub data LateTray { tray_id: Int, tray_index: Size, outlook: Outlook }
+
+pub data Plan {
+  // One for each machine, in the request's order.
+  queues: List<Queue>,
+  // Every tray that won't be ready by its deadline, in the request's order.
+  late: List<LateTray>,
+}
