@@ -1,0 +1,69 @@
+// Random departments. Sizes and times are round numbers, so that ties and exact fits are common.
+
+import random { Rng }
+import ../planner/request { Cycle, Downtime, Level, Machine, Request, Shelf, Space, Test, Tray }
+
+pub const quarter_hour = 900
+const now = 100 * quarter_hour
+
+pub fn random_request(edit rng: Rng, tray_count: Int, machine_count: Int) -> Request {
+  // Ids differ from indexes, so that mixing them up shows.
+  trays = List.filled_by(tray_count, at => random_tray(edit rng, 900 - at))
+  machines = List.filled_by(machine_count, at => random_machine(edit rng, 50 - at))
+  Request { now, trays, machines }
+}
+
+pub fn random_tray(edit rng: Rng, id: Int) -> Tray {
+  Tray {
+    id,
+    cycles: rng.sample([11, 12, 13], rng.between(1, 2)),
+    grams: 1_000 * rng.between(1, 6),
+    space: Space {
+      width_mm: 100 * rng.between(1, 4),
+      depth_mm: 100 * rng.between(3, 6),
+      height_mm: 100 * rng.between(1, 2),
+    },
+    level: if rng.chance(0.2) { Level.all[rng.between(1, 2)] } else { :any_shelf },
+    needs_test: rng.chance(0.2),
+    waiting_since: now - quarter_hour * rng.below(4),
+    deadline: now + quarter_hour * rng.between(-2, 32),
+  }
+}
+
+fn random_machine(edit rng: Rng, id: Int) -> Machine {
+  cycle_ids = rng.sample([11, 12, 13], rng.between(1, 3))
+  Machine {
+    id,
+    cycles: cycle_ids.map(cycle_id => random_cycle(edit rng, cycle_id)),
+    shelves: List.filled_by(rng.between(1, 3), _ => random_shelf(edit rng)),
+    free_at: now + quarter_hour * rng.between(-4, 4),
+    downtime: List.filled_by(rng.below(3), _ => random_downtime(edit rng)),
+  }
+}
+
+fn random_cycle(edit rng: Rng, id: Int) -> Cycle {
+  wait = quarter_hour * rng.between(1, 4)
+  tests: List<Test> = [:unavailable, :on_request(wait), :on_request(wait), :every_load(wait)]
+  Cycle {
+    id,
+    max_grams: 1_000 * rng.between(5, 25),
+    run_seconds: quarter_hour * rng.between(1, 4),
+    cooling_seconds: quarter_hour * rng.below(4),
+    test: tests[rng.below(tests.size)],
+  }
+}
+
+fn random_shelf(edit rng: Rng) -> Shelf {
+  space = Space {
+    width_mm: 100 * rng.between(3, 8),
+    depth_mm: 100 * rng.between(5, 8),
+    height_mm: 100 * rng.between(1, 4),
+  }
+
+  Shelf { space, max_grams: 1_000 * rng.between(5, 12) }
+}
+
+fn random_downtime(edit rng: Rng) -> Downtime {
+  from = now + quarter_hour * rng.between(-4, 24)
+  Downtime { from, until: from + quarter_hour * rng.between(1, 4) }
+}

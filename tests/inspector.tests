@@ -1,0 +1,98 @@
+// Checks a plan as a supervisor would, by ids and from the rules' own words. It calls none of the
+// planner's code.
+
+import ../planner/plans { Load, Plan }
+import ../planner/request { Cycle, Machine, Request, Tray }
+
+pub fn inspect(request: Request, plan: Plan) {
+  expect plan.queues.map(queue => queue.machine_id) == request.machines.map(machine => machine.id)
+
+  var ready = Map<Int, Int>()
+  for at, machine in request.machines {
+    var free_at: Int = max(request.now, machine.free_at)
+    for load in plan.queues[at].loads {
+      inspect_load(request, machine, load)
+      expect load.starts_at >= free_at
+      free_at = load.ends_at
+
+      for place in load.placements {
+        expect not ready.has(place.tray_id)
+        ready[place.tray_id] = load.ready_at
+      }
+    }
+  }
+
+  late = request.trays.filter(
+    tray => ready.get(tray.id) is not some(_) or ready[tray.id] > tray.deadline
+  )
+  expect plan.late.map(entry => entry.tray_id) == late.map(tray => tray.id)
+  for at, entry in plan.late {
+    expect request.trays[entry.tray_index] == late[at]
+    match entry.outlook {
+      :ready_at(time) => expect ready.get(entry.tray_id) == time
+      :unplanned(_) => expect not ready.has(entry.tray_id) and not fits_anywhere(request, late[at])
+    }
+  }
+}
+
+fn inspect_load(request: Request, machine: Machine, load: Load) {
+  cycle = machine.cycles[load.cycle_index]
+  trays = load.placements.map(place => request.trays[place.tray_index])
+  shelves = load.placements.map(place => Int(place.shelf))
+  expect cycle.id == load.cycle_id and not trays.is_empty()
+  expect trays.map(tray => tray.id) == load.placements.map(place => place.tray_id)
+  expect may_run(machine, cycle, trays, shelves)
+  expect load.grams == trays.sum(tray => Int(tray.grams))
+
+  for at, place in load.placements {
+    right = place.offset_mm + trays[at].space.width_mm
+    expect place.offset_mm >= 0 and right <= machine.shelves[place.shelf].space.width_mm
+    expect load.placements.count(
+      other => other.shelf == place.shelf and place.offset_mm <= other.offset_mm < right
+    ) == 1
+  }
+
+  expect load.ends_at == load.starts_at + cycle.run_seconds
+  expect machine.downtime.all(down => down.until <= load.starts_at or down.from >= load.ends_at)
+  expect load.is_tested == (test_time(cycle, trays) is not none)
+  expect load.ready_at == load.ends_at + cycle.cooling_seconds + (test_time(cycle, trays) else 0)
+}
+
+// How long the test of these trays takes, or none if they have no test.
+pub fn test_time(cycle: Cycle, trays: [Tray]) -> Int? {
+  match cycle.test {
+    :every_load(seconds) => Int(seconds)
+    :on_request(seconds) if trays.any(tray => tray.needs_test) => Int(seconds)
+    else => none
+  }
+}
+
+// Whether the trays may run together, with each on the shelf that's given for it.
+pub fn may_run(machine: Machine, cycle: Cycle, trays: [Tray], shelves: [Int]) -> Bool {
+  var widths = List.filled(machine.shelves.size, 0), weights = List.filled(machine.shelves.size, 0)
+  for at, tray in trays {
+    on = shelves[at]
+    shelf = machine.shelves[on]
+    widths[on] += tray.space.width_mm
+    weights[on] += tray.grams
+    if widths[on] > shelf.space.width_mm or weights[on] > shelf.max_grams { return false }
+    if tray.space.depth_mm > shelf.space.depth_mm { return false }
+    if tray.space.height_mm > shelf.space.height_mm { return false }
+    if tray.level is :bottom_shelf and on > 0 { return false }
+    if tray.level is :top_shelf and on + 1 < machine.shelves.size { return false }
+    if tray.needs_test and test_time(cycle, trays) is none { return false }
+    if not tray.cycles.has(cycle.id) { return false }
+  }
+
+  weights.sum() <= cycle.max_grams
+}
+
+fn fits_anywhere(request: Request, tray: Tray) -> Bool {
+  for machine in request.machines {
+    for shelf in 0..machine.shelves.size {
+      if machine.cycles.any(cycle => may_run(machine, cycle, [tray], [shelf])) { return true }
+    }
+  }
+
+  false
+}
