@@ -15,7 +15,9 @@ test "a plan gives shelf positions and times" {
     ],
     grams: 4_000,
     is_tested: true,
+    earliest_start: 0,
     starts_at: 0,
+    start_reason: :load_is_full,
     ends_at: hour,
     ready_at: 2 * hour,
   }

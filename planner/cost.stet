@@ -1,11 +1,13 @@
 // How one schedule is ranked against another.
 
-import ./request { Time }
+import ./request { Seconds, Time }
 
 // Lower is better. Costs are compared field by field, so each only settles ties in those above it.
 pub data Cost {
   late_trays: Int = 0,
   late_seconds: i128 = 0,
+  // The trays that are late, or have less than the policy's margin to spare.
+  tight_trays: Int = 0,
   loads: Int = 0,
   // The sum of the trays' ready times.
   ready_total: i128 = 0,
@@ -14,10 +16,11 @@ pub data Cost {
 pub Cost is Ordered
 
 // The cost of one tray. No field falls as `ready_at` rises, which the search's pruning relies on.
-pub fn Cost.of_tray(ready_at: Int, deadline: Time) -> Cost {
+pub fn Cost.of_tray(ready_at: Int, deadline: Time, margin: Seconds) -> Cost {
   Cost {
     late_trays: Int(ready_at > deadline),
     late_seconds: max(ready_at - deadline, 0),
+    tight_trays: Int(ready_at > deadline - margin),
     ready_total: ready_at,
   }
 }
@@ -26,6 +29,7 @@ pub fn Cost.plus(self, other: Cost) -> Cost {
   Cost {
     late_trays: @late_trays + other.late_trays,
     late_seconds: @late_seconds + other.late_seconds,
+    tight_trays: @tight_trays + other.tight_trays,
     loads: @loads + other.loads,
     ready_total: @ready_total + other.ready_total,
   }
@@ -35,6 +39,7 @@ pub fn Cost.minus(self, other: Cost) -> Cost {
   Cost {
     late_trays: @late_trays - other.late_trays,
     late_seconds: @late_seconds - other.late_seconds,
+    tight_trays: @tight_trays - other.tight_trays,
     loads: @loads - other.loads,
     ready_total: @ready_total - other.ready_total,
   }

@@ -1,7 +1,7 @@
 // Which trays can share a run, and where on the shelves they go.
 
 import ./plans { Placement }
-import ./request { Cycle, Machine, Shelf, Tray }
+import ./request { Cycle, Machine, Percent, Shelf, Tray }
 
 // The trays for one run of a cycle. It holds indexes, so each call has to be given the same trays
 // and machine.
@@ -70,4 +70,13 @@ pub fn Batch.add(edit self, machine: Machine, trays: [Tray], index: Size, shelf:
   @grams += tray.grams
   @needs_test = @needs_test or tray.needs_test
   true
+}
+
+// Whether the batch has that much of either the weight or the shelf width that it may have.
+pub fn Batch.is_full(self, machine: Machine, percent: Percent) -> Bool {
+  shelf_grams = machine.shelves.sum(shelf => Int(shelf.max_grams))
+  max_grams = min(shelf_grams, machine.cycles[@cycle].max_grams)
+  max_width = machine.shelves.sum(shelf => Int(shelf.space.width_mm))
+  width = @used.sum(shelf => shelf.width_mm)
+  @grams * 100 >= max_grams * percent or width * 100 >= max_width * percent
 }

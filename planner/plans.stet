@@ -15,6 +15,9 @@ pub data Placement {
 // taking it, and a later case is nearer.
 pub type Obstacle = no_machine_runs_its_cycles | test_unavailable | too_heavy | no_shelf_suits_it
 
+// Why a load doesn't wait any longer than it does.
+pub type StartReason = load_is_full | another_load_follows | deadline | wait_limit | downtime
+
 // One run of a machine.
 pub data Load {
   cycle_id: Int,
@@ -22,7 +25,11 @@ pub data Load {
   placements: List<Placement>,
   grams: Int,
   is_tested: Bool,
+  // When the machine could first run it. The load is waiting for more trays if `starts_at` is
+  // later.
+  earliest_start: Int,
   starts_at: Int,
+  start_reason: StartReason,
   // When the machine is free again.
   ends_at: Int,
   // When the load has cooled and any test result is in, so that staff may release it.

@@ -8,6 +8,7 @@ pub type Time = Int where 0 <= it <= end_of_time
 pub type Seconds = Int where 0 <= it <= 0xffff_ffff
 pub type Grams = Int where 1 <= it <= 0xffff_ffff
 pub type Millimeters = Int where 1 <= it <= 0xffff_ffff
+pub type Percent = Int where 0 <= it <= 100
 
 // The room that a shelf has, or that a tray needs with the clearance around it. Trays stand side by
 // side along a shelf's width, and are never stacked or turned.
@@ -62,11 +63,23 @@ pub data Machine {
   downtime: List<Downtime> = [],
 }
 
+// When a partly full load may wait for more trays. With all zeros, none does.
+pub data Policy {
+  // No tray is kept waiting for company longer than this after its `waiting_since`.
+  max_wait_seconds: Seconds = 0,
+  // A wait ends this long before the last safe moment, which leaves staff time to start the
+  // machine.
+  margin_seconds: Seconds = 0,
+  // A load is full once it has this much of either the weight or the shelf width that it may have.
+  full_percent: Percent = 0,
+}
+
 pub data Request {
   now: Time,
   // The trays that aren't in a machine yet.
   trays: List<Tray>,
   machines: List<Machine>,
+  policy: Policy = Policy {},
 }
 
 // Why a request was refused. Each case has the id of the tray or machine that's at fault.

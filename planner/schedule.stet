@@ -127,5 +127,5 @@ fn batch_cost(request: Request, batch: Batch, ready_at: Int) -> Cost {
 }
 
 fn tray_cost(request: Request, tray: Size, ready_at: Int) -> Cost {
-  Cost.of_tray(ready_at, request.trays[tray].deadline)
+  Cost.of_tray(ready_at, request.trays[tray].deadline, request.policy.margin_seconds)
 }

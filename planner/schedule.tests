@@ -1,4 +1,4 @@
-import ./request { Downtime, Tray }
+import ./request { Downtime, Policy, Tray }
 import ./routes { routes_for }
 import ./samples { hour, machine, minute, peroxide, steam, tray }
 
@@ -30,6 +30,14 @@ test "an urgent tray goes ahead of a run that has time to spare" {
   expect on_one_machine([gas, tray(2, 90 * minute)]).ids() == "[[[2], [1]]]"
 }
 
+test "a tray also goes ahead to keep its margin" {
+  trays = [tray(1, cycles: [peroxide.id]), tray(2, 2 * hour)]
+  expect on_one_machine(trays).ids() == "[[[1], [2]]]"
+
+  request = Request { now: 0, trays, machines: [machine(1)], policy: Policy { margin_seconds: 1 } }
+  expect inserted_in_order(request).ids() == "[[[2], [1]]]"
+}
+
 test "a tray's test doesn't hold up a tray that can't afford it" {
   implant = Tray { ..tray(2), needs_test: true }
   expect on_one_machine([tray(1, 2 * hour), implant]).ids() == "[[[1, 2]]]"
@@ -45,6 +53,11 @@ test "a tray goes to the machine that has it ready first" {
 
 test "the cost counts what's late, and by how much" {
   schedule = on_one_machine([tray(1, hour), tray(2, 90 * minute)])
-  expect schedule.cost()
-    == Cost { late_trays: 1, late_seconds: 30 * minute, loads: 1, ready_total: 3 * hour }
+  expect schedule.cost() == Cost {
+    late_trays: 1,
+    late_seconds: 30 * minute,
+    tight_trays: 1,
+    loads: 1,
+    ready_total: 3 * hour,
+  }
 }

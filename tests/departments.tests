@@ -1,7 +1,9 @@
 // Random departments. Sizes and times are round numbers, so that ties and exact fits are common.
 
 import random { Rng }
-import ../planner/request { Cycle, Downtime, Level, Machine, Request, Shelf, Space, Test, Tray }
+import ../planner/request {
+  Cycle, Downtime, Level, Machine, Policy, Request, Shelf, Space, Test, Tray,
+}
 
 pub const quarter_hour = 900
 const now = 100 * quarter_hour
@@ -10,7 +12,13 @@ pub fn random_request(edit rng: Rng, tray_count: Int, machine_count: Int) -> Req
   // Ids differ from indexes, so that mixing them up shows.
   trays = List.filled_by(tray_count, at => random_tray(edit rng, 900 - at))
   machines = List.filled_by(machine_count, at => random_machine(edit rng, 50 - at))
-  Request { now, trays, machines }
+  policy = Policy {
+    max_wait_seconds: quarter_hour * rng.below(16),
+    margin_seconds: quarter_hour * rng.below(2),
+    full_percent: 10 * rng.between(5, 10),
+  }
+
+  Request { now, trays, machines, policy }
 }
 
 pub fn random_tray(edit rng: Rng, id: Int) -> Tray {

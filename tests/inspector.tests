@@ -12,7 +12,8 @@ pub fn inspect(request: Request, plan: Plan) {
     var free_at: Int = max(request.now, machine.free_at)
     for load in plan.queues[at].loads {
       inspect_load(request, machine, load)
-      expect load.starts_at >= free_at
+      expect load.starts_at >= load.earliest_start >= free_at
+      inspect_wait(request, machine, load, free_at)
       free_at = load.ends_at
 
       for place in load.placements {
@@ -56,6 +57,24 @@ fn inspect_load(request: Request, machine: Machine, load: Load) {
   expect machine.downtime.all(down => down.until <= load.starts_at or down.from >= load.ends_at)
   expect load.is_tested == (test_time(cycle, trays) is not none)
   expect load.ready_at == load.ends_at + cycle.cooling_seconds + (test_time(cycle, trays) else 0)
+}
+
+// A load that could have started sooner has to leave all of its trays on time.
+fn inspect_wait(request: Request, machine: Machine, load: Load, free_at: Int) {
+  run = load.ends_at - load.starts_at
+  openings = machine.downtime.map(down => max(free_at, down.until)) + [free_at]
+  first = openings
+    .filter(time => machine.downtime.all(down => down.until <= time or down.from >= time + run))
+    .min()
+
+  expect first == load.earliest_start
+  if load.starts_at == load.earliest_start { return }
+
+  for place in load.placements {
+    tray = request.trays[place.tray_index]
+    expect load.ready_at + request.policy.margin_seconds <= tray.deadline
+    expect load.starts_at <= tray.waiting_since + request.policy.max_wait_seconds
+  }
 }
 
 // How long the test of these trays takes, or none if they have no test.

@@ -1,0 +1,54 @@
+// Decides how long a partly full load waits for more trays.
+
+import ./packing { Batch }
+import ./plans { StartReason }
+import ./request { Machine, Request }
+import ./timing { turnaround }
+
+pub data Start { time: Int, reason: StartReason }
+
+// `earliest` is when the machine could first run the batch. Only a machine's last load may wait, so
+// no other load is ever held up.
+pub fn choose_start(
+  request: Request,
+  machine: Machine,
+  batch: Batch,
+  earliest: Int,
+  is_last: Bool,
+) -> Start {
+  if batch.is_full(machine, request.policy.full_percent) {
+    return Start { time: earliest, reason: :load_is_full }
+  }
+
+  if not is_last {
+    return Start { time: earliest, reason: :another_load_follows }
+  }
+
+  latest = latest_start(request, machine, batch, earliest)
+  Start { ..latest, time: max(earliest, latest.time) }
+}
+
+// Returns the first of the limits on a wait, which may already have passed.
+fn latest_start(request: Request, machine: Machine, batch: Batch, earliest: Int) -> Start {
+  cycle = machine.cycles[batch.cycle]
+  lead = turnaround(cycle, batch.needs_test) + request.policy.margin_seconds
+
+  var latest = Start { time: Int.max_value(), reason: :deadline }
+  for place in batch.placements {
+    tray = request.trays[place.tray_index]
+    latest.bring_forward(tray.deadline - lead, :deadline)
+    latest.bring_forward(tray.waiting_since + request.policy.max_wait_seconds, :wait_limit)
+  }
+
+  // The margin applies here too, since a start that just missed would have to sit out the downtime.
+  for period in machine.downtime {
+    last_chance = period.from - cycle.run_seconds - request.policy.margin_seconds
+    if period.until > earliest { latest.bring_forward(last_chance, :downtime) }
+  }
+
+  latest
+}
+
+fn Start.bring_forward(edit self, time: Int, reason: StartReason) {
+  if time < @time { self = Start { time, reason } }
+}
