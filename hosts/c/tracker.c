@@ -1,0 +1,104 @@
+// A small tracking program, which prints the plan for one morning's trays.
+#include <inttypes.h>
+#include <stdio.h>
+#include <time.h>
+#include "department.h"
+
+// A time on 7 January 2027, in UTC. A real tracker would take `now` from time().
+#define AT(hour, minute) (INT64_C(1799280000) + (hour) * HOUR + (minute) * MINUTE)
+
+static int64_t prevacuum_only[] = {PREVACUUM};
+static int64_t any_steam[] = {PREVACUUM, GRAVITY};
+static int64_t peroxide_only[] = {PEROXIDE};
+static int64_t oxide_only[] = {ETHYLENE_OXIDE};
+
+static const char *const cycle_names[] = {
+  [PREVACUUM] = "prevacuum", [GRAVITY] = "gravity", [PEROXIDE] = "peroxide",
+};
+
+static const char *const start_reasons[] = {
+  [sterilizer_StartReason_load_is_full] = "it's full",
+  [sterilizer_StartReason_another_load_follows] = "another load follows",
+  [sterilizer_StartReason_deadline] = "a tray is due",
+  [sterilizer_StartReason_wait_limit] = "a tray has waited long enough",
+  [sterilizer_StartReason_downtime] = "the machine goes down",
+};
+
+static const char *const obstacles[] = {
+  [sterilizer_Obstacle_no_machine_runs_its_cycles] = "no machine runs its cycles",
+  [sterilizer_Obstacle_test_unavailable] = "its test isn't available",
+  [sterilizer_Obstacle_too_heavy] = "it's too heavy",
+  [sterilizer_Obstacle_no_shelf_suits_it] = "no shelf suits it",
+};
+
+static void print_time(const char *before, int64_t seconds) {
+  char text[8];
+  time_t moment = seconds;
+  strftime(text, sizeof text, "%H:%M", gmtime(&moment));
+  printf("%s%s", before, text);
+}
+
+static void print_load(int64_t machine_id, const sterilizer_Load *load) {
+  printf("Machine %" PRId64 ", %s: ", machine_id, cycle_names[load->cycle_id]);
+  print_time(load->starts_at > load->earliest_start ? "wait for more trays until " : "start at ", load->starts_at);
+  printf(" (%s)", start_reasons[load->start_reason]);
+  print_time(load->is_tested ? ", tested and ready at " : ", ready at ", load->ready_at);
+  putchar('\n');
+
+  for (size_t i = 0; i < load->placements.size; i++) {
+    const sterilizer_Placement *place = &load->placements.data[i];
+    printf("  tray %" PRId64 " on shelf %" PRId64 " at %" PRId64 " mm\n", place->tray_id, place->shelf, place->offset_mm);
+  }
+}
+
+static void print_plan(const sterilizer_Request *request, const sterilizer_Plan *plan) {
+  for (size_t i = 0; i < plan->queues.size; i++) {
+    const sterilizer_Queue *queue = &plan->queues.data[i];
+    for (size_t j = 0; j < queue->loads.size; j++) print_load(queue->machine_id, &queue->loads.data[j]);
+  }
+
+  for (size_t i = 0; i < plan->late.size; i++) {
+    const sterilizer_LateTray *late = &plan->late.data[i];
+    printf("LATE: tray %" PRId64, late->tray_id);
+    print_time(", due at ", request->trays.data[late->tray_index].deadline);
+    if (late->outlook.kind == sterilizer_Outlook_ready_at) print_time(", ready at ", late->outlook.ready_at);
+    else printf(", is in no load: %s", obstacles[late->outlook.unplanned]);
+    putchar('\n');
+  }
+}
+
+int main(void) {
+  const sterilizer_Space half = {.width_mm = 300, .depth_mm = 580, .height_mm = 150};
+  const sterilizer_Space container = {.width_mm = 450, .depth_mm = 600, .height_mm = 260};
+  sterilizer_Tray trays[] = {
+    {.id = 101, .cycles = LIST(prevacuum_only), .grams = 11000, .space = container,
+     .level = sterilizer_Level_bottom_shelf, .waiting_since = AT(6, 30), .deadline = AT(9, 0)},
+    {.id = 102, .cycles = LIST(any_steam), .grams = 4000, .space = half,
+     .waiting_since = AT(6, 50), .deadline = AT(8, 0)},
+    {.id = 103, .cycles = LIST(prevacuum_only), .grams = 7000, .space = half, .needs_test = true,
+     .waiting_since = AT(6, 40), .deadline = AT(11, 0)},
+    {.id = 104, .cycles = LIST(peroxide_only), .grams = 2500, .space = half,
+     .waiting_since = AT(6, 15), .deadline = AT(13, 0)},
+    {.id = 105, .cycles = LIST(oxide_only), .grams = 1500, .space = half,
+     .waiting_since = AT(6, 55), .deadline = AT(15, 0)},
+  };
+
+  sterilizer_Machine machines[] = {steam_machine(1), peroxide_machine(2)};
+  machines[0].free_at = AT(7, 10);
+  sterilizer_Request request = {.now = AT(7, 0), .trays = LIST(trays), .machines = LIST(machines), .policy = policy};
+
+  // Outside sterilizer_TRY, a number that's out of range would end the process.
+  sterilizer_Heap heap = {0};
+  sterilizer_PlanOrProblem result;
+  if (sterilizer_TRY(&heap, result = sterilizer_plan(&request)) != sterilizer_RETURNED) {
+    fprintf(stderr, "No plan: %s\n", sterilizer_stopped());
+    return 1;  // The call has already freed its heap.
+  }
+
+  bool is_planned = result.kind == sterilizer_PlanOrProblem_ok;
+  if (is_planned) print_plan(&request, &result.ok);
+  else fprintf(stderr, "No plan: the request has problem %d\n", result.failed.kind);
+
+  sterilizer_free_heap(&heap);  // This frees the plan too.
+  return is_planned ? 0 : 1;
+}

@@ -1,0 +1,12 @@
+#!/bin/sh
+# Builds the library for C, and runs each C program against it. It runs in the package's folder.
+set -eu
+
+stet build --lib c sterilizer.stet -o dist/c
+for program in tracker tests; do
+  cc -O2 -Wall -Wextra -iquote dist/c "hosts/c/$program.c" dist/c/libsterilizer.a -pthread -o "dist/$program"
+done
+
+dist/tests
+dist/tracker > dist/tracker.txt
+diff hosts/c/tracker.txt dist/tracker.txt
