@@ -72,6 +72,17 @@ pub fn Batch.add(edit self, machine: Machine, trays: [Tray], index: Size, shelf:
   true
 }
 
+// Returns the batch without those trays. The rest stay on their shelves, and close up the gaps.
+pub fn Batch.without(self, machine: Machine, trays: [Tray], leaving: [Size]) -> Batch {
+  var rest = Batch(machine, @cycle)
+  for place in @placements {
+    if leaving.has(place.tray_index) { continue }
+    if not rest.add(machine, trays, place.tray_index, place.shelf) { panic("it fitted before") }
+  }
+
+  rest
+}
+
 // Whether the batch has that much of either the weight or the shelf width that it may have.
 pub fn Batch.is_full(self, machine: Machine, percent: Percent) -> Bool {
   shelf_grams = machine.shelves.sum(shelf => Int(shelf.max_grams))

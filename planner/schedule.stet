@@ -51,6 +51,26 @@ pub fn Schedule.insert(edit self, request: Request, tray: Size, routes: [Route])
   retime(request, machine, edit queue, spot.at)
 }
 
+// Takes trays out of their runs, and drops any run that's left empty.
+pub fn Schedule.remove(edit self, request: Request, leaving: [Size]) {
+  for at, machine in request.machines {
+    edit queue = @queues[at]
+    first = queue.find_where(run => run.holds_any(leaving)) else continue
+    for edit run in queue {
+      if run.holds_any(leaving) {
+        run.batch = run.batch.without(machine, request.trays, leaving)
+      }
+    }
+
+    queue.retain(run => not run.batch.placements.is_empty())
+    retime(request, machine, edit queue, first)
+  }
+}
+
+fn Run.holds_any(self, trays: [Size]) -> Bool {
+  @batch.placements.any(place => trays.has(place.tray_index))
+}
+
 fn Schedule.try_joining(self, request: Request, tray: Size, route: Route, edit best: Spot?) {
   machine = request.machines[route.machine]
   joiner = request.trays[tray]

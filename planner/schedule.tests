@@ -61,3 +61,11 @@ test "the cost counts what's late, and by how much" {
     ready_total: 3 * hour,
   }
 }
+
+test "removing trays drops an empty run, and leaves no trace in the cost" {
+  request = Request { now: 0, trays: List.filled_by(6, id => tray(id)), machines: [machine(1)] }
+  var schedule = inserted_in_order(request)
+  schedule.remove(request, [0, 1, 2, 3, 4])
+  expect schedule.ids() == "[[[5]]]"
+  expect schedule.cost() == on_one_machine([tray(5)]).cost()
+}

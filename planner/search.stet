@@ -1,17 +1,83 @@
-// Looks for the schedule with the lowest cost.
+// Looks for the schedule with the lowest cost. It inserts the trays by deadline, and then keeps
+// taking a few out and putting them back differently.
 
+import random { Rng }
 import ./request { Request }
-import ./routes { routes_for }
+import ./routes { Route, routes_for }
 import ./schedule { Schedule }
+
+// The request, with each tray's routes.
+type Search { request: read Request, routes: List<List<Route>> }
 
 // Returns a schedule with every tray that some machine can take.
 pub fn best_schedule(request: Request) -> Schedule {
-  routes = request.trays.map(tray => routes_for(request.machines, tray))
-  var trays =
-    List.filled_by(request.trays.size, tray => tray).filter(tray => not routes[tray].is_empty())
-  trays.sort_by(tray => (request.trays[tray].deadline, request.trays[tray].id))
+  search = Search { request, routes: request.trays.map(tray => routes_for(request.machines, tray)) }
+  var trays = List<Size>()
+  for tray, routes in search.routes {
+    if not routes.is_empty() { trays.push(tray) }
+  }
 
-  var schedule = Schedule(request)
-  for tray in trays { schedule.insert(request, tray, routes[tray]) }
-  schedule
+  search.sort_by_deadline(edit trays)
+  var best = Schedule(request)
+  for tray in trays { best.insert(request, tray, search.routes[tray]) }
+
+  var rng = random.new(0)  // The seed is fixed, so that a request always gets the same plan.
+  for _ in 0..rounds_for(trays.size) {
+    trial = search.reshuffled(best, edit rng)
+    if trial.cost() < best.cost() { best = trial }
+  }
+
+  best
+}
+
+// A round takes longer as the backlog grows, so a very large one gets fewer.
+fn rounds_for(tray_count: Size) -> Int {
+  if tray_count == 0 { 0 } else { min(100 * tray_count, 2_000_000 / tray_count) }
+}
+
+fn Search.reshuffled(self, schedule: Schedule, edit rng: Rng) -> Schedule {
+  var moving = pick_trays(schedule, edit rng), trial = schedule
+  trial.remove(@request, moving)
+
+  rng.shuffle(edit moving)
+  match rng.below(3) {
+    0 => @sort_by_deadline(edit moving)
+    1 => moving.sort_by(tray => -@request.trays[tray].space.width_mm)
+    else => {}
+  }
+
+  // Left to itself, a tray never opens a run of a slower cycle, even one that others could share.
+  is_first_forced = rng.below(2) == 0
+  for at, tray in moving {
+    routes = @routes[tray]
+    if at == 0 and is_first_forced {
+      trial.insert(@request, tray, [routes[rng.below(routes.size)]])
+    } else {
+      trial.insert(@request, tray, routes)
+    }
+  }
+
+  trial
+}
+
+// Picks up to three runs, and all or some of the trays in each.
+fn pick_trays(schedule: Schedule, edit rng: Rng) -> List<Size> {
+  var runs = List<(Size, Size)>()
+  for machine, queue in schedule.queues {
+    for at in 0..queue.size { runs.push((machine, at)) }
+  }
+
+  var picked = List<Size>()
+  for (machine, at) in rng.sample(runs, rng.between(1, 3)) {
+    is_whole = rng.below(2) == 0
+    for place in schedule.queues[machine][at].batch.placements {
+      if is_whole or rng.below(3) == 0 { picked.push(place.tray_index) }
+    }
+  }
+
+  picked
+}
+
+fn Search.sort_by_deadline(self, edit trays: [Size]) {
+  trays.sort_by(tray => (@request.trays[tray].deadline, @request.trays[tray].id))
 }

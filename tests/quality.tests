@@ -1,0 +1,85 @@
+// Whether the plans are good, where the other tests ask whether they're allowed.
+
+import random
+import ../planner/request { Cycle, Machine, Millimeters, Request, Tray }
+import ../planner/samples { hour, machine, peroxide, space, steam, tray }
+import ../sterilizer { plan }
+import ./departments { quarter_hour, random_request }
+import ./inspector { may_run, test_time }
+
+fn load_count(trays: [Tray], only: Machine = machine(1)) -> Int {
+  plan(Request { now: 0, trays, machines: [only] }).queues[0].loads.size
+}
+
+test "trays are rearranged on the shelves to save a load" {
+  widths: List<Millimeters> = [250, 250, 350, 350]
+  expect load_count(List.filled_by(4, id => Tray { ..tray(id), space: space(widths[id]) })) == 1
+}
+
+test "trays share a slower cycle, rather than each taking its own fastest" {
+  three_cycles = machine(1, [steam, peroxide, Cycle { ..peroxide, id: 3 }])
+  trays = [tray(1, cycles: [steam.id, peroxide.id]), tray(2, cycles: [steam.id, 3])]
+  expect load_count(trays, three_cycles) == 1
+}
+
+test "a tray that could go anywhere makes way for one that can't" {
+  trays = [tray(1, hour, [2, 3]), tray(2, hour, [4])]
+  cycles = [Cycle { ..peroxide, id: 3 }, Cycle { ..peroxide, id: 4 }]
+  machines = [machine(1, cycles), machine(2, [peroxide])]
+  expect plan(Request { now: 0, trays, machines }).late.is_empty()
+}
+
+// The search isn't exact, so this is a fixed sample and not a law.
+test "small departments have as few late trays as any plan could" {
+  set_time_limit(120s)
+  var rng = random.new(each(0..150))
+  request = random_request(edit rng, 6, 2)
+  free_at = max(request.now, request.machines[0].free_at)
+  fewest = request.trays.size - most_on_time(request, request.trays, 0, free_at)
+  expect plan(request).late.size == fewest
+}
+
+// Tries every next load for machine `at`, and also moving on to the next machine. A late tray can
+// always run after all the others, so only loads that are on time matter.
+fn most_on_time(request: Request, trays: [Tray], at: Int, free_at: Int) -> Int {
+  var most = 0
+  if request.machines.get(at + 1) is some(next) {
+    most = most_on_time(request, trays, at + 1, max(request.now, next.free_at))
+  }
+
+  current = request.machines[at]
+  for cycle in current.cycles {
+    var start = free_at
+    while current.downtime.any(
+      down => start < down.until and down.from < start + cycle.run_seconds
+    ) {
+      start += quarter_hour
+    }
+
+    end = start + cycle.run_seconds
+    for subset in 1..1 << trays.size {
+      var chosen = List<Tray>(), rest = List<Tray>()
+      for bit, one in trays {
+        if ((subset >> bit) & 1) == 1 { chosen.push(one) } else { rest.push(one) }
+      }
+
+      ready_at = end + cycle.cooling_seconds + (test_time(cycle, chosen) else 0)
+      if chosen.all(one => ready_at <= one.deadline) and can_pack(current, cycle, chosen, []) {
+        most = max(most, chosen.size + most_on_time(request, rest, at, end))
+      }
+    }
+  }
+
+  most
+}
+
+// Tries every shelf for each tray that doesn't have one yet.
+fn can_pack(into: Machine, cycle: Cycle, trays: [Tray], shelves: [Int]) -> Bool {
+  if not may_run(into, cycle, trays[..shelves.size], shelves) { return false }
+  if shelves.size == trays.size { return true }
+  for shelf in 0..into.shelves.size {
+    if can_pack(into, cycle, trays, shelves + [shelf]) { return true }
+  }
+
+  false
+}
