@@ -3,10 +3,14 @@
 set -eu
 
 stet build --lib c sterilizer.stet -o dist/c
-for program in tracker tests; do
+for program in tracker tests backlog; do
   cc -O2 -Wall -Wextra -iquote dist/c "hosts/c/$program.c" dist/c/libsterilizer.a -pthread -o "dist/$program"
 done
 
 dist/tests
 dist/tracker > dist/tracker.txt
 diff hosts/c/tracker.txt dist/tracker.txt
+
+dist/backlog 300 8 8    # A large hospital's busy shift.
+dist/backlog 5000 12 72 # Several days' trays at once.
+dist/backlog 2000 2 8   # Far more than the machines can do in time.

@@ -1,0 +1,56 @@
+// Plans a large backlog, checks that every tray is accounted for, and says how long it took.
+// Usage: backlog TRAYS MACHINES HOURS, where the deadlines are spread over that many hours.
+#include <stdio.h>
+#include <stdlib.h>
+#include <time.h>
+#include "department.h"
+
+static int64_t approved[] = {PEROXIDE, PREVACUUM, GRAVITY};
+
+static sterilizer_Tray random_tray(int64_t id, int hours) {
+  // A fifth of the trays are for peroxide, and the rest for one or both kinds of steam.
+  bool is_steam = rand() % 5;
+  sterilizer_Tray tray = {.id = id, .cycles = {.data = &approved[is_steam], .size = 1}};
+  if (is_steam) tray.cycles.size += rand() % 2;
+  tray.grams = 1000 + rand() % (is_steam ? 9000 : 3000);
+  tray.space = (sterilizer_Space){.width_mm = 100 + rand() % 300, .depth_mm = 580, .height_mm = 150};
+  tray.needs_test = rand() % 10 == 0;
+  tray.deadline = 2 * HOUR + rand() % (hours * HOUR);
+  return tray;
+}
+
+int main(int argc, char **argv) {
+  if (argc != 4) return 2;
+  int tray_count = atoi(argv[1]), machine_count = atoi(argv[2]), hours = atoi(argv[3]);
+  if (tray_count < 1 || machine_count < 2 || hours < 1) return 2;
+
+  sterilizer_Tray *trays = calloc(tray_count, sizeof *trays);
+  sterilizer_Machine *machines = calloc(machine_count, sizeof *machines);
+  if (!trays || !machines) return 1;
+  for (int i = 0; i < tray_count; i++) trays[i] = random_tray(i, hours);
+  for (int i = 0; i < machine_count; i++) machines[i] = i % 4 == 1 ? peroxide_machine(i) : steam_machine(i);
+
+  sterilizer_Request request = {
+    .trays = {.data = trays, .size = tray_count},
+    .machines = {.data = machines, .size = machine_count},
+    .policy = policy,
+  };
+
+  clock_t began = clock();
+  sterilizer_PlanOrProblem result = sterilizer_plan(&request);
+  double seconds = (double)(clock() - began) / CLOCKS_PER_SEC;
+  if (result.kind != sterilizer_PlanOrProblem_ok) return 1;
+
+  size_t loads = 0, placed = 0;
+  for (size_t i = 0; i < result.ok.queues.size; i++) {
+    const sterilizer_LoadList *queue = &result.ok.queues.data[i].loads;
+    loads += queue->size;
+    for (size_t j = 0; j < queue->size; j++) placed += queue->data[j].placements.size;
+  }
+
+  printf("%zu trays in %zu loads, %zu late, in %.2f s\n", placed, loads, result.ok.late.size, seconds);
+  sterilizer_drop_Plan(&result.ok);
+  free(trays);
+  free(machines);
+  return placed == (size_t)tray_count ? 0 : 1;
+}
