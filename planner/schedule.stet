@@ -30,6 +30,21 @@ pub fn Schedule.cost(self) -> Cost {
   total
 }
 
+pub fn Schedule.late_trays(self, request: Request) -> List<Size> {
+  var late = List<Size>()
+  for at, queue in @queues {
+    for run in queue {
+      cycle = request.machines[at].cycles[run.batch.cycle]
+      ready_at = run.slot.start + turnaround(cycle, run.batch.needs_test)
+      for place in run.batch.placements {
+        if ready_at > request.trays[place.tray_index].deadline { late.push(place.tray_index) }
+      }
+    }
+  }
+
+  late
+}
+
 // Puts a tray where it adds the least cost. `routes` has to be some of the tray's own.
 pub fn Schedule.insert(edit self, request: Request, tray: Size, routes: [Route]) {
   // Joining a run is usually cheapest, so trying that first rules out most new runs at a glance.

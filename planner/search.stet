@@ -27,6 +27,7 @@ pub fn best_schedule(request: Request) -> Schedule {
     if trial.cost() < best.cost() { best = trial }
   }
 
+  search.rescue_late_trays(edit best)
   best
 }
 
@@ -58,6 +59,24 @@ fn Search.reshuffled(self, schedule: Schedule, edit rng: Rng) -> Schedule {
   }
 
   trial
+}
+
+// The rounds are random, and may overlook a tray. This makes sure that none is left late when
+// moving just that one would save it.
+fn Search.rescue_late_trays(self, edit schedule: Schedule) {
+  loop {
+    late_before = schedule.cost().late_trays
+    for tray in schedule.late_trays(@request) {
+      var trial = schedule
+      trial.remove(@request, [tray])
+      trial.insert(@request, tray, @routes[tray])
+      if trial.cost() < schedule.cost() and trial.cost().late_trays < schedule.cost().late_trays {
+        schedule = trial
+      }
+    }
+
+    if schedule.cost().late_trays == late_before { return }
+  }
 }
 
 // Picks up to three runs, and all or some of the trays in each.

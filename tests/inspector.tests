@@ -21,6 +21,13 @@ pub fn inspect(request: Request, plan: Plan) {
         ready[place.tray_id] = load.ready_at
       }
     }
+
+    // No tray is late that this machine could save once it's done, if it didn't wait.
+    if plan.queues[at].loads.last() is some(last) {
+      free_at -= last.starts_at - last.earliest_start
+    }
+
+    expect not plan.late.any(entry => could_save(machine, free_at, request.trays[entry.tray_index]))
   }
 
   late = request.trays.filter(
@@ -61,13 +68,7 @@ fn inspect_load(request: Request, machine: Machine, load: Load) {
 
 // A load that could have started sooner has to leave all of its trays on time.
 fn inspect_wait(request: Request, machine: Machine, load: Load, free_at: Int) {
-  run = load.ends_at - load.starts_at
-  openings = machine.downtime.map(down => max(free_at, down.until)) + [free_at]
-  first = openings
-    .filter(time => machine.downtime.all(down => down.until <= time or down.from >= time + run))
-    .min()
-
-  expect first == load.earliest_start
+  expect load.earliest_start == first_opening(machine, free_at, load.ends_at - load.starts_at)
   if load.starts_at == load.earliest_start { return }
 
   for place in load.placements {
@@ -75,6 +76,22 @@ fn inspect_wait(request: Request, machine: Machine, load: Load, free_at: Int) {
     expect load.ready_at + request.policy.margin_seconds <= tray.deadline
     expect load.starts_at <= tray.waiting_since + request.policy.max_wait_seconds
   }
+}
+
+fn first_opening(machine: Machine, free_at: Int, run: Int) -> Int {
+  openings = machine.downtime.map(down => max(free_at, down.until)) + [free_at]
+  openings
+      .filter(time => machine.downtime.all(down => down.until <= time or down.from >= time + run))
+      .min()
+    else panic("there's room after the last downtime")
+}
+
+fn could_save(machine: Machine, free_at: Int, tray: Tray) -> Bool {
+  machine.cycles.any(cycle => {
+    end = first_opening(machine, free_at, cycle.run_seconds) + cycle.run_seconds
+    ready_at = end + cycle.cooling_seconds + (test_time(cycle, [tray]) else 0)
+    ready_at <= tray.deadline and fits_alone(machine, cycle, tray)
+  })
 }
 
 // How long the test of these trays takes, or none if they have no test.
@@ -107,10 +124,12 @@ pub fn may_run(machine: Machine, cycle: Cycle, trays: [Tray], shelves: [Int]) ->
 }
 
 fn fits_anywhere(request: Request, tray: Tray) -> Bool {
-  for machine in request.machines {
-    for shelf in 0..machine.shelves.size {
-      if machine.cycles.any(cycle => may_run(machine, cycle, [tray], [shelf])) { return true }
-    }
+  request.machines.any(machine => machine.cycles.any(cycle => fits_alone(machine, cycle, tray)))
+}
+
+fn fits_alone(machine: Machine, cycle: Cycle, tray: Tray) -> Bool {
+  for shelf in 0..machine.shelves.size {
+    if may_run(machine, cycle, [tray], [shelf]) { return true }
   }
 
   false
