@@ -1,5 +1,6 @@
 // Groups instrument trays into sterilizer loads, for a tracking program in C.
 
+import ./planner/job { Job }
 import ./planner/lateness { late_trays }
 import ./planner/plans { Plan, Queue }
 import ./planner/request { Problem, Request }
@@ -10,7 +11,7 @@ import ./planner/timetable { queue_for }
 // clock, so the same request always gets the same plan.
 export fn plan(request: Request) -> Plan fails Problem {
   request.validate()
-  schedule = best_schedule(request)
+  schedule = best_schedule(Job(request))
 
   var queues = List<Queue>()
   for at, machine in request.machines {

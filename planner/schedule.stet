@@ -1,8 +1,9 @@
 // A draft of each machine's runs, which trays are put into one at a time.
 
 import ./cost { Cost }
+import ./job { Job }
 import ./packing { Batch }
-import ./request { Machine, Request }
+import ./request { Machine }
 import ./routes { Route }
 import ./timing { earliest_start, turnaround }
 
@@ -11,14 +12,14 @@ pub type Run { pub readonly batch: Batch, slot: Slot = Slot {} }
 // Every run starts as soon as it can. Whether to wait for more trays is decided afterward.
 data Slot { start: Int = 0, end: Int = 0, cost: Cost = Cost {} }
 
-// The runs of each machine, in order. Each call has to be given the same request.
+// The runs of each machine, in order. Each call has to be given the same job.
 pub type Schedule { pub readonly queues: List<List<Run>> }
 
 // A place for a tray: in the run at position `at`, or else in a new run before that one.
 data Spot { route: Route, at: Size, is_new_run: Bool, added: Cost }
 
-pub fn Schedule.new(request: Request) -> Schedule {
-  Schedule { queues: List.filled(request.machines.size, List<Run>()) }
+pub fn Schedule.new(job: Job) -> Schedule {
+  Schedule { queues: List.filled(job.request.machines.size, List<Run>()) }
 }
 
 pub fn Schedule.cost(self) -> Cost {
@@ -30,14 +31,14 @@ pub fn Schedule.cost(self) -> Cost {
   total
 }
 
-pub fn Schedule.late_trays(self, request: Request) -> List<Size> {
+pub fn Schedule.late_trays(self, job: Job) -> List<Size> {
   var late = List<Size>()
   for at, queue in @queues {
     for run in queue {
-      cycle = request.machines[at].cycles[run.batch.cycle]
+      cycle = job.request.machines[at].cycles[run.batch.cycle]
       ready_at = run.slot.start + turnaround(cycle, run.batch.needs_test)
       for place in run.batch.placements {
-        if ready_at > request.trays[place.tray_index].deadline { late.push(place.tray_index) }
+        if ready_at > job.request.trays[place.tray_index].deadline { late.push(place.tray_index) }
       }
     }
   }
@@ -46,39 +47,39 @@ pub fn Schedule.late_trays(self, request: Request) -> List<Size> {
 }
 
 // Puts a tray where it adds the least cost. `routes` has to be some of the tray's own.
-pub fn Schedule.insert(edit self, request: Request, tray: Size, routes: [Route]) {
+pub fn Schedule.insert(edit self, job: Job, tray: Size, routes: [Route]) {
   // Joining a run is usually cheapest, so trying that first rules out most new runs at a glance.
   var best: Spot? = none
-  for route in routes { @try_joining(request, tray, route, edit best) }
-  for route in routes { @try_new_runs(request, tray, route, edit best) }
+  for route in routes { @try_joining(job, tray, route, edit best) }
+  for route in routes { @try_new_runs(job, tray, route, edit best) }
   spot = best else panic("a tray can always have a new run on one of its routes")
 
-  machine = request.machines[spot.route.machine]
+  machine = job.request.machines[spot.route.machine]
   edit queue = @queues[spot.route.machine]
   if spot.is_new_run {
     queue.insert(spot.at, Run { batch: Batch(machine, spot.route.cycle) })
   }
 
   edit batch = queue[spot.at].batch
-  shelf = batch.shelf_for(machine, request.trays[tray]) else panic("the spot has room")
-  if not batch.add(machine, request.trays, tray, shelf) { panic("the shelf has room") }
+  shelf = batch.shelf_for(machine, job.request.trays[tray]) else panic("the spot has room")
+  if not batch.add(machine, job.request.trays, tray, shelf) { panic("the shelf has room") }
 
-  retime(request, machine, edit queue, spot.at)
+  retime(job, machine, edit queue, spot.at)
 }
 
 // Takes trays out of their runs, and drops any run that's left empty.
-pub fn Schedule.remove(edit self, request: Request, leaving: [Size]) {
-  for at, machine in request.machines {
+pub fn Schedule.remove(edit self, job: Job, leaving: [Size]) {
+  for at, machine in job.request.machines {
     edit queue = @queues[at]
     first = queue.find_where(run => run.holds_any(leaving)) else continue
     for edit run in queue {
       if run.holds_any(leaving) {
-        run.batch = run.batch.without(machine, request.trays, leaving)
+        run.batch = run.batch.without(machine, job.request.trays, leaving)
       }
     }
 
     queue.retain(run => not run.batch.placements.is_empty())
-    retime(request, machine, edit queue, first)
+    retime(job, machine, edit queue, first)
   }
 }
 
@@ -86,39 +87,38 @@ fn Run.holds_any(self, trays: [Size]) -> Bool {
   @batch.placements.any(place => trays.has(place.tray_index))
 }
 
-fn Schedule.try_joining(self, request: Request, tray: Size, route: Route, edit best: Spot?) {
-  machine = request.machines[route.machine]
-  joiner = request.trays[tray]
+fn Schedule.try_joining(self, job: Job, tray: Size, route: Route, edit best: Spot?) {
+  machine = job.request.machines[route.machine]
+  joiner = job.request.trays[tray]
   for at, run in @queues[route.machine] {
     if run.batch.cycle != route.cycle or run.batch.shelf_for(machine, joiner) is none { continue }
 
     // A tray that needs a test holds up those that are already in the run.
     needs_test = run.batch.needs_test or joiner.needs_test
     ready_at = run.slot.start + turnaround(machine.cycles[route.cycle], needs_test)
-    added = batch_cost(request, run.batch, ready_at)
-      .minus(run.slot.cost)
-      .plus(tray_cost(request, tray, ready_at))
+    added =
+      batch_cost(job, run.batch, ready_at).minus(run.slot.cost).plus(job.tray_cost(tray, ready_at))
 
     if beats(added, best) { best = Spot { route, at, is_new_run: false, added } }
   }
 }
 
-fn Schedule.try_new_runs(self, request: Request, tray: Size, route: Route, edit best: Spot?) {
-  machine = request.machines[route.machine]
+fn Schedule.try_new_runs(self, job: Job, tray: Size, route: Route, edit best: Spot?) {
+  machine = job.request.machines[route.machine]
   cycle = machine.cycles[route.cycle]
   queue = @queues[route.machine]
   for at in reverse 0..queue.size + 1 {
     start =
-      earliest_start(machine.downtime, free_before(request, machine, queue, at), cycle.run_seconds)
-    ready_at = start + turnaround(cycle, request.trays[tray].needs_test)
-    var added = tray_cost(request, tray, ready_at).plus(Cost { loads: 1 })
+      earliest_start(machine.downtime, free_before(job, machine, queue, at), cycle.run_seconds)
+    ready_at = start + turnaround(cycle, job.request.trays[tray].needs_test)
+    var added = job.tray_cost(tray, ready_at).plus(Cost { loads: 1 })
 
     // Each run behind it is pushed back, up to the first that had a gap to spare.
     var free_at = start + cycle.run_seconds
     for run in queue[at..] {
       if free_at <= run.slot.start or not beats(added, best) { break }
 
-      pushed = timed(request, machine, run.batch, free_at)
+      pushed = timed(job, machine, run.batch, free_at)
       added = added.plus(pushed.cost).minus(run.slot.cost)
       free_at = pushed.end
     }
@@ -133,34 +133,29 @@ fn beats(added: Cost, best: Spot?) -> Bool {
 }
 
 // Returns when the machine is done with the runs before position `at`.
-fn free_before(request: Request, machine: Machine, queue: [Run], at: Size) -> Int {
-  if at == 0 { max(request.now, machine.free_at) } else { queue[at - 1].slot.end }
+fn free_before(job: Job, machine: Machine, queue: [Run], at: Size) -> Int {
+  if at == 0 { max(job.request.now, machine.free_at) } else { queue[at - 1].slot.end }
 }
 
 // Brings the times and costs up to date, after a change at position `from`.
-fn retime(request: Request, machine: Machine, edit queue: [Run], from: Size) {
+fn retime(job: Job, machine: Machine, edit queue: [Run], from: Size) {
   for at in from..queue.size {
-    queue[at].slot =
-      timed(request, machine, queue[at].batch, free_before(request, machine, queue, at))
+    queue[at].slot = timed(job, machine, queue[at].batch, free_before(job, machine, queue, at))
   }
 }
 
-fn timed(request: Request, machine: Machine, batch: Batch, free_at: Int) -> Slot {
+fn timed(job: Job, machine: Machine, batch: Batch, free_at: Int) -> Slot {
   cycle = machine.cycles[batch.cycle]
   start = earliest_start(machine.downtime, free_at, cycle.run_seconds)
-  cost = batch_cost(request, batch, start + turnaround(cycle, batch.needs_test))
+  cost = batch_cost(job, batch, start + turnaround(cycle, batch.needs_test))
   Slot { start, end: start + cycle.run_seconds, cost }
 }
 
-fn batch_cost(request: Request, batch: Batch, ready_at: Int) -> Cost {
+fn batch_cost(job: Job, batch: Batch, ready_at: Int) -> Cost {
   var total = Cost { loads: 1 }
   for place in batch.placements {
-    total = total.plus(tray_cost(request, place.tray_index, ready_at))
+    total = total.plus(job.tray_cost(place.tray_index, ready_at))
   }
 
   total
-}
-
-fn tray_cost(request: Request, tray: Size, ready_at: Int) -> Cost {
-  Cost.of_tray(ready_at, request.trays[tray].deadline, request.policy.margin_seconds)
 }

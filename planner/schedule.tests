@@ -1,13 +1,10 @@
-import ./request { Downtime, Policy, Tray }
-import ./routes { routes_for }
+import ./request { Downtime, Policy, Request, Tray }
 import ./samples { hour, machine, minute, peroxide, steam, tray }
 
 fn inserted_in_order(request: Request) -> Schedule {
-  var schedule = Schedule(request)
-  for index, next in request.trays {
-    schedule.insert(request, index, routes_for(request.machines, next))
-  }
-
+  job = Job(request)
+  var schedule = Schedule(job)
+  for index, routes in job.routes { schedule.insert(job, index, routes) }
   schedule
 }
 
@@ -65,7 +62,7 @@ test "the cost counts what's late, and by how much" {
 test "removing trays drops an empty run, and leaves no trace in the cost" {
   request = Request { now: 0, trays: List.filled_by(6, id => tray(id)), machines: [machine(1)] }
   var schedule = inserted_in_order(request)
-  schedule.remove(request, [0, 1, 2, 3, 4])
+  schedule.remove(Job(request), [0, 1, 2, 3, 4])
   expect schedule.ids() == "[[[5]]]"
   expect schedule.cost() == on_one_machine([tray(5)]).cost()
 }

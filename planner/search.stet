@@ -2,32 +2,27 @@
 // taking a few out and putting them back differently.
 
 import random { Rng }
-import ./request { Request }
-import ./routes { Route, routes_for }
+import ./job { Job }
 import ./schedule { Schedule }
 
-// The request, with each tray's routes.
-type Search { request: read Request, routes: List<List<Route>> }
-
 // Returns a schedule with every tray that some machine can take.
-pub fn best_schedule(request: Request) -> Schedule {
-  search = Search { request, routes: request.trays.map(tray => routes_for(request.machines, tray)) }
+pub fn best_schedule(job: Job) -> Schedule {
   var trays = List<Size>()
-  for tray, routes in search.routes {
+  for tray, routes in job.routes {
     if not routes.is_empty() { trays.push(tray) }
   }
 
-  search.sort_by_deadline(edit trays)
-  var best = Schedule(request)
-  for tray in trays { best.insert(request, tray, search.routes[tray]) }
+  job.sort_by_deadline(edit trays)
+  var best = Schedule(job)
+  for tray in trays { best.insert(job, tray, job.routes[tray]) }
 
   var rng = random.new(0)  // The seed is fixed, so that a request always gets the same plan.
   for _ in 0..rounds_for(trays.size) {
-    trial = search.reshuffled(best, edit rng)
+    trial = reshuffled(job, best, edit rng)
     if trial.cost() < best.cost() { best = trial }
   }
 
-  search.rescue_late_trays(edit best)
+  rescue_late_trays(job, edit best)
   best
 }
 
@@ -36,25 +31,25 @@ fn rounds_for(tray_count: Size) -> Int {
   if tray_count == 0 { 0 } else { min(100 * tray_count, 2_000_000 / tray_count) }
 }
 
-fn Search.reshuffled(self, schedule: Schedule, edit rng: Rng) -> Schedule {
+fn reshuffled(job: Job, schedule: Schedule, edit rng: Rng) -> Schedule {
   var moving = pick_trays(schedule, edit rng), trial = schedule
-  trial.remove(@request, moving)
+  trial.remove(job, moving)
 
   rng.shuffle(edit moving)
   match rng.below(3) {
-    0 => @sort_by_deadline(edit moving)
-    1 => moving.sort_by(tray => -@request.trays[tray].space.width_mm)
+    0 => job.sort_by_deadline(edit moving)
+    1 => moving.sort_by(tray => -job.request.trays[tray].space.width_mm)
     else => {}
   }
 
   // Left to itself, a tray never opens a run of a slower cycle, even one that others could share.
   is_first_forced = rng.below(2) == 0
   for at, tray in moving {
-    routes = @routes[tray]
+    routes = job.routes[tray]
     if at == 0 and is_first_forced {
-      trial.insert(@request, tray, [routes[rng.below(routes.size)]])
+      trial.insert(job, tray, [routes[rng.below(routes.size)]])
     } else {
-      trial.insert(@request, tray, routes)
+      trial.insert(job, tray, routes)
     }
   }
 
@@ -63,13 +58,13 @@ fn Search.reshuffled(self, schedule: Schedule, edit rng: Rng) -> Schedule {
 
 // The rounds are random, and may overlook a tray. This makes sure that none is left late when
 // moving just that one would save it.
-fn Search.rescue_late_trays(self, edit schedule: Schedule) {
+fn rescue_late_trays(job: Job, edit schedule: Schedule) {
   loop {
     late_before = schedule.cost().late_trays
-    for tray in schedule.late_trays(@request) {
+    for tray in schedule.late_trays(job) {
       var trial = schedule
-      trial.remove(@request, [tray])
-      trial.insert(@request, tray, @routes[tray])
+      trial.remove(job, [tray])
+      trial.insert(job, tray, job.routes[tray])
       if trial.cost() < schedule.cost() and trial.cost().late_trays < schedule.cost().late_trays {
         schedule = trial
       }
@@ -95,8 +90,4 @@ fn pick_trays(schedule: Schedule, edit rng: Rng) -> List<Size> {
   }
 
   picked
-}
-
-fn Search.sort_by_deadline(self, edit trays: [Size]) {
-  trays.sort_by(tray => (@request.trays[tray].deadline, @request.trays[tray].id))
 }
