@@ -10,6 +10,9 @@ SPEC.md is a short brief. These are the choices that the department should confi
 3. **Who goes first when not every tray can be on time?** The brief has no priorities, so the planner
    goes for the fewest late trays, and then the least total lateness. A tray that's late anyway can
    therefore be put behind trays that can still be saved.
+4. **May a new, urgent tray take the place of one that was on time?** Assumed no, or a load that had
+   waited could end up late for it. The newcomer is reported late. To override that in an emergency,
+   the caller plans again with no previous plan.
 
 ## Rules that must always hold
 1. **Approved cycle.** A tray goes only into a cycle that's listed for it.
@@ -17,6 +20,7 @@ SPEC.md is a short brief. These are the choices that the department should confi
    of its own on a shelf that suits it.
 3. **Ready means ready.** A ready time includes the whole run, the cooling and any required test.
 4. **Waiting is harmless.** A load never waits for more trays if that would make one of its own late.
+   While staff follow the plan, a tray that was on time stays on time in the next one.
 5. **Machines are really free.** A machine runs one load at a time, and none while it's busy or down.
 6. **No tray is forgotten.** Each tray is in exactly one load, unless no machine can take it, and
    the late list has exactly the trays that won't be ready when they're needed.

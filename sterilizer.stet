@@ -1,6 +1,5 @@
 // Groups instrument trays into sterilizer loads, for a tracking program in C.
 
-import ./planner/job { Job }
 import ./planner/lateness { late_trays }
 import ./planner/plans { Plan, Queue }
 import ./planner/request { Problem, Request }
@@ -8,10 +7,13 @@ import ./planner/search { best_schedule }
 import ./planner/timetable { queue_for }
 
 // Plans a load for every tray that some machine can take. It keeps nothing and doesn't read the
-// clock, so the same request always gets the same plan.
-export fn plan(request: Request) -> Plan fails Problem {
+// clock, so the same arguments always get the same plan.
+//
+// Pass the last plan as `previous`, or an empty one the first time. Trays that were on time in it
+// then come first, so that a load that has been waiting doesn't lose its machine to a newcomer.
+export fn plan(request: Request, previous: Plan = Plan {}) -> Plan fails Problem {
   request.validate()
-  schedule = best_schedule(Job(request))
+  schedule = best_schedule(request, previous)
 
   var queues = List<Queue>()
   for at, machine in request.machines {

@@ -4,6 +4,8 @@ import ./request { Seconds, Time }
 
 // Lower is better. Costs are compared field by field, so each only settles ties in those above it.
 pub data Cost {
+  // The trays that are late, and were on time in the previous plan.
+  broken_promises: Int = 0,
   late_trays: Int = 0,
   late_seconds: i128 = 0,
   // The trays that are late, or have less than the policy's margin to spare.
@@ -16,8 +18,9 @@ pub data Cost {
 pub Cost is Ordered
 
 // The cost of one tray. No field falls as `ready_at` rises, which the search's pruning relies on.
-pub fn Cost.of_tray(ready_at: Int, deadline: Time, margin: Seconds) -> Cost {
+pub fn Cost.of_tray(ready_at: Int, deadline: Time, margin: Seconds, is_promised: Bool) -> Cost {
   Cost {
+    broken_promises: Int(is_promised and ready_at > deadline),
     late_trays: Int(ready_at > deadline),
     late_seconds: max(ready_at - deadline, 0),
     tight_trays: Int(ready_at > deadline - margin),
@@ -27,6 +30,7 @@ pub fn Cost.of_tray(ready_at: Int, deadline: Time, margin: Seconds) -> Cost {
 
 pub fn Cost.plus(self, other: Cost) -> Cost {
   Cost {
+    broken_promises: @broken_promises + other.broken_promises,
     late_trays: @late_trays + other.late_trays,
     late_seconds: @late_seconds + other.late_seconds,
     tight_trays: @tight_trays + other.tight_trays,
@@ -37,6 +41,7 @@ pub fn Cost.plus(self, other: Cost) -> Cost {
 
 pub fn Cost.minus(self, other: Cost) -> Cost {
   Cost {
+    broken_promises: @broken_promises - other.broken_promises,
     late_trays: @late_trays - other.late_trays,
     late_seconds: @late_seconds - other.late_seconds,
     tight_trays: @tight_trays - other.tight_trays,

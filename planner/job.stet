@@ -1,21 +1,26 @@
 // A request, with what the search works out about it once.
 
 import ./cost { Cost }
+import ./plans { Plan }
+import ./previous { promised_trays }
 import ./request { Request }
 import ./routes { Route, routes_for }
 
 pub data Job {
   request: read Request,
-  // For each tray.
+  // These two have an item for each tray.
   routes: List<List<Route>>,
+  is_promised: List<Bool>,
 }
 
-pub fn Job.new(request: Request) -> Job {
-  Job { request, routes: request.trays.map(tray => routes_for(request.machines, tray)) }
+pub fn Job.new(request: Request, previous: Plan = Plan {}) -> Job {
+  routes = request.trays.map(tray => routes_for(request.machines, tray))
+  Job { request, routes, is_promised: promised_trays(request, previous) }
 }
 
 pub fn Job.tray_cost(self, tray: Size, ready_at: Int) -> Cost {
-  Cost.of_tray(ready_at, @request.trays[tray].deadline, @request.policy.margin_seconds)
+  deadline = @request.trays[tray].deadline
+  Cost.of_tray(ready_at, deadline, @request.policy.margin_seconds, @is_promised[tray])
 }
 
 pub fn Job.sort_by_deadline(self, edit trays: [Size]) {

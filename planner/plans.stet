@@ -46,7 +46,7 @@ pub data LateTray { tray_id: Int, tray_index: Size, outlook: Outlook }
 
 pub data Plan {
   // One for each machine, in the request's order.
-  queues: List<Queue>,
+  queues: List<Queue> = [],
   // Every tray that won't be ready by its deadline, in the request's order.
-  late: List<LateTray>,
+  late: List<LateTray> = [],
 }

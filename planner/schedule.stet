@@ -22,6 +22,13 @@ pub fn Schedule.new(job: Job) -> Schedule {
   Schedule { queues: List.filled(job.request.machines.size, List<Run>()) }
 }
 
+// Adds a run after a machine's others.
+pub fn Schedule.append(edit self, job: Job, machine: Size, take batch: Batch) {
+  edit queue = @queues[machine]
+  queue.push(Run { batch })
+  retime(job, job.request.machines[machine], edit queue, queue.size - 1)
+}
+
 pub fn Schedule.cost(self) -> Cost {
   var total = Cost {}
   for queue in @queues {

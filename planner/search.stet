@@ -1,29 +1,45 @@
-// Looks for the schedule with the lowest cost. It inserts the trays by deadline, and then keeps
-// taking a few out and putting them back differently.
+// Looks for the schedule with the lowest cost. It starts from the previous plan, inserts the other
+// trays by deadline, and then keeps taking a few out and putting them back differently.
 
 import random { Rng }
 import ./job { Job }
+import ./plans { Plan }
+import ./previous { surviving_batches }
+import ./request { Request }
 import ./schedule { Schedule }
 
 // Returns a schedule with every tray that some machine can take.
-pub fn best_schedule(job: Job) -> Schedule {
-  var trays = List<Size>()
-  for tray, routes in job.routes {
-    if not routes.is_empty() { trays.push(tray) }
-  }
-
-  job.sort_by_deadline(edit trays)
-  var best = Schedule(job)
-  for tray in trays { best.insert(job, tray, job.routes[tray]) }
+pub fn best_schedule(request: Request, previous: Plan) -> Schedule {
+  job = Job(request, previous)
+  var best = first_schedule(job, previous)
 
   var rng = random.new(0)  // The seed is fixed, so that a request always gets the same plan.
-  for _ in 0..rounds_for(trays.size) {
+  for _ in 0..rounds_for(job.routes.count(routes => not routes.is_empty())) {
     trial = reshuffled(job, best, edit rng)
     if trial.cost() < best.cost() { best = trial }
   }
 
   rescue_late_trays(job, edit best)
   best
+}
+
+fn first_schedule(job: Job, previous: Plan) -> Schedule {
+  var schedule = Schedule(job), is_placed = List.filled(job.request.trays.size, false)
+  for machine, batches in surviving_batches(job.request, previous) {
+    for batch in batches {
+      for place in batch.placements { is_placed[place.tray_index] = true }
+      schedule.append(job, machine, batch)
+    }
+  }
+
+  var others = List<Size>()
+  for tray, routes in job.routes {
+    if not is_placed[tray] and not routes.is_empty() { others.push(tray) }
+  }
+
+  job.sort_by_deadline(edit others)
+  for tray in others { schedule.insert(job, tray, job.routes[tray]) }
+  schedule
 }
 
 // A round takes longer as the backlog grows, so a very large one gets fewer.

@@ -37,7 +37,7 @@ int main(int argc, char **argv) {
   };
 
   clock_t began = clock();
-  sterilizer_PlanOrProblem result = sterilizer_plan(&request);
+  sterilizer_PlanOrProblem result = sterilizer_plan(&request, &no_plan);
   double seconds = (double)(clock() - began) / CLOCKS_PER_SEC;
   if (result.kind != sterilizer_PlanOrProblem_ok) return 1;
 

@@ -43,4 +43,7 @@ static inline sterilizer_Machine peroxide_machine(int64_t id) {
 static const sterilizer_Policy policy = {
   .max_wait_seconds = 2 * HOUR, .margin_seconds = 10 * MINUTE, .full_percent = 80,
 };
+
+// Stands for the previous plan in a first call. Each later call passes what the last one returned.
+static const sterilizer_Plan no_plan = {0};
 #endif

@@ -27,7 +27,7 @@ static void test_a_load_waits_only_while_its_implant_stays_on_time(void) {
   sterilizer_Machine machines[] = {steam_machine(1)};
   sterilizer_Request request = {.trays = LIST(trays), .machines = LIST(machines), .policy = policy};
 
-  sterilizer_PlanOrProblem result = sterilizer_plan(&request);
+  sterilizer_PlanOrProblem result = sterilizer_plan(&request, &no_plan);
   EXPECT(result.kind == sterilizer_PlanOrProblem_ok);
   EXPECT(result.ok.late.size == 0 && result.ok.queues.data[0].loads.size == 1);
 
@@ -38,9 +38,27 @@ static void test_a_load_waits_only_while_its_implant_stays_on_time(void) {
   sterilizer_drop_Plan(&result.ok);
 }
 
+static void test_a_waiting_load_keeps_its_machine_in_the_next_plan(void) {
+  int64_t gravity_only[] = {GRAVITY};
+  sterilizer_Tray trays[] = {sample_tray(7, 3 * HOUR), sample_tray(8, 200 * MINUTE), sample_tray(9, 200 * MINUTE)};
+  trays[1].cycles = trays[2].cycles = (sterilizer_IntList)LIST(gravity_only);
+  sterilizer_Machine machines[] = {steam_machine(1)};
+  sterilizer_Request request = {.trays = {.data = trays, .size = 1}, .machines = LIST(machines), .policy = policy};
+  sterilizer_PlanOrProblem first = sterilizer_plan(&request, &no_plan);
+  EXPECT(first.kind == sterilizer_PlanOrProblem_ok);
+
+  request.now = first.ok.queues.data[0].loads.data[0].starts_at;
+  request.trays.size = 3;
+  sterilizer_PlanOrProblem second = sterilizer_plan(&request, &first.ok);
+  sterilizer_drop_Plan(&first.ok);  // The new plan doesn't point into the old one.
+  EXPECT(second.kind == sterilizer_PlanOrProblem_ok && second.ok.late.size == 2);
+  EXPECT(second.ok.late.data[0].tray_id == 8 && second.ok.late.data[1].tray_id == 9);
+  sterilizer_drop_Plan(&second.ok);
+}
+
 static void test_an_empty_request_has_an_empty_plan(void) {
   sterilizer_Request request = {0};
-  sterilizer_PlanOrProblem result = sterilizer_plan(&request);
+  sterilizer_PlanOrProblem result = sterilizer_plan(&request, &no_plan);
   EXPECT(result.kind == sterilizer_PlanOrProblem_ok && result.ok.queues.size == 0 && result.ok.late.size == 0);
   sterilizer_drop_Plan(&result.ok);
 }
@@ -48,7 +66,7 @@ static void test_an_empty_request_has_an_empty_plan(void) {
 static void test_a_repeated_tray_is_named(void) {
   sterilizer_Tray trays[] = {sample_tray(7, HOUR), sample_tray(7, HOUR)};
   sterilizer_Request request = {.trays = LIST(trays)};
-  sterilizer_PlanOrProblem result = sterilizer_plan(&request);
+  sterilizer_PlanOrProblem result = sterilizer_plan(&request, &no_plan);
   EXPECT(result.kind == sterilizer_PlanOrProblem_failed);
   EXPECT(result.failed.kind == sterilizer_Problem_duplicate_tray && result.failed.duplicate_tray == 7);
 }
@@ -57,7 +75,7 @@ static void test_a_repeated_tray_is_named(void) {
 static bool is_stopped(sterilizer_Tray tray, const char *words) {
   sterilizer_Request request = {.trays = {.data = &tray, .size = 1}};
   sterilizer_Heap heap = {0};
-  sterilizer_TryStatus status = sterilizer_TRY(&heap, sterilizer_plan(&request));
+  sterilizer_TryStatus status = sterilizer_TRY(&heap, sterilizer_plan(&request, &no_plan));
   bool is_expected = status == sterilizer_PANICKED && strstr(sterilizer_stopped(), words);
   sterilizer_free_heap(&heap);
   return is_expected;
@@ -75,6 +93,7 @@ static void test_a_value_out_of_range_stops_only_that_call(void) {
 
 int main(void) {
   test_a_load_waits_only_while_its_implant_stays_on_time();
+  test_a_waiting_load_keeps_its_machine_in_the_next_plan();
   test_an_empty_request_has_an_empty_plan();
   test_a_repeated_tray_is_named();
   test_a_value_out_of_range_stops_only_that_call();

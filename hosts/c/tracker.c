@@ -90,7 +90,7 @@ int main(void) {
   // Outside sterilizer_TRY, a number that's out of range would end the process.
   sterilizer_Heap heap = {0};
   sterilizer_PlanOrProblem result;
-  if (sterilizer_TRY(&heap, result = sterilizer_plan(&request)) != sterilizer_RETURNED) {
+  if (sterilizer_TRY(&heap, result = sterilizer_plan(&request, &no_plan)) != sterilizer_RETURNED) {
     fprintf(stderr, "No plan: %s\n", sterilizer_stopped());
     return 1;  // The call has already freed its heap.
   }
