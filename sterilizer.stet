@@ -3,6 +3,7 @@
 import ./planner/lateness { late_trays }
 import ./planner/plans { Plan, Queue }
 import ./planner/request { Problem, Request }
+import ./planner/rules
 import ./planner/search { best_schedule }
 import ./planner/timetable { queue_for }
 
@@ -12,6 +13,16 @@ import ./planner/timetable { queue_for }
 // Pass the last plan as `previous`, or an empty one the first time. Trays that were on time in it
 // then come first, so that a load that has been waiting doesn't lose its machine to a newcomer.
 export fn plan(request: Request, previous: Plan = Plan {}) -> Plan fails Problem {
+  claim if succeeds { result.queues.size == request.machines.size }
+  claim if succeeds {
+    every at, queue in result.queues {
+      machine = request.machines[at]
+      queue.machine_id == machine.id
+        and rules.take_turns(request, machine, queue.loads)
+        and every load in queue.loads { rules.is_safe(request, machine, load) }
+    }
+  }
+
   request.validate()
   schedule = best_schedule(request, previous)
 

@@ -2,6 +2,7 @@
 
 import ./plans { Placement }
 import ./request { Cycle, Machine, Percent, Shelf, Tray }
+import ./rules
 
 // The trays for one run of a cycle. It holds indexes, so each call has to be given the same trays
 // and machine.
@@ -15,7 +16,26 @@ pub type Batch {
 
 data ShelfUse { width_mm: Int = 0, grams: Int = 0 }
 
+// Whether the batch keeps the rules, and its running totals are true.
+pub spec fn Batch.is_sound(self, machine: Machine, trays: [Tray]) -> Bool {
+  cycle = machine.cycles.get(@cycle) else return false
+  rules.is_approved(trays, cycle, @placements)
+    and rules.is_within_limits(trays, machine, cycle, @placements)
+    and @grams == rules.weight(trays, @placements)
+    and @needs_test == rules.asks_for_test(trays, @placements)
+    and @used.size == machine.shelves.size
+    and (every at, shelf in @used {
+      shelf.width_mm >= 0 and shelf.grams == rules.weight_on(trays, @placements, at)
+    })
+    and (every place in @placements {
+      rules.right_edge(trays, place) <= @used[place.shelf].width_mm
+    })
+}
+
 pub fn Batch.new(machine: Machine, cycle: Size) -> Batch {
+  require cycle < machine.cycles.size
+  claim every trays: List<Tray> { result.is_sound(machine, trays) }
+
   Batch { cycle, used: List.filled(machine.shelves.size, ShelfUse {}) }
 }
 
@@ -60,6 +80,9 @@ pub fn Batch.shelf_for(self, machine: Machine, tray: Tray) -> Size? {
 // Puts `trays[index]` at the end of a shelf's row. Returns false, and changes nothing, if it may
 // not go there.
 pub fn Batch.add(edit self, machine: Machine, trays: [Tray], index: Size, shelf: Size) -> Bool {
+  proved require @is_sound(machine, trays)
+  claim @is_sound(machine, trays)
+
   tray = trays[index]
   if shelf >= machine.shelves.size or not @has_room(machine, tray, shelf) { return false }
 
@@ -74,8 +97,12 @@ pub fn Batch.add(edit self, machine: Machine, trays: [Tray], index: Size, shelf:
 
 // Returns the batch without those trays. The rest stay on their shelves, and close up the gaps.
 pub fn Batch.without(self, machine: Machine, trays: [Tray], leaving: [Size]) -> Batch {
+  claim result.is_sound(machine, trays)
+
   var rest = Batch(machine, @cycle)
   for place in @placements {
+    invariant rest.is_sound(machine, trays)
+
     if leaving.has(place.tray_index) { continue }
     if not rest.add(machine, trays, place.tray_index, place.shelf) { panic("it fitted before") }
   }

@@ -22,6 +22,11 @@ pub fn promised_trays(request: Request, previous: Plan) -> List<Bool> {
 // still allowed there. It goes by ids, since the request's lists may have been reordered, and it
 // packs each tray again, since a tray or a machine may have changed.
 pub fn surviving_batches(request: Request, previous: Plan) -> List<List<Batch>> {
+  claim result.size == request.machines.size
+  claim every at, batches in result {
+    every batch in batches { batch.is_sound(request.machines[at], request.trays) }
+  }
+
   var unplaced = Map<Int, Size>()
   for index, tray in request.trays { unplaced[tray.id] = index }
 

@@ -1,7 +1,70 @@
 // The rules of NOTES.md, as the claims use them. They share no code with the planner, so that one
 // slip can't change both.
 
-import ./request { Cycle, Downtime }
+import ./plans { Load, Placement }
+import ./request { Cycle, Downtime, Machine, Request, Tray }
+
+// Rule 1. Each placement names a real tray, which lists the cycle and can get any test it needs.
+pub spec fn is_approved(trays: [Tray], cycle: Cycle, placements: [Placement]) -> Bool {
+  every place in placements {
+    trays.get(place.tray_index) is some(tray)
+      and tray.id == place.tray_id
+      and tray.cycles.has(cycle.id)
+      and (not tray.needs_test or cycle.test is not :unavailable)
+  }
+}
+
+// Rule 2. The weights are within limits, and each tray is inside its shelf and clear of the others.
+pub spec fn is_within_limits(
+  trays: [Tray],
+  machine: Machine,
+  cycle: Cycle,
+  placements: [Placement],
+) -> Bool {
+  weight(trays, placements) <= cycle.max_grams
+    and (every at, shelf in machine.shelves { weight_on(trays, placements, at) <= shelf.max_grams })
+    and (every place in placements { is_inside_shelf(trays, machine, place) })
+    and (every at, right in placements {
+      every left in placements[..at] {
+        if left.shelf == right.shelf { right_edge(trays, left) <= right.offset_mm }
+      }
+    })
+}
+
+pub spec fn is_inside_shelf(trays: [Tray], machine: Machine, place: Placement) -> Bool {
+  tray = trays.get(place.tray_index) else return false
+  shelf = machine.shelves.get(place.shelf) else return false
+  0 <= place.offset_mm
+    and right_edge(trays, place) <= shelf.space.width_mm
+    and tray.space.depth_mm <= shelf.space.depth_mm
+    and tray.space.height_mm <= shelf.space.height_mm
+    and (tray.level is not :bottom_shelf or place.shelf == 0)
+    and (tray.level is not :top_shelf or place.shelf + 1 == machine.shelves.size)
+}
+
+pub spec fn right_edge(trays: [Tray], place: Placement) -> Int {
+  tray = trays.get(place.tray_index) else return 0
+  place.offset_mm + tray.space.width_mm
+}
+
+pub spec fn weight(trays: [Tray], placements: [Placement]) -> Int {
+  placements.sum(place => grams_of(trays, place))
+}
+
+pub spec fn weight_on(trays: [Tray], placements: [Placement], shelf: Int) -> Int {
+  placements.sum(place => if place.shelf == shelf { grams_of(trays, place) } else { 0 })
+}
+
+pub spec fn grams_of(trays: [Tray], place: Placement) -> Int {
+  tray = trays.get(place.tray_index) else return 0
+  tray.grams
+}
+
+pub spec fn asks_for_test(trays: [Tray], placements: [Placement]) -> Bool {
+  any place in placements {
+    trays.get(place.tray_index) is some(tray) and tray.needs_test
+  }
+}
 
 // Whether a run from `start` to `end` misses all of a machine's downtime.
 pub spec fn avoids(downtime: [Downtime], start: Int, end: Int) -> Bool {
@@ -20,4 +83,53 @@ pub spec fn test_seconds(cycle: Cycle, is_asked_for: Bool) -> Int {
   if cycle.test is :every_load(seconds) { return seconds }
   if is_asked_for and cycle.test is :on_request(seconds) { return seconds }
   0
+}
+
+// Rule 3. The ready time allows for the run, the cooling and any test.
+pub spec fn is_timed_in_full(trays: [Tray], cycle: Cycle, load: Load) -> Bool {
+  is_asked_for = asks_for_test(trays, load.placements)
+  load.ends_at == load.starts_at + cycle.run_seconds
+    and load.ready_at == load.ends_at + cycle.cooling_seconds + test_seconds(cycle, is_asked_for)
+    and load.is_tested == (is_asked_for or cycle.test is :every_load(_))
+}
+
+// Rule 4. A load that starts later than it could has every tray ready by its deadline, with the
+// margin to spare, and keeps none waiting beyond the limit.
+pub spec fn waits_harmlessly(request: Request, load: Load) -> Bool {
+  load.starts_at == load.earliest_start or every place in load.placements {
+    request.trays.get(place.tray_index) is some(tray)
+      and load.ready_at + request.policy.margin_seconds <= tray.deadline
+      and load.starts_at <= tray.waiting_since + request.policy.max_wait_seconds
+  }
+}
+
+// Rules 1 to 4, for one load.
+pub spec fn is_safe(request: Request, machine: Machine, load: Load) -> Bool {
+  cycle = machine.cycles.get(load.cycle_index) else return false
+  cycle.id == load.cycle_id
+    and is_approved(request.trays, cycle, load.placements)
+    and is_within_limits(request.trays, machine, cycle, load.placements)
+    and load.grams == weight(request.trays, load.placements)
+    and is_timed_in_full(request.trays, cycle, load)
+    and waits_harmlessly(request, load)
+}
+
+// Rule 5. A machine's loads follow one another, and only the last may wait.
+pub spec fn take_turns(request: Request, machine: Machine, loads: [Load]) -> Bool {
+  every at, load in loads {
+    takes_turn(machine, free_after(request, machine, loads[..at]), load)
+      and (load.starts_at == load.earliest_start or at == loads.size - 1)
+  }
+}
+
+// The load starts once the machine is free, and misses its downtime. `earliest_start` is truly the
+// first chance, so no wait can hide from rule 4.
+pub spec fn takes_turn(machine: Machine, free_at: Int, load: Load) -> Bool {
+  is_first_chance(machine.downtime, free_at, load.ends_at - load.starts_at, load.earliest_start)
+    and load.starts_at >= load.earliest_start
+    and avoids(machine.downtime, load.starts_at, load.ends_at)
+}
+
+pub spec fn free_after(request: Request, machine: Machine, loads: [Load]) -> Int {
+  if loads.last() is some(load) { load.ends_at } else { max(request.now, machine.free_at) }
 }

@@ -3,7 +3,7 @@
 import ./cost { Cost }
 import ./job { Job }
 import ./packing { Batch }
-import ./request { Machine }
+import ./request { Machine, Request }
 import ./routes { Route }
 import ./timing { earliest_start, turnaround }
 
@@ -18,12 +18,27 @@ pub type Schedule { pub readonly queues: List<List<Run>> }
 // A place for a tray: in the run at position `at`, or else in a new run before that one.
 data Spot { route: Route, at: Size, is_new_run: Bool, added: Cost }
 
+// Whether every run keeps the rules. Each change to a schedule is proved to leave this true, so the
+// search can try whatever it likes.
+pub spec fn Schedule.is_sound(self, request: Request) -> Bool {
+  @queues.size == request.machines.size and every at, queue in @queues {
+    every run in queue { run.batch.is_sound(request.machines[at], request.trays) }
+  }
+}
+
 pub fn Schedule.new(job: Job) -> Schedule {
+  claim result.is_sound(job.request)
+
   Schedule { queues: List.filled(job.request.machines.size, List<Run>()) }
 }
 
 // Adds a run after a machine's others.
 pub fn Schedule.append(edit self, job: Job, machine: Size, take batch: Batch) {
+  require machine < job.request.machines.size
+  proved require @is_sound(job.request)
+  proved require batch.is_sound(job.request.machines[machine], job.request.trays)
+  claim @is_sound(job.request)
+
   edit queue = @queues[machine]
   queue.push(Run { batch })
   retime(job, job.request.machines[machine], edit queue, queue.size - 1)
@@ -55,6 +70,9 @@ pub fn Schedule.late_trays(self, job: Job) -> List<Size> {
 
 // Puts a tray where it adds the least cost. `routes` has to be some of the tray's own.
 pub fn Schedule.insert(edit self, job: Job, tray: Size, routes: [Route]) {
+  proved require @is_sound(job.request)
+  claim @is_sound(job.request)
+
   // Joining a run is usually cheapest, so trying that first rules out most new runs at a glance.
   var best: Spot? = none
   for route in routes { @try_joining(job, tray, route, edit best) }
@@ -76,7 +94,12 @@ pub fn Schedule.insert(edit self, job: Job, tray: Size, routes: [Route]) {
 
 // Takes trays out of their runs, and drops any run that's left empty.
 pub fn Schedule.remove(edit self, job: Job, leaving: [Size]) {
+  proved require @is_sound(job.request)
+  claim @is_sound(job.request)
+
   for at, machine in job.request.machines {
+    invariant @is_sound(job.request)
+
     edit queue = @queues[at]
     first = queue.find_where(run => run.holds_any(leaving)) else continue
     for edit run in queue {
@@ -146,6 +169,9 @@ fn free_before(job: Job, machine: Machine, queue: [Run], at: Size) -> Int {
 
 // Brings the times and costs up to date, after a change at position `from`.
 fn retime(job: Job, machine: Machine, edit queue: [Run], from: Size) {
+  claim queue.size == old queue.size
+  claim every at, run in queue { identical(run.batch, (old queue)[at].batch) }
+
   for at in from..queue.size {
     queue[at].slot = timed(job, machine, queue[at].batch, free_before(job, machine, queue, at))
   }

@@ -10,6 +10,8 @@ import ./schedule { Schedule }
 
 // Returns a schedule with every tray that some machine can take.
 pub fn best_schedule(request: Request, previous: Plan) -> Schedule {
+  claim result.is_sound(request)
+
   job = Job(request, previous)
   var best = first_schedule(job, previous)
 
@@ -24,6 +26,8 @@ pub fn best_schedule(request: Request, previous: Plan) -> Schedule {
 }
 
 fn first_schedule(job: Job, previous: Plan) -> Schedule {
+  claim result.is_sound(job.request)
+
   var schedule = Schedule(job), is_placed = List.filled(job.request.trays.size, false)
   for machine, batches in surviving_batches(job.request, previous) {
     for batch in batches {
@@ -48,6 +52,9 @@ fn rounds_for(tray_count: Size) -> Int {
 }
 
 fn reshuffled(job: Job, schedule: Schedule, edit rng: Rng) -> Schedule {
+  proved require schedule.is_sound(job.request)
+  claim result.is_sound(job.request)
+
   var moving = pick_trays(schedule, edit rng), trial = schedule
   trial.remove(job, moving)
 
@@ -75,6 +82,9 @@ fn reshuffled(job: Job, schedule: Schedule, edit rng: Rng) -> Schedule {
 // The rounds are random, and may overlook a tray. This makes sure that none is left late when
 // moving just that one would save it.
 fn rescue_late_trays(job: Job, edit schedule: Schedule) {
+  proved require schedule.is_sound(job.request)
+  claim schedule.is_sound(job.request)
+
   loop {
     late_before = schedule.cost().late_trays
     for tray in schedule.late_trays(job) {

@@ -1,33 +1,53 @@
 // Turns a machine's runs into the loads that the caller sees. Every time is worked out afresh, so
 // none rests on the search's bookkeeping.
 
+import ./packing { Batch }
 import ./plans { Load, Queue }
 import ./request { Machine, Request }
+import ./rules
 import ./schedule { Run }
 import ./timing { earliest_start, turnaround }
 import ./waiting { choose_start }
 
 pub fn queue_for(request: Request, machine: Machine, runs: [Run]) -> Queue {
+  proved require every run in runs { run.batch.is_sound(machine, request.trays) }
+  claim result.machine_id == machine.id
+  claim every load in result.loads { rules.is_safe(request, machine, load) }
+  claim rules.take_turns(request, machine, result.loads)
+
   var loads = List<Load>(), free_at: Int = max(request.now, machine.free_at)
   for at, run in runs {
-    batch = run.batch
-    cycle = machine.cycles[batch.cycle]
-    earliest = earliest_start(machine.downtime, free_at, cycle.run_seconds)
-    start = choose_start(request, machine, batch, earliest, is_last: at == runs.size - 1)
-    free_at = start.time + cycle.run_seconds
-    loads.push(Load {
-      cycle_id: cycle.id,
-      cycle_index: batch.cycle,
-      placements: batch.placements,
-      grams: batch.grams,
-      is_tested: batch.needs_test or cycle.test is :every_load(_),
-      earliest_start: earliest,
-      starts_at: start.time,
-      start_reason: start.reason,
-      ends_at: free_at,
-      ready_at: start.time + turnaround(cycle, batch.needs_test),
-    })
+    invariant loads.size == at and free_at == rules.free_after(request, machine, loads)
+    invariant rules.take_turns(request, machine, loads)
+    invariant at == runs.size or every load in loads { load.starts_at == load.earliest_start }
+
+    load = load_for(request, machine, run.batch, free_at, is_last: at == runs.size - 1)
+    free_at = load.ends_at
+    loads.push(load)
   }
 
   Queue { machine_id: machine.id, loads }
+}
+
+fn load_for(request: Request, machine: Machine, batch: Batch, free_at: Int, is_last: Bool) -> Load {
+  proved require batch.is_sound(machine, request.trays)
+  claim rules.is_safe(request, machine, result)
+  claim rules.takes_turn(machine, free_at, result)
+  claim is_last or result.starts_at == result.earliest_start
+
+  cycle = machine.cycles[batch.cycle]
+  earliest = earliest_start(machine.downtime, free_at, cycle.run_seconds)
+  start = choose_start(request, machine, batch, earliest, is_last)
+  Load {
+    cycle_id: cycle.id,
+    cycle_index: batch.cycle,
+    placements: batch.placements,
+    grams: batch.grams,
+    is_tested: batch.needs_test or cycle.test is :every_load(_),
+    earliest_start: earliest,
+    starts_at: start.time,
+    start_reason: start.reason,
+    ends_at: start.time + cycle.run_seconds,
+    ready_at: start.time + turnaround(cycle, batch.needs_test),
+  }
 }

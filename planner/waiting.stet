@@ -30,6 +30,19 @@ pub fn choose_start(
 
 // Returns the first of the limits on a wait, which may already have passed.
 fn latest_start(request: Request, machine: Machine, batch: Batch, earliest: Int) -> Start {
+  spec timed = machine.cycles[batch.cycle]
+  spec spare = request.policy.margin_seconds
+
+  claim every place in batch.placements {
+    tray = request.trays[place.tray_index]
+    result.time + turnaround(timed, batch.needs_test) + spare <= tray.deadline
+      and result.time <= tray.waiting_since + request.policy.max_wait_seconds
+  }
+
+  claim every period in machine.downtime {
+    period.until <= earliest or result.time + timed.run_seconds + spare <= period.from
+  }
+
   cycle = machine.cycles[batch.cycle]
   lead = turnaround(cycle, batch.needs_test) + request.policy.margin_seconds
 
