@@ -23,6 +23,9 @@ export fn plan(request: Request, previous: Plan = Plan {}) -> Plan fails Problem
     }
   }
 
+  claim if succeeds { rules.places_every_tray(request, result.queues) }
+  claim if succeeds { rules.reports_lateness(request, result.queues, result.late) }
+
   request.validate()
   schedule = best_schedule(request, previous)
 

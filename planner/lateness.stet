@@ -1,26 +1,103 @@
-// Finds the trays that a plan won't have ready in time.
+// Finds the trays that a plan won't have ready in time. It reads the finished loads, and panics if
+// the search has lost a tray or placed one twice.
 
-import ./plans { LateTray, Outlook, Queue }
+import ./plans { LateTray, Load, Outlook, Queue }
 import ./request { Request }
-import ./routes { obstacle_for }
+import ./routes { obstacle_for, routes_for }
+import ./rules
 
 pub fn late_trays(request: Request, queues: [Queue]) -> List<LateTray> {
-  var ready: List<Int?> = List.filled(request.trays.size, none)
-  for queue in queues {
-    for load in queue.loads {
-      for place in load.placements { ready[place.tray_index] = load.ready_at }
-    }
-  }
+  claim rules.places_every_tray(request, queues)
+  claim rules.reports_lateness(request, queues, result)
 
+  ready = ready_times(queues, request.trays.size)
   var late = List<LateTray>()
   for tray_index, tray in request.trays {
+    invariant every entry in late {
+      entry.tray_index < tray_index
+        and entry.tray_id == request.trays[entry.tray_index].id
+        and match entry.outlook {
+          :ready_at(time) => ready[entry.tray_index] == time
+          :unplanned(_) => ready[entry.tray_index] is none
+        }
+    }
+
+    invariant every at in 1..late.size { late[at - 1].tray_index < late[at].tray_index }
+    invariant every at in 0..tray_index {
+      match ready[at] {
+        some(time) => rules.is_listed(late, at) == (time > request.trays[at].deadline)
+        none =>
+          rules.is_listed(late, at) and rules.fits_nowhere(request.machines, request.trays[at])
+      }
+    }
+
     outlook: Outlook = match ready[tray_index] {
       some(time) => if time <= tray.deadline { continue } else { :ready_at(time) }
-      none => :unplanned(obstacle_for(request.machines, tray))
+      none => {
+        if not routes_for(request.machines, tray).is_empty() { panic("the search lost a tray") }
+        :unplanned(obstacle_for(request.machines, tray))
+      }
     }
 
     late.push(LateTray { tray_id: tray.id, tray_index, outlook })
   }
 
   late
+}
+
+// Returns when each tray is ready, or none for one that's in no load.
+fn ready_times(queues: [Queue], tray_count: Size) -> List<Int?> {
+  claim result.size == tray_count
+  claim every tray, time in result { rules.times_placed(queues, tray) == Int(time is not none) }
+  claim every queue in queues {
+    every load in queue.loads { is_noted(result, load) }
+  }
+
+  var ready: List<Int?> = List.filled(tray_count, none)
+  for at, queue in queues {
+    invariant every tray, time in ready {
+      rules.times_placed(queues[..at], tray) == Int(time is not none)
+    }
+
+    invariant every done in queues[..at] {
+      every load in done.loads { is_noted(ready, load) }
+    }
+
+    spec before = ready
+    for next, load in queue.loads {
+      invariant ready.size == before.size
+      invariant every tray, time in ready {
+        Int(time is not none)
+            == Int(before[tray] is not none) + rules.times_in(queue.loads[..next], tray)
+          and (before[tray] is none or time == before[tray])
+      }
+
+      invariant every done in queue.loads[..next] { is_noted(ready, done) }
+
+      note(edit ready, load)
+    }
+  }
+
+  ready
+}
+
+fn note(edit ready: [Int?], load: Load) {
+  claim is_noted(ready, load)
+  claim every tray, time in ready {
+    Int(time is not none)
+        == Int((old ready)[tray] is not none)
+          + load.placements.count(place => place.tray_index == tray)
+      and ((old ready)[tray] is none or time == (old ready)[tray])
+  }
+
+  for place in load.placements {
+    if ready[place.tray_index] is not none { panic("the search placed a tray twice") }
+    ready[place.tray_index] = load.ready_at
+  }
+}
+
+spec fn is_noted(ready: [Int?], load: Load) -> Bool {
+  every place in load.placements {
+    place.tray_index < ready.size and ready[place.tray_index] == load.ready_at
+  }
 }

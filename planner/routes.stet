@@ -3,11 +3,14 @@
 import ./packing { Batch, accepts }
 import ./plans { Obstacle }
 import ./request { Machine, Tray }
+import ./rules
 
 // The index of a machine, and of one of its cycles.
 pub data Route { machine: Size, cycle: Size }
 
 pub fn routes_for(machines: [Machine], tray: Tray) -> List<Route> {
+  claim if result.is_empty() { rules.fits_nowhere(machines, tray) }
+
   var found = List<Route>()
   for at, machine in machines {
     for cycle in 0..machine.cycles.size {

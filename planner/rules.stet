@@ -1,7 +1,7 @@
 // The rules of NOTES.md, as the claims use them. They share no code with the planner, so that one
 // slip can't change both.
 
-import ./plans { Load, Placement }
+import ./plans { LateTray, Load, Placement, Queue }
 import ./request { Cycle, Downtime, Machine, Request, Tray }
 
 // Rule 1. Each placement names a real tray, which lists the cycle and can get any test it needs.
@@ -132,4 +132,70 @@ pub spec fn takes_turn(machine: Machine, free_at: Int, load: Load) -> Bool {
 
 pub spec fn free_after(request: Request, machine: Machine, loads: [Load]) -> Int {
   if loads.last() is some(load) { load.ends_at } else { max(request.now, machine.free_at) }
+}
+
+// Rule 6. Each tray is in exactly one load, unless no machine could take it even alone.
+pub spec fn places_every_tray(request: Request, queues: [Queue]) -> Bool {
+  every at, tray in request.trays {
+    times_placed(queues, at) == 1
+      or (times_placed(queues, at) == 0 and fits_nowhere(request.machines, tray))
+  }
+}
+
+// Rule 6. A tray in no load is on the late list as unplanned. A tray in a load is on it just if the
+// load is ready after its deadline, and then with that time.
+pub spec fn reports_lateness(request: Request, queues: [Queue], late: [LateTray]) -> Bool {
+  (every entry in late {
+    request.trays.get(entry.tray_index) is some(tray)
+      and tray.id == entry.tray_id
+      and (entry.outlook is :unplanned(_)) == (times_placed(queues, entry.tray_index) == 0)
+  })
+    and (every at in 1..late.size { late[at - 1].tray_index < late[at].tray_index })
+    and (every at in 0..request.trays.size { times_placed(queues, at) > 0 or is_listed(late, at) })
+    and every queue in queues {
+      every load in queue.loads {
+        every place in load.placements {
+          is_reported(request, late, place.tray_index, load.ready_at)
+        }
+      }
+    }
+}
+
+pub spec fn is_reported(request: Request, late: [LateTray], index: Int, ready_at: Int) -> Bool {
+  tray = request.trays.get(index) else return false
+  is_listed(late, index) == (ready_at > tray.deadline) and every entry in late {
+    if entry.tray_index == index { entry.outlook is :ready_at(time) and time == ready_at }
+  }
+}
+
+pub spec fn is_listed(late: [LateTray], index: Int) -> Bool {
+  any entry in late { entry.tray_index == index }
+}
+
+pub spec fn times_placed(queues: [Queue], index: Int) -> Int {
+  queues.sum(queue => times_in(queue.loads, index))
+}
+
+pub spec fn times_in(loads: [Load], index: Int) -> Int {
+  loads.sum(load => load.placements.count(place => place.tray_index == index))
+}
+
+pub spec fn fits_nowhere(machines: [Machine], tray: Tray) -> Bool {
+  every machine in machines {
+    every cycle in machine.cycles {
+      every shelf in 0..machine.shelves.size { not fits_alone(machine, cycle, shelf, tray) }
+    }
+  }
+}
+
+pub spec fn fits_alone(machine: Machine, cycle: Cycle, at: Int, tray: Tray) -> Bool {
+  shelf = machine.shelves.get(at) else return false
+  tray.cycles.has(cycle.id)
+    and (not tray.needs_test or cycle.test is not :unavailable)
+    and tray.grams <= min(cycle.max_grams, shelf.max_grams)
+    and tray.space.width_mm <= shelf.space.width_mm
+    and tray.space.depth_mm <= shelf.space.depth_mm
+    and tray.space.height_mm <= shelf.space.height_mm
+    and (tray.level is not :bottom_shelf or at == 0)
+    and (tray.level is not :top_shelf or at + 1 == machine.shelves.size)
 }
