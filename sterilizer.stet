@@ -13,6 +13,7 @@ import ./planner/timetable { queue_for }
 // Pass the last plan as `previous`, or an empty one the first time. Trays that were on time in it
 // then come first, so that a load that has been waiting doesn't lose its machine to a newcomer.
 export fn plan(request: Request, previous: Plan = Plan {}) -> Plan fails Problem {
+  claim succeeds == rules.is_well_formed(request)
   claim if succeeds { result.queues.size == request.machines.size }
   claim if succeeds {
     every at, queue in result.queues {

@@ -1,5 +1,7 @@
 // What the tracking program passes in.
 
+import ./rules
+
 // The last second of the year 9999. A time in milliseconds is beyond it, and so is refused.
 export const end_of_time = 253_402_300_799
 
@@ -91,6 +93,8 @@ pub type Problem =
 
 // Refuses a request whose plan would be ambiguous, or could start a load without one of its trays.
 pub fn Request.validate(self) fails Problem {
+  claim succeeds == rules.is_well_formed(self)
+
   if repeated(@trays.map(tray => tray.id)) is some(id) { fail :duplicate_tray(id) }
   if repeated(@machines.map(machine => machine.id)) is some(id) { fail :duplicate_machine(id) }
 
@@ -106,8 +110,12 @@ pub fn Request.validate(self) fails Problem {
 }
 
 fn repeated(ids: [Int]) -> Int? {
+  claim (result is none) == rules.are_distinct(ids)
+
   var seen = Set<Int>()
-  for id in ids {
+  for at, id in ids {
+    invariant every other: Int { seen.has(other) == ids[..at].has(other) }
+
     if seen.has(id) { return id }
     seen.add(id)
   }

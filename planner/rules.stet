@@ -4,6 +4,18 @@
 import ./plans { LateTray, Load, Placement, Queue }
 import ./request { Cycle, Downtime, Machine, Request, Tray }
 
+// The requests that have to get a plan.
+pub spec fn is_well_formed(request: Request) -> Bool {
+  are_distinct(request.trays.map(tray => tray.id))
+    and are_distinct(request.machines.map(machine => machine.id))
+    and (every tray in request.trays { tray.waiting_since <= request.now })
+    and every machine in request.machines { are_distinct(machine.cycles.map(cycle => cycle.id)) }
+}
+
+pub spec fn are_distinct(ids: [Int]) -> Bool {
+  every at, id in ids { not ids[..at].has(id) }
+}
+
 // Rule 1. Each placement names a real tray, which lists the cycle and can get any test it needs.
 pub spec fn is_approved(trays: [Tray], cycle: Cycle, placements: [Placement]) -> Bool {
   every place in placements {
