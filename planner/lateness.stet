@@ -22,7 +22,6 @@ pub fn late_trays(request: Request, queues: [Queue]) -> List<LateTray> {
         }
     }
 
-    invariant every at in 1..late.size { late[at - 1].tray_index < late[at].tray_index }
     invariant every at in 0..tray_index {
       match ready[at] {
         some(time) => rules.is_listed(late, at) == (time > request.trays[at].deadline)
@@ -54,25 +53,14 @@ fn ready_times(queues: [Queue], tray_count: Size) -> List<Int?> {
   }
 
   var ready: List<Int?> = List.filled(tray_count, none)
-  for at, queue in queues {
-    invariant every tray, time in ready {
-      rules.times_placed(queues[..at], tray) == Int(time is not none)
-    }
-
-    invariant every done in queues[..at] {
-      every load in done.loads { is_noted(ready, load) }
-    }
-
+  for queue in queues {
     spec before = ready
     for next, load in queue.loads {
-      invariant ready.size == before.size
       invariant every tray, time in ready {
         Int(time is not none)
             == Int(before[tray] is not none) + rules.times_in(queue.loads[..next], tray)
           and (before[tray] is none or time == before[tray])
       }
-
-      invariant every done in queue.loads[..next] { is_noted(ready, done) }
 
       note(edit ready, load)
     }

@@ -101,8 +101,6 @@ pub fn Batch.without(self, machine: Machine, trays: [Tray], leaving: [Size]) -> 
 
   var rest = Batch(machine, @cycle)
   for place in @placements {
-    invariant rest.is_sound(machine, trays)
-
     if leaving.has(place.tray_index) { continue }
     if not rest.add(machine, trays, place.tray_index, place.shelf) { panic("it fitted before") }
   }

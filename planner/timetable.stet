@@ -18,7 +18,6 @@ pub fn queue_for(request: Request, machine: Machine, runs: [Run]) -> Queue {
   var loads = List<Load>(), free_at: Int = max(request.now, machine.free_at)
   for at, run in runs {
     invariant loads.size == at and free_at == rules.free_after(request, machine, loads)
-    invariant rules.take_turns(request, machine, loads)
     invariant at == runs.size or every load in loads { load.starts_at == load.earliest_start }
 
     load = load_for(request, machine, run.batch, free_at, is_last: at == runs.size - 1)

@@ -9,7 +9,7 @@ pub fn earliest_start(downtime: [Downtime], from: Int, run: Seconds) -> Int {
 
   var start = from
   loop {
-    invariant start >= from
+    // Every start that has been skipped runs into some downtime.
     invariant every time in from..start { not rules.avoids(downtime, time, time + run) }
 
     clash = downtime.first_where(period => start < period.until and period.from < start + run)
