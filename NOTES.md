@@ -24,3 +24,15 @@ SPEC.md is a short brief. These are the choices that the department should confi
 5. **Machines are really free.** A machine runs one load at a time, and none while it's busy or down.
 6. **No tray is forgotten.** Each tray is in exactly one load, unless no machine can take it, and
    the late list has exactly the trays that won't be ready when they're needed.
+
+## Other rules
+- A load is full at `full_percent` of the machine's total shelf width, or of the weight that the
+  cycle and the shelves allow, whichever comes first.
+- A load doesn't wait past a downtime that it could finish before. It stops waiting a margin early.
+- The wait limit only ends a wait. A tray may queue for longer behind other loads, or to share a
+  load on a busy machine while another is idle, if that saves a load and it keeps its margin.
+- A tray that needs a test never goes into a cycle whose test is `unavailable`.
+- A tray that's ready exactly at its deadline is on time.
+- On a machine with one shelf, that shelf is both the top and the bottom.
+- A load that hasn't started may be regrouped by the next plan, when that gives a better one.
+- Whatever in the previous plan no longer matches the request is planned again, with no error.

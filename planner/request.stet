@@ -67,7 +67,7 @@ pub data Machine {
 
 // When a partly full load may wait for more trays. With all zeros, none does.
 pub data Policy {
-  // No tray is kept waiting for company longer than this after its `waiting_since`.
+  // A load stops waiting once one of its trays is this long past its `waiting_since`.
   max_wait_seconds: Seconds = 0,
   // A wait ends this long before the last safe moment, which leaves staff time to start the
   // machine.

@@ -106,7 +106,7 @@ pub spec fn is_timed_in_full(trays: [Tray], cycle: Cycle, load: Load) -> Bool {
 }
 
 // Rule 4. A load that starts later than it could has every tray ready by its deadline, with the
-// margin to spare, and keeps none waiting beyond the limit.
+// margin to spare, and starts within the wait limit.
 pub spec fn waits_harmlessly(request: Request, load: Load) -> Bool {
   load.starts_at == load.earliest_start or every place in load.placements {
     request.trays.get(place.tray_index) is some(tray)
