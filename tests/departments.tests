@@ -1,8 +1,9 @@
 // Random departments. Sizes and times are round numbers, so that ties and exact fits are common.
 
 import random { Rng }
+import ../planner/plans { Plan }
 import ../planner/request {
-  Cycle, Downtime, Level, Machine, Policy, Request, Shelf, Space, Test, Tray,
+  Cycle, Downtime, Level, Machine, Policy, Request, Shelf, Space, Test, Time, Tray,
 }
 
 pub const quarter_hour = 900
@@ -21,7 +22,13 @@ pub fn random_request(edit rng: Rng, tray_count: Int, machine_count: Int) -> Req
   Request { now, trays, machines, policy }
 }
 
-pub fn random_tray(edit rng: Rng, id: Int) -> Tray {
+// A tray that has just been packed, and is due within four hours.
+pub fn random_newcomer(edit rng: Rng, id: Int, packed_at: Time) -> Tray {
+  deadline = packed_at + quarter_hour * rng.between(2, 16)
+  Tray { ..random_tray(edit rng, id), waiting_since: packed_at, deadline }
+}
+
+fn random_tray(edit rng: Rng, id: Int) -> Tray {
   Tray {
     id,
     cycles: rng.sample([11, 12, 13], rng.between(1, 2)),
@@ -74,4 +81,23 @@ fn random_shelf(edit rng: Rng) -> Shelf {
 fn random_downtime(edit rng: Rng) -> Downtime {
   from = now + quarter_hour * rng.between(-4, 24)
   Downtime { from, until: from + quarter_hour * rng.between(1, 4) }
+}
+
+// Does as staff would, and starts each load at its time.
+pub fn follow(planned: Plan, edit request: Request, until: Time) {
+  for at, queue in planned.queues {
+    for load in queue.loads.filter(load => load.starts_at < until) {
+      request.machines[at].free_at = load.ends_at
+      request.trays.retain(one => not load.placements.any(place => place.tray_id == one.id))
+    }
+  }
+
+  request.now = until
+}
+
+// A tracker may list things in another order each time, so only ids carry over between plans.
+pub fn reorder(edit rng: Rng, edit request: Request) {
+  rng.shuffle(edit request.trays)
+  rng.shuffle(edit request.machines)
+  for edit machine in request.machines { rng.shuffle(edit machine.cycles) }
 }

@@ -1,11 +1,11 @@
 // The tracker asks again whenever something changes, and passes its last plan.
 
-import random
-import ../planner/plans { Plan }
-import ../planner/request { Machine, Policy, Request, Time, Tray }
-import ../planner/samples { hour, machine, minute, peroxide, tray }
+import random { Rng }
+import ../planner/plans { Load, Placement, Plan, Queue }
+import ../planner/request { Machine, Millimeters, Policy, Request, Tray }
+import ../planner/samples { hour, machine, minute, peroxide, shelf, space, tray }
 import ../sterilizer { plan }
-import ./departments { quarter_hour, random_request, random_tray }
+import ./departments { follow, quarter_hour, random_newcomer, random_request, reorder }
 import ./inspector { inspect }
 
 fn late_ids(planned: Plan) -> List<Int> { planned.late.map(late => late.tray_id) }
@@ -52,32 +52,90 @@ test "another department's plan, even with its loads doubled, does no harm" (see
   inspect(request, plan(request, other))
 }
 
+// Each shelf's trays fill it to the millimeter, so the search is unlikely to find this load again,
+// and there's no time for a second one.
+test "a load that only just fits is kept as it was packed" {
+  rows: List<List<Millimeters>> = [
+    [101, 212, 287],
+    [113, 190, 297],
+    [127, 232, 241],
+    [139, 152, 309],
+    [163, 171, 266],
+    [107, 181, 312],
+  ]
+
+  var trays = List<Tray>(), placements = List<Placement>()
+  for column in 0..3 {
+    for on, row in rows {
+      tray_index = trays.size
+      tray_id = 100 + tray_index
+      trays.push(Tray { ..tray(tray_id, 90 * minute), grams: 1_000, space: space(row[column]) })
+      offset_mm = row[..column].sum(width => Int(width))
+      placements.push(Placement { tray_id, tray_index, shelf: on, offset_mm })
+    }
+  }
+
+  tall = Machine { ..machine(1), shelves: List.filled(rows.size, shelf) }
+  request = Request { now: 0, trays, machines: [tall] }
+  load = Load { ..plan(request).queues[0].loads[0], placements, grams: 18_000 }
+  packed = Plan { queues: [Queue { machine_id: 1, loads: [load] }] }
+  inspect(request, packed)
+  expect plan(request, packed) == packed
+}
+
+test "a load that's started as late as its margin allows is still on time" {
+  policy = Policy { max_wait_seconds: 4 * hour, margin_seconds: 10 * minute, full_percent: 100 }
+  morning = Request { now: 0, trays: [tray(1, 3 * hour)], machines: [machine(1)], policy }
+  first = plan(morning)
+  now = first.queues[0].loads[0].starts_at + 10 * minute
+  newcomers = [2, 3].map(id => tray(id, now + hour, [peroxide.id]))
+  expect late_ids(plan(Request { ..morning, now, trays: newcomers + morning.trays }, first))
+    == [2, 3]
+}
+
+test "a tray that was on time isn't made even a second late for newcomers" {
+  morning = Request { now: 0, trays: [tray(1, 2 * hour - 1)], machines: [machine(1)] }
+  newcomers = [2, 3].map(id => tray(id, hour, [peroxide.id]))
+  expect late_ids(plan(Request { ..morning, trays: newcomers + morning.trays }, plan(morning)))
+    == [2, 3]
+}
+
+test "when a machine breaks down, the trays that were on time still come before newcomers" {
+  morning = Request { now: 0, trays: [tray(1, 90 * minute)], machines: [machine(1)] }
+  newcomers = [2, 3].map(id => tray(id, hour, [peroxide.id]))
+  later = Request { now: 0, trays: newcomers + morning.trays, machines: [machine(2)] }
+  expect late_ids(plan(later, plan(morning))) == [2, 3]
+}
+
 test "over a shift, no tray that was on time becomes late" (seed: u32) {
   set_time_limit(120s)
-  var rng = random.new(seed), request = random_request(edit rng, 5, 2)
+  var rng = random.new(seed)
+  work_shift(edit rng, plan_count: 16, fewest_new: 1, most_new: 1)
+}
+
+// Here the machines fall behind, so a plan that's made afresh often has other trays late.
+test "over a long, busy shift, no tray that was on time becomes late" {
+  set_time_limit(120s)
+  var rng = random.new(each(0..20))
+  (fewest_new, most_new) = each((0, 3), (3, 6))
+  work_shift(edit rng, 25, fewest_new, most_new)
+}
+
+fn work_shift(edit rng: Rng, plan_count: Int, fewest_new: Int, most_new: Int) {
+  var request = random_request(edit rng, 5, 2), next_id = 0
   var planned = Plan {}, on_time = Set<Int>()
-  for id in 0..16 {
+  for _ in 0..plan_count {
     planned = plan(request, planned)
     inspect(request, planned)
     expect not planned.late.any(late => on_time.has(late.tray_id))
     on_time.extend(request.trays.map(one => one.id).filter(one => not late_ids(planned).has(one)))
 
     follow(planned, edit request, until: request.now + quarter_hour * rng.between(1, 3))
-    deadline = request.now + quarter_hour * rng.between(2, 16)
-    request.trays.push(Tray { ..random_tray(edit rng, id), waiting_since: request.now, deadline })
-    rng.shuffle(edit request.trays)
-    rng.shuffle(edit request.machines)
-  }
-}
-
-// Does as staff would, and starts each load at its time.
-fn follow(planned: Plan, edit request: Request, until: Time) {
-  for at, queue in planned.queues {
-    for load in queue.loads.filter(load => load.starts_at < until) {
-      request.machines[at].free_at = load.ends_at
-      request.trays.retain(one => not load.placements.any(place => place.tray_id == one.id))
+    for _ in 0..rng.between(fewest_new, most_new) {
+      request.trays.push(random_newcomer(edit rng, next_id, request.now))
+      next_id += 1
     }
-  }
 
-  request.now = until
+    reorder(edit rng, edit request)
+  }
 }
