@@ -8,15 +8,21 @@ import ./previous { surviving_batches }
 import ./request { Request }
 import ./schedule { Schedule }
 
-// Returns a schedule with every tray that some machine can take.
-pub fn best_schedule(request: Request, previous: Plan) -> Schedule {
+// Returns a schedule with every tray that some machine can take. No rule depends on the rounds,
+// which only make it better, so tests lower `max_rounds` to see what holds without their luck.
+pub fn best_schedule(
+  request: Request,
+  previous: Plan,
+  max_rounds: Int = Int.max_value(),
+) -> Schedule {
   claim result.is_sound(request)
 
   job = Job(request, previous)
   var best = first_schedule(job, previous)
 
+  rounds = rounds_for(job.routes.count(routes => not routes.is_empty()))
   var rng = random.new(0)  // The seed is fixed, so that a request always gets the same plan.
-  for _ in 0..rounds_for(job.routes.count(routes => not routes.is_empty())) {
+  for _ in 0..min(rounds, max_rounds) {
     trial = reshuffled(job, best, edit rng)
     if trial.cost() < best.cost() { best = trial }
   }

@@ -1,10 +1,14 @@
 import random
 import ../sterilizer { plan }
 import ../tests/departments { follow, quarter_hour, random_request, reorder }
+import ../tests/inspector { inspect }
+import ./lateness { late_trays }
+import ./packing { Batch }
 import ./plans { Placement }
-import ./request { Machine, Request }
+import ./request { Machine, Request, Shelf, Tray }
 import ./routes { Route }
-import ./samples { hour, machine, minute, tray }
+import ./samples { hour, machine, minute, peroxide, shelf, space, steam, tray }
+import ./timetable { queue_for }
 
 test "a late tray is moved to an idle machine" {
   machines = [Machine { ..machine(1), free_at: hour }, machine(2)]
@@ -17,6 +21,59 @@ test "a late tray is moved to an idle machine" {
 
   rescue_late_trays(job, edit schedule)
   expect schedule.late_trays(job).is_empty()
+}
+
+test "a tray that's only late because of its test is moved too" {
+  machines = [Machine { ..machine(1), free_at: 1 }, machine(2)]
+  request = Request { now: 0, trays: [Tray { ..tray(1, 2 * hour), needs_test: true }], machines }
+  job = Job(request)
+
+  var schedule = Schedule(job)
+  schedule.insert(job, 0, [Route { machine: 0, cycle: 0 }])
+  rescue_late_trays(job, edit schedule)
+  expect schedule.queues.map(queue => queue.size) == [0, 1]
+}
+
+test "a late tray is looked at again once another has made room for it" {
+  trays = [tray(1, 150 * minute), tray(2, hour, [steam.id, peroxide.id]), tray(3, 150 * minute)]
+  machines = [
+    Machine { ..machine(1), free_at: 9 * hour },
+    machine(2, [steam]),
+    machine(3, [peroxide]),
+  ]
+  one_tray_wide = [Shelf { ..shelf, space: space(300) }]
+  request = Request {
+    now: 0,
+    trays,
+    machines: machines.map(one => Machine { ..one, shelves: one_tray_wide }),
+  }
+
+  job = Job(request)
+
+  var schedule = Schedule(job)
+  for index, on in [0, 1, 1] {
+    var batch = Batch(request.machines[on], 0)
+    expect batch.add(request.machines[on], trays, index, 0)
+    schedule.append(job, on, batch)
+  }
+
+  expect schedule.late_trays(job) == [0, 1]
+  rescue_late_trays(job, edit schedule)
+  expect schedule.late_trays(job).is_empty()
+}
+
+// A large backlog gets too few rounds for them to come across every late tray.
+test "with no rounds at all, machines that come back into service save the trays that they can" {
+  var rng = random.new(each(0..40))
+  request = random_request(edit rng, 20, 3)
+  short_handed = plan(Request { ..request, machines: request.machines[..1] })
+  schedule = best_schedule(request, short_handed, max_rounds: 0)
+  queues = List.filled_by(
+    request.machines.size,
+    at => queue_for(request, request.machines[at], schedule.queues[at]),
+  )
+
+  inspect(request, Plan { queues, late: late_trays(request, queues) })
 }
 
 // The rounds often mend a bad start, so a slip here seldom shows in a plan.
