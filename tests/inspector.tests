@@ -78,7 +78,7 @@ fn inspect_wait(request: Request, machine: Machine, load: Load, free_at: Int) {
   }
 }
 
-fn first_opening(machine: Machine, free_at: Int, run: Int) -> Int {
+pub fn first_opening(machine: Machine, free_at: Int, run: Int) -> Int {
   openings = machine.downtime.map(down => max(free_at, down.until)) + [free_at]
   openings
       .filter(time => machine.downtime.all(down => down.until <= time or down.from >= time + run))

@@ -1,0 +1,114 @@
+// Compares the search's running costs, and its shortcuts, with working everything out each time.
+
+import random
+import ../planner/cost { Cost }
+import ../planner/job { Job }
+import ../planner/packing { Batch }
+import ../planner/request { Request }
+import ../planner/schedule { Schedule }
+import ./departments { random_request }
+import ./inspector { first_opening, test_time }
+
+// What README.md says that the planner prefers, in its order. Lower is better.
+type Rank = (Int, Int, Int, Int, Int, Int)
+
+// The cycle of a run, and the indexes of its trays.
+data PlainRun { cycle: Int, trays: List<Int> }
+
+test "a tray goes to the best place that there is, and the cost is always true" {
+  var rng = random.new(each(0..100)), request = random_request(edit rng, 14, 2)
+
+  // A deadline that's missed by a second has to count.
+  for edit tray in request.trays { tray.deadline += rng.between(-1, 1) }
+
+  job = Job { ..Job(request), is_promised: request.trays.map(_ => rng.chance(0.3)) }
+  var schedule = Schedule(job), placed = Set<Int>()
+  for _ in 0..40 {
+    tray = rng.below(request.trays.size)
+    if job.routes[tray].is_empty() { continue }
+
+    if placed.swap_remove(tray) {
+      schedule.remove(job, [tray])
+    } else {
+      best = every_way_to_add(job, schedule, tray).map(queues => rank(job, queues)).min()
+      schedule.insert(job, tray, job.routes[tray])
+      placed.add(tray)
+      expect best == rank(job, plain(schedule))
+    }
+
+    expect as_rank(schedule.cost()) == rank(job, plain(schedule))
+  }
+}
+
+fn plain(schedule: Schedule) -> List<List<PlainRun>> {
+  schedule.queues.map(queue => queue.map(run => plain_run(run.batch)))
+}
+
+fn plain_run(batch: Batch) -> PlainRun {
+  PlainRun { cycle: batch.cycle, trays: batch.placements.map(place => Int(place.tray_index)) }
+}
+
+fn as_rank(cost: Cost) -> Rank {
+  (
+    cost.broken_promises,
+    cost.late_trays,
+    Int(cost.late_seconds),
+    cost.tight_trays,
+    cost.loads,
+    Int(cost.ready_total),
+  )
+}
+
+fn every_way_to_add(job: Job, schedule: Schedule, tray: Int) -> List<List<List<PlainRun>>> {
+  var ways = List<List<List<PlainRun>>>()
+  for route in job.routes[tray] {
+    machine = job.request.machines[route.machine]
+    queue = schedule.queues[route.machine]
+    for at in 0..=queue.size {
+      var alone = plain(schedule)
+      alone[route.machine].insert(at, PlainRun { cycle: route.cycle, trays: [tray] })
+      ways.push(alone)
+    }
+
+    for at, run in queue {
+      has_room = run.batch.shelf_for(machine, job.request.trays[tray]) is not none
+      if run.batch.cycle != route.cycle or not has_room { continue }
+
+      var joined = plain(schedule)
+      joined[route.machine][at].trays.push(tray)
+      ways.push(joined)
+    }
+  }
+
+  ways
+}
+
+fn rank(job: Job, queues: [List<PlainRun>]) -> Rank {
+  ready = ready_times(job.request, queues)
+  overdue = ready.map((tray, time) => (tray, time - job.request.trays[tray].deadline))
+  late = overdue.filter(((_, seconds)) => seconds > 0)
+  (
+    late.count(((tray, _)) => job.is_promised[tray]),
+    late.size,
+    late.sum(((_, seconds)) => seconds),
+    overdue.count(((_, seconds)) => -seconds < job.request.policy.margin_seconds),
+    queues.sum(queue => queue.size),
+    ready.values().sum(),
+  )
+}
+
+// When each tray is ready, if every run starts as soon as it can.
+fn ready_times(request: Request, queues: [List<PlainRun>]) -> Map<Int, Int> {
+  var ready = Map<Int, Int>()
+  for at, machine in request.machines {
+    var free_at: Int = max(request.now, machine.free_at)
+    for run in queues[at] {
+      cycle = machine.cycles[run.cycle]
+      free_at = first_opening(machine, free_at, cycle.run_seconds) + cycle.run_seconds
+      testing = test_time(cycle, run.trays.map(tray => request.trays[tray])) else 0
+      for tray in run.trays { ready[tray] = free_at + cycle.cooling_seconds + testing }
+    }
+  }
+
+  ready
+}
