@@ -32,6 +32,11 @@ pub spec fn Batch.is_sound(self, machine: Machine, trays: [Tray]) -> Bool {
     })
 }
 
+// Whether it's worth running, as well as sound.
+pub spec fn Batch.is_runnable(self, machine: Machine, trays: [Tray]) -> Bool {
+  @is_sound(machine, trays) and not @placements.is_empty()
+}
+
 pub fn Batch.new(machine: Machine, cycle: Size) -> Batch {
   require cycle < machine.cycles.size
   claim every trays: List<Tray> { result.is_sound(machine, trays) }

@@ -24,7 +24,7 @@ pub fn promised_trays(request: Request, previous: Plan) -> List<Bool> {
 pub fn surviving_batches(request: Request, previous: Plan) -> List<List<Batch>> {
   claim result.size == request.machines.size
   claim every at, batches in result {
-    every batch in batches { batch.is_sound(request.machines[at], request.trays) }
+    every batch in batches { batch.is_runnable(request.machines[at], request.trays) }
   }
 
   var unplaced = Map<Int, Size>()

@@ -115,10 +115,11 @@ pub spec fn waits_harmlessly(request: Request, load: Load) -> Bool {
   }
 }
 
-// Rules 1 to 4, for one load.
+// Rules 1 to 4, for one load, which isn't empty.
 pub spec fn is_safe(request: Request, machine: Machine, load: Load) -> Bool {
   cycle = machine.cycles.get(load.cycle_index) else return false
   cycle.id == load.cycle_id
+    and not load.placements.is_empty()
     and is_approved(request.trays, cycle, load.placements)
     and is_within_limits(request.trays, machine, cycle, load.placements)
     and load.grams == weight(request.trays, load.placements)

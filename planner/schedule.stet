@@ -22,7 +22,7 @@ data Spot { route: Route, at: Size, is_new_run: Bool, added: Cost }
 // search can try whatever it likes.
 pub spec fn Schedule.is_sound(self, request: Request) -> Bool {
   @queues.size == request.machines.size and every at, queue in @queues {
-    every run in queue { run.batch.is_sound(request.machines[at], request.trays) }
+    every run in queue { run.batch.is_runnable(request.machines[at], request.trays) }
   }
 }
 
@@ -36,7 +36,7 @@ pub fn Schedule.new(job: Job) -> Schedule {
 pub fn Schedule.append(edit self, job: Job, machine: Size, take batch: Batch) {
   require machine < job.request.machines.size
   proved require @is_sound(job.request)
-  proved require batch.is_sound(job.request.machines[machine], job.request.trays)
+  proved require batch.is_runnable(job.request.machines[machine], job.request.trays)
   claim @is_sound(job.request)
 
   edit queue = @queues[machine]
@@ -100,17 +100,24 @@ pub fn Schedule.remove(edit self, job: Job, leaving: [Size]) {
   for at, machine in job.request.machines {
     invariant @is_sound(job.request)
 
-    edit queue = @queues[at]
-    first = queue.find_where(run => run.holds_any(leaving)) else continue
-    for edit run in queue {
-      if run.holds_any(leaving) {
-        run.batch = run.batch.without(machine, job.request.trays, leaving)
-      }
-    }
-
-    queue.retain(run => not run.batch.placements.is_empty())
-    retime(job, machine, edit queue, first)
+    remove_from(job, machine, edit @queues[at], leaving)
   }
+}
+
+fn remove_from(job: Job, machine: Machine, edit queue: List<Run>, leaving: [Size]) {
+  proved require every run in queue { run.batch.is_runnable(machine, job.request.trays) }
+  claim every run in queue { run.batch.is_runnable(machine, job.request.trays) }
+
+  first = queue.find_where(run => run.holds_any(leaving)) else return
+  for edit run in queue {
+    if run.holds_any(leaving) {
+      run.batch = run.batch.without(machine, job.request.trays, leaving)
+    }
+  }
+
+  prove every run in queue { run.batch.is_sound(machine, job.request.trays) }
+  queue.retain(run => not run.batch.placements.is_empty())
+  retime(job, machine, edit queue, first)
 }
 
 fn Run.holds_any(self, trays: [Size]) -> Bool {

@@ -10,7 +10,7 @@ import ./timing { earliest_start, turnaround }
 import ./waiting { choose_start }
 
 pub fn queue_for(request: Request, machine: Machine, runs: [Run]) -> Queue {
-  proved require every run in runs { run.batch.is_sound(machine, request.trays) }
+  proved require every run in runs { run.batch.is_runnable(machine, request.trays) }
   claim result.machine_id == machine.id
   claim every load in result.loads { rules.is_safe(request, machine, load) }
   claim rules.take_turns(request, machine, result.loads)
@@ -29,7 +29,7 @@ pub fn queue_for(request: Request, machine: Machine, runs: [Run]) -> Queue {
 }
 
 fn load_for(request: Request, machine: Machine, batch: Batch, free_at: Int, is_last: Bool) -> Load {
-  proved require batch.is_sound(machine, request.trays)
+  proved require batch.is_runnable(machine, request.trays)
   claim rules.is_safe(request, machine, result)
   claim rules.takes_turn(machine, free_at, result)
   claim is_last or result.starts_at == result.earliest_start
