@@ -20,6 +20,7 @@ export fn plan(request: Request, previous: Plan = Plan {}) -> Plan fails Problem
       machine = request.machines[at]
       queue.machine_id == machine.id
         and rules.take_turns(request, machine, queue.loads)
+        and rules.start_for_their_reasons(request, machine, queue.loads)
         and every load in queue.loads { rules.is_safe(request, machine, load) }
     }
   }

@@ -23,6 +23,7 @@ pub spec fn Batch.is_sound(self, machine: Machine, trays: [Tray]) -> Bool {
     and rules.is_within_limits(trays, machine, cycle, @placements)
     and @grams == rules.weight(trays, @placements)
     and @needs_test == rules.asks_for_test(trays, @placements)
+    and @used.sum(shelf => shelf.width_mm) == rules.width(trays, @placements)
     and @used.size == machine.shelves.size
     and (every at, shelf in @used {
       shelf.width_mm >= 0 and shelf.grams == rules.weight_on(trays, @placements, at)
@@ -115,6 +116,12 @@ pub fn Batch.without(self, machine: Machine, trays: [Tray], leaving: [Size]) -> 
 
 // Whether the batch has that much of either the weight or the shelf width that it may have.
 pub fn Batch.is_full(self, machine: Machine, percent: Percent) -> Bool {
+  claim every trays: List<Tray> {
+    if @is_sound(machine, trays) {
+      result == rules.is_full(trays, machine, machine.cycles[@cycle], @placements, percent)
+    }
+  }
+
   shelf_grams = machine.shelves.sum(shelf => Int(shelf.max_grams))
   max_grams = min(shelf_grams, machine.cycles[@cycle].max_grams)
   max_width = machine.shelves.sum(shelf => Int(shelf.space.width_mm))

@@ -72,6 +72,10 @@ pub spec fn grams_of(trays: [Tray], place: Placement) -> Int {
   tray.grams
 }
 
+pub spec fn width(trays: [Tray], placements: [Placement]) -> Int {
+  placements.sum(place => right_edge(trays, place) - place.offset_mm)
+}
+
 pub spec fn asks_for_test(trays: [Tray], placements: [Placement]) -> Bool {
   any place in placements {
     trays.get(place.tray_index) is some(tray) and tray.needs_test
@@ -115,6 +119,69 @@ pub spec fn waits_harmlessly(request: Request, load: Load) -> Bool {
   }
 }
 
+// A load that waits still ends a margin before each downtime that it could have finished before.
+pub spec fn beats_downtime(request: Request, machine: Machine, load: Load) -> Bool {
+  load.starts_at == load.earliest_start or every period in machine.downtime {
+    period.until <= load.earliest_start
+      or load.ends_at + request.policy.margin_seconds <= period.from
+  }
+}
+
+// Whether the trays have the policy's share of the shelves' width, or of the weight that the cycle
+// or the shelves allow.
+pub spec fn is_full(
+  trays: [Tray],
+  machine: Machine,
+  cycle: Cycle,
+  placements: [Placement],
+  percent: Int,
+) -> Bool {
+  shelf_grams = machine.shelves.sum(shelf => Int(shelf.max_grams))
+  shelf_width = machine.shelves.sum(shelf => Int(shelf.space.width_mm))
+  100 * weight(trays, placements) >= percent * cycle.max_grams
+    or 100 * weight(trays, placements) >= percent * shelf_grams
+    or 100 * width(trays, placements) >= percent * shelf_width
+}
+
+// Only a machine's last load may wait, and only if it isn't full. It then waits until the limit
+// that its reason names, and `is_safe` keeps it from waiting past any.
+pub spec fn starts_for_its_reason(
+  request: Request,
+  machine: Machine,
+  load: Load,
+  is_last: Bool,
+) -> Bool {
+  cycle = machine.cycles.get(load.cycle_index) else return false
+  if is_full(request.trays, machine, cycle, load.placements, request.policy.full_percent) {
+    return load.start_reason is :load_is_full and load.starts_at == load.earliest_start
+  }
+
+  if not is_last {
+    return load.start_reason is :another_load_follows and load.starts_at == load.earliest_start
+  }
+
+  margin = request.policy.margin_seconds
+  match load.start_reason {
+    :deadline => any place in load.placements {
+      request.trays.get(place.tray_index) is some(tray) and load.ready_at + margin >= tray.deadline
+    }
+    :wait_limit => any place in load.placements {
+      request.trays.get(place.tray_index) is some(tray)
+        and load.starts_at >= tray.waiting_since + request.policy.max_wait_seconds
+    }
+    :downtime => any period in machine.downtime {
+      load.ends_at <= period.from <= load.ends_at + margin
+    }
+    :load_is_full | :another_load_follows => false
+  }
+}
+
+pub spec fn start_for_their_reasons(request: Request, machine: Machine, loads: [Load]) -> Bool {
+  every at, load in loads {
+    starts_for_its_reason(request, machine, load, at == loads.size - 1)
+  }
+}
+
 // Rules 1 to 4, for one load, which isn't empty.
 pub spec fn is_safe(request: Request, machine: Machine, load: Load) -> Bool {
   cycle = machine.cycles.get(load.cycle_index) else return false
@@ -125,6 +192,7 @@ pub spec fn is_safe(request: Request, machine: Machine, load: Load) -> Bool {
     and load.grams == weight(request.trays, load.placements)
     and is_timed_in_full(request.trays, cycle, load)
     and waits_harmlessly(request, load)
+    and beats_downtime(request, machine, load)
 }
 
 // Rule 5. A machine's loads follow one another, and only the last may wait.

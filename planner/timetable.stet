@@ -14,11 +14,15 @@ pub fn queue_for(request: Request, machine: Machine, runs: [Run]) -> Queue {
   claim result.machine_id == machine.id
   claim every load in result.loads { rules.is_safe(request, machine, load) }
   claim rules.take_turns(request, machine, result.loads)
+  claim rules.start_for_their_reasons(request, machine, result.loads)
 
   var loads = List<Load>(), free_at: Int = max(request.now, machine.free_at)
   for at, run in runs {
     invariant loads.size == at and free_at == rules.free_after(request, machine, loads)
     invariant at == runs.size or every load in loads { load.starts_at == load.earliest_start }
+    invariant every done, load in loads {
+      rules.starts_for_its_reason(request, machine, load, done == runs.size - 1)
+    }
 
     load = load_for(request, machine, run.batch, free_at, is_last: at == runs.size - 1)
     free_at = load.ends_at
@@ -32,7 +36,7 @@ fn load_for(request: Request, machine: Machine, batch: Batch, free_at: Int, is_l
   proved require batch.is_runnable(machine, request.trays)
   claim rules.is_safe(request, machine, result)
   claim rules.takes_turn(machine, free_at, result)
-  claim is_last or result.starts_at == result.earliest_start
+  claim rules.starts_for_its_reason(request, machine, result, is_last)
 
   cycle = machine.cycles[batch.cycle]
   earliest = earliest_start(machine.downtime, free_at, cycle.run_seconds)

@@ -3,6 +3,7 @@
 import ./packing { Batch }
 import ./plans { StartReason }
 import ./request { Machine, Request }
+import ./rules
 import ./timing { turnaround }
 
 pub data Start { time: Int, reason: StartReason }
@@ -43,11 +44,19 @@ fn latest_start(request: Request, machine: Machine, batch: Batch, earliest: Int)
     period.until <= earliest or result.time + timed.run_seconds + spare <= period.from
   }
 
+  claim batch.placements.is_empty() or is_limit(request, machine, batch, earliest, result)
+
   cycle = machine.cycles[batch.cycle]
   lead = turnaround(cycle, batch.needs_test) + request.policy.margin_seconds
 
   var latest = Start { time: Int.max_value(), reason: :deadline }
-  for place in batch.placements {
+  for at, place in batch.placements {
+    invariant if at == 0 {
+      latest.time == Int.max_value()
+    } else {
+      is_limit(request, machine, batch, earliest, latest)
+    }
+
     tray = request.trays[place.tray_index]
     latest.bring_forward(tray.deadline - lead, :deadline)
     latest.bring_forward(tray.waiting_since + request.policy.max_wait_seconds, :wait_limit)
@@ -60,6 +69,33 @@ fn latest_start(request: Request, machine: Machine, batch: Batch, earliest: Int)
   }
 
   latest
+}
+
+// Whether the time is exactly that of a limit which the reason names.
+spec fn is_limit(
+  request: Request,
+  machine: Machine,
+  batch: Batch,
+  earliest: Int,
+  start: Start,
+) -> Bool {
+  cycle = machine.cycles.get(batch.cycle) else return false
+  margin = request.policy.margin_seconds
+  ends_at = start.time + cycle.run_seconds
+  ready_at = ends_at + cycle.cooling_seconds + rules.test_seconds(cycle, batch.needs_test)
+  match start.reason {
+    :deadline => any place in batch.placements {
+      request.trays.get(place.tray_index) is some(tray) and ready_at + margin == tray.deadline
+    }
+    :wait_limit => any place in batch.placements {
+      request.trays.get(place.tray_index) is some(tray)
+        and start.time == tray.waiting_since + request.policy.max_wait_seconds
+    }
+    :downtime => any period in machine.downtime {
+      period.until > earliest and ends_at + margin == period.from
+    }
+    :load_is_full | :another_load_follows => false
+  }
 }
 
 fn Start.bring_forward(edit self, time: Int, reason: StartReason) {

@@ -1,6 +1,6 @@
 import ../planner/plans { StartReason }
-import ../planner/request { Downtime, Machine, Policy, Request, Tray }
-import ../planner/samples { hour, machine, minute, peroxide, tray }
+import ../planner/request { Downtime, Grams, Machine, Policy, Request, Shelf, Tray }
+import ../planner/samples { hour, machine, minute, peroxide, shelf, space, tray }
 import ../sterilizer { plan }
 
 const patient = Policy { max_wait_seconds: 4 * hour, margin_seconds: 10 * minute, full_percent: 75 }
@@ -36,6 +36,22 @@ test "a load that's full by width or by weight doesn't wait" {
   heavy = Tray { ..tray(1), grams: 20_000 }
   expect starts([heavy, Tray { ..tray(2), grams: 2_500 }]) == [(0, :load_is_full)]
   expect starts([heavy, Tray { ..tray(2), grams: 2_499 }]) == [(4 * hour, :wait_limit)]
+}
+
+test "a load is full by what its shelves can bear, if that's less than the cycle allows" {
+  flimsy = Machine { ..machine(1), shelves: List.filled(2, Shelf { ..shelf, max_grams: 4_000 }) }
+  (grams, start) = each(
+    (Grams(3_000), (0, StartReason.load_is_full)),
+    (Grams(2_999), (4 * hour, StartReason.wait_limit)),
+  )
+  trays = [Tray { ..tray(1), grams: 3_000 }, Tray { ..tray(2), grams }]
+  loads = plan(Request { now: 0, trays, machines: [flimsy], policy: patient }).queues[0].loads
+  expect loads.map(load => (load.starts_at, load.start_reason)) == [start]
+}
+
+test "a load that's a millimeter short of full waits" {
+  expect starts([tray(1), tray(2), Tray { ..tray(3), space: space(299) }])
+    == [(4 * hour, :wait_limit)]
 }
 
 test "a load doesn't wait while another is queued behind it" {
