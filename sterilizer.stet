@@ -14,6 +14,7 @@ import ./planner/timetable { queue_for }
 // then come first, so that a load that has been waiting doesn't lose its machine to a newcomer.
 export fn plan(request: Request, previous: Plan = Plan {}) -> Plan fails Problem {
   claim succeeds == rules.is_well_formed(request)
+  claim if fails Problem(problem) { rules.is_at_fault(request, problem) }
   claim if succeeds { result.queues.size == request.machines.size }
   claim if succeeds {
     every at, queue in result.queues {
@@ -27,6 +28,7 @@ export fn plan(request: Request, previous: Plan = Plan {}) -> Plan fails Problem
 
   claim if succeeds { rules.places_every_tray(request, result.queues) }
   claim if succeeds { rules.reports_lateness(request, result.queues, result.late) }
+  claim if succeeds { rules.names_obstacles(request, result.late) }
 
   request.validate()
   schedule = best_schedule(request, previous)

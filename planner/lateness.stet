@@ -9,6 +9,7 @@ import ./rules
 pub fn late_trays(request: Request, queues: [Queue]) -> List<LateTray> {
   claim rules.places_every_tray(request, queues)
   claim rules.reports_lateness(request, queues, result)
+  claim rules.names_obstacles(request, result)
 
   ready = ready_times(queues, request.trays.size)
   var late = List<LateTray>()
@@ -22,6 +23,7 @@ pub fn late_trays(request: Request, queues: [Queue]) -> List<LateTray> {
         }
     }
 
+    invariant rules.names_obstacles(request, late)
     invariant every at in 0..tray_index {
       match ready[at] {
         some(time) => rules.is_listed(late, at) == (time > request.trays[at].deadline)

@@ -94,6 +94,7 @@ pub type Problem =
 // Refuses a request whose plan would be ambiguous, or could start a load without one of its trays.
 pub fn Request.validate(self) fails Problem {
   claim succeeds == rules.is_well_formed(self)
+  claim if fails Problem(problem) { rules.is_at_fault(self, problem) }
 
   if repeated(@trays.map(tray => tray.id)) is some(id) { fail :duplicate_tray(id) }
   if repeated(@machines.map(machine => machine.id)) is some(id) { fail :duplicate_machine(id) }
@@ -111,6 +112,7 @@ pub fn Request.validate(self) fails Problem {
 
 fn repeated(ids: [Int]) -> Int? {
   claim (result is none) == rules.are_distinct(ids)
+  claim if result is some(id) { rules.is_repeated(ids, id) }
 
   var seen = Set<Int>()
   for at, id in ids {

@@ -25,6 +25,8 @@ pub fn routes_for(machines: [Machine], tray: Tray) -> List<Route> {
 
 // Says why a tray has no routes.
 pub fn obstacle_for(machines: [Machine], tray: Tray) -> Obstacle {
+  claim rules.is_nearest_obstacle(machines, tray, result)
+
   cycles = machines.flat_map(machine => machine.cycles)
   if not cycles.any(cycle => tray.cycles.has(cycle.id)) { return :no_machine_runs_its_cycles }
   if not cycles.any(cycle => accepts(cycle, tray)) { return :test_unavailable }

@@ -1,8 +1,8 @@
 // The rules of NOTES.md, as the claims use them. They share no code with the planner, so that one
 // slip can't change both.
 
-import ./plans { LateTray, Load, Placement, Queue }
-import ./request { Cycle, Downtime, Machine, Request, Tray }
+import ./plans { LateTray, Load, Obstacle, Placement, Queue }
+import ./request { Cycle, Downtime, Machine, Problem, Request, Tray }
 
 // The requests that have to get a plan.
 pub spec fn is_well_formed(request: Request) -> Bool {
@@ -10,6 +10,24 @@ pub spec fn is_well_formed(request: Request) -> Bool {
     and are_distinct(request.machines.map(machine => machine.id))
     and (every tray in request.trays { tray.waiting_since <= request.now })
     and every machine in request.machines { are_distinct(machine.cycles.map(cycle => cycle.id)) }
+}
+
+// The tray or machine that a refusal names has that fault.
+pub spec fn is_at_fault(request: Request, problem: Problem) -> Bool {
+  match problem {
+    :duplicate_tray(id) => is_repeated(request.trays.map(tray => tray.id), id)
+    :duplicate_machine(id) => is_repeated(request.machines.map(machine => machine.id), id)
+    :tray_from_future(id) => any tray in request.trays {
+      tray.id == id and tray.waiting_since > request.now
+    }
+    :machine_repeats_cycle(id) => any machine in request.machines {
+      machine.id == id and not are_distinct(machine.cycles.map(cycle => cycle.id))
+    }
+  }
+}
+
+pub spec fn is_repeated(ids: [Int], id: Int) -> Bool {
+  any at, later in ids { later == id and ids[..at].has(id) }
 }
 
 pub spec fn are_distinct(ids: [Int]) -> Bool {
@@ -279,4 +297,32 @@ pub spec fn fits_alone(machine: Machine, cycle: Cycle, at: Int, tray: Tray) -> B
     and tray.space.height_mm <= shelf.space.height_mm
     and (tray.level is not :bottom_shelf or at == 0)
     and (tray.level is not :top_shelf or at + 1 == machine.shelves.size)
+}
+
+// Each unplanned tray is told what stops it in the cycle that comes nearest to taking it.
+pub spec fn names_obstacles(request: Request, late: [LateTray]) -> Bool {
+  every entry in late {
+    if entry.outlook is :unplanned(obstacle) {
+      request.trays.get(entry.tray_index) is some(tray)
+        and is_nearest_obstacle(request.machines, tray, obstacle)
+    }
+  }
+}
+
+// Some cycle lets the tray get as far as that obstacle, and none lets it get further.
+pub spec fn is_nearest_obstacle(machines: [Machine], tray: Tray, obstacle: Obstacle) -> Bool {
+  (every machine in machines {
+    every cycle in machine.cycles { Int(first_obstacle(cycle, tray)) <= Int(obstacle) }
+  })
+    and (obstacle is :no_machine_runs_its_cycles or any machine in machines {
+      any cycle in machine.cycles { first_obstacle(cycle, tray) == obstacle }
+    })
+}
+
+// For a tray that's known to fit nowhere.
+pub spec fn first_obstacle(cycle: Cycle, tray: Tray) -> Obstacle {
+  if not tray.cycles.has(cycle.id) { return :no_machine_runs_its_cycles }
+  if tray.needs_test and cycle.test is :unavailable { return :test_unavailable }
+  if tray.grams > cycle.max_grams { return :too_heavy }
+  :no_shelf_suits_it
 }
