@@ -12,7 +12,8 @@ import ./planner/timetable { queue_for }
 //
 // Pass the last plan as `previous`, or an empty one the first time. Trays that were on time in it
 // then come first, so that a load that has been waiting doesn't lose its machine to a newcomer.
-export fn plan(request: Request, previous: Plan = Plan {}) -> Plan fails Problem {
+export fn plan(request: Request, previous: Plan = Plan {}) -> Plan fails Problem uses nothing {
+  claim terminates
   claim succeeds == rules.is_well_formed(request)
   claim if fails Problem(problem) { rules.is_at_fault(request, problem) }
   claim if succeeds { result.queues.size == request.machines.size }

@@ -91,8 +91,10 @@ fn rescue_late_trays(job: Job, edit schedule: Schedule) {
   proved require schedule.is_sound(job.request)
   claim schedule.is_sound(job.request)
 
-  loop {
-    late_before = schedule.cost().late_trays
+  var late_before = schedule.cost().late_trays
+  while late_before > 0 {
+    decreases late_before
+
     for tray in schedule.late_trays(job) {
       var trial = schedule
       trial.remove(job, [tray])
@@ -102,7 +104,9 @@ fn rescue_late_trays(job: Job, edit schedule: Schedule) {
       }
     }
 
-    if schedule.cost().late_trays == late_before { return }
+    late_now = schedule.cost().late_trays
+    if late_now >= late_before { return }
+    late_before = late_now
   }
 }
 
