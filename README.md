@@ -9,7 +9,9 @@ stet release sterilizer.stet --lib c -o dist/c
 cc -O2 -iquote dist/c hosts/c/tracker.c dist/c/libsterilizer.a -pthread -o dist/tracker
 dist/tracker
 ```
+It plans three times, and [hosts/c/tracker.txt](hosts/c/tracker.txt) has all that it prints:
 ```
+== 07:00
 Machine 1, prevacuum: start at 07:10 (another load follows), ready at 08:40
   tray 102 on shelf 1 at 0 mm
   tray 101 on shelf 0 at 0 mm
@@ -19,6 +21,9 @@ Machine 2, peroxide: wait for more trays until 08:15 (a tray has waited long eno
   tray 104 on shelf 0 at 0 mm
 LATE: tray 102, due at 08:00, ready at 08:40
 LATE: tray 105, due at 15:00, is in no load: no machine runs its cycles
+== 07:20
+No new plan, so the last one stands
+...
 ```
 
 ## Call it
@@ -34,10 +39,20 @@ Units are seconds, grams and millimeters, and times are as `time()` gives them.
    first time). While the machines run as planned, a tray that was on time then stays on time,
    whatever arrives. Without it, a load that has waited can lose its machine to newer trays.
 
-Free each plan with `sterilizer_drop_Plan`, or with its heap if it was made inside `sterilizer_TRY`.
 A repeated id, or a tray whose `waiting_since` is in the future, gives a `Problem` that names it. A
 number that's out of range, such as a weight of 0, stops the call, **which ends the process unless
 the call is inside `sterilizer_TRY`**.
+
+[hosts/c/replanner.h](hosts/c/replanner.h) makes each call that way and passes it the last plan, so
+copy it, or do as it does:
+- **Give each call a heap other than the last plan's.** A call that stops frees all of its heap, and
+  a plan that was in it would be lost.
+- Free the last plan's heap only once there's a new plan. After a stop or a `Problem`, keep the last
+  plan, and pass it to the next call.
+- **Zero a heap before you use it again,** whether you freed it or its call stopped. Until then, every
+  call with it gives `sterilizer_HEAP_LOST`.
+
+A plan that was made outside `sterilizer_TRY` is freed with `sterilizer_drop_Plan`.
 
 ## How it chooses
 It prefers, in this order: keeping on time the trays that were, the fewest late trays, the least

@@ -8,8 +8,9 @@ for program in tracker tests backlog; do
 done
 
 dist/tests
-dist/tracker > dist/tracker.txt
+dist/tracker > dist/tracker.txt 2> dist/tracker.log
 diff hosts/c/tracker.txt dist/tracker.txt
+grep -q "valid Grams" dist/tracker.log
 
 dist/backlog 300 8 8    # A large hospital's busy shift.
 dist/backlog 5000 12 72 # Several days' trays at once.

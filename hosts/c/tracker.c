@@ -1,8 +1,9 @@
-// A small tracking program, which prints the plan for one morning's trays.
+// A small tracking program, which plans one morning's trays, and plans again as things change.
 #include <inttypes.h>
 #include <stdio.h>
 #include <time.h>
 #include "department.h"
+#include "replanner.h"
 
 // A time on 7 January 2027, in UTC. A real tracker would take `now` from time().
 #define AT(hour, minute) (INT64_C(1799280000) + (hour) * HOUR + (minute) * MINUTE)
@@ -67,6 +68,26 @@ static void print_plan(const sterilizer_Request *request, const sterilizer_Plan 
   }
 }
 
+// Returns whether there is one.
+static bool show_new_plan(Replanner *replanner, const sterilizer_Request *request) {
+  print_time("== ", request->now);
+  putchar('\n');
+  switch (replan(replanner, request)) {
+    case PLANNED:
+      print_plan(request, &replanner->plan);
+      return true;
+    case REFUSED:
+      fprintf(stderr, "The request has problem %d\n", replanner->problem.kind);
+      break;
+    case STOPPED:
+      fprintf(stderr, "The call stopped: %s\n", sterilizer_stopped());
+      break;
+  }
+
+  puts("No new plan, so the last one stands");
+  return false;
+}
+
 int main(void) {
   const sterilizer_Space half = {.width_mm = 300, .depth_mm = 580, .height_mm = 150};
   const sterilizer_Space container = {.width_mm = 450, .depth_mm = 600, .height_mm = 260};
@@ -87,18 +108,23 @@ int main(void) {
   machines[0].free_at = AT(7, 10);
   sterilizer_Request request = {.now = AT(7, 0), .trays = LIST(trays), .machines = LIST(machines), .policy = policy};
 
-  // Outside sterilizer_TRY, a number that's out of range would end the process.
-  sterilizer_Heap heap = {0};
-  sterilizer_PlanOrProblem result;
-  if (sterilizer_TRY(&heap, result = sterilizer_plan(&request, &no_plan)) != sterilizer_RETURNED) {
-    fprintf(stderr, "No plan: %s\n", sterilizer_stopped());
-    return 1;  // The call has already freed its heap.
-  }
+  Replanner replanner = {0};
+  if (!show_new_plan(&replanner, &request)) return 1;
 
-  bool is_planned = result.kind == sterilizer_PlanOrProblem_ok;
-  if (is_planned) print_plan(&request, &result.ok);
-  else fprintf(stderr, "No plan: the request has problem %d\n", result.failed.kind);
+  // Staff have started the first load, and a tray comes in that nobody has weighed.
+  machines[0].free_at = replanner.plan.queues.data[0].loads.data[0].ends_at;
+  sterilizer_Tray waiting[] = {
+    trays[2], trays[3], trays[4],
+    {.id = 106, .cycles = LIST(any_steam), .grams = 0, .space = half,
+     .waiting_since = AT(7, 20), .deadline = AT(10, 15)},
+  };
 
-  sterilizer_free_heap(&heap);  // This frees the plan too.
-  return is_planned ? 0 : 1;
+  request.now = AT(7, 20);
+  request.trays = (sterilizer_TrayList)LIST(waiting);
+  show_new_plan(&replanner, &request);
+
+  request.now = AT(7, 25);
+  waiting[3].grams = 5000;
+  show_new_plan(&replanner, &request);
+  forget_plan(&replanner);
 }
