@@ -1,10 +1,14 @@
 // A draft of each machine's runs, which trays are put into one at a time.
 
+part schedule_proofs
+
 import ./cost { Cost }
 import ./job { Job }
 import ./packing { Batch }
-import ./request { Machine, Request }
+import ./promises { is_soon_enough, ready_time, run_seconds }
+import ./request { Machine }
 import ./routes { Route }
+import ./rules
 import ./timing { earliest_start, turnaround }
 
 pub type Run { pub readonly batch: Batch, slot: Slot = Slot {} }
@@ -18,16 +22,17 @@ pub type Schedule { pub readonly queues: List<List<Run>> }
 // A place for a tray: in the run at position `at`, or else in a new run before that one.
 data Spot { route: Route, at: Size, is_new_run: Bool, added: Cost }
 
-// Whether every run keeps the rules. Each change to a schedule is proved to leave this true, so the
-// search can try whatever it likes.
-pub spec fn Schedule.is_sound(self, request: Request) -> Bool {
-  @queues.size == request.machines.size and every at, queue in @queues {
-    every run in queue { run.batch.is_runnable(request.machines[at], request.trays) }
+// Whether every run keeps the rules, and its slot is up to date. Each change to a schedule is
+// proved to leave this true, so the search can try whatever it likes.
+pub spec fn Schedule.is_sound(self, job: Job) -> Bool {
+  @queues.size == job.request.machines.size and every at, queue in @queues {
+    machine = job.request.machines[at]
+    are_runnable(job, machine, queue) and are_timed(job, machine, queue, queue.size)
   }
 }
 
 pub fn Schedule.new(job: Job) -> Schedule {
-  claim result.is_sound(job.request)
+  claim result.is_sound(job)
 
   Schedule { queues: List.filled(job.request.machines.size, List<Run>()) }
 }
@@ -35,9 +40,9 @@ pub fn Schedule.new(job: Job) -> Schedule {
 // Adds a run after a machine's others.
 pub fn Schedule.append(edit self, job: Job, machine: Size, take batch: Batch) {
   require machine < job.request.machines.size
-  proved require @is_sound(job.request)
+  proved require @is_sound(job)
   proved require batch.is_runnable(job.request.machines[machine], job.request.trays)
-  claim @is_sound(job.request)
+  claim @is_sound(job)
 
   edit queue = @queues[machine]
   queue.push(Run { batch })
@@ -70,8 +75,8 @@ pub fn Schedule.late_trays(self, job: Job) -> List<Size> {
 
 // Puts a tray where it adds the least cost. `routes` has to be some of the tray's own.
 pub fn Schedule.insert(edit self, job: Job, tray: Size, routes: [Route]) {
-  proved require @is_sound(job.request)
-  claim @is_sound(job.request)
+  proved require @is_sound(job)
+  claim @is_sound(job)
 
   // Joining a run is usually cheapest, so trying that first rules out most new runs at a glance.
   var best: Spot? = none
@@ -94,21 +99,22 @@ pub fn Schedule.insert(edit self, job: Job, tray: Size, routes: [Route]) {
 
 // Takes trays out of their runs, and drops any run that's left empty.
 pub fn Schedule.remove(edit self, job: Job, leaving: [Size]) {
-  proved require @is_sound(job.request)
-  claim @is_sound(job.request)
+  proved require @is_sound(job)
+  claim @is_sound(job)
 
   for at, machine in job.request.machines {
-    invariant @is_sound(job.request)
+    invariant @is_sound(job)
 
     remove_from(job, machine, edit @queues[at], leaving)
   }
 }
 
 fn remove_from(job: Job, machine: Machine, edit queue: List<Run>, leaving: [Size]) {
-  proved require every run in queue { run.batch.is_runnable(machine, job.request.trays) }
-  claim every run in queue { run.batch.is_runnable(machine, job.request.trays) }
+  proved require are_runnable(job, machine, queue) and are_timed(job, machine, queue, queue.size)
+  claim are_runnable(job, machine, queue) and are_timed(job, machine, queue, queue.size)
 
   first = queue.find_where(run => run.holds_any(leaving)) else return
+  spec untouched = queue[..first]
   for edit run in queue {
     if run.holds_any(leaving) {
       run.batch = run.batch.without(machine, job.request.trays, leaving)
@@ -116,7 +122,12 @@ fn remove_from(job: Job, machine: Machine, edit queue: List<Run>, leaving: [Size
   }
 
   prove every run in queue { run.batch.is_sound(machine, job.request.trays) }
+  prove first <= queue.size and identical(queue[..first], untouched)
+  spec before = queue
   queue.retain(run => not run.batch.placements.is_empty())
+  proof keeps_prefix(before, first)
+  prove first <= queue.size and identical(queue[..first], untouched)
+  prove every at in 0..first { identical(queue[at], (old queue)[at]) }
   retime(job, machine, edit queue, first)
 }
 
@@ -176,15 +187,21 @@ fn free_before(job: Job, machine: Machine, queue: [Run], at: Size) -> Int {
 
 // Brings the times and costs up to date, after a change at position `from`.
 fn retime(job: Job, machine: Machine, edit queue: [Run], from: Size) {
+  proved require are_timed(job, machine, queue, from)
+  claim are_timed(job, machine, queue, queue.size)
   claim queue.size == old queue.size
   claim every at, run in queue { identical(run.batch, (old queue)[at].batch) }
 
   for at in from..queue.size {
+    invariant are_timed(job, machine, queue, at)
+
     queue[at].slot = timed(job, machine, queue[at].batch, free_before(job, machine, queue, at))
   }
 }
 
 fn timed(job: Job, machine: Machine, batch: Batch, free_at: Int) -> Slot {
+  claim is_slot_for(job, machine, batch, free_at, result)
+
   cycle = machine.cycles[batch.cycle]
   start = earliest_start(machine.downtime, free_at, cycle.run_seconds)
   cost = batch_cost(job, batch, start + turnaround(cycle, batch.needs_test))
@@ -192,6 +209,9 @@ fn timed(job: Job, machine: Machine, batch: Batch, free_at: Int) -> Slot {
 }
 
 fn batch_cost(job: Job, batch: Batch, ready_at: Int) -> Cost {
+  claim result.broken_promises >= 0
+  claim (result.broken_promises == 0) == is_soon_enough(job, batch, ready_at)
+
   var total = Cost { loads: 1 }
   for place in batch.placements {
     total = total.plus(job.tray_cost(place.tray_index, ready_at))

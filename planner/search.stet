@@ -15,7 +15,7 @@ pub fn best_schedule(
   previous: Plan,
   max_rounds: Int = Int.max_value(),
 ) -> Schedule {
-  claim result.is_sound(request)
+  claim result.is_sound(Job(request, previous))
 
   job = Job(request, previous)
   var best = first_schedule(job, previous)
@@ -32,7 +32,7 @@ pub fn best_schedule(
 }
 
 fn first_schedule(job: Job, previous: Plan) -> Schedule {
-  claim result.is_sound(job.request)
+  claim result.is_sound(job)
 
   var schedule = Schedule(job), is_placed = List.filled(job.request.trays.size, false)
   for machine, batches in surviving_batches(job.request, previous) {
@@ -58,8 +58,8 @@ fn rounds_for(tray_count: Size) -> Int {
 }
 
 fn reshuffled(job: Job, schedule: Schedule, edit rng: Rng) -> Schedule {
-  proved require schedule.is_sound(job.request)
-  claim result.is_sound(job.request)
+  proved require schedule.is_sound(job)
+  claim result.is_sound(job)
 
   var moving = pick_trays(schedule, edit rng), trial = schedule
   trial.remove(job, moving)
@@ -88,8 +88,8 @@ fn reshuffled(job: Job, schedule: Schedule, edit rng: Rng) -> Schedule {
 // The rounds are random, and may overlook a tray. This makes sure that none is left late when
 // moving just that one would save it.
 fn rescue_late_trays(job: Job, edit schedule: Schedule) {
-  proved require schedule.is_sound(job.request)
-  claim schedule.is_sound(job.request)
+  proved require schedule.is_sound(job)
+  claim schedule.is_sound(job)
 
   var late_before = schedule.cost().late_trays
   while late_before > 0 {
