@@ -2,7 +2,7 @@
 
 import ./job { Job }
 import ./packing { Batch }
-import ./request { Machine }
+import ./request { Downtime, Machine, end_of_time }
 import ./rules
 
 pub spec fn run_seconds(machine: Machine, batch: Batch) -> Int {
@@ -24,4 +24,15 @@ pub spec fn breaks_promise(job: Job, tray: Int, ready_at: Int) -> Bool {
 
 pub spec fn is_soon_enough(job: Job, batch: Batch, ready_at: Int) -> Bool {
   every place in batch.placements { not breaks_promise(job, place.tray_index, ready_at) }
+}
+
+pub spec fn first_chance(downtime: [Downtime], from: Int, run: Int) -> Int {
+  decreases max(end_of_time - from, 0)
+  claim rules.is_first_chance(downtime, from, run, result)
+
+  if rules.avoids(downtime, from, from + run) {
+    from
+  } else {
+    first_chance(downtime, from + 1, run)
+  }
 }

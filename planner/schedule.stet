@@ -5,7 +5,7 @@ part schedule_proofs
 import ./cost { Cost }
 import ./job { Job }
 import ./packing { Batch }
-import ./promises { is_soon_enough, ready_time, run_seconds }
+import ./promises { first_chance, is_soon_enough, ready_time, run_seconds }
 import ./request { Machine }
 import ./routes { Route }
 import ./rules
@@ -31,6 +31,11 @@ pub spec fn Schedule.is_sound(self, job: Job) -> Bool {
   }
 }
 
+// Whether no run is late for a tray that was on time in the previous plan.
+pub spec fn Schedule.keeps_promises(self) -> Bool {
+  every queue in @queues { keep_promises(queue) }
+}
+
 pub fn Schedule.new(job: Job) -> Schedule {
   claim result.is_sound(job)
 
@@ -50,6 +55,12 @@ pub fn Schedule.append(edit self, job: Job, machine: Size, take batch: Batch) {
 }
 
 pub fn Schedule.cost(self) -> Cost {
+  claim if every queue in @queues {
+    every run in queue { run.slot.cost.broken_promises >= 0 }
+  } {
+    result.broken_promises >= 0 and (result.broken_promises == 0) == @keeps_promises()
+  }
+
   var total = Cost {}
   for queue in @queues {
     for run in queue { total = total.plus(run.slot.cost) }
@@ -77,15 +88,34 @@ pub fn Schedule.late_trays(self, job: Job) -> List<Size> {
 pub fn Schedule.insert(edit self, job: Job, tray: Size, routes: [Route]) {
   proved require @is_sound(job)
   claim @is_sound(job)
+  claim if (old self).takes_newcomer(job, tray) { @keeps_promises() }
+
+  spec is_newcomer = @takes_newcomer(job, tray)
 
   // Joining a run is usually cheapest, so trying that first rules out most new runs at a glance.
   var best: Spot? = none
-  for route in routes { @try_joining(job, tray, route, edit best) }
-  for route in routes { @try_new_runs(job, tray, route, edit best) }
+  for route in routes {
+    invariant if is_newcomer { @is_honest(job, tray, best) }
+
+    @try_joining(job, tray, route, edit best)
+  }
+
+  for tried, route in routes {
+    invariant if is_newcomer {
+      @is_honest(job, tray, best) and (tried == 0 or breaks_none(best))
+    }
+
+    invariant routes.size > 0 or best is none
+
+    @try_new_runs(job, tray, route, edit best)
+  }
+
   spot = best else panic("a tray can always have a new run on one of its routes")
 
+  prove if is_newcomer { @is_harmless(job, tray, spot) }
   machine = job.request.machines[spot.route.machine]
   edit queue = @queues[spot.route.machine]
+  spec before = queue
   if spot.is_new_run {
     queue.insert(spot.at, Run { batch: Batch(machine, spot.route.cycle) })
   }
@@ -93,6 +123,18 @@ pub fn Schedule.insert(edit self, job: Job, tray: Size, routes: [Route]) {
   edit batch = queue[spot.at].batch
   shelf = batch.shelf_for(machine, job.request.trays[tray]) else panic("the spot has room")
   if not batch.add(machine, job.request.trays, tray, shelf) { panic("the shelf has room") }
+
+  prove if is_newcomer {
+    could_keep(job, machine, queue[spot.at..], free_time(job, machine, queue, spot.at))
+  } by {
+    prove free_time(job, machine, queue, spot.at) == free_time(job, machine, before, spot.at)
+    if spot.is_new_run {
+      prove identical(queue[spot.at..][1..], before[spot.at..])
+    } else {
+      prove identical(queue[spot.at..][1..], before[spot.at + 1..])
+      sooner_is_harmless(job, machine, before, spot.at + 1, before[spot.at].slot.end)
+    }
+  }
 
   retime(job, machine, edit queue, spot.at)
 }
@@ -136,9 +178,14 @@ fn Run.holds_any(self, trays: [Size]) -> Bool {
 }
 
 fn Schedule.try_joining(self, job: Job, tray: Size, route: Route, edit best: Spot?) {
+  spec stays_honest = @takes_newcomer(job, tray) and @is_honest(job, tray, old best)
+  claim if stays_honest { @is_honest(job, tray, best) }
+
   machine = job.request.machines[route.machine]
   joiner = job.request.trays[tray]
   for at, run in @queues[route.machine] {
+    invariant if stays_honest { @is_honest(job, tray, best) }
+
     if run.batch.cycle != route.cycle or run.batch.shelf_for(machine, joiner) is none { continue }
 
     // A tray that needs a test holds up those that are already in the run.
@@ -152,10 +199,18 @@ fn Schedule.try_joining(self, job: Job, tray: Size, route: Route, edit best: Spo
 }
 
 fn Schedule.try_new_runs(self, job: Job, tray: Size, route: Route, edit best: Spot?) {
+  // A run after all the others holds nobody up, so the best spot breaks no promise.
+  spec stays_honest = @takes_newcomer(job, tray) and @is_honest(job, tray, old best)
+  claim if stays_honest { @is_honest(job, tray, best) and breaks_none(best) }
+
   machine = job.request.machines[route.machine]
   cycle = machine.cycles[route.cycle]
   queue = @queues[route.machine]
   for at in reverse 0..queue.size + 1 {
+    invariant if stays_honest {
+      @is_honest(job, tray, best) and (at > queue.size or breaks_none(best))
+    }
+
     start =
       earliest_start(machine.downtime, free_before(job, machine, queue, at), cycle.run_seconds)
     ready_at = start + turnaround(cycle, job.request.trays[tray].needs_test)
@@ -163,14 +218,34 @@ fn Schedule.try_new_runs(self, job: Job, tray: Size, route: Route, edit best: Sp
 
     // Each run behind it is pushed back, up to the first that had a gap to spare.
     var free_at = start + cycle.run_seconds
-    for run in queue[at..] {
+    spec is_kept = could_keep(job, machine, queue[at..], free_at)
+    for behind, run in queue[at..] {
+      invariant if stays_honest {
+        added.broken_promises >= 0 and (behind > 0 or added.broken_promises == 0)
+      }
+
+      invariant if stays_honest and added.broken_promises == 0 {
+        is_kept == could_keep(job, machine, queue[at + behind..], free_at)
+      }
+
+      prove if stays_honest and free_at <= run.slot.start {
+        could_keep(job, machine, queue[at + behind..], free_at)
+      } by {
+        sooner_is_harmless(job, machine, queue, at + behind, free_at)
+      }
+
       if free_at <= run.slot.start or not beats(added, best) { break }
 
       pushed = timed(job, machine, run.batch, free_at)
+      prove pushed.start == first_chance(machine.downtime, free_at, run_seconds(machine, run.batch))
+      prove identical(queue[at + behind..][1..], queue[at + behind + 1..])
       added = added.plus(pushed.cost).minus(run.slot.cost)
       free_at = pushed.end
     }
 
+    prove if stays_honest and added.broken_promises == 0 and beats(added, best) { is_kept }
+    prove start
+      == first_chance(machine.downtime, free_time(job, machine, queue, at), cycle.run_seconds)
     if beats(added, best) { best = Spot { route, at, is_new_run: true, added } }
   }
 }
@@ -190,11 +265,19 @@ fn retime(job: Job, machine: Machine, edit queue: [Run], from: Size) {
   proved require are_timed(job, machine, queue, from)
   claim are_timed(job, machine, queue, queue.size)
   claim queue.size == old queue.size
+  spec will_keep = keep_promises((old queue)[..from])
+    and could_keep(job, machine, (old queue)[from..], free_time(job, machine, old queue, from))
+  claim if will_keep { keep_promises(queue) }
   claim every at, run in queue { identical(run.batch, (old queue)[at].batch) }
 
   for at in from..queue.size {
     invariant are_timed(job, machine, queue, at)
+    invariant if will_keep {
+      keep_promises(queue[..at])
+        and could_keep(job, machine, (old queue)[at..], free_time(job, machine, queue, at))
+    }
 
+    prove identical((old queue)[at..][1..], (old queue)[at + 1..])
     queue[at].slot = timed(job, machine, queue[at].batch, free_before(job, machine, queue, at))
   }
 }

@@ -38,3 +38,64 @@ proof fn keeps_prefix(queue: [Run], count: Int) {
   filter_all(queue[..count], run => not run.batch.placements.is_empty())
   filter_join(queue[..count], queue[count..], run => not run.batch.placements.is_empty())
 }
+
+spec fn keep_promises(runs: [Run]) -> Bool {
+  every run in runs { run.slot.cost.broken_promises == 0 }
+}
+
+// Whether the runs would keep their promises, if they were timed again from `free_at`.
+spec fn could_keep(job: Job, machine: Machine, runs: [Run], free_at: Int) -> Bool {
+  run = runs.first() else return true
+  start = first_chance(machine.downtime, free_at, run_seconds(machine, run.batch))
+  is_soon_enough(job, run.batch, ready_time(machine, run.batch, start))
+    and could_keep(job, machine, runs[1..], start + run_seconds(machine, run.batch))
+}
+
+// Runs that keep their promises still do if the machine is free in time for the first of them.
+proof fn sooner_is_harmless(job: Job, machine: Machine, queue: [Run], at: Int, free_at: Int) {
+  require are_timed(job, machine, queue, queue.size) and keep_promises(queue)
+  require 0 <= at <= queue.size and (at == queue.size or free_at <= queue[at].slot.start)
+  decreases queue.size - at
+  claim could_keep(job, machine, queue[at..], free_at)
+
+  if at < queue.size {
+    run = run_seconds(machine, queue[at].batch)
+    start = first_chance(machine.downtime, free_at, run)
+    prove start <= queue[at].slot.start
+    sooner_is_harmless(job, machine, queue, at + 1, start + run)
+    prove identical(queue[at..][1..], queue[at + 1..])
+  }
+}
+
+// Whether the best spot so far only claims to break no promise if that's true.
+spec fn Schedule.is_honest(self, job: Job, tray: Int, best: Spot?) -> Bool {
+  spot = best else return true
+  spot.added.broken_promises > 0
+    or (spot.added.broken_promises == 0 and @is_harmless(job, tray, spot))
+}
+
+// Whether the trays that are already placed would keep their promises, with this one in that spot.
+spec fn Schedule.is_harmless(self, job: Job, tray: Int, spot: Spot) -> Bool {
+  machine = job.request.machines.get(spot.route.machine) else return false
+  cycle = machine.cycles.get(spot.route.cycle) else return false
+  queue = @queues.get(spot.route.machine) else return false
+  if spot.is_new_run {
+    start =
+      first_chance(machine.downtime, free_time(job, machine, queue, spot.at), cycle.run_seconds)
+    return spot.at <= queue.size
+      and could_keep(job, machine, queue[spot.at..], start + cycle.run_seconds)
+  }
+
+  run = queue.get(spot.at) else return false
+  joiner = job.request.trays.get(tray) else return false
+  testing = rules.test_seconds(cycle, run.batch.needs_test or joiner.needs_test)
+  run.batch.cycle == spot.route.cycle
+    and is_soon_enough(job, run.batch, run.slot.end + cycle.cooling_seconds + testing)
+}
+
+// The case in which an insertion is proved to break no promise.
+spec fn Schedule.takes_newcomer(self, job: Job, tray: Int) -> Bool {
+  @is_sound(job) and @keeps_promises() and job.is_promised.get(tray) == false
+}
+
+spec fn breaks_none(best: Spot?) -> Bool { best is some(spot) and spot.added.broken_promises <= 0 }

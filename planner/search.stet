@@ -90,6 +90,7 @@ fn reshuffled(job: Job, schedule: Schedule, edit rng: Rng) -> Schedule {
 fn rescue_late_trays(job: Job, edit schedule: Schedule) {
   proved require schedule.is_sound(job)
   claim schedule.is_sound(job)
+  claim if (old schedule).keeps_promises() { schedule.keeps_promises() }
 
   var late_before = schedule.cost().late_trays
   while late_before > 0 {
