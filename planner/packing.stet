@@ -38,6 +38,12 @@ pub spec fn Batch.is_runnable(self, machine: Machine, trays: [Tray]) -> Bool {
   @is_sound(machine, trays) and not @placements.is_empty()
 }
 
+// How much of a shelf's width is taken.
+pub spec fn Batch.row_end(self, shelf: Int) -> Int {
+  row = @used.get(shelf) else return 0
+  row.width_mm
+}
+
 pub fn Batch.new(machine: Machine, cycle: Size) -> Batch {
   require cycle < machine.cycles.size
   claim every trays: List<Tray> { result.is_sound(machine, trays) }

@@ -1,20 +1,51 @@
 // Carries the last plan over into the next. A load waits because its trays will still be on time,
 // and that only stays true if later plans don't give their place away.
 
+part previous_proofs
+
+import ./course { any_holds, holds, index_of, is_on_time, still_waiting }
 import ./packing { Batch }
-import ./plans { Plan }
-import ./request { Request }
+import ./plans { Placement, Plan }
+import ./request { Machine, Request, Tray }
+import ./rules
 
 // Says for each tray whether the previous plan had it ready in time.
 pub fn promised_trays(request: Request, previous: Plan) -> List<Bool> {
+  claim result.size == request.trays.size
+  claim every at, tray in request.trays { result[at] == is_on_time(previous, tray.id) }
+
   var ids = Set<Int>()
-  for queue in previous.queues {
-    for load in queue.loads {
-      for place in load.placements { ids.add(place.tray_id) }
+  for at, queue in previous.queues {
+    invariant every id: Int {
+      ids.has(id) == any done in previous.queues[..at] { any_holds(done.loads, id) }
+    }
+
+    spec before = ids
+    for next, load in queue.loads {
+      invariant every id: Int {
+        ids.has(id) == (before.has(id) or any_holds(queue.loads[..next], id))
+      }
+
+      spec earlier = ids
+      for on, place in load.placements {
+        invariant every id: Int {
+          ids.has(id) == (earlier.has(id) or holds(load.placements[..on], id))
+        }
+
+        ids.add(place.tray_id)
+      }
     }
   }
 
-  for late in previous.late { _ = ids.swap_remove(late.tray_id) }
+  spec planned = ids
+  for at, late in previous.late {
+    invariant every id: Int {
+      ids.has(id) == (planned.has(id) and every done in previous.late[..at] { done.tray_id != id })
+    }
+
+    _ = ids.swap_remove(late.tray_id)
+  }
+
   request.trays.map(tray => ids.has(tray.id))
 }
 
@@ -35,17 +66,98 @@ pub fn surviving_batches(request: Request, previous: Plan) -> List<List<Batch>> 
     queue = previous.queues.first_where(queue => queue.machine_id == machine.id) else continue
     for load in queue.loads {
       cycle = machine.cycles.find_where(cycle => cycle.id == load.cycle_id) else continue
-      var batch = Batch(machine, cycle)
-      for place in load.placements {
-        tray = unplaced.get(place.tray_id) else continue
-        if batch.add(machine, request.trays, tray, place.shelf) {
-          _ = unplaced.swap_remove(place.tray_id)
-        }
-      }
-
+      batch = repacked(request, machine, cycle, load.placements, edit unplaced)
       if not batch.placements.is_empty() { queues[at].push(batch) }
     }
   }
 
   queues
+}
+
+// Puts the trays that are still unplaced back on their shelves, as far as the rules allow.
+fn repacked(
+  request: Request,
+  machine: Machine,
+  cycle: Size,
+  placements: [Placement],
+  edit unplaced: Map<Int, Size>,
+) -> Batch {
+  require cycle < machine.cycles.size
+  spec trays = request.trays
+  spec left = still_waiting(request, placements)
+  spec still_fits = awaits(request, old unplaced, placements)
+    and (every at, place in placements { not holds(placements[..at], place.tray_id) })
+    and rules.is_approved(trays, machine.cycles[cycle], left)
+    and rules.is_within_limits(trays, machine, machine.cycles[cycle], left)
+
+  claim result.is_sound(machine, trays) and result.cycle == cycle
+  claim if still_fits { is_same_layout(result.placements, left) }
+  claim if awaits(request, old unplaced, placements) and left.is_empty() {
+    result.placements.is_empty()
+  }
+
+  claim every id: Int {
+    holds(placements, id) or unplaced.get(id) == (old unplaced).get(id)
+  }
+
+  var batch = Batch(machine, cycle)
+  for at, place in placements {
+    invariant batch.is_sound(machine, trays) and batch.cycle == cycle
+    invariant every id: Int {
+      holds(placements[..at], id) or unplaced.get(id) == (old unplaced).get(id)
+    }
+
+    invariant if awaits(request, old unplaced, placements) and left.is_empty() {
+      batch.placements.is_empty() and identical(unplaced, old unplaced)
+    }
+
+    invariant if still_fits {
+      is_same_layout(batch.placements, still_waiting(request, placements[..at]))
+    }
+
+    invariant if still_fits {
+      batch.grams == rules.weight(trays, still_waiting(request, placements[..at]))
+    }
+
+    invariant if still_fits {
+      every shelf in 0..machine.shelves.size {
+        rules.weight_on(trays, batch.placements, shelf)
+          == rules.weight_on(trays, still_waiting(request, placements[..at]), shelf)
+      }
+    }
+
+    invariant if still_fits {
+      every next, later in left {
+        next < batch.placements.size or batch.row_end(later.shelf) <= later.offset_mm
+      }
+    }
+
+    spec done = still_waiting(request, placements[..at])
+    spec with_this = still_waiting(request, placements[..at + 1])
+    prove identical(placements[..at + 1][..at], placements[..at])
+    proof waiting_grows(request, placements, at + 1)
+    prove identical(left[..with_this.size], with_this)
+    proof part_weighs_less(trays, left, with_this.size, place.shelf)
+    prove if still_fits {
+      unplaced.get(place.tray_id) == index_of(request, place.tray_id)
+    }
+
+    tray = unplaced.get(place.tray_id) else continue
+    prove if still_fits {
+      identical(with_this, done + [Placement { ..place, tray_index: tray }])
+    }
+
+    prove if still_fits {
+      identical(left[done.size], Placement { ..place, tray_index: tray })
+    }
+
+    if batch.add(machine, request.trays, tray, place.shelf) {
+      _ = unplaced.swap_remove(place.tray_id)
+    } else {
+      prove not still_fits
+    }
+  }
+
+  prove identical(placements[..placements.size], placements)
+  batch
 }

@@ -1,0 +1,102 @@
+// What rule 4 means by "while staff follow the plan". As in rules.stet, none of this is shared with
+// the planner.
+
+import ./plans { Load, Placement, Plan }
+import ./request { Cycle, Machine, Request }
+import ./rules
+
+// Whether the plan has a tray with that id, and doesn't list it as late.
+pub spec fn is_on_time(plan: Plan, id: Int) -> Bool {
+  (any queue in plan.queues { any_holds(queue.loads, id) })
+    and every entry in plan.late { entry.tray_id != id }
+}
+
+// Whether each load of the previous plan that still has a tray waiting could run as it was planned.
+// The request may have any new trays and machines, lack any of the old trays, and be in any order.
+pub spec fn is_on_course(request: Request, previous: Plan) -> Bool {
+  has_no_repeats(previous) and every queue in previous.queues {
+    (every load in queue.loads { still_waiting(request, load.placements).is_empty() })
+      or any machine in request.machines {
+        machine.id == queue.machine_id and can_run_in_turn(request, previous, machine, queue.loads)
+      }
+  }
+}
+
+pub spec fn can_run_in_turn(
+  request: Request,
+  previous: Plan,
+  machine: Machine,
+  loads: [Load],
+) -> Bool {
+  every at, load in loads {
+    still_waiting(request, load.placements).is_empty()
+      or (load.starts_at >= max(request.now, machine.free_at)
+        and (every earlier in loads[..at] { earlier.ends_at <= load.starts_at })
+        and any cycle in machine.cycles {
+          cycle.id == load.cycle_id and can_run(request, previous, machine, cycle, load)
+        })
+  }
+}
+
+// What's left of the load still keeps rules 1 and 2, misses the downtime, and would be ready in
+// time for the trays that it was in time for.
+pub spec fn can_run(
+  request: Request,
+  previous: Plan,
+  machine: Machine,
+  cycle: Cycle,
+  load: Load,
+) -> Bool {
+  left = still_waiting(request, load.placements)
+  testing = rules.test_seconds(cycle, rules.asks_for_test(request.trays, left))
+  rules.is_approved(request.trays, cycle, left)
+    and rules.is_within_limits(request.trays, machine, cycle, left)
+    and load.ends_at == load.starts_at + cycle.run_seconds
+    and rules.avoids(machine.downtime, load.starts_at, load.ends_at)
+    and every place in left {
+      if is_on_time(previous, place.tray_id) and request.trays.get(place.tray_index) is some(tray) {
+        load.ends_at + cycle.cooling_seconds + testing <= tray.deadline
+      }
+    }
+}
+
+// The placements of the trays that are in this request, with their indexes in it.
+pub spec fn still_waiting(request: Request, placements: [Placement]) -> [Placement] {
+  last = placements.last() else return []
+  before = still_waiting(request, placements[..placements.size - 1])
+  tray_index = index_of(request, last.tray_id) else return before
+  before + [Placement { ..last, tray_index }]
+}
+
+pub spec fn index_of(request: Request, id: Int) -> Size? {
+  request.trays.find_where(tray => tray.id == id)
+}
+
+// No machine or tray is in the plan twice.
+pub spec fn has_no_repeats(plan: Plan) -> Bool {
+  (every queue in plan.queues { repeats_no_tray(queue.loads) }) and every at, queue in plan.queues {
+    every other_at, other in plan.queues {
+      other_at == at
+        or (other.machine_id != queue.machine_id and every load in queue.loads {
+          every place in load.placements { not any_holds(other.loads, place.tray_id) }
+        })
+    }
+  }
+}
+
+pub spec fn repeats_no_tray(loads: [Load]) -> Bool {
+  every at, load in loads {
+    every next, place in load.placements {
+      not holds(load.placements[..next], place.tray_id)
+        and not any_holds(loads[..at], place.tray_id)
+    }
+  }
+}
+
+pub spec fn any_holds(loads: [Load], id: Int) -> Bool {
+  any load in loads { holds(load.placements, id) }
+}
+
+pub spec fn holds(placements: [Placement], id: Int) -> Bool {
+  any place in placements { place.tray_id == id }
+}
