@@ -4,8 +4,13 @@
 part previous_proofs
 
 import ./course { any_holds, holds, index_of, is_on_time, still_waiting }
+import ./job { Job }
 import ./packing { Batch }
-import ./plans { Placement, Plan }
+import ./plans { Load, Placement, Plan }
+import ./promises {
+  carry, done_at, first_chance, is_followed, is_soon_enough, keep_in_turn, promises_match,
+  ready_time,
+}
 import ./request { Machine, Request, Tray }
 import ./rules
 
@@ -52,26 +57,155 @@ pub fn promised_trays(request: Request, previous: Plan) -> List<Bool> {
 // Returns the previous plan's batches for each machine, with the trays that are still waiting and
 // still allowed there. It goes by ids, since the request's lists may have been reordered, and it
 // packs each tray again, since a tray or a machine may have changed.
-pub fn surviving_batches(request: Request, previous: Plan) -> List<List<Batch>> {
-  claim result.size == request.machines.size
+pub fn surviving_batches(job: Job, previous: Plan) -> List<List<Batch>> {
+  spec is_kept = is_followed(job, previous)
+  claim result.size == job.request.machines.size
   claim every at, batches in result {
-    every batch in batches { batch.is_runnable(request.machines[at], request.trays) }
-  }
-
-  var unplaced = Map<Int, Size>()
-  for index, tray in request.trays { unplaced[tray.id] = index }
-
-  var queues = List.filled(request.machines.size, List<Batch>())
-  for at, machine in request.machines {
-    queue = previous.queues.first_where(queue => queue.machine_id == machine.id) else continue
-    for load in queue.loads {
-      cycle = machine.cycles.find_where(cycle => cycle.id == load.cycle_id) else continue
-      batch = repacked(request, machine, cycle, load.placements, edit unplaced)
-      if not batch.placements.is_empty() { queues[at].push(batch) }
+    every batch in batches {
+      batch.is_runnable(job.request.machines[at], job.request.trays)
     }
   }
 
+  claim if is_kept {
+    every at, batches in result { keep_in_turn(job, job.request.machines[at], batches) }
+  }
+
+  claim if is_kept {
+    every tray, is_promised in job.is_promised {
+      not is_promised or any batches in result { carry(batches, tray) }
+    }
+  }
+
+  request = job.request
+  var unplaced = indexes_by_id(request)
+  var queues = List.filled(request.machines.size, List<Batch>())
+  for at, machine in request.machines {
+    invariant queues.size == request.machines.size
+    invariant every on, batches in queues { on < at or batches.is_empty() }
+    invariant every on, batches in queues {
+      every batch in batches { batch.is_runnable(request.machines[on], request.trays) }
+    }
+
+    invariant if is_kept {
+      every on, batches in queues { keep_in_turn(job, request.machines[on], batches) }
+    }
+
+    invariant if is_kept { are_carried(request, previous, queues, at) }
+    invariant if is_kept { are_untouched(request, previous, unplaced, at) }
+
+    queue = previous.queues.first_where(queue => queue.machine_id == machine.id) else continue
+    prove if is_kept {
+      every on, other in request.machines { on == at or other.id != machine.id }
+    }
+
+    prove if is_kept {
+      course.can_run_in_turn(request, previous, machine, queue.loads)
+    }
+
+    prove if is_kept {
+      course.repeats_no_tray(queue.loads) and awaits_all(request, unplaced, queue.loads)
+    }
+
+    prove if is_kept { rules.are_distinct(machine.cycles.map(cycle => cycle.id)) }
+    queues[at] = surviving_queue(job, machine, queue.loads, edit unplaced, proof_only(previous))
+  }
+
+  proof carries_every_promise(job, previous, queues)
   queues
+}
+
+fn indexes_by_id(request: Request) -> Map<Int, Size> {
+  spec are_distinct = rules.are_distinct(request.trays.map(tray => tray.id))
+  claim if are_distinct {
+    every id: Int { result.get(id) == index_of(request, id) }
+  }
+
+  var indexes = Map<Int, Size>()
+  for index, tray in request.trays {
+    invariant if are_distinct {
+      every id: Int {
+        indexes.get(id)
+          == if index_of(request, id) is some(at) and at < index {
+            index_of(request, id)
+          } else {
+            none
+          }
+      }
+    }
+
+    prove if are_distinct { index_of(request, tray.id) == index }
+    indexes[tray.id] = index
+  }
+
+  indexes
+}
+
+fn surviving_queue(
+  job: Job,
+  machine: Machine,
+  loads: [Load],
+  edit unplaced: Map<Int, Size>,
+  previous: ProofOnly<Plan>,
+) -> List<Batch> {
+  spec request = job.request
+  spec is_kept = promises_match(job, previous)
+    and rules.are_distinct(machine.cycles.map(cycle => cycle.id))
+    and course.can_run_in_turn(request, previous, machine, loads)
+    and course.repeats_no_tray(loads)
+    and awaits_all(request, old unplaced, loads)
+
+  claim every batch in result { batch.is_runnable(machine, request.trays) }
+  claim if is_kept {
+    keep_in_turn(job, machine, result) and carry_all(request, result, loads)
+  }
+
+  claim every id: Int {
+    any_holds(loads, id) or unplaced.get(id) == (old unplaced).get(id)
+  }
+
+  var batches = List<Batch>()
+  for at, load in loads {
+    invariant every batch in batches { batch.is_runnable(machine, request.trays) }
+    invariant every id: Int {
+      any_holds(loads[..at], id) or unplaced.get(id) == (old unplaced).get(id)
+    }
+
+    invariant if is_kept { keep_in_turn(job, machine, batches) }
+    invariant if is_kept { carry_all(request, batches, loads[..at]) }
+    invariant if is_kept {
+      every next, later in loads {
+        next < at
+          or still_waiting(request, later.placements).is_empty()
+          or done_at(request, machine, batches) <= later.starts_at
+      }
+    }
+
+    spec left = still_waiting(request, load.placements)
+    cycle = machine.cycles.find_where(cycle => cycle.id == load.cycle_id) else continue
+    prove if is_kept { awaits(request, unplaced, load.placements) }
+    prove if is_kept and not left.is_empty() {
+      course.can_run(request, previous, machine, machine.cycles[cycle], load)
+    }
+
+    batch = repacked(job.request, machine, cycle, load.placements, edit unplaced)
+    prove if is_kept { is_same_layout(batch.placements, left) }
+    if batch.placements.is_empty() { continue }
+
+    prove if is_kept {
+      keep_in_turn(job, machine, batches + [batch])
+        and done_at(request, machine, batches + [batch]) <= load.ends_at
+    } by {
+      runs_by_its_planned_time(job, previous, machine, batches, batch, load)
+    }
+
+    prove if is_kept { carry_all(request, batches + [batch], loads[..at + 1]) } by {
+      carries_one_more(request, batches, batch, loads, at)
+    }
+
+    batches.push(batch)
+  }
+
+  batches
 }
 
 // Puts the trays that are still unplaced back on their shelves, as far as the rules allow.

@@ -35,3 +35,119 @@ proof fn part_weighs_less(trays: [Tray], placements: [Placement], count: Int, sh
   claim rules.weight_on(trays, placements[..count], shelf)
     <= rules.weight_on(trays, placements, shelf)
 }
+
+spec fn awaits_all(request: Request, unplaced: Map<Int, Size>, loads: [Load]) -> Bool {
+  every load in loads { awaits(request, unplaced, load.placements) }
+}
+
+// Whether the batches have every tray of these loads that's still waiting.
+spec fn carry_all(request: Request, batches: [Batch], loads: [Load]) -> Bool {
+  every load in loads {
+    every place in still_waiting(request, load.placements) { carry(batches, place.tray_index) }
+  }
+}
+
+// Whether the first `count` machines have all that the previous plan gave them.
+spec fn are_carried(request: Request, previous: Plan, queues: [List<Batch>], count: Int) -> Bool {
+  queues.size == request.machines.size and every queue in previous.queues {
+    every at, machine in request.machines {
+      if at < count and machine.id == queue.machine_id {
+        carry_all(request, queues[at], queue.loads)
+      }
+    }
+  }
+}
+
+// Whether none of the trays that it gave the later machines has been placed.
+spec fn are_untouched(
+  request: Request,
+  previous: Plan,
+  unplaced: Map<Int, Size>,
+  count: Int,
+) -> Bool {
+  every queue in previous.queues {
+    every at, machine in request.machines {
+      if at >= count and machine.id == queue.machine_id {
+        awaits_all(request, unplaced, queue.loads)
+      }
+    }
+  }
+}
+
+proof fn carries_one_more(
+  request: Request,
+  batches: [Batch],
+  batch: Batch,
+  loads: [Load],
+  at: Int,
+) {
+  require 0 <= at < loads.size and carry_all(request, batches, loads[..at])
+  require is_same_layout(batch.placements, still_waiting(request, loads[at].placements))
+  claim carry_all(request, batches + [batch], loads[..at + 1])
+
+  prove identical((batches + [batch])[batches.size], batch)
+}
+
+// A batch starts no later than its load was planned to, and so is ready no later.
+proof fn runs_by_its_planned_time(
+  job: Job,
+  previous: Plan,
+  machine: Machine,
+  batches: [Batch],
+  batch: Batch,
+  load: Load,
+) {
+  require promises_match(job, previous) and keep_in_turn(job, machine, batches)
+  require batch.is_sound(machine, job.request.trays)
+  require course.can_run(job.request, previous, machine, machine.cycles[batch.cycle], load)
+  require is_same_layout(batch.placements, still_waiting(job.request, load.placements))
+  require done_at(job.request, machine, batches) <= load.starts_at
+  claim keep_in_turn(job, machine, batches + [batch])
+  claim done_at(job.request, machine, batches + [batch]) <= load.ends_at
+
+  free_at = done_at(job.request, machine, batches)
+  start = first_chance(machine.downtime, free_at, machine.cycles[batch.cycle].run_seconds)
+  prove start <= load.starts_at
+  prove batch.needs_test
+    == rules.asks_for_test(job.request.trays, still_waiting(job.request, load.placements))
+  prove is_soon_enough(job, batch, ready_time(machine, batch, start))
+  prove identical((batches + [batch])[..batches.size], batches)
+  prove every at in 0..batches.size { identical((batches + [batch])[..at], batches[..at]) }
+}
+
+proof fn is_still_waiting(request: Request, placements: [Placement], tray: Int) {
+  require rules.is_well_formed(request) and 0 <= tray < request.trays.size
+  require holds(placements, request.trays[tray].id)
+  claim any place in still_waiting(request, placements) { place.tray_index == tray }
+
+  prove index_of(request, request.trays[tray].id) == tray
+
+  rest = placements[..placements.size - 1]
+  if placements[rest.size].tray_id != request.trays[tray].id {
+    is_still_waiting(request, rest, tray)
+  }
+}
+
+proof fn carries_every_promise(job: Job, previous: Plan, queues: [List<Batch>]) {
+  require queues.size == job.request.machines.size
+  require if is_followed(job, previous) { are_carried(job.request, previous, queues, queues.size) }
+  claim if is_followed(job, previous) {
+    every tray, is_promised in job.is_promised {
+      not is_promised or any batches in queues { carry(batches, tray) }
+    }
+  }
+
+  if is_followed(job, previous) {
+    prove every index, tray in job.request.trays {
+      every queue in previous.queues {
+        every load in queue.loads {
+          if holds(load.placements, tray.id) {
+            any batches in queues { carry(batches, index) }
+          }
+        }
+      }
+    } by {
+      is_still_waiting(job.request, load.placements, index)
+    }
+  }
+}

@@ -1,8 +1,10 @@
 // Terms for proving that a tray that was on time stays on time. Such a tray is "promised".
 
+import ./course
 import ./job { Job }
 import ./packing { Batch }
-import ./request { Downtime, Machine, end_of_time }
+import ./plans { Plan }
+import ./request { Downtime, Machine, Request, end_of_time }
 import ./rules
 
 pub spec fn run_seconds(machine: Machine, batch: Batch) -> Int {
@@ -35,4 +37,40 @@ pub spec fn first_chance(downtime: [Downtime], from: Int, run: Int) -> Int {
   } else {
     first_chance(downtime, from + 1, run)
   }
+}
+
+// When a machine would be done with these batches, if it ran each as soon as it could.
+pub spec fn done_at(request: Request, machine: Machine, batches: [Batch]) -> Int {
+  last = batches.last() else return max(request.now, machine.free_at)
+  free_at = done_at(request, machine, batches[..batches.size - 1])
+  first_chance(machine.downtime, free_at, run_seconds(machine, last)) + run_seconds(machine, last)
+}
+
+// Whether the batches keep their promises, if a machine runs each as soon as it can.
+pub spec fn keep_in_turn(job: Job, machine: Machine, batches: [Batch]) -> Bool {
+  every at, batch in batches {
+    free_at = done_at(job.request, machine, batches[..at])
+    start = first_chance(machine.downtime, free_at, run_seconds(machine, batch))
+    is_soon_enough(job, batch, ready_time(machine, batch, start))
+  }
+}
+
+pub spec fn carry(batches: [Batch], tray: Int) -> Bool {
+  any batch in batches {
+    any place in batch.placements { place.tray_index == tray }
+  }
+}
+
+// Whether the job's promised trays are just those that were on time in the previous plan.
+pub spec fn promises_match(job: Job, previous: Plan) -> Bool {
+  job.is_promised.size == job.request.trays.size and every at, tray in job.request.trays {
+    job.is_promised[at] == course.is_on_time(previous, tray.id)
+  }
+}
+
+// The case in which every promise is proved to be kept.
+pub spec fn is_followed(job: Job, previous: Plan) -> Bool {
+  rules.is_well_formed(job.request)
+    and promises_match(job, previous)
+    and course.is_on_course(job.request, previous)
 }

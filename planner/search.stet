@@ -35,7 +35,7 @@ fn first_schedule(job: Job, previous: Plan) -> Schedule {
   claim result.is_sound(job)
 
   var schedule = Schedule(job), is_placed = List.filled(job.request.trays.size, false)
-  for machine, batches in surviving_batches(job.request, previous) {
+  for machine, batches in surviving_batches(job, previous) {
     for batch in batches {
       for place in batch.placements { is_placed[place.tray_index] = true }
       schedule.append(job, machine, batch)
