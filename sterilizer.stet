@@ -1,9 +1,13 @@
 // Groups instrument trays into sterilizer loads, for a tracking program in C.
 
+import ./planner/course
+import ./planner/job { Job }
 import ./planner/lateness { late_trays }
 import ./planner/plans { Plan, Queue }
+import ./planner/promises { is_kept_by, none_is_listed_late }
 import ./planner/request { Problem, Request }
 import ./planner/rules
+import ./planner/schedule { loads_keep_promises }
 import ./planner/search { best_schedule }
 import ./planner/timetable { queue_for }
 
@@ -30,15 +34,31 @@ export fn plan(request: Request, previous: Plan = Plan {}) -> Plan fails Problem
   claim if succeeds { rules.places_every_tray(request, result.queues) }
   claim if succeeds { rules.reports_lateness(request, result.queues, result.late) }
   claim if succeeds { rules.names_obstacles(request, result.late) }
+  claim if succeeds and course.is_on_course(request, previous) {
+    every entry in result.late { not course.is_on_time(previous, entry.tray_id) }
+  }
 
   request.validate()
-  schedule = best_schedule(request, previous)
+  job = Job(request, previous)
+  schedule = best_schedule(job, previous)
 
   var queues = List<Queue>()
   for at, machine in request.machines {
-    queues.push(queue_for(request, machine, schedule.queues[at]))
+    invariant if schedule.keeps_promises() {
+      every done in queues { is_kept_by(job, done) }
+    }
+
+    queue = queue_for(request, machine, schedule.queues[at])
+    proof loads_keep_promises(job, schedule, at, queue.loads)
+    queues.push(queue)
   }
 
   late = late_trays(request, queues)
+  prove if course.is_on_course(request, previous) {
+    every entry in late { not course.is_on_time(previous, entry.tray_id) }
+  } by {
+    none_is_listed_late(job, previous, queues, late)
+  }
+
   Plan { queues, late }
 }

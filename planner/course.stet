@@ -100,3 +100,16 @@ pub spec fn any_holds(loads: [Load], id: Int) -> Bool {
 pub spec fn holds(placements: [Placement], id: Int) -> Bool {
   any place in placements { place.tray_id == id }
 }
+
+pub proof fn is_still_waiting(request: Request, placements: [Placement], tray: Int) {
+  require rules.is_well_formed(request) and 0 <= tray < request.trays.size
+  require holds(placements, request.trays[tray].id)
+  claim any place in still_waiting(request, placements) { place.tray_index == tray }
+
+  prove index_of(request, request.trays[tray].id) == tray
+
+  rest = placements[..placements.size - 1]
+  if placements[rest.size].tray_id != request.trays[tray].id {
+    is_still_waiting(request, rest, tray)
+  }
+}

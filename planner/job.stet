@@ -3,6 +3,7 @@
 import ./cost { Cost }
 import ./plans { Plan }
 import ./previous { promised_trays }
+import ./promises { promises_match }
 import ./request { Request }
 import ./routes { Route, routes_for }
 
@@ -14,6 +15,9 @@ pub data Job {
 }
 
 pub fn Job.new(request: Request, previous: Plan = Plan {}) -> Job {
+  claim identical(result.request, request) and promises_match(result, previous)
+  claim result.routes.size == request.trays.size
+
   routes = request.trays.map(tray => routes_for(request.machines, tray))
   Job { request, routes, is_promised: promised_trays(request, previous) }
 }

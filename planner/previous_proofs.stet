@@ -115,19 +115,6 @@ proof fn runs_by_its_planned_time(
   prove every at in 0..batches.size { identical((batches + [batch])[..at], batches[..at]) }
 }
 
-proof fn is_still_waiting(request: Request, placements: [Placement], tray: Int) {
-  require rules.is_well_formed(request) and 0 <= tray < request.trays.size
-  require holds(placements, request.trays[tray].id)
-  claim any place in still_waiting(request, placements) { place.tray_index == tray }
-
-  prove index_of(request, request.trays[tray].id) == tray
-
-  rest = placements[..placements.size - 1]
-  if placements[rest.size].tray_id != request.trays[tray].id {
-    is_still_waiting(request, rest, tray)
-  }
-}
-
 proof fn carries_every_promise(job: Job, previous: Plan, queues: [List<Batch>]) {
   require queues.size == job.request.machines.size
   require if is_followed(job, previous) { are_carried(job.request, previous, queues, queues.size) }
@@ -147,7 +134,7 @@ proof fn carries_every_promise(job: Job, previous: Plan, queues: [List<Batch>]) 
         }
       }
     } by {
-      is_still_waiting(job.request, load.placements, index)
+      course.is_still_waiting(job.request, load.placements, index)
     }
   }
 }

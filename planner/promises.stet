@@ -3,8 +3,8 @@
 import ./course
 import ./job { Job }
 import ./packing { Batch }
-import ./plans { Plan }
-import ./request { Downtime, Machine, Request, end_of_time }
+import ./plans { LateTray, Placement, Plan, Queue }
+import ./request { Downtime, Machine, Request, Tray, end_of_time }
 import ./rules
 
 pub spec fn run_seconds(machine: Machine, batch: Batch) -> Int {
@@ -73,4 +73,71 @@ pub spec fn is_followed(job: Job, previous: Plan) -> Bool {
   rules.is_well_formed(job.request)
     and promises_match(job, previous)
     and course.is_on_course(job.request, previous)
+}
+
+pub spec fn is_kept_by(job: Job, queue: Queue) -> Bool {
+  every load in queue.loads {
+    every place in load.placements { not breaks_promise(job, place.tray_index, load.ready_at) }
+  }
+}
+
+// A promised tray fits where it was planned, so it's in a load, and that load is soon enough.
+pub proof fn none_is_listed_late(job: Job, previous: Plan, queues: [Queue], late: [LateTray]) {
+  require is_followed(job, previous) and every queue in queues { is_kept_by(job, queue) }
+  require rules.places_every_tray(job.request, queues)
+    and rules.reports_lateness(job.request, queues, late)
+  claim every entry in late { not course.is_on_time(previous, entry.tray_id) }
+
+  prove every entry in late { not course.is_on_time(previous, entry.tray_id) } by {
+    if course.is_on_time(previous, entry.tray_id) {
+      fits_somewhere(job.request, previous, entry.tray_index)
+      prove rules.times_placed(queues, entry.tray_index) == 1
+      is_in_a_load(queues, entry.tray_index)
+    }
+  }
+}
+
+proof fn fits_somewhere(request: Request, previous: Plan, tray: Int) {
+  require rules.is_well_formed(request) and course.is_on_course(request, previous)
+  require 0 <= tray < request.trays.size and course.is_on_time(previous, request.trays[tray].id)
+  claim not rules.fits_nowhere(request.machines, request.trays[tray])
+
+  spec id = request.trays[tray].id
+  prove every queue in previous.queues {
+    every load in queue.loads {
+      if course.holds(load.placements, id) {
+        not rules.fits_nowhere(request.machines, request.trays[tray])
+      }
+    }
+  } by {
+    course.is_still_waiting(request, load.placements, tray)
+    spec left = course.still_waiting(request, load.placements)
+    prove every machine in request.machines {
+      every cycle in machine.cycles {
+        every at, place in left {
+          if course.can_run(request, previous, machine, cycle, load) and place.tray_index == tray {
+            rules.fits_alone(machine, cycle, place.shelf, request.trays[tray])
+          }
+        }
+      }
+    } by {
+      weighs_no_more(request.trays, left, at)
+    }
+  }
+}
+
+proof fn weighs_no_more(trays: [Tray], placements: [Placement], at: Int) {
+  require 0 <= at < placements.size
+  claim rules.grams_of(trays, placements[at]) <= rules.weight(trays, placements)
+  claim rules.grams_of(trays, placements[at])
+    <= rules.weight_on(trays, placements, placements[at].shelf)
+}
+
+proof fn is_in_a_load(queues: [Queue], tray: Int) {
+  require rules.times_placed(queues, tray) > 0
+  claim any queue in queues {
+    any load in queue.loads {
+      any place in load.placements { place.tray_index == tray }
+    }
+  }
 }

@@ -5,7 +5,8 @@ part schedule_proofs
 import ./cost { Cost }
 import ./job { Job }
 import ./packing { Batch }
-import ./promises { first_chance, is_soon_enough, ready_time, run_seconds }
+import ./plans { Load }
+import ./promises { breaks_promise, first_chance, is_soon_enough, ready_time, run_seconds }
 import ./request { Machine }
 import ./routes { Route }
 import ./rules
@@ -36,6 +37,13 @@ pub spec fn Schedule.keeps_promises(self) -> Bool {
   every queue in @queues { keep_promises(queue) }
 }
 
+// When a machine is done with all of its runs.
+pub spec fn Schedule.free_at(self, job: Job, at: Int) -> Int {
+  machine = job.request.machines.get(at) else return 0
+  queue = @queues.get(at) else return 0
+  free_time(job, machine, queue, queue.size)
+}
+
 pub fn Schedule.new(job: Job) -> Schedule {
   claim result.is_sound(job)
 
@@ -47,7 +55,16 @@ pub fn Schedule.append(edit self, job: Job, machine: Size, take batch: Batch) {
   require machine < job.request.machines.size
   proved require @is_sound(job)
   proved require batch.is_runnable(job.request.machines[machine], job.request.trays)
+  spec runner = job.request.machines[machine]
+  spec start =
+    first_chance(runner.downtime, (old self).free_at(job, machine), run_seconds(runner, old batch))
   claim @is_sound(job)
+  claim @free_at(job, machine) == start + run_seconds(runner, batch)
+  claim every at, queue in @queues { at == machine or identical(queue, (old @queues)[at]) }
+  claim if (old self).keeps_promises()
+      and is_soon_enough(job, batch, ready_time(runner, batch, start)) {
+    @keeps_promises()
+  }
 
   edit queue = @queues[machine]
   queue.push(Run { batch })
@@ -265,6 +282,7 @@ fn retime(job: Job, machine: Machine, edit queue: [Run], from: Size) {
   proved require are_timed(job, machine, queue, from)
   claim are_timed(job, machine, queue, queue.size)
   claim queue.size == old queue.size
+  claim every at in 0..from { identical(queue[at], (old queue)[at]) }
   spec will_keep = keep_promises((old queue)[..from])
     and could_keep(job, machine, (old queue)[from..], free_time(job, machine, old queue, from))
   claim if will_keep { keep_promises(queue) }

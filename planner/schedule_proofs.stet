@@ -99,3 +99,43 @@ spec fn Schedule.takes_newcomer(self, job: Job, tray: Int) -> Bool {
 }
 
 spec fn breaks_none(best: Spot?) -> Bool { best is some(spot) and spot.added.broken_promises <= 0 }
+
+pub spec fn are_loads_of(runs: [Run], loads: [Load]) -> Bool {
+  loads.size == runs.size and every at, load in loads {
+    load.cycle_index == runs[at].batch.cycle
+      and identical(load.placements, runs[at].batch.placements)
+  }
+}
+
+// The loads that are made from a machine's runs keep the promises that the runs do. Each starts
+// when its run does, or else waits, and then all of its trays are on time.
+pub proof fn loads_keep_promises(job: Job, schedule: Schedule, at: Int, loads: [Load]) {
+  require schedule.is_sound(job) and 0 <= at < schedule.queues.size
+
+  spec machine = job.request.machines[at]
+  spec runs = schedule.queues[at]
+
+  require are_loads_of(runs, loads) and rules.take_turns(job.request, machine, loads)
+  require every load in loads { rules.is_safe(job.request, machine, load) }
+
+  claim if schedule.keeps_promises() {
+    every load in loads {
+      every place in load.placements { not breaks_promise(job, place.tray_index, load.ready_at) }
+    }
+  }
+
+  prove every next, load in loads { load.earliest_start == runs[next].slot.start } by {
+    starts_with_its_run(job, machine, runs, loads, next)
+  }
+}
+
+proof fn starts_with_its_run(job: Job, machine: Machine, runs: [Run], loads: [Load], at: Int) {
+  require are_timed(job, machine, runs, runs.size) and 0 <= at < runs.size
+  require are_loads_of(runs, loads) and rules.take_turns(job.request, machine, loads)
+  require every load in loads { rules.is_safe(job.request, machine, load) }
+  claim loads[at].earliest_start == runs[at].slot.start
+
+  if at > 0 { starts_with_its_run(job, machine, runs, loads, at - 1) }
+  prove rules.free_after(job.request, machine, loads[..at]) == free_time(job, machine, runs, at)
+  prove loads[at].ends_at - loads[at].starts_at == run_seconds(machine, runs[at].batch)
+}

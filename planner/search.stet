@@ -3,26 +3,26 @@
 
 import random { Rng }
 import ./job { Job }
+import ./packing { Batch }
 import ./plans { Plan }
 import ./previous { surviving_batches }
-import ./request { Request }
+import ./promises { carry, done_at, is_followed, keep_in_turn }
 import ./schedule { Schedule }
 
 // Returns a schedule with every tray that some machine can take. No rule depends on the rounds,
 // which only make it better, so tests lower `max_rounds` to see what holds without their luck.
-pub fn best_schedule(
-  request: Request,
-  previous: Plan,
-  max_rounds: Int = Int.max_value(),
-) -> Schedule {
-  claim result.is_sound(Job(request, previous))
+pub fn best_schedule(job: Job, previous: Plan, max_rounds: Int = Int.max_value()) -> Schedule {
+  claim result.is_sound(job)
+  claim if is_followed(job, previous) { result.keeps_promises() }
 
-  job = Job(request, previous)
   var best = first_schedule(job, previous)
 
   rounds = rounds_for(job.routes.count(routes => not routes.is_empty()))
   var rng = random.new(0)  // The seed is fixed, so that a request always gets the same plan.
   for _ in 0..min(rounds, max_rounds) {
+    invariant best.is_sound(job)
+    invariant if is_followed(job, previous) { best.keeps_promises() }
+
     trial = reshuffled(job, best, edit rng)
     if trial.cost() < best.cost() { best = trial }
   }
@@ -32,24 +32,76 @@ pub fn best_schedule(
 }
 
 fn first_schedule(job: Job, previous: Plan) -> Schedule {
+  spec is_kept = is_followed(job, previous)
   claim result.is_sound(job)
+  claim if is_kept { result.keeps_promises() }
 
   var schedule = Schedule(job), is_placed = List.filled(job.request.trays.size, false)
-  for machine, batches in surviving_batches(job, previous) {
-    for batch in batches {
-      for place in batch.placements { is_placed[place.tray_index] = true }
+  survivors = surviving_batches(job, previous)
+  for machine, batches in survivors {
+    invariant schedule.is_sound(job) and is_placed.size == job.request.trays.size
+    invariant every at, queue in schedule.queues { at < machine or queue.is_empty() }
+    invariant if is_kept { schedule.keeps_promises() }
+    invariant every done in survivors[..machine] {
+      every batch in done { is_marked(is_placed, batch) }
+    }
+
+    for next, batch in batches {
+      invariant schedule.is_sound(job) and is_placed.size == job.request.trays.size
+      invariant every at, queue in schedule.queues { at <= machine or queue.is_empty() }
+      invariant if is_kept { schedule.keeps_promises() }
+      invariant schedule.free_at(job, machine)
+        == done_at(job.request, job.request.machines[machine], batches[..next])
+      invariant every done in survivors[..machine] {
+        every other in done { is_marked(is_placed, other) }
+      }
+
+      invariant every other in batches[..next] { is_marked(is_placed, other) }
+
+      spec marked = is_placed
+      for on, place in batch.placements {
+        invariant is_placed.size == marked.size
+          and every tray, was in marked { not was or is_placed[tray] }
+        invariant every done in batch.placements[..on] { is_placed.get(done.tray_index) == true }
+
+        is_placed[place.tray_index] = true
+      }
+
+      prove identical(batches[..next + 1][..next], batches[..next])
       schedule.append(job, machine, batch)
     }
   }
 
+  prove if is_kept {
+    every tray, is_promised in job.is_promised { not is_promised or is_placed[tray] }
+  }
+
   var others = List<Size>()
   for tray, routes in job.routes {
+    invariant if is_kept {
+      every other in others { job.is_promised.get(other) == false }
+    }
+
     if not is_placed[tray] and not routes.is_empty() { others.push(tray) }
   }
 
   job.sort_by_deadline(edit others)
-  for tray in others { schedule.insert(job, tray, job.routes[tray]) }
+  prove if is_kept {
+    every other in others { job.is_promised.get(other) == false }
+  }
+
+  for tray in others {
+    invariant schedule.is_sound(job)
+    invariant if is_kept { schedule.keeps_promises() }
+
+    schedule.insert(job, tray, job.routes[tray])
+  }
+
   schedule
+}
+
+spec fn is_marked(marks: [Bool], batch: Batch) -> Bool {
+  every place in batch.placements { marks.get(place.tray_index) == true }
 }
 
 // A round takes longer as the backlog grows, so a very large one gets fewer.

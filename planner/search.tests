@@ -3,7 +3,6 @@ import ../sterilizer { plan }
 import ../tests/departments { follow, quarter_hour, random_request, reorder }
 import ../tests/inspector { inspect }
 import ./lateness { late_trays }
-import ./packing { Batch }
 import ./plans { Placement }
 import ./request { Machine, Request, Shelf, Tray }
 import ./routes { Route }
@@ -67,7 +66,7 @@ test "with no rounds at all, machines that come back into service save the trays
   var rng = random.new(each(0..40))
   request = random_request(edit rng, 20, 3)
   short_handed = plan(Request { ..request, machines: request.machines[..1] })
-  schedule = best_schedule(request, short_handed, max_rounds: 0)
+  schedule = best_schedule(Job(request, short_handed), short_handed, max_rounds: 0)
   queues = List.filled_by(
     request.machines.size,
     at => queue_for(request, request.machines[at], schedule.queues[at]),

@@ -5,19 +5,21 @@ import ./packing { Batch }
 import ./plans { Load, Queue }
 import ./request { Machine, Request }
 import ./rules
-import ./schedule { Run }
+import ./schedule { Run, are_loads_of }
 import ./timing { earliest_start, turnaround }
 import ./waiting { choose_start }
 
 pub fn queue_for(request: Request, machine: Machine, runs: [Run]) -> Queue {
   proved require every run in runs { run.batch.is_runnable(machine, request.trays) }
   claim result.machine_id == machine.id
+  claim are_loads_of(runs, result.loads)
   claim every load in result.loads { rules.is_safe(request, machine, load) }
   claim rules.take_turns(request, machine, result.loads)
   claim rules.start_for_their_reasons(request, machine, result.loads)
 
   var loads = List<Load>(), free_at: Int = max(request.now, machine.free_at)
   for at, run in runs {
+    invariant are_loads_of(runs[..at], loads)
     invariant loads.size == at and free_at == rules.free_after(request, machine, loads)
     invariant at == runs.size or every load in loads { load.starts_at == load.earliest_start }
     invariant every done, load in loads {
@@ -34,6 +36,7 @@ pub fn queue_for(request: Request, machine: Machine, runs: [Run]) -> Queue {
 
 fn load_for(request: Request, machine: Machine, batch: Batch, free_at: Int, is_last: Bool) -> Load {
   proved require batch.is_runnable(machine, request.trays)
+  claim result.cycle_index == batch.cycle and identical(result.placements, batch.placements)
   claim rules.is_safe(request, machine, result)
   claim rules.takes_turn(machine, free_at, result)
   claim rules.starts_for_its_reason(request, machine, result, is_last)
