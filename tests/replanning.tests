@@ -1,6 +1,7 @@
 // The tracker asks again whenever something changes, and passes its last plan.
 
 import random { Rng }
+import ../planner/course
 import ../planner/plans { Load, Placement, Plan, Queue }
 import ../planner/request { Machine, Millimeters, Policy, Request, Tray }
 import ../planner/samples { hour, machine, minute, peroxide, shelf, space, tray }
@@ -125,6 +126,9 @@ fn work_shift(edit rng: Rng, plan_count: Int, fewest_new: Int, most_new: Int) {
   var request = random_request(edit rng, 5, 2), next_id = 0
   var planned = Plan {}, on_time = Set<Int>()
   for _ in 0..plan_count {
+    // The proof of rule 4 starts from this, so it has to be what following a plan really gives.
+    invariant course.is_on_course(request, planned)
+
     planned = plan(request, planned)
     inspect(request, planned)
     expect not planned.late.any(late => on_time.has(late.tray_id))
