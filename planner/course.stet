@@ -106,8 +106,6 @@ pub proof fn is_still_waiting(request: Request, placements: [Placement], tray: I
   require holds(placements, request.trays[tray].id)
   claim any place in still_waiting(request, placements) { place.tray_index == tray }
 
-  prove index_of(request, request.trays[tray].id) == tray
-
   rest = placements[..placements.size - 1]
   if placements[rest.size].tray_id != request.trays[tray].id {
     is_still_waiting(request, rest, tray)

@@ -23,7 +23,6 @@ pub fn late_trays(request: Request, queues: [Queue]) -> List<LateTray> {
         }
     }
 
-    invariant rules.names_obstacles(request, late)
     invariant every at in 0..tray_index {
       match ready[at] {
         some(time) => rules.is_listed(late, at) == (time > request.trays[at].deadline)

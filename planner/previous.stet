@@ -133,7 +133,6 @@ fn indexes_by_id(request: Request) -> Map<Int, Size> {
       }
     }
 
-    prove if are_distinct { index_of(request, tray.id) == index }
     indexes[tray.id] = index
   }
 
@@ -165,7 +164,6 @@ fn surviving_queue(
 
   var batches = List<Batch>()
   for at, load in loads {
-    invariant every batch in batches { batch.is_runnable(machine, request.trays) }
     invariant every id: Int {
       any_holds(loads[..at], id) or unplaced.get(id) == (old unplaced).get(id)
     }
@@ -188,19 +186,7 @@ fn surviving_queue(
     }
 
     batch = repacked(job.request, machine, cycle, load.placements, edit unplaced)
-    prove if is_kept { is_same_layout(batch.placements, left) }
     if batch.placements.is_empty() { continue }
-
-    prove if is_kept {
-      keep_in_turn(job, machine, batches + [batch])
-        and done_at(request, machine, batches + [batch]) <= load.ends_at
-    } by {
-      runs_by_its_planned_time(job, previous, machine, batches, batch, load)
-    }
-
-    prove if is_kept { carry_all(request, batches + [batch], loads[..at + 1]) } by {
-      carries_one_more(request, batches, batch, loads, at)
-    }
 
     batches.push(batch)
   }

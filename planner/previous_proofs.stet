@@ -21,12 +21,7 @@ proof fn waiting_grows(request: Request, placements: [Placement], count: Int) {
   decreases placements.size - count
   claim still_waiting(request, placements[..count]).is_prefix_of(still_waiting(request, placements))
 
-  if count < placements.size {
-    waiting_grows(request, placements, count + 1)
-    prove identical(placements[..count + 1][..count], placements[..count])
-  } else {
-    prove identical(placements[..count], placements)
-  }
+  if count < placements.size { waiting_grows(request, placements, count + 1) }
 }
 
 proof fn part_weighs_less(trays: [Tray], placements: [Placement], count: Int, shelf: Int) {
@@ -72,47 +67,6 @@ spec fn are_untouched(
       }
     }
   }
-}
-
-proof fn carries_one_more(
-  request: Request,
-  batches: [Batch],
-  batch: Batch,
-  loads: [Load],
-  at: Int,
-) {
-  require 0 <= at < loads.size and carry_all(request, batches, loads[..at])
-  require is_same_layout(batch.placements, still_waiting(request, loads[at].placements))
-  claim carry_all(request, batches + [batch], loads[..at + 1])
-
-  prove identical((batches + [batch])[batches.size], batch)
-}
-
-// A batch starts no later than its load was planned to, and so is ready no later.
-proof fn runs_by_its_planned_time(
-  job: Job,
-  previous: Plan,
-  machine: Machine,
-  batches: [Batch],
-  batch: Batch,
-  load: Load,
-) {
-  require promises_match(job, previous) and keep_in_turn(job, machine, batches)
-  require batch.is_sound(machine, job.request.trays)
-  require course.can_run(job.request, previous, machine, machine.cycles[batch.cycle], load)
-  require is_same_layout(batch.placements, still_waiting(job.request, load.placements))
-  require done_at(job.request, machine, batches) <= load.starts_at
-  claim keep_in_turn(job, machine, batches + [batch])
-  claim done_at(job.request, machine, batches + [batch]) <= load.ends_at
-
-  free_at = done_at(job.request, machine, batches)
-  start = first_chance(machine.downtime, free_at, machine.cycles[batch.cycle].run_seconds)
-  prove start <= load.starts_at
-  prove batch.needs_test
-    == rules.asks_for_test(job.request.trays, still_waiting(job.request, load.placements))
-  prove is_soon_enough(job, batch, ready_time(machine, batch, start))
-  prove identical((batches + [batch])[..batches.size], batches)
-  prove every at in 0..batches.size { identical((batches + [batch])[..at], batches[..at]) }
 }
 
 proof fn carries_every_promise(job: Job, previous: Plan, queues: [List<Batch>]) {

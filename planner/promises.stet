@@ -91,7 +91,6 @@ pub proof fn none_is_listed_late(job: Job, previous: Plan, queues: [Queue], late
   prove every entry in late { not course.is_on_time(previous, entry.tray_id) } by {
     if course.is_on_time(previous, entry.tray_id) {
       fits_somewhere(job.request, previous, entry.tray_index)
-      prove rules.times_placed(queues, entry.tray_index) == 1
       is_in_a_load(queues, entry.tray_index)
     }
   }

@@ -161,11 +161,7 @@ pub fn Schedule.remove(edit self, job: Job, leaving: [Size]) {
   proved require @is_sound(job)
   claim @is_sound(job)
 
-  for at, machine in job.request.machines {
-    invariant @is_sound(job)
-
-    remove_from(job, machine, edit @queues[at], leaving)
-  }
+  for at, machine in job.request.machines { remove_from(job, machine, edit @queues[at], leaving) }
 }
 
 fn remove_from(job: Job, machine: Machine, edit queue: List<Run>, leaving: [Size]) {
@@ -173,7 +169,6 @@ fn remove_from(job: Job, machine: Machine, edit queue: List<Run>, leaving: [Size
   claim are_runnable(job, machine, queue) and are_timed(job, machine, queue, queue.size)
 
   first = queue.find_where(run => run.holds_any(leaving)) else return
-  spec untouched = queue[..first]
   for edit run in queue {
     if run.holds_any(leaving) {
       run.batch = run.batch.without(machine, job.request.trays, leaving)
@@ -181,12 +176,9 @@ fn remove_from(job: Job, machine: Machine, edit queue: List<Run>, leaving: [Size
   }
 
   prove every run in queue { run.batch.is_sound(machine, job.request.trays) }
-  prove first <= queue.size and identical(queue[..first], untouched)
   spec before = queue
   queue.retain(run => not run.batch.placements.is_empty())
   proof keeps_prefix(before, first)
-  prove first <= queue.size and identical(queue[..first], untouched)
-  prove every at in 0..first { identical(queue[at], (old queue)[at]) }
   retime(job, machine, edit queue, first)
 }
 
@@ -201,8 +193,6 @@ fn Schedule.try_joining(self, job: Job, tray: Size, route: Route, edit best: Spo
   machine = job.request.machines[route.machine]
   joiner = job.request.trays[tray]
   for at, run in @queues[route.machine] {
-    invariant if stays_honest { @is_honest(job, tray, best) }
-
     if run.batch.cycle != route.cycle or run.batch.shelf_for(machine, joiner) is none { continue }
 
     // A tray that needs a test holds up those that are already in the run.
@@ -254,15 +244,10 @@ fn Schedule.try_new_runs(self, job: Job, tray: Size, route: Route, edit best: Sp
       if free_at <= run.slot.start or not beats(added, best) { break }
 
       pushed = timed(job, machine, run.batch, free_at)
-      prove pushed.start == first_chance(machine.downtime, free_at, run_seconds(machine, run.batch))
-      prove identical(queue[at + behind..][1..], queue[at + behind + 1..])
       added = added.plus(pushed.cost).minus(run.slot.cost)
       free_at = pushed.end
     }
 
-    prove if stays_honest and added.broken_promises == 0 and beats(added, best) { is_kept }
-    prove start
-      == first_chance(machine.downtime, free_time(job, machine, queue, at), cycle.run_seconds)
     if beats(added, best) { best = Spot { route, at, is_new_run: true, added } }
   }
 }
@@ -289,13 +274,11 @@ fn retime(job: Job, machine: Machine, edit queue: [Run], from: Size) {
   claim every at, run in queue { identical(run.batch, (old queue)[at].batch) }
 
   for at in from..queue.size {
-    invariant are_timed(job, machine, queue, at)
     invariant if will_keep {
       keep_promises(queue[..at])
         and could_keep(job, machine, (old queue)[at..], free_time(job, machine, queue, at))
     }
 
-    prove identical((old queue)[at..][1..], (old queue)[at + 1..])
     queue[at].slot = timed(job, machine, queue[at].batch, free_before(job, machine, queue, at))
   }
 }

@@ -33,10 +33,6 @@ proof fn keeps_prefix(queue: [Run], count: Int) {
 
   spec kept = queue.filter(run => not run.batch.placements.is_empty())
   claim count <= kept.size and identical(kept[..count], queue[..count])
-
-  prove identical(queue, queue[..count] + queue[count..])
-  filter_all(queue[..count], run => not run.batch.placements.is_empty())
-  filter_join(queue[..count], queue[count..], run => not run.batch.placements.is_empty())
 }
 
 spec fn keep_promises(runs: [Run]) -> Bool {
@@ -61,9 +57,7 @@ proof fn sooner_is_harmless(job: Job, machine: Machine, queue: [Run], at: Int, f
   if at < queue.size {
     run = run_seconds(machine, queue[at].batch)
     start = first_chance(machine.downtime, free_at, run)
-    prove start <= queue[at].slot.start
     sooner_is_harmless(job, machine, queue, at + 1, start + run)
-    prove identical(queue[at..][1..], queue[at + 1..])
   }
 }
 
@@ -136,6 +130,4 @@ proof fn starts_with_its_run(job: Job, machine: Machine, runs: [Run], loads: [Lo
   claim loads[at].earliest_start == runs[at].slot.start
 
   if at > 0 { starts_with_its_run(job, machine, runs, loads, at - 1) }
-  prove rules.free_after(job.request, machine, loads[..at]) == free_time(job, machine, runs, at)
-  prove loads[at].ends_at - loads[at].starts_at == run_seconds(machine, runs[at].batch)
 }

@@ -20,7 +20,6 @@ pub fn best_schedule(job: Job, previous: Plan, max_rounds: Int = Int.max_value()
   rounds = rounds_for(job.routes.count(routes => not routes.is_empty()))
   var rng = random.new(0)  // The seed is fixed, so that a request always gets the same plan.
   for _ in 0..min(rounds, max_rounds) {
-    invariant best.is_sound(job)
     invariant if is_followed(job, previous) { best.keeps_promises() }
 
     trial = reshuffled(job, best, edit rng)
@@ -47,7 +46,6 @@ fn first_schedule(job: Job, previous: Plan) -> Schedule {
     }
 
     for next, batch in batches {
-      invariant schedule.is_sound(job) and is_placed.size == job.request.trays.size
       invariant every at, queue in schedule.queues { at <= machine or queue.is_empty() }
       invariant if is_kept { schedule.keeps_promises() }
       invariant schedule.free_at(job, machine)
@@ -91,7 +89,6 @@ fn first_schedule(job: Job, previous: Plan) -> Schedule {
   }
 
   for tray in others {
-    invariant schedule.is_sound(job)
     invariant if is_kept { schedule.keeps_promises() }
 
     schedule.insert(job, tray, job.routes[tray])

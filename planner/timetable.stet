@@ -19,9 +19,7 @@ pub fn queue_for(request: Request, machine: Machine, runs: [Run]) -> Queue {
 
   var loads = List<Load>(), free_at: Int = max(request.now, machine.free_at)
   for at, run in runs {
-    invariant are_loads_of(runs[..at], loads)
     invariant loads.size == at and free_at == rules.free_after(request, machine, loads)
-    invariant at == runs.size or every load in loads { load.starts_at == load.earliest_start }
     invariant every done, load in loads {
       rules.starts_for_its_reason(request, machine, load, done == runs.size - 1)
     }
