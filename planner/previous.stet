@@ -7,10 +7,7 @@ import ./course { any_holds, holds, index_of, is_on_time, still_waiting }
 import ./job { Job }
 import ./packing { Batch }
 import ./plans { Load, Placement, Plan }
-import ./promises {
-  carry, done_at, first_chance, is_followed, is_soon_enough, keep_in_turn, promises_match,
-  ready_time,
-}
+import ./promises { carry, done_at, is_followed, keep_in_turn, promises_match }
 import ./request { Machine, Request, Tray }
 import ./rules
 
@@ -19,39 +16,10 @@ pub fn promised_trays(request: Request, previous: Plan) -> List<Bool> {
   claim result.size == request.trays.size
   claim every at, tray in request.trays { result[at] == is_on_time(previous, tray.id) }
 
-  var ids = Set<Int>()
-  for at, queue in previous.queues {
-    invariant every id: Int {
-      ids.has(id) == any done in previous.queues[..at] { any_holds(done.loads, id) }
-    }
-
-    spec before = ids
-    for next, load in queue.loads {
-      invariant every id: Int {
-        ids.has(id) == (before.has(id) or any_holds(queue.loads[..next], id))
-      }
-
-      spec earlier = ids
-      for on, place in load.placements {
-        invariant every id: Int {
-          ids.has(id) == (earlier.has(id) or holds(load.placements[..on], id))
-        }
-
-        ids.add(place.tray_id)
-      }
-    }
-  }
-
-  spec planned = ids
-  for at, late in previous.late {
-    invariant every id: Int {
-      ids.has(id) == (planned.has(id) and every done in previous.late[..at] { done.tray_id != id })
-    }
-
-    _ = ids.swap_remove(late.tray_id)
-  }
-
-  request.trays.map(tray => ids.has(tray.id))
+  loads = previous.queues.flat_map(queue => queue.loads)
+  planned = Set.of(loads.flat_map(load => load.placements.map(place => place.tray_id)))
+  late = Set.of(previous.late.map(entry => entry.tray_id))
+  request.trays.map(tray => planned.has(tray.id) and not late.has(tray.id))
 }
 
 // Returns the previous plan's batches for each machine, with the trays that are still waiting and
@@ -139,6 +107,7 @@ fn indexes_by_id(request: Request) -> Map<Int, Size> {
   indexes
 }
 
+// Does the same for one machine. The previous plan is only there for the claims.
 fn surviving_queue(
   job: Job,
   machine: Machine,

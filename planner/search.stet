@@ -6,7 +6,7 @@ import ./job { Job }
 import ./packing { Batch }
 import ./plans { Plan }
 import ./previous { surviving_batches }
-import ./promises { carry, done_at, is_followed, keep_in_turn }
+import ./promises { carry, done_at, is_followed }
 import ./schedule { Schedule }
 
 // Returns a schedule with every tray that some machine can take. No rule depends on the rounds,
@@ -35,57 +35,26 @@ fn first_schedule(job: Job, previous: Plan) -> Schedule {
   claim result.is_sound(job)
   claim if is_kept { result.keeps_promises() }
 
-  var schedule = Schedule(job), is_placed = List.filled(job.request.trays.size, false)
   survivors = surviving_batches(job, previous)
+  var schedule = Schedule(job)
   for machine, batches in survivors {
-    invariant schedule.is_sound(job) and is_placed.size == job.request.trays.size
     invariant every at, queue in schedule.queues { at < machine or queue.is_empty() }
     invariant if is_kept { schedule.keeps_promises() }
-    invariant every done in survivors[..machine] {
-      every batch in done { is_marked(is_placed, batch) }
-    }
 
     for next, batch in batches {
       invariant every at, queue in schedule.queues { at <= machine or queue.is_empty() }
       invariant if is_kept { schedule.keeps_promises() }
       invariant schedule.free_at(job, machine)
         == done_at(job.request, job.request.machines[machine], batches[..next])
-      invariant every done in survivors[..machine] {
-        every other in done { is_marked(is_placed, other) }
-      }
-
-      invariant every other in batches[..next] { is_marked(is_placed, other) }
-
-      spec marked = is_placed
-      for on, place in batch.placements {
-        invariant is_placed.size == marked.size
-          and every tray, was in marked { not was or is_placed[tray] }
-        invariant every done in batch.placements[..on] { is_placed.get(done.tray_index) == true }
-
-        is_placed[place.tray_index] = true
-      }
 
       prove identical(batches[..next + 1][..next], batches[..next])
       schedule.append(job, machine, batch)
     }
   }
 
+  others = left_to_place(job, survivors)
   prove if is_kept {
-    every tray, is_promised in job.is_promised { not is_promised or is_placed[tray] }
-  }
-
-  var others = List<Size>()
-  for tray, routes in job.routes {
-    invariant if is_kept {
-      every other in others { job.is_promised.get(other) == false }
-    }
-
-    if not is_placed[tray] and not routes.is_empty() { others.push(tray) }
-  }
-
-  job.sort_by_deadline(edit others)
-  prove if is_kept {
-    every other in others { job.is_promised.get(other) == false }
+    every tray in others { job.is_promised.get(tray) == false }
   }
 
   for tray in others {
@@ -97,8 +66,28 @@ fn first_schedule(job: Job, previous: Plan) -> Schedule {
   schedule
 }
 
-spec fn is_marked(marks: [Bool], batch: Batch) -> Bool {
-  every place in batch.placements { marks.get(place.tray_index) == true }
+// Returns the trays that some machine can take and that are in none of the batches, by deadline.
+fn left_to_place(job: Job, queues: [List<Batch>]) -> List<Size> {
+  claim every tray in result {
+    tray < job.request.trays.size and every batches in queues { not carry(batches, tray) }
+  }
+
+  placements = queues.flat_map(batches => batches.flat_map(batch => batch.placements))
+  placed = Set.of(placements.map(place => place.tray_index))
+  prove every batches in queues {
+    every batch in batches {
+      every place in batch.placements { placed.has(place.tray_index) }
+    }
+  }
+
+  var others = List<Size>()
+  for tray in 0..job.request.trays.size {
+    if not placed.has(tray) and not job.routes[tray].is_empty() { others.push(tray) }
+  }
+
+  job.sort_by_deadline(edit others)
+  prove every tray in others { tray < job.request.trays.size and not placed.has(tray) }
+  others
 }
 
 // A round takes longer as the backlog grows, so a very large one gets fewer.
