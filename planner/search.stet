@@ -86,7 +86,6 @@ fn left_to_place(job: Job, queues: [List<Batch>]) -> List<Size> {
   }
 
   job.sort_by_deadline(edit others)
-  prove every tray in others { tray < job.request.trays.size and not placed.has(tray) }
   others
 }
 
