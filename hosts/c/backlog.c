@@ -1,4 +1,5 @@
 // Plans a large backlog, checks that every tray is accounted for, and says how long it took.
+// It then plans again after a rush of urgent trays, and checks that they've made no other tray late.
 // Usage: backlog TRAYS MACHINES HOURS, where the deadlines are spread over that many hours.
 #include <stdio.h>
 #include <stdlib.h>
@@ -19,12 +20,25 @@ static sterilizer_Tray random_tray(int64_t id, int hours) {
   return tray;
 }
 
+enum { RUSH = 50 };
+
+// Whether each of the first `tray_count` trays that's late now was late before. Both lists are in order.
+static bool has_none_newly_late(const sterilizer_LateTrayList *before, const sterilizer_LateTrayList *now, int tray_count) {
+  size_t at = 0;
+  for (size_t i = 0; i < now->size && now->data[i].tray_index < tray_count; i++) {
+    while (at < before->size && before->data[at].tray_id != now->data[i].tray_id) at++;
+    if (at == before->size) return false;
+  }
+
+  return true;
+}
+
 int main(int argc, char **argv) {
   if (argc != 4) return 2;
   int tray_count = atoi(argv[1]), machine_count = atoi(argv[2]), hours = atoi(argv[3]);
   if (tray_count < 1 || machine_count < 2 || hours < 1) return 2;
 
-  sterilizer_Tray *trays = calloc(tray_count, sizeof *trays);
+  sterilizer_Tray *trays = calloc(tray_count + RUSH, sizeof *trays);
   sterilizer_Machine *machines = calloc(machine_count, sizeof *machines);
   if (!trays || !machines) return 1;
   for (int i = 0; i < tray_count; i++) trays[i] = random_tray(i, hours);
@@ -49,8 +63,17 @@ int main(int argc, char **argv) {
   }
 
   printf("%zu trays in %zu loads, %zu late, in %.2f s\n", placed, loads, result.ok.late.size, seconds);
+
+  for (int i = tray_count; i < tray_count + RUSH; i++) trays[i] = random_tray(i, 1);
+  request.trays.size += RUSH;
+  sterilizer_PlanOrProblem next = sterilizer_plan(&request, &result.ok);
+  if (next.kind != sterilizer_PlanOrProblem_ok) return 1;
+  bool is_kept = has_none_newly_late(&result.ok.late, &next.ok.late, tray_count);
+  if (!is_kept) fputs("A tray that was on time is now late\n", stderr);
+
+  sterilizer_drop_Plan(&next.ok);
   sterilizer_drop_Plan(&result.ok);
   free(trays);
   free(machines);
-  return placed == (size_t)tray_count ? 0 : 1;
+  return placed == (size_t)tray_count && is_kept ? 0 : 1;
 }
