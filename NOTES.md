@@ -29,6 +29,7 @@ SPEC.md is a short brief. These are the choices that the department should confi
 - A load is full at `full_percent` of the machine's total shelf width, or of the weight that the
   cycle and the shelves allow, whichever comes first.
 - A load doesn't wait past a downtime that it could finish before. It stops waiting a margin early.
+- If several limits end a wait at the same moment, `start_reason` may name any one of them.
 - The wait limit only ends a wait. A tray may queue for longer behind other loads, or to share a
   load on a busy machine while another is idle, if that saves a load and it keeps its margin.
 - A tray that needs a test never goes into a cycle whose test is `unavailable`.

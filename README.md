@@ -73,20 +73,38 @@ These hold for every plan that's returned, for the data that the caller gave.
 [planner/rules.stet](planner/rules.stet) has their exact terms.
 - A tray is only in a cycle that's listed for it, and that has a test if the tray needs one.
 - No load or shelf is over its weight limit. Each tray is inside a shelf that suits its size and
-  level, and overlaps no other.
+  level, and overlaps no other. No load is empty.
 - A ready time is the start, plus the run, the cooling and any test that the cycle or a tray requires.
 - A load that starts later than its machine could start it has every one of its trays ready by its
-  deadline, with the margin to spare.
+  deadline, with the margin to spare. It waits past no tray's wait limit, and ends a margin before
+  any downtime that it could have finished before.
+- A load that's full, or has another behind it, starts as soon as its machine can run it. Any other
+  waits until the first of those limits, and its `start_reason` names one that it has reached.
 - A machine's loads don't overlap each other or its downtime, or start before it's free.
-- The late list has exactly the trays that are ready after their deadlines or are in no load.
-- A `Problem` is returned only for a malformed request, and a malformed request never gets a plan.
+- The late list has exactly the trays that are ready after their deadlines or are in no load. For one
+  in no load, it says what stops the tray in the cycle that comes nearest to taking it.
+- **A tray that was on time in `previous` isn't on the late list,** whatever trays have arrived, if
+  each load of `previous` that still has a tray waiting could run as planned: its `starts_at` hasn't
+  passed, its machine is free for it, and its trays still fit and would still be in time.
+  [planner/course.stet](planner/course.stet) has that condition. After a breakdown or a missed start,
+  this proof says nothing.
+
+Of every call, it's also proved that:
+- It gives a `Problem` only for a malformed request, and the tray or machine that it names has that
+  fault. A malformed request never gets a plan.
+- It doesn't run forever. That sets no limit on its time, and it may end by stopping.
 
 **Checked on every call:** each tray is in exactly one load, unless no machine could take it even
-alone. If a bug broke that, the call would stop and return no plan.
+alone. If a bug broke that, the call would stop and return no plan. The ranges of the numbers that C
+passes in are checked too.
 
 **Only tested:**
-- That a call with valid numbers always finishes, without stopping.
-- That a tray stays on time from one plan to the next, over random shifts.
+- That a call with valid numbers never stops.
+- That starting each load at its time meets the condition above, over random shifts.
+- That trays that were on time still come first after a breakdown, or a start that's late by no more
+  than the margin, with one example of each.
+- That no tray is left late when a load of its own would save it.
+- The order of preferences, against a plain version that tries every place for one tray.
 - That plans are good. On 150 small departments, they have as few late trays as an exhaustive search.
-- That a partly full load does wait, and the reasons given for a start or an unplanned tray.
-- The C programs, and the crossing between C and the library.
+- The C programs, and the crossing between C and the library. That includes keeping the last plan
+  through a call that stops, is refused or runs out of memory, and leaking nothing.
