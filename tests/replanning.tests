@@ -108,6 +108,19 @@ test "when a machine breaks down, the trays that were on time still come before 
   expect late_ids(plan(later, plan(morning))) == [2, 3]
 }
 
+// Only one of the two can be on time, and tray 1's load has waited for an hour and a half.
+test "a tray whose deadline is moved up doesn't take the place of one that has waited" {
+  policy = Policy { max_wait_seconds: 4 * hour, full_percent: 100 }
+  morning = Request { now: 0, trays: [tray(1, 3 * hour)], machines: [machine(1)], policy }
+  trays = morning.trays + [tray(2, cycles: [peroxide.id])]
+  var later = Request { ..morning, now: 90 * minute, trays }
+  second = plan(later, plan(morning))
+  expect second.late.is_empty()
+
+  later.trays[1].deadline = 150 * minute
+  expect late_ids(plan(later, second)) == [2]
+}
+
 test "over a shift, no tray that was on time becomes late" (seed: u32) {
   set_time_limit(120s)
   var rng = random.new(seed)
