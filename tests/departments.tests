@@ -28,6 +28,16 @@ pub fn random_newcomer(edit rng: Rng, id: Int, packed_at: Time) -> Tray {
   Tray { ..random_tray(edit rng, id), waiting_since: packed_at, deadline }
 }
 
+// The same tray, with another deadline, other approved cycles, or a test that it didn't need.
+pub fn amended(edit rng: Rng, tray: Tray, at: Time) -> Tray {
+  other = random_newcomer(edit rng, tray.id, at)
+  match rng.below(3) {
+    0 => Tray { ..tray, deadline: other.deadline }
+    1 => Tray { ..tray, cycles: other.cycles }
+    else => Tray { ..tray, needs_test: true }
+  }
+}
+
 fn random_tray(edit rng: Rng, id: Int) -> Tray {
   Tray {
     id,

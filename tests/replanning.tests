@@ -6,7 +6,7 @@ import ../planner/plans { Load, Placement, Plan, Queue }
 import ../planner/request { Machine, Millimeters, Policy, Request, Tray }
 import ../planner/samples { hour, machine, minute, peroxide, shelf, space, tray }
 import ../sterilizer { plan }
-import ./departments { follow, quarter_hour, random_newcomer, random_request, reorder }
+import ./departments { amended, follow, quarter_hour, random_newcomer, random_request, reorder }
 import ./inspector { inspect }
 
 fn late_ids(planned: Plan) -> List<Int> { planned.late.map(late => late.tray_id) }
@@ -119,6 +119,37 @@ test "a tray whose deadline is moved up doesn't take the place of one that has w
 
   later.trays[1].deadline = 150 * minute
   expect late_ids(plan(later, second)) == [2]
+}
+
+test "a change to some trays' deadlines, cycles or tests makes no other tray late" {
+  set_time_limit(120s)
+  var rng = random.new(each(0..150)), request = random_request(edit rng, 14, 2)
+  first = plan(request)
+  leave_no_slack(first, edit request)
+  follow(first, edit request, until: request.now + quarter_hour * rng.below(4))
+
+  var may_be_late = late_ids(first)
+  for edit one in request.trays {
+    if rng.chance(0.3) {
+      one = amended(edit rng, one, request.now)
+      may_be_late.push(one.id)
+    }
+  }
+
+  reorder(edit rng, edit request)
+  second = plan(request, first)
+  inspect(request, second)
+  expect late_ids(second).filter(id => not may_be_late.has(id)) == []
+}
+
+// Moves each deadline up as far as the plan still meets it, so that any delay shows.
+fn leave_no_slack(planned: Plan, edit request: Request) {
+  for load in planned.queues.flat_map(queue => queue.loads) {
+    for place in load.placements {
+      edit one = request.trays[place.tray_index]
+      one.deadline = min(one.deadline, load.ready_at)
+    }
+  }
 }
 
 test "over a shift, no tray that was on time becomes late" (seed: u32) {
