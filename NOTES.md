@@ -11,8 +11,8 @@ SPEC.md is a short brief. These are the choices that the department should confi
    goes for the fewest late trays, and then the least total lateness. A tray that's late anyway can
    therefore be put behind trays that can still be saved.
 4. **May a new, urgent tray take the place of one that was on time?** Assumed no, or a load that had
-   waited could end up late for it. The newcomer is reported late. To override that in an emergency,
-   the caller plans again with no previous plan.
+   waited could end up late for it. The newcomer is reported late, and so is a tray whose
+   surgery is moved up. To override that in an emergency, the caller plans again with no previous plan.
 
 ## Rules that must always hold
 1. **Approved cycle.** A tray goes only into a cycle that's listed for it.
@@ -20,7 +20,8 @@ SPEC.md is a short brief. These are the choices that the department should confi
    of its own on a shelf that suits it.
 3. **Ready means ready.** A ready time includes the whole run, the cooling and any required test.
 4. **Waiting is harmless.** A load never waits for more trays if that would make one of its own late.
-   While staff follow the plan, a tray that was on time stays on time in the next one.
+   While staff follow the plan, a tray that was on time and hasn't changed stays on time in the next
+   one, whatever arrives, and whatever becomes of other trays' deadlines, cycles and tests.
 5. **Machines are really free.** A machine runs one load at a time, and none while it's busy or down.
 6. **No tray is forgotten.** Each tray is in exactly one load, unless no machine can take it, and
    the late list has exactly the trays that won't be ready when they're needed.
@@ -36,4 +37,7 @@ SPEC.md is a short brief. These are the choices that the department should confi
 - A tray that's ready exactly at its deadline is on time.
 - On a machine with one shelf, that shelf is both the top and the bottom.
 - A load that hasn't started may be regrouped by the next plan, when that gives a better one.
+- A tray has *changed* if it's no longer approved for its planned cycle, needs a test that its load
+  didn't have, or was on time and is now due before its planned ready time. If it was on time, it
+  then comes after the on-time trays that haven't changed, and before all others.
 - Whatever in the previous plan no longer matches the request is planned again, with no error.

@@ -37,7 +37,8 @@ Units are seconds, grams and millimeters, and times are as `time()` gives them.
    machine's `free_at`.
 3. Plan again whenever anything changes, and **pass the last plan as `previous`** (all zeros the
    first time). While the machines run as planned, a tray that was on time then stays on time,
-   whatever arrives. Without it, a load that has waited can lose its machine to newer trays.
+   whatever arrives or becomes more urgent. Without it, a load that has waited can lose its machine
+   to newer trays.
 
 A repeated id, or a tray whose `waiting_since` is in the future, gives a `Problem` that names it. A
 number that's out of range, such as a weight of 0, stops the call, **which ends the process unless
@@ -55,10 +56,10 @@ copy it, or do as it does:
 A plan that was made outside `sterilizer_TRY` is freed with `sterilizer_drop_Plan`.
 
 ## How it chooses
-It prefers, in this order: keeping on time the trays that were, the fewest late trays, the least
-total lateness, the most trays with the policy's margin to spare, the fewest loads, and the earliest
-ready times. The search is a heuristic, so a better plan may exist, but no tray is left late if a
-load of its own after some machine's others would save it.
+It prefers, in this order: keeping on time the trays that were (first those that haven't changed), the
+fewest late trays, the least total lateness, the most trays with the policy's margin to spare, the
+fewest loads, and the earliest ready times. The search is a heuristic, so a better plan may exist,
+but no tray is left late if a load of its own after some machine's others would save it.
 
 A machine's last load waits for more trays if it isn't full. It starts when a tray's deadline, the
 policy's wait limit or the machine's next downtime requires. [NOTES.md](NOTES.md) has the finer
@@ -86,8 +87,9 @@ These hold for every plan that's returned, for the data that the caller gave.
 - **A tray that was on time in `previous` isn't on the late list,** whatever trays have arrived, if
   each load of `previous` that still has a tray waiting could run as planned: its `starts_at` hasn't
   passed, its machine is free for it, and its trays still fit and would still be in time.
-  [planner/course.stet](planner/course.stet) has that condition. After a breakdown or a missed start,
-  this proof says nothing.
+  A tray that now needs another cycle, a test or an earlier ready time is left out of both the promise
+  and its condition, so it can't make another tray late. [planner/course.stet](planner/course.stet)
+  has the exact terms. After a breakdown or a missed start, this proof says nothing.
 
 Of every call, it's also proved that:
 - It gives a `Problem` only for a malformed request, and the tray or machine that it names has that

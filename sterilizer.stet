@@ -1,5 +1,6 @@
 // Groups instrument trays into sterilizer loads, for a tracking program in C.
 
+import ./planner/changes { without_changed_trays }
 import ./planner/course
 import ./planner/job { Job }
 import ./planner/lateness { late_trays }
@@ -15,7 +16,8 @@ import ./planner/timetable { queue_for }
 // clock, so the same arguments always get the same plan.
 //
 // Pass the last plan as `previous`, or an empty one the first time. Trays that were on time in it
-// then come first, so that a load that has been waiting doesn't lose its machine to a newcomer.
+// then come first, so that a load that has been waiting doesn't lose its machine to a newcomer, or
+// to a tray that has become more urgent.
 export fn plan(request: Request, previous: Plan = Plan {}) -> Plan fails Problem uses nothing {
   claim terminates
   claim succeeds == rules.is_well_formed(request)
@@ -34,13 +36,15 @@ export fn plan(request: Request, previous: Plan = Plan {}) -> Plan fails Problem
   claim if succeeds { rules.places_every_tray(request, result.queues) }
   claim if succeeds { rules.reports_lateness(request, result.queues, result.late) }
   claim if succeeds { rules.names_obstacles(request, result.late) }
-  claim if succeeds and course.is_on_course(request, previous) {
-    every entry in result.late { not course.is_on_time(previous, entry.tray_id) }
+  spec standing = course.unchanged_part(request, previous)
+  claim if succeeds and course.is_on_course(request, standing) {
+    every entry in result.late { not course.is_on_time(standing, entry.tray_id) }
   }
 
   request.validate()
-  job = Job(request, previous)
-  schedule = best_schedule(job, previous)
+  unchanged = without_changed_trays(request, previous)
+  job = Job(request, previous, unchanged)
+  schedule = best_schedule(job, unchanged)
 
   var queues = List<Queue>()
   for at, machine in request.machines {
@@ -54,10 +58,10 @@ export fn plan(request: Request, previous: Plan = Plan {}) -> Plan fails Problem
   }
 
   late = late_trays(request, queues)
-  prove if course.is_on_course(request, previous) {
-    every entry in late { not course.is_on_time(previous, entry.tray_id) }
+  prove if course.is_on_course(request, unchanged) {
+    every entry in late { not course.is_on_time(unchanged, entry.tray_id) }
   } by {
-    none_is_listed_late(job, previous, queues, late)
+    none_is_listed_late(job, unchanged, queues, late)
   }
 
   Plan { queues, late }

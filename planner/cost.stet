@@ -4,8 +4,10 @@ import ./request { Seconds, Time }
 
 // Lower is better. Costs are compared field by field, so each only settles ties in those above it.
 pub data Cost {
-  // The trays that are late, and were on time in the previous plan.
+  // The trays that are late, were on time in the previous plan, and haven't changed since.
   broken_promises: Int = 0,
+  // The same, whether they've changed or not.
+  newly_late: Int = 0,
   late_trays: Int = 0,
   late_seconds: i128 = 0,
   // The trays that are late, or have less than the policy's margin to spare.
@@ -18,9 +20,16 @@ pub data Cost {
 pub Cost is Ordered
 
 // The cost of one tray. No field falls as `ready_at` rises, which the search's pruning relies on.
-pub fn Cost.of_tray(ready_at: Int, deadline: Time, margin: Seconds, is_promised: Bool) -> Cost {
+pub fn Cost.of_tray(
+  ready_at: Int,
+  deadline: Time,
+  margin: Seconds,
+  is_promised: Bool,
+  was_on_time: Bool,
+) -> Cost {
   Cost {
     broken_promises: Int(is_promised and ready_at > deadline),
+    newly_late: Int(was_on_time and ready_at > deadline),
     late_trays: Int(ready_at > deadline),
     late_seconds: max(ready_at - deadline, 0),
     tight_trays: Int(ready_at > deadline - margin),
@@ -31,6 +40,7 @@ pub fn Cost.of_tray(ready_at: Int, deadline: Time, margin: Seconds, is_promised:
 pub fn Cost.plus(self, other: Cost) -> Cost {
   Cost {
     broken_promises: @broken_promises + other.broken_promises,
+    newly_late: @newly_late + other.newly_late,
     late_trays: @late_trays + other.late_trays,
     late_seconds: @late_seconds + other.late_seconds,
     tight_trays: @tight_trays + other.tight_trays,
@@ -42,6 +52,7 @@ pub fn Cost.plus(self, other: Cost) -> Cost {
 pub fn Cost.minus(self, other: Cost) -> Cost {
   Cost {
     broken_promises: @broken_promises - other.broken_promises,
+    newly_late: @newly_late - other.newly_late,
     late_trays: @late_trays - other.late_trays,
     late_seconds: @late_seconds - other.late_seconds,
     tight_trays: @tight_trays - other.tight_trays,

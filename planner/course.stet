@@ -1,7 +1,7 @@
 // What rule 4 means by "while staff follow the plan". As in rules.stet, none of this is shared with
 // the planner.
 
-import ./plans { Load, Placement, Plan }
+import ./plans { Load, Placement, Plan, Queue }
 import ./request { Cycle, Machine, Request }
 import ./rules
 
@@ -9,6 +9,30 @@ import ./rules
 pub spec fn is_on_time(plan: Plan, id: Int) -> Bool {
   (any queue in plan.queues { any_holds(queue.loads, id) })
     and every entry in plan.late { entry.tray_id != id }
+}
+
+// The plan without the trays that have changed since it was made.
+pub spec fn unchanged_part(request: Request, plan: Plan) -> Plan {
+  Plan { ..plan, queues: plan.queues.map(queue => unchanged_queue(request, plan, queue)) }
+}
+
+pub spec fn unchanged_queue(request: Request, plan: Plan, queue: Queue) -> Queue {
+  Queue { ..queue, loads: queue.loads.map(load => unchanged_load(request, plan, load)) }
+}
+
+pub spec fn unchanged_load(request: Request, plan: Plan, load: Load) -> Load {
+  placements = load.placements.filter(place => not has_changed(request, plan, load, place.tray_id))
+  Load { ..load, placements }
+}
+
+// Whether a tray now needs another cycle or a test, or is due before a load that was in time for
+// it.
+pub spec fn has_changed(request: Request, plan: Plan, load: Load, id: Int) -> Bool {
+  index_of(request, id) is some(at)
+    and request.trays.get(at) is some(tray)
+    and (not tray.cycles.has(load.cycle_id)
+      or (tray.needs_test and not load.is_tested)
+      or (tray.deadline < load.ready_at and every entry in plan.late { entry.tray_id != id }))
 }
 
 // Whether each load of the previous plan that still has a tray waiting could run as it was planned.

@@ -2,29 +2,38 @@
 
 import ./cost { Cost }
 import ./plans { Plan }
-import ./previous { promised_trays }
+import ./previous { on_time_trays }
 import ./promises { promises_match }
 import ./request { Request }
 import ./routes { Route, routes_for }
 
 pub data Job {
   request: read Request,
-  // These two have an item for each tray.
+  // These three have an item for each tray.
   routes: List<List<Route>>,
+  was_on_time: List<Bool>,
+  // It was on time, and hasn't changed since.
   is_promised: List<Bool>,
 }
 
-pub fn Job.new(request: Request, previous: Plan = Plan {}) -> Job {
-  claim identical(result.request, request) and promises_match(result, previous)
+// `unchanged` is the previous plan without the trays that have changed.
+pub fn Job.new(request: Request, previous: Plan = Plan {}, unchanged: Plan = Plan {}) -> Job {
+  claim identical(result.request, request) and promises_match(result, unchanged)
   claim result.routes.size == request.trays.size
 
   routes = request.trays.map(tray => routes_for(request.machines, tray))
-  Job { request, routes, is_promised: promised_trays(request, previous) }
+  Job {
+    request,
+    routes,
+    was_on_time: on_time_trays(request, previous),
+    is_promised: on_time_trays(request, unchanged),
+  }
 }
 
 pub fn Job.tray_cost(self, tray: Size, ready_at: Int) -> Cost {
   deadline = @request.trays[tray].deadline
-  Cost.of_tray(ready_at, deadline, @request.policy.margin_seconds, @is_promised[tray])
+  margin = @request.policy.margin_seconds
+  Cost.of_tray(ready_at, deadline, margin, @is_promised[tray], @was_on_time[tray])
 }
 
 pub fn Job.sort_by_deadline(self, edit trays: [Size]) {

@@ -12,7 +12,7 @@ import ./request { Machine, Request, Tray }
 import ./rules
 
 // Says for each tray whether the previous plan had it ready in time.
-pub fn promised_trays(request: Request, previous: Plan) -> List<Bool> {
+pub fn on_time_trays(request: Request, previous: Plan) -> List<Bool> {
   claim result.size == request.trays.size
   claim every at, tray in request.trays { result[at] == is_on_time(previous, tray.id) }
 
@@ -82,7 +82,7 @@ pub fn surviving_batches(job: Job, previous: Plan) -> List<List<Batch>> {
   queues
 }
 
-fn indexes_by_id(request: Request) -> Map<Int, Size> {
+pub fn indexes_by_id(request: Request) -> Map<Int, Size> {
   spec are_distinct = rules.are_distinct(request.trays.map(tray => tray.id))
   claim if are_distinct {
     every id: Int { result.get(id) == index_of(request, id) }

@@ -66,7 +66,7 @@ test "with no rounds at all, machines that come back into service save the trays
   var rng = random.new(each(0..40))
   request = random_request(edit rng, 20, 3)
   short_handed = plan(Request { ..request, machines: request.machines[..1] })
-  schedule = best_schedule(Job(request, short_handed), short_handed, max_rounds: 0)
+  schedule = best_schedule(Job(request, short_handed, short_handed), short_handed, max_rounds: 0)
   queues = List.filled_by(
     request.machines.size,
     at => queue_for(request, request.machines[at], schedule.queues[at]),
@@ -84,7 +84,7 @@ test "the search starts from the last plan's loads, in their order and on their 
   follow(previous, edit request, until: request.now + quarter_hour * rng.below(6))
   reorder(edit rng, edit request)
 
-  schedule = first_schedule(Job(request, previous), previous)
+  schedule = first_schedule(Job(request, previous, previous), previous)
   expect schedule.cost().broken_promises == 0
   for queue in previous.queues {
     at = request.machines.find_where(one => one.id == queue.machine_id) else panic("it's listed")

@@ -10,7 +10,7 @@ import ./departments { random_request }
 import ./inspector { first_opening, test_time }
 
 // What README.md says that the planner prefers, in its order. Lower is better.
-type Rank = (Int, Int, Int, Int, Int, Int)
+type Rank = (Int, Int, Int, Int, Int, Int, Int)
 
 // The cycle of a run, and the indexes of its trays.
 data PlainRun { cycle: Int, trays: List<Int> }
@@ -21,7 +21,13 @@ test "a tray goes to the best place that there is, and the cost is always true" 
   // A deadline that's missed by a second has to count.
   for edit tray in request.trays { tray.deadline += rng.between(-1, 1) }
 
-  job = Job { ..Job(request), is_promised: request.trays.map(_ => rng.chance(0.3)) }
+  was_on_time = request.trays.map(_ => rng.chance(0.5))
+  job = Job {
+    ..Job(request),
+    was_on_time,
+    is_promised: was_on_time.map(was => was and rng.chance(0.6)),
+  }
+
   var schedule = Schedule(job), placed = Set<Int>()
   for _ in 0..40 {
     tray = rng.below(request.trays.size)
@@ -51,6 +57,7 @@ fn plain_run(batch: Batch) -> PlainRun {
 fn as_rank(cost: Cost) -> Rank {
   (
     cost.broken_promises,
+    cost.newly_late,
     cost.late_trays,
     Int(cost.late_seconds),
     cost.tight_trays,
@@ -89,6 +96,7 @@ fn rank(job: Job, queues: [List<PlainRun>]) -> Rank {
   late = overdue.filter(((_, seconds)) => seconds > 0)
   (
     late.count(((tray, _)) => job.is_promised[tray]),
+    late.count(((tray, _)) => job.was_on_time[tray]),
     late.size,
     late.sum(((_, seconds)) => seconds),
     overdue.count(((_, seconds)) => -seconds < job.request.policy.margin_seconds),

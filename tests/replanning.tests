@@ -121,6 +121,14 @@ test "a tray whose deadline is moved up doesn't take the place of one that has w
   expect late_ids(plan(later, second)) == [2]
 }
 
+test "a tray whose deadline is moved up still comes before newcomers" {
+  policy = Policy { max_wait_seconds: 4 * hour, full_percent: 100 }
+  morning = Request { now: 0, trays: [tray(1, 3 * hour)], machines: [machine(1)], policy }
+  newcomers = [2, 3].map(id => tray(id, hour, [peroxide.id]))
+  later = Request { ..morning, trays: newcomers + [tray(1, 90 * minute)] }
+  expect late_ids(plan(later, plan(morning))) == [2, 3]
+}
+
 test "a change to some trays' deadlines, cycles or tests makes no other tray late" {
   set_time_limit(120s)
   var rng = random.new(each(0..150)), request = random_request(edit rng, 14, 2)
@@ -171,7 +179,7 @@ fn work_shift(edit rng: Rng, plan_count: Int, fewest_new: Int, most_new: Int) {
   var planned = Plan {}, on_time = Set<Int>()
   for _ in 0..plan_count {
     // The proof of rule 4 starts from this, so it has to be what following a plan really gives.
-    invariant course.is_on_course(request, planned)
+    invariant course.is_on_course(request, course.unchanged_part(request, planned))
 
     planned = plan(request, planned)
     inspect(request, planned)
