@@ -3,8 +3,8 @@
 import random { Rng }
 import ../planner/course
 import ../planner/plans { Load, Placement, Plan, Queue }
-import ../planner/request { Machine, Millimeters, Policy, Request, Tray }
-import ../planner/samples { hour, machine, minute, peroxide, shelf, space, tray }
+import ../planner/request { Cycle, Machine, Millimeters, Policy, Request, Tray }
+import ../planner/samples { hour, machine, minute, peroxide, shelf, space, steam, tray }
 import ../sterilizer { plan }
 import ./departments { amended, follow, quarter_hour, random_newcomer, random_request, reorder }
 import ./inspector { inspect }
@@ -106,6 +106,33 @@ test "when a machine breaks down, the trays that were on time still come before 
   newcomers = [2, 3].map(id => tray(id, hour, [peroxide.id]))
   later = Request { now: 0, trays: newcomers + morning.trays, machines: [machine(2)] }
   expect late_ids(plan(later, plan(morning))) == [2, 3]
+}
+
+test "when a machine breaks down, newcomers get only the room that the other trays can spare" {
+  trays: List<Tray> = [
+    wide_tray(1, 120, steam),
+    wide_tray(2, 150, peroxide),
+    wide_tray(3, 60, peroxide),
+    wide_tray(4, 120, steam),
+    wide_tray(5, 180, steam),
+  ]
+
+  first = plan(Request { now: 0, trays, machines: [machine(1), machine(2)] })
+  later = Request { now: 0, trays, machines: [machine(1)] }
+  expect first.late.is_empty() and plan(later, first).late.is_empty()
+
+  newcomers = [
+    wide_tray(6, 150, peroxide),
+    tray(7, 2 * hour, [peroxide.id]),
+    wide_tray(8, 60, peroxide),
+  ]
+  expect late_ids(plan(Request { ..later, trays: trays + newcomers }, first)).filter(id => id <= 5)
+    == []
+}
+
+// A tray that takes a whole shelf.
+fn wide_tray(id: Int, due_minutes: Int, cycle: Cycle) -> Tray {
+  Tray { ..tray(id, due_minutes * minute, [cycle.id]), space: shelf.space }
 }
 
 // Only one of the two can be on time, and tray 1's load has waited for an hour and a half.
