@@ -105,6 +105,19 @@ pub fn follow(planned: Plan, edit request: Request, until: Time) {
   request.now = until
 }
 
+// Does one of the things that can keep a plan from being followed.
+pub fn disrupt(edit rng: Rng, edit request: Request) {
+  at = rng.below(request.machines.size)
+  delay = quarter_hour * rng.between(1, 4)
+  match rng.below(5) {
+    0 => _ = request.machines.remove(at)
+    1 => request.now += delay
+    2 => request.machines[at].free_at = max(request.now, request.machines[at].free_at) + delay
+    3 => request.machines[at].downtime.push(random_downtime(edit rng))
+    else => _ = request.machines[at].shelves.pop()
+  }
+}
+
 // A tracker may list things in another order each time, so only ids carry over between plans.
 pub fn reorder(edit rng: Rng, edit request: Request) {
   rng.shuffle(edit request.trays)

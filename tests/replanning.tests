@@ -6,7 +6,9 @@ import ../planner/plans { Load, Placement, Plan, Queue }
 import ../planner/request { Cycle, Machine, Millimeters, Policy, Request, Tray }
 import ../planner/samples { hour, machine, minute, peroxide, shelf, space, steam, tray }
 import ../sterilizer { plan }
-import ./departments { amended, follow, quarter_hour, random_newcomer, random_request, reorder }
+import ./departments {
+  amended, disrupt, follow, quarter_hour, random_newcomer, random_request, reorder,
+}
 import ./inspector { inspect }
 
 fn late_ids(planned: Plan) -> List<Int> { planned.late.map(late => late.tray_id) }
@@ -128,6 +130,23 @@ test "when a machine breaks down, newcomers get only the room that the other tra
   ]
   expect late_ids(plan(Request { ..later, trays: trays + newcomers }, first)).filter(id => id <= 5)
     == []
+}
+
+test "whatever goes wrong, no more trays lose their time with newcomers than without" {
+  set_time_limit(120s)
+  var rng = random.new(each(0..100)), request = random_request(edit rng, 20, 3)
+  first = plan(request)
+  on_time = request.trays.map(one => one.id).filter(id => not late_ids(first).has(id))
+  disrupt(edit rng, edit request)
+  lost_anyway = late_ids(plan(request, first)).count(id => on_time.has(id))
+
+  for id in 0..10 {
+    request.trays.push(random_newcomer(edit rng, id, request.now))
+  }
+
+  second = plan(request, first)
+  inspect(request, second)
+  expect late_ids(second).count(id => on_time.has(id)) <= lost_anyway
 }
 
 // A tray that takes a whole shelf.
