@@ -59,7 +59,9 @@ A plan that was made outside `sterilizer_TRY` is freed with `sterilizer_drop_Pla
 It prefers, in this order: keeping on time the trays that were (first those that haven't changed), the
 fewest late trays, the least total lateness, the most trays with the policy's margin to spare, the
 fewest loads, and the earliest ready times. The search is a heuristic, so a better plan may exist,
-but no tray is left late if a load of its own after some machine's others would save it.
+but no tray is left late if a load of its own after some machine's others would save it. After a
+breakdown or a late start, the trays that it already knew are planned first, as if no others had
+arrived, and newcomers get the room that those can spare.
 
 A machine's last load waits for more trays if it isn't full. It starts when a tray's deadline, the
 policy's wait limit or the machine's next downtime requires. [NOTES.md](NOTES.md) has the finer
@@ -103,8 +105,9 @@ passes in are checked too.
 **Only tested:**
 - That a call with valid numbers never stops.
 - That starting each load at its time meets the condition above, over random shifts.
-- That trays that were on time still come first after a breakdown, or a start that's late by no more
-  than the margin, with one example of each.
+- That after a breakdown, an overrun or a late start, no more of the trays that were on time are late
+  with newcomers than without them, in random departments.
+- That a start that's late by no more than the margin leaves its trays on time, with one example.
 - That no tray is left late when a load of its own would save it.
 - The order of preferences, against a plain version that tries every place for one tray.
 - That plans are good. On 150 small departments, they have as few late trays as an exhaustive search.

@@ -9,8 +9,10 @@ import ./routes { Route, routes_for }
 
 pub data Job {
   request: read Request,
-  // These three have an item for each tray.
+  // These all have an item for each tray.
   routes: List<List<Route>>,
+  // The previous plan had it neither on time nor late.
+  is_new: List<Bool>,
   was_on_time: List<Bool>,
   // It was on time, and hasn't changed since.
   is_promised: List<Bool>,
@@ -22,12 +24,13 @@ pub fn Job.new(request: Request, previous: Plan = Plan {}, unchanged: Plan = Pla
   claim result.routes.size == request.trays.size
 
   routes = request.trays.map(tray => routes_for(request.machines, tray))
-  Job {
-    request,
-    routes,
-    was_on_time: on_time_trays(request, previous),
-    is_promised: on_time_trays(request, unchanged),
-  }
+  was_on_time = on_time_trays(request, previous)
+  late = Set.of(previous.late.map(entry => entry.tray_id))
+  is_new = List.filled_by(
+    request.trays.size,
+    at => not was_on_time[at] and not late.has(request.trays[at].id),
+  )
+  Job { request, routes, is_new, was_on_time, is_promised: on_time_trays(request, unchanged) }
 }
 
 pub fn Job.tray_cost(self, tray: Size, ready_at: Int) -> Cost {

@@ -1,5 +1,6 @@
 // Looks for the schedule with the lowest cost. It starts from the previous plan, inserts the other
-// trays by deadline, and then keeps taking a few out and putting them back differently.
+// trays by deadline with newcomers last, and then keeps taking a few out and putting them back
+// differently.
 
 import random { Rng }
 import ./job { Job }
@@ -15,22 +16,12 @@ pub fn best_schedule(job: Job, previous: Plan, max_rounds: Int = Int.max_value()
   claim result.is_sound(job)
   claim if is_followed(job, previous) { result.keeps_promises() }
 
-  var best = first_schedule(job, previous)
-
-  rounds = rounds_for(job.routes.count(routes => not routes.is_empty()))
-  var rng = random.new(0)  // The seed is fixed, so that a request always gets the same plan.
-  for _ in 0..min(rounds, max_rounds) {
-    invariant if is_followed(job, previous) { best.keeps_promises() }
-
-    trial = reshuffled(job, best, edit rng)
-    if trial.cost() < best.cost() { best = trial }
-  }
-
-  rescue_late_trays(job, edit best)
+  var best = first_schedule(job, previous, max_rounds)
+  improve(job, edit best, max_rounds)
   best
 }
 
-fn first_schedule(job: Job, previous: Plan) -> Schedule {
+fn first_schedule(job: Job, previous: Plan, max_rounds: Int) -> Schedule {
   spec is_kept = is_followed(job, previous)
   claim result.is_sound(job)
   claim if is_kept { result.keeps_promises() }
@@ -57,13 +48,49 @@ fn first_schedule(job: Job, previous: Plan) -> Schedule {
     every tray in others { job.is_promised.get(tray) == false }
   }
 
-  for tray in others {
+  insert_all(job, edit schedule, others.filter(tray => not job.is_new[tray]))
+
+  // Placing a newcomer makes no on-time tray late, but it can fill the room that would have saved
+  // one. So if any are late, the search first does all that it would have done with no newcomers.
+  newcomers = others.filter(tray => job.is_new[tray])
+  if schedule.cost().newly_late > 0 and not newcomers.is_empty() {
+    improve(job, edit schedule, max_rounds)
+  }
+
+  insert_all(job, edit schedule, newcomers)
+  schedule
+}
+
+fn insert_all(job: Job, edit schedule: Schedule, trays: [Size]) {
+  proved require schedule.is_sound(job)
+  spec is_kept = (old schedule).keeps_promises()
+    and every tray in trays { job.is_promised.get(tray) == false }
+  claim schedule.is_sound(job)
+  claim if is_kept { schedule.keeps_promises() }
+
+  for tray in trays {
     invariant if is_kept { schedule.keeps_promises() }
 
     schedule.insert(job, tray, job.routes[tray])
   }
+}
 
-  schedule
+// Rearranges the trays that are in the schedule. It depends on no others.
+fn improve(job: Job, edit schedule: Schedule, max_rounds: Int) {
+  proved require schedule.is_sound(job)
+  claim schedule.is_sound(job)
+  claim if (old schedule).keeps_promises() { schedule.keeps_promises() }
+
+  tray_count = schedule.queues.sum(queue => queue.sum(run => run.batch.placements.size))
+  var rng = random.new(0)  // The seed is fixed, so that a request always gets the same plan.
+  for _ in 0..min(rounds_for(tray_count), max_rounds) {
+    invariant if (old schedule).keeps_promises() { schedule.keeps_promises() }
+
+    trial = reshuffled(job, schedule, edit rng)
+    if trial.cost() < schedule.cost() { schedule = trial }
+  }
+
+  rescue_late_trays(job, edit schedule)
 }
 
 // Returns the trays that some machine can take and that are in none of the batches, by deadline.
