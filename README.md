@@ -87,11 +87,12 @@ These hold for every plan that's returned, for the data that the caller gave.
 - The late list has exactly the trays that are ready after their deadlines or are in no load. For one
   in no load, it says what stops the tray in the cycle that comes nearest to taking it.
 - **A tray that was on time in `previous` isn't on the late list,** whatever trays have arrived, if
-  each load of `previous` that still has a tray waiting could run as planned: its `starts_at` hasn't
-  passed, its machine is free for it, and its trays still fit and would still be in time.
+  each load of `previous` that still has a tray waiting could run as planned, or as much later as its
+  machine is behind: it would miss the downtime, and its trays still fit and would still be in time.
   A tray that now needs another cycle, a test or an earlier ready time is left out of both the promise
   and its condition, so it can't make another tray late. [planner/course.stet](planner/course.stet)
-  has the exact terms. After a breakdown or a missed start, this proof says nothing.
+  has the exact terms. If any one load fails the condition, as after a breakdown, this proof says
+  nothing of any tray.
 
 Of every call, it's also proved that:
 - It gives a `Problem` only for a malformed request, and the tray or machine that it names has that
@@ -104,10 +105,10 @@ passes in are checked too.
 
 **Only tested:**
 - That a call with valid numbers never stops.
-- That starting each load at its time meets the condition above, over random shifts.
+- That starting each load at its time meets the condition above, over random shifts. So does starting
+  late, on machines with no downtime, by no more than every on-time tray has to spare.
 - That after a breakdown, an overrun or a late start, no more of the trays that were on time are late
   with newcomers than without them, in random departments.
-- That a start that's late by no more than the margin leaves its trays on time, with one example.
 - That no tray is left late when a load of its own would save it.
 - The order of preferences, against a plain version that tries every place for one tray.
 - That plans are good. On 150 small departments, they have as few late trays as an exhaustive search.

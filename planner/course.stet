@@ -35,7 +35,8 @@ pub spec fn has_changed(request: Request, plan: Plan, load: Load, id: Int) -> Bo
       or (tray.deadline < load.ready_at and every entry in plan.late { entry.tray_id != id }))
 }
 
-// Whether each load of the previous plan that still has a tray waiting could run as it was planned.
+// Whether each load of the previous plan that still has a tray waiting could run as it was planned,
+// or else as much later as its machine is behind.
 // The request may have any new trays and machines, lack any of the old trays, and be in any order.
 pub spec fn is_on_course(request: Request, previous: Plan) -> Bool {
   has_no_repeats(previous) and every queue in previous.queues {
@@ -52,34 +53,49 @@ pub spec fn can_run_in_turn(
   machine: Machine,
   loads: [Load],
 ) -> Bool {
+  delay = time_behind(request, machine, loads)
   every at, load in loads {
     still_waiting(request, load.placements).is_empty()
-      or (load.starts_at >= max(request.now, machine.free_at)
-        and (every earlier in loads[..at] { earlier.ends_at <= load.starts_at })
+      or ((every earlier in loads[..at] { earlier.ends_at <= load.starts_at })
         and any cycle in machine.cycles {
-          cycle.id == load.cycle_id and can_run(request, previous, machine, cycle, load)
+          cycle.id == load.cycle_id and can_run(request, previous, machine, cycle, load, delay)
         })
   }
 }
 
-// What's left of the load still keeps rules 1 and 2, misses the downtime, and would be ready in
-// time for the trays that it was in time for.
+// How much later than planned the machine can start the first load that still has a tray waiting.
+pub spec fn time_behind(request: Request, machine: Machine, loads: [Load]) -> Int {
+  claim result >= 0
+  claim every load in loads {
+    still_waiting(request, load.placements).is_empty()
+      or load.starts_at + result >= max(request.now, machine.free_at)
+  }
+
+  last = loads.last() else return 0
+  before = time_behind(request, machine, loads[..loads.size - 1])
+  if still_waiting(request, last.placements).is_empty() { return before }
+  max(before, max(request.now, machine.free_at) - last.starts_at)
+}
+
+// What's left of the load still keeps rules 1 and 2. After the delay, it would miss the downtime,
+// and be ready in time for the trays that it was in time for.
 pub spec fn can_run(
   request: Request,
   previous: Plan,
   machine: Machine,
   cycle: Cycle,
   load: Load,
+  delay: Int,
 ) -> Bool {
   left = still_waiting(request, load.placements)
   testing = rules.test_seconds(cycle, rules.asks_for_test(request.trays, left))
   rules.is_approved(request.trays, cycle, left)
     and rules.is_within_limits(request.trays, machine, cycle, left)
     and load.ends_at == load.starts_at + cycle.run_seconds
-    and rules.avoids(machine.downtime, load.starts_at, load.ends_at)
+    and rules.avoids(machine.downtime, load.starts_at + delay, load.ends_at + delay)
     and every place in left {
       if is_on_time(previous, place.tray_id) and request.trays.get(place.tray_index) is some(tray) {
-        load.ends_at + cycle.cooling_seconds + testing <= tray.deadline
+        load.ends_at + delay + cycle.cooling_seconds + testing <= tray.deadline
       }
     }
 }

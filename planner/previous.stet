@@ -131,6 +131,7 @@ fn surviving_queue(
     any_holds(loads, id) or unplaced.get(id) == (old unplaced).get(id)
   }
 
+  spec delay = course.time_behind(request, machine, loads)
   var batches = List<Batch>()
   for at, load in loads {
     invariant every id: Int {
@@ -143,7 +144,7 @@ fn surviving_queue(
       every next, later in loads {
         next < at
           or still_waiting(request, later.placements).is_empty()
-          or done_at(request, machine, batches) <= later.starts_at
+          or done_at(request, machine, batches) <= later.starts_at + delay
       }
     }
 
@@ -151,7 +152,7 @@ fn surviving_queue(
     cycle = machine.cycles.find_where(cycle => cycle.id == load.cycle_id) else continue
     prove if is_kept { awaits(request, unplaced, load.placements) }
     prove if is_kept and not left.is_empty() {
-      course.can_run(request, previous, machine, machine.cycles[cycle], load)
+      course.can_run(request, previous, machine, machine.cycles[cycle], load, delay)
     }
 
     batch = repacked(job.request, machine, cycle, load.placements, edit unplaced)

@@ -114,7 +114,9 @@ proof fn fits_somewhere(request: Request, previous: Plan, tray: Int) {
     prove every machine in request.machines {
       every cycle in machine.cycles {
         every at, place in left {
-          if course.can_run(request, previous, machine, cycle, load) and place.tray_index == tray {
+          delay = course.time_behind(request, machine, queue.loads)
+          if course.can_run(request, previous, machine, cycle, load, delay)
+              and place.tray_index == tray {
             rules.fits_alone(machine, cycle, place.shelf, request.trays[tray])
           }
         }

@@ -93,11 +93,11 @@ fn random_downtime(edit rng: Rng) -> Downtime {
   Downtime { from, until: from + quarter_hour * rng.between(1, 4) }
 }
 
-// Does as staff would, and starts each load at its time.
-pub fn follow(planned: Plan, edit request: Request, until: Time) {
+// Does as staff would, and starts each load at its time, or `lag` after it.
+pub fn follow(planned: Plan, edit request: Request, until: Time, lag: Int = 0) {
   for at, queue in planned.queues {
-    for load in queue.loads.filter(load => load.starts_at < until) {
-      request.machines[at].free_at = load.ends_at
+    for load in queue.loads.filter(load => load.starts_at + lag < until) {
+      request.machines[at].free_at = load.ends_at + lag
       request.trays.retain(one => not load.placements.any(place => place.tray_id == one.id))
     }
   }

@@ -96,6 +96,32 @@ test "a load that's started as late as its margin allows is still on time" {
     == [2, 3]
 }
 
+test "when staff run late, trays with that much to spare stay on time" (seed: u32) {
+  (request, first) = running_late(seed)
+  late = late_ids(plan(request, first))
+  expect late.filter(id => id >= 10 and not late_ids(first).has(id)) == []
+}
+
+// Returns a plan, and the request that follows it, with newcomers whose ids are below 10.
+fn running_late(seed: u32) -> (Request, Plan) {
+  // The proof of rule 4 starts from this, so it has to be what running late really gives.
+  claim succeeds and course.is_on_course(result.0, course.unchanged_part(result.0, result.1))
+
+  // Any delay may run a load into a downtime, which no plan can help.
+  var rng = random.new(seed), request = random_request(edit rng, 8, 2)
+  for edit one in request.machines { one.downtime = [] }
+
+  first = plan(request)
+  lag = rng.between(1, quarter_hour)
+  leave_spare(first, edit request, lag)
+  follow(first, edit request, until: request.now + quarter_hour * rng.between(1, 6), lag: lag)
+  for id in 0..5 {
+    request.trays.push(random_newcomer(edit rng, id, request.now))
+  }
+
+  (request, first)
+}
+
 test "a tray that was on time isn't made even a second late for newcomers" {
   morning = Request { now: 0, trays: [tray(1, 2 * hour - 1)], machines: [machine(1)] }
   newcomers = [2, 3].map(id => tray(id, hour, [peroxide.id]))
@@ -179,7 +205,7 @@ test "a change to some trays' deadlines, cycles or tests makes no other tray lat
   set_time_limit(120s)
   var rng = random.new(each(0..150)), request = random_request(edit rng, 14, 2)
   first = plan(request)
-  leave_no_slack(first, edit request)
+  leave_spare(first, edit request, 0)
   follow(first, edit request, until: request.now + quarter_hour * rng.below(4))
 
   var may_be_late = late_ids(first)
@@ -196,12 +222,12 @@ test "a change to some trays' deadlines, cycles or tests makes no other tray lat
   expect late_ids(second).filter(id => not may_be_late.has(id)) == []
 }
 
-// Moves each deadline up as far as the plan still meets it, so that any delay shows.
-fn leave_no_slack(planned: Plan, edit request: Request) {
+// Moves each on-time tray's deadline to just that long after it's ready, so that more delay shows.
+fn leave_spare(planned: Plan, edit request: Request, seconds: Int) {
   for load in planned.queues.flat_map(queue => queue.loads) {
     for place in load.placements {
       edit one = request.trays[place.tray_index]
-      one.deadline = min(one.deadline, load.ready_at)
+      if load.ready_at <= one.deadline { one.deadline = load.ready_at + seconds }
     }
   }
 }
