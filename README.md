@@ -112,5 +112,6 @@ passes in are checked too.
 - That no tray is left late when a load of its own would save it.
 - The order of preferences, against a plain version that tries every place for one tray.
 - That plans are good. On 150 small departments, they have as few late trays as an exhaustive search.
+  On 40 busier ones, the late trays and the loads stay close to recorded totals.
 - The C programs, and the crossing between C and the library. That includes keeping the last plan
   through a call that stops, is refused or runs out of memory, and leaking nothing.

@@ -39,6 +39,22 @@ test "small departments have as few late trays as any plan could" {
   expect plan(request).late.size == fewest
 }
 
+// These are too large to search exhaustively, so the limits come from a run, which gave 166 late
+// trays in 307 loads. With a twentieth of the rounds it gave 170 in 318.
+test "busy departments are planned about as well as they have been" {
+  set_time_limit(120s)
+  var late = 0, loads = 0
+  for seed in 0..40 {
+    var rng = random.new(seed)
+    planned = plan(random_request(edit rng, 20, 2))
+    unplanned = planned.late.count(entry => entry.outlook is :unplanned(_))
+    late += planned.late.size - unplanned
+    loads += planned.queues.sum(queue => queue.loads.size)
+  }
+
+  expect late <= 168 and loads <= 312
+}
+
 // Tries every next load for machine `at`, and also moving on to the next machine. A late tray can
 // always run after all the others, so only loads that are on time matter.
 fn most_on_time(request: Request, trays: [Tray], at: Int, free_at: Int) -> Int {
