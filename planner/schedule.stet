@@ -292,7 +292,8 @@ fn timed(job: Job, machine: Machine, batch: Batch, free_at: Int) -> Slot {
   Slot { start, end: start + cycle.run_seconds, cost }
 }
 
-fn batch_cost(job: Job, batch: Batch, ready_at: Int) -> Cost {
+// The search spends most of its time here.
+inline fn batch_cost(job: Job, batch: Batch, ready_at: Int) -> Cost {
   claim result.broken_promises >= 0
   claim (result.broken_promises == 0) == is_soon_enough(job, batch, ready_at)
 
