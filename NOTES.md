@@ -12,7 +12,21 @@ SPEC.md is a short brief. These are the choices that the department should confi
    therefore be put behind trays that can still be saved.
 4. **May a new, urgent tray take the place of one that was on time?** Assumed no, or a load that had
    waited could end up late for it. The newcomer is reported late, and so is a tray whose
-   surgery is moved up. To override that in an emergency, the caller plans again with no previous plan.
+   surgery is moved up. To override that in an emergency, the caller plans again with no
+   previous plan.
+5. **After a breakdown or a long delay, may the stranded trays take the place of a load that has
+   waited on a healthy machine?** Assumed yes, if fewer of the trays that were on time then end up
+   late, or as many end up less late. The alternative is to protect that load, at the cost of more
+   late trays.
+6. **Who gives way when a tray's weight, size or level is corrected, and its load no longer fits?**
+   A plan doesn't record those, so the planner can't tell which tray changed, and another tray may
+   be the one that's late. The alternative is to add them to each `Placement`.
+7. **May a load that has waited lose its margin to a newcomer?** Assumed yes, even to one that's late
+   anyway and only becomes less late. The load may then have to start on the second. The alternative
+   is to keep the margin too, and have more newcomers late.
+8. **Should one bad record hold up the whole plan?** Assumed yes: an unweighed tray, or one packed a
+   second in the future, means no new plan for any tray. The alternative is to plan the others, and
+   list that one as unplanned.
 
 ## Rules that must always hold
 1. **Approved cycle.** A tray goes only into a cycle that's listed for it.
@@ -21,7 +35,8 @@ SPEC.md is a short brief. These are the choices that the department should confi
 3. **Ready means ready.** A ready time includes the whole run, the cooling and any required test.
 4. **Waiting is harmless.** A load never waits for more trays if that would make one of its own late.
    While staff follow the plan, a tray that was on time and hasn't changed stays on time in the next
-   one, whatever arrives, and whatever becomes of other trays' deadlines, cycles and tests.
+   one, whatever arrives, and whatever becomes of other trays' deadlines, cycles and tests. That
+   assumes that the machines run as planned, and that each load still fits (questions 5 and 6).
 5. **Machines are really free.** A machine runs one load at a time, and none while it's busy or down.
 6. **No tray is forgotten.** Each tray is in exactly one load, unless no machine can take it, and
    the late list has exactly the trays that won't be ready when they're needed.

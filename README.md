@@ -37,12 +37,12 @@ Units are seconds, grams and millimeters, and times are as `time()` gives them.
    machine's `free_at`.
 3. Plan again whenever anything changes, and **pass the last plan as `previous`** (all zeros the
    first time). While the machines run as planned, a tray that was on time then stays on time,
-   whatever arrives or becomes more urgent. Without it, a load that has waited can lose its machine
-   to newer trays.
+   whatever else arrives or becomes more urgent. Without it, a load that has waited can lose its
+   machine to newer trays.
 
 A repeated id, or a tray whose `waiting_since` is in the future, gives a `Problem` that names it. A
 number that's out of range, such as a weight of 0, stops the call, **which ends the process unless
-the call is inside `sterilizer_TRY`**.
+the call is inside `sterilizer_TRY`**. A stop doesn't say which tray or machine had that number.
 
 [hosts/c/replanner.h](hosts/c/replanner.h) makes each call that way and passes it the last plan, so
 copy it, or do as it does:
@@ -67,9 +67,10 @@ A machine's last load waits for more trays if it isn't full. It starts when a tr
 policy's wait limit or the machine's next downtime requires. [NOTES.md](NOTES.md) has the finer
 rules, and the questions that the department should confirm.
 
-A plan takes about 0.2 s for 300 trays on 8 machines, and 0.5 s for 5,000 on 12. It's slower when
-most trays will be late (10 s for 5,000 on 2), or with long lists of downtime (1 s for those 300
-trays, with a year of it).
+A plan takes about 0.3 s for 300 trays on 8 machines, and 0.6 s for 5,000 on 12. After a breakdown or
+a late start it may search twice. It's slower when one machine has hundreds of loads, late or not
+(about 12 s for 5,000 trays on 2 machines, or for 300 loads on one). A long list of downtime slows it
+too (1.6 s for those 300 trays, with a year of nightly breaks), so leave out any that has ended.
 
 ## What's proved
 These hold for every plan that's returned, for the data that the caller gave.
@@ -104,7 +105,7 @@ alone. If a bug broke that, the call would stop and return no plan. The ranges o
 passes in are checked too.
 
 **Only tested:**
-- That a call with valid numbers never stops.
+- That a call with valid numbers never stops, whatever its `previous` holds.
 - That starting each load at its time meets the condition above, over random shifts. So does starting
   late, on machines with no downtime, by no more than every on-time tray has to spare.
 - That after a breakdown, an overrun or a late start, no more of the trays that were on time are late
