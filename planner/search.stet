@@ -68,11 +68,7 @@ fn insert_all(job: Job, edit schedule: Schedule, trays: [Size]) {
   claim schedule.is_sound(job)
   claim if is_kept { schedule.keeps_promises() }
 
-  for tray in trays {
-    invariant if is_kept { schedule.keeps_promises() }
-
-    schedule.insert(job, tray, job.routes[tray])
-  }
+  for tray in trays { schedule.insert(job, tray, job.routes[tray]) }
 }
 
 // Rearranges the trays that are in the schedule. It depends on no others.
