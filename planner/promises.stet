@@ -1,4 +1,5 @@
-// Terms for proving that a tray that was on time stays on time. Such a tray is "promised".
+// Terms for proving that a tray that was on time stays on time. Such a tray is "promised". Here and
+// in the search, the previous plan has already lost the trays that have changed (changes.stet).
 
 import ./course
 import ./job { Job }
