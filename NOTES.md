@@ -1,58 +1,82 @@
 # Notes
 
 ## Open questions
-SPEC.md is a short brief. These are the choices that the department should confirm.
-
-1. **Does a test hold the whole load?** Assumed yes, since staff release loads and not trays. One
-   tray that needs a test holds every tray beside it.
-2. **Does the test run while the load cools?** Assumed no: the two times are added, so a ready time
-   errs late. A department that overlaps them can pass only the time that the test adds.
-3. **Who goes first when not every tray can be on time?** The brief has no priorities, so the planner
-   goes for the fewest late trays, and then the least total lateness. A tray that's late anyway can
-   therefore be put behind trays that can still be saved.
-4. **May a new, urgent tray take the place of one that was on time?** Assumed no, or a load that had
-   waited could end up late for it. The newcomer is reported late, and so is a tray whose
-   surgery is moved up. To override that in an emergency, the caller plans again with no
-   previous plan.
-5. **After a breakdown or a long delay, may the stranded trays take the place of a load that has
-   waited on a healthy machine?** Assumed yes, if fewer of the trays that were on time then end up
-   late, or as many end up less late. The alternative is to protect that load, at the cost of more
-   late trays.
-6. **Who gives way when a tray's weight, size or level is corrected, and its load no longer fits?**
-   A plan doesn't record those, so the planner can't tell which tray changed, and another tray may
-   be the one that's late. The alternative is to add them to each `Placement`.
-7. **May a load that has waited lose its margin to a newcomer?** Assumed yes, even to one that's late
-   anyway and only becomes less late. The load may then have to start on the second. The alternative
-   is to keep the margin too, and have more newcomers late.
-8. **Should one bad record hold up the whole plan?** Assumed yes: an unweighed tray, or one packed a
-   second in the future, means no new plan for any tray. The alternative is to plan the others, and
-   list that one as unplanned.
+1. **May announcing a tray ever help a packed tray that's late?** Assumed no. The search that adds
+   the expected trays can come across a better place for a late packed tray, by luck. If it took
+   that place, the next announcement could lose it again, which rule 8 forbids. So a late packed tray
+   is exactly as late as with no expected trays. The alternative is to take the gain, and hold rule 8
+   only against a call with no expected trays at all.
+2. **What if staff start a load without a tray that was packed in time for it?** They might if it
+   came heavier, and the caller didn't plan again first. Its loadmates have then left the request, so
+   the planner can't see that they didn't fit. Assumed that it keeps its promise, like any tray that's
+   left behind, and another tray may be the one that's late. The alternative is to count it as changed.
 
 ## Rules that must always hold
 1. **Approved cycle.** A tray goes only into a cycle that's listed for it.
 2. **Limits.** No load is over its weight limit, no shelf is overloaded, and every tray has a place
    of its own on a shelf that suits it.
 3. **Ready means ready.** A ready time includes the whole run, the cooling and any required test.
-4. **Waiting is harmless.** A load never waits for more trays if that would make one of its own late.
-   While staff follow the plan, a tray that was on time and hasn't changed stays on time in the next
-   one, whatever arrives, and whatever becomes of other trays' deadlines, cycles and tests. That
-   assumes that the machines run as planned, and that each load still fits (questions 5 and 6).
+4. **Waiting is harmless.** A load never waits for more trays, or is held for one, if that would make
+   one of its own late. While staff start each load on time with whichever of its trays are there, a
+   packed tray that was on time and hasn't changed stays on time in the next plan. That's so whatever
+   arrives, whatever becomes of other trays' deadlines, cycles and tests, and whether expected trays
+   come early, late, heavier or never. It assumes that the machines run as planned, and that the trays
+   that were packed still fit their loads.
 5. **Machines are really free.** A machine runs one load at a time, and none while it's busy or down.
-6. **No tray is forgotten.** Each tray is in exactly one load, unless no machine can take it, and
-   the late list has exactly the trays that won't be ready when they're needed.
+6. **No tray is forgotten.** Each tray is in exactly one load, unless it's overdue or no machine can
+   take it, and the late list has exactly the trays that won't be ready when they're needed.
+7. **Trays are really there.** No load is planned to start before all its trays should be packed, and
+   one that starts now has only packed trays.
+8. **Announcing is harmless.** Announcing a tray never makes a packed tray late, or later if it's late
+   already.
 
 ## Other rules
+Loads and times:
+- A test holds the whole load, and runs after the cooling.
+- A tray that needs a test never goes into a cycle whose test is `unavailable`.
+- A tray that's ready exactly at its deadline is on time.
+- A tray that's late anyway may be put behind trays that can still be saved.
+- On a machine with one shelf, that shelf is both the top and the bottom.
+- One bad record means no new plan for any tray.
+
+Waiting:
 - A load is full at `full_percent` of the machine's total shelf width, or of the weight that the
   cycle and the shelves allow, whichever comes first.
 - A load doesn't wait past a downtime that it could finish before. It stops waiting a margin early.
 - If several limits end a wait at the same moment, `start_reason` may name any one of them.
-- The wait limit only ends a wait. A tray may queue for longer behind other loads, or to share a
-  load on a busy machine while another is idle, if that saves a load and it keeps its margin.
-- A tray that needs a test never goes into a cycle whose test is `unavailable`.
-- A tray that's ready exactly at its deadline is on time.
-- On a machine with one shelf, that shelf is both the top and the bottom.
+- The wait limit only ends a wait or a hold. A tray may queue for longer behind other loads, or to
+  share a load on a busy machine while another is idle, if that saves a load and it keeps its margin.
+
+Expected trays:
+- An expected tray whose time is now or past is *overdue*, and is in no load. If no machine could
+  take it anyway, the late list gives that reason instead.
+- A load is *held* if its earliest start would be sooner but for an expected tray. That's judged as
+  if the load ahead didn't wait, since it only waits because of the hold.
+- For the load's trays that could have gone sooner, packed or expected, a hold is a wait. It keeps to
+  their deadlines and the next downtime, both with the margin, and to their wait limits. It also ends
+  by the wait limit of every packed tray behind it on that machine.
+- A partly full load right ahead of a held one waits too, under the usual limits and one more: its
+  run ends a margin before the held load's earliest start. That limit's reason is
+  `another_load_follows`.
+- Each packed tray is ready either with the margin to spare, or no later than the same call would
+  have it with the expected trays left out.
+- No expected tray is left late if a load of its own, anywhere in a machine's queue, would save it
+  within these rules and make no other tray late.
+
+Between plans:
 - A load that hasn't started may be regrouped by the next plan, when that gives a better one.
+- A newcomer never takes the place of a tray that was on time. To override that in an emergency, the
+  caller plans again with no previous plan. But a load that has waited may lose its margin to one.
+- After a breakdown or a long delay, the stranded trays may take the place of a load that has waited
+  on a healthy machine, if fewer of the trays that were on time then end up late, or as many less late.
+- A tray that's still expected has no promise of staying on time, and no preference for having been.
+  Once packed, it has the promise of any tray that the last plan had on time.
 - A tray has *changed* if it's no longer approved for its planned cycle, needs a test that its load
   didn't have, or was on time and is now due before its planned ready time. If it was on time, it
   then comes after the on-time trays that haven't changed, and before all others.
+- A tray that was expected has also changed if it was packed after its planned load's start, or if
+  that load's packed trays no longer fit on their planned shelves. They may slide along a shelf, and
+  those that have changed in another way aren't counted.
+- A plan doesn't record a tray's weight, size or level. So if one that was already packed is
+  corrected, and its load no longer fits, another tray may be the one that's late.
 - Whatever in the previous plan no longer matches the request is planned again, with no error.
