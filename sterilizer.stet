@@ -8,7 +8,7 @@ import ./planner/plans { Plan, Queue }
 import ./planner/promises { is_kept_by, none_is_listed_late }
 import ./planner/request { Problem, Request }
 import ./planner/rules
-import ./planner/schedule { loads_keep_promises }
+import ./planner/schedule { Schedule, loads_keep_promises }
 import ./planner/search { best_schedule }
 import ./planner/timetable { queue_for }
 
@@ -36,33 +36,59 @@ export fn plan(request: Request, previous: Plan = Plan {}) -> Plan fails Problem
   claim if succeeds { rules.places_every_tray(request, result.queues) }
   claim if succeeds { rules.reports_lateness(request, result.queues, result.late) }
   claim if succeeds { rules.names_obstacles(request, result.late) }
-  spec standing = course.unchanged_part(request, previous)
-  claim if succeeds and course.is_on_course(request, standing) {
-    every entry in result.late { not course.is_on_time(standing, entry.tray_id) }
+  spec packed = request.without_expected()
+  spec standing = course.unchanged_part(packed, previous)
+  claim if succeeds and course.is_on_course(packed, standing) {
+    every entry in result.late {
+      request.trays[entry.tray_index].is_expected or not course.is_on_time(standing, entry.tray_id)
+    }
   }
 
   request.validate()
+  if not request.trays.any(tray => tray.is_expected) { return plan_packed(request, previous) }
+
+  add_expected(request, plan_packed(request.without_expected(), previous))
+}
+
+// Plans a request that has no expected trays.
+fn plan_packed(request: Request, previous: Plan) -> Plan {
+  spec standing = course.unchanged_part(request, previous)
+  claim if rules.is_well_formed(request) and course.is_on_course(request, standing) {
+    every entry in result.late { not course.is_on_time(standing, entry.tray_id) }
+  }
+
   unchanged = without_changed_trays(request, previous)
   job = Job(request, previous, unchanged)
-  schedule = best_schedule(job, unchanged)
+  planned = written_out(job, best_schedule(job, unchanged))
+  prove if rules.is_well_formed(request) and course.is_on_course(request, unchanged) {
+    every entry in planned.late { not course.is_on_time(unchanged, entry.tray_id) }
+  } by {
+    none_is_listed_late(job, unchanged, planned.queues, planned.late)
+  }
+
+  planned
+}
+
+// `packed_plan` is the plan for the same request without its expected trays.
+fn add_expected(request: Request, packed_plan: Plan) -> Plan {
+  job = Job(request)
+  written_out(job, best_schedule(job, packed_plan, max_rounds: 0))
+}
+
+fn written_out(job: Job, schedule: Schedule) -> Plan {
+  proved require schedule.is_sound(job)
 
   var queues = List<Queue>()
-  for at, machine in request.machines {
+  for at, machine in job.request.machines {
     invariant if schedule.keeps_promises() {
       every done in queues { is_kept_by(job, done) }
     }
 
-    queue = queue_for(request, machine, schedule.queues[at])
+    queue = queue_for(job.request, machine, schedule.queues[at])
     proof loads_keep_promises(job, schedule, at, queue.loads)
     queues.push(queue)
   }
 
-  late = late_trays(request, queues)
-  prove if course.is_on_course(request, unchanged) {
-    every entry in late { not course.is_on_time(unchanged, entry.tray_id) }
-  } by {
-    none_is_listed_late(job, unchanged, queues, late)
-  }
-
+  late = late_trays(job.request, queues)
   Plan { queues, late }
 }

@@ -9,7 +9,7 @@ import ./routes { Route, routes_for }
 
 pub data Job {
   request: read Request,
-  // These all have an item for each tray.
+  // These all have an item for each tray. One that's overdue has no routes.
   routes: List<List<Route>>,
   // The previous plan had it neither on time nor late.
   is_new: List<Bool>,
@@ -23,7 +23,12 @@ pub fn Job.new(request: Request, previous: Plan = Plan {}, unchanged: Plan = Pla
   claim identical(result.request, request) and promises_match(result, unchanged)
   claim result.routes.size == request.trays.size
 
-  routes = request.trays.map(tray => routes_for(request.machines, tray))
+  routes = request.trays.map(tray => if tray.is_overdue(request.now) {
+    []
+  } else {
+    routes_for(request.machines, tray)
+  })
+
   was_on_time = on_time_trays(request, previous)
   late = Set.of(previous.late.map(entry => entry.tray_id))
   is_new = List.filled_by(

@@ -1,8 +1,8 @@
 // Finds the trays that a plan won't have ready in time. It reads the finished loads, and panics if
 // the search has lost a tray or placed one twice.
 
-import ./plans { LateTray, Load, Outlook, Queue }
-import ./request { Request }
+import ./plans { LateTray, Load, Obstacle, Outlook, Queue }
+import ./request { Request, Tray }
 import ./routes { obstacle_for, routes_for }
 import ./rules
 
@@ -26,23 +26,27 @@ pub fn late_trays(request: Request, queues: [Queue]) -> List<LateTray> {
     invariant every at in 0..tray_index {
       match ready[at] {
         some(time) => rules.is_listed(late, at) == (time > request.trays[at].deadline)
-        none =>
-          rules.is_listed(late, at) and rules.fits_nowhere(request.machines, request.trays[at])
+        none => rules.is_listed(late, at) and rules.cannot_be_planned(request, request.trays[at])
       }
     }
 
     outlook: Outlook = match ready[tray_index] {
       some(time) => if time <= tray.deadline { continue } else { :ready_at(time) }
-      none => {
-        if not routes_for(request.machines, tray).is_empty() { panic("the search lost a tray") }
-        :unplanned(obstacle_for(request.machines, tray))
-      }
+      none => :unplanned(why_unplanned(request, tray))
     }
 
     late.push(LateTray { tray_id: tray.id, tray_index, outlook })
   }
 
   late
+}
+
+fn why_unplanned(request: Request, tray: Tray) -> Obstacle {
+  claim rules.cannot_be_planned(request, tray) and rules.is_obstacle(request, tray, result)
+
+  if routes_for(request.machines, tray).is_empty() { return obstacle_for(request.machines, tray) }
+  if not tray.is_overdue(request.now) { panic("the search lost a tray") }
+  :overdue
 }
 
 // Returns when each tray is ready, or none for one that's in no load.

@@ -12,8 +12,14 @@ pub data Placement {
 }
 
 // Why a tray can't be run even alone. It's said of the machine and cycle that come nearest to
-// taking it, and a later case is nearer.
-pub type Obstacle = no_machine_runs_its_cycles | test_unavailable | too_heavy | no_shelf_suits_it
+// taking it, and a later case is nearer. A tray is overdue if a machine could take it, but it's
+// still expected and its time has come.
+pub type Obstacle =
+  | no_machine_runs_its_cycles
+  | test_unavailable
+  | too_heavy
+  | no_shelf_suits_it
+  | overdue
 
 // Why a load doesn't wait any longer than it does.
 pub type StartReason = load_is_full | another_load_follows | deadline | wait_limit | downtime

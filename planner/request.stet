@@ -28,11 +28,16 @@ pub data Tray {
   level: Level = :any_shelf,
   // Its load has to be tested, as an implant's does.
   needs_test: Bool = false,
-  // When it was packed and began to wait for a machine.
+  // When it was packed and began to wait for a machine, or if it's expected, when it should be.
   waiting_since: Time,
   // When it has to be ready.
   deadline: Time,
+  // It's still on its way, so its weight and size are only estimates.
+  is_expected: Bool = false,
 }
+
+// Whether the tray should have been packed by now, and hasn't been.
+pub fn Tray.is_overdue(self, now: Time) -> Bool { @is_expected and @waiting_since <= now }
 
 // When a cycle's loads are tested, and how long the result takes after cooling.
 pub type Test = unavailable | on_request(Seconds) | every_load(Seconds)
@@ -82,6 +87,10 @@ pub data Request {
   trays: List<Tray>,
   machines: List<Machine>,
   policy: Policy = Policy {},
+}
+
+pub fn Request.without_expected(self) -> Request {
+  Request { ..self, trays: @trays.filter(tray => not tray.is_expected) }
 }
 
 // Why a request was refused. Each case has the id of the tray or machine that's at fault.

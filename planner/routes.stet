@@ -9,7 +9,7 @@ import ./rules
 pub data Route { machine: Size, cycle: Size }
 
 pub fn routes_for(machines: [Machine], tray: Tray) -> List<Route> {
-  claim if result.is_empty() { rules.fits_nowhere(machines, tray) }
+  claim result.is_empty() == rules.fits_nowhere(machines, tray)
 
   var found = List<Route>()
   for at, machine in machines {

@@ -233,12 +233,20 @@ pub spec fn free_after(request: Request, machine: Machine, loads: [Load]) -> Int
   if loads.last() is some(load) { load.ends_at } else { max(request.now, machine.free_at) }
 }
 
-// Rule 6. Each tray is in exactly one load, unless no machine could take it even alone.
+// Rule 6. Each tray is in exactly one load, unless it can't be planned.
 pub spec fn places_every_tray(request: Request, queues: [Queue]) -> Bool {
   every at, tray in request.trays {
     times_placed(queues, at) == 1
-      or (times_placed(queues, at) == 0 and fits_nowhere(request.machines, tray))
+      or (times_placed(queues, at) == 0 and cannot_be_planned(request, tray))
   }
+}
+
+pub spec fn cannot_be_planned(request: Request, tray: Tray) -> Bool {
+  is_overdue(request, tray) or fits_nowhere(request.machines, tray)
+}
+
+pub spec fn is_overdue(request: Request, tray: Tray) -> Bool {
+  tray.is_expected and tray.waiting_since <= request.now
 }
 
 // Rule 6. A tray in no load is on the late list as unplanned. A tray in a load is on it just if the
@@ -299,13 +307,21 @@ pub spec fn fits_alone(machine: Machine, cycle: Cycle, at: Int, tray: Tray) -> B
     and (tray.level is not :top_shelf or at + 1 == machine.shelves.size)
 }
 
-// Each unplanned tray is told what stops it in the cycle that comes nearest to taking it.
+// Each unplanned tray is told what stops it.
 pub spec fn names_obstacles(request: Request, late: [LateTray]) -> Bool {
   every entry in late {
     if entry.outlook is :unplanned(obstacle) {
-      request.trays.get(entry.tray_index) is some(tray)
-        and is_nearest_obstacle(request.machines, tray, obstacle)
+      request.trays.get(entry.tray_index) is some(tray) and is_obstacle(request, tray, obstacle)
     }
+  }
+}
+
+// A tray is only called overdue if some machine could take it.
+pub spec fn is_obstacle(request: Request, tray: Tray, obstacle: Obstacle) -> Bool {
+  if fits_nowhere(request.machines, tray) {
+    is_nearest_obstacle(request.machines, tray, obstacle)
+  } else {
+    obstacle is :overdue and is_overdue(request, tray)
   }
 }
 

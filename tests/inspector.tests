@@ -27,7 +27,10 @@ pub fn inspect(request: Request, plan: Plan) {
       free_at -= last.starts_at - last.earliest_start
     }
 
-    expect not plan.late.any(entry => could_save(machine, free_at, request.trays[entry.tray_index]))
+    for entry in plan.late {
+      tray = request.trays[entry.tray_index]
+      expect is_overdue(request, tray) or not could_save(machine, free_at, tray)
+    }
   }
 
   late = request.trays.filter(
@@ -38,9 +41,17 @@ pub fn inspect(request: Request, plan: Plan) {
     expect request.trays[entry.tray_index] == late[at]
     match entry.outlook {
       :ready_at(time) => expect ready.get(entry.tray_id) == time
+      :unplanned(:overdue) => {
+        expect not ready.has(entry.tray_id) and fits_anywhere(request, late[at])
+        expect is_overdue(request, late[at])
+      }
       :unplanned(_) => expect not ready.has(entry.tray_id) and not fits_anywhere(request, late[at])
     }
   }
+}
+
+fn is_overdue(request: Request, tray: Tray) -> Bool {
+  tray.is_expected and tray.waiting_since <= request.now
 }
 
 fn inspect_load(request: Request, machine: Machine, load: Load) {
@@ -50,6 +61,7 @@ fn inspect_load(request: Request, machine: Machine, load: Load) {
   expect cycle.id == load.cycle_id and not trays.is_empty()
   expect trays.map(tray => tray.id) == load.placements.map(place => place.tray_id)
   expect may_run(machine, cycle, trays, shelves)
+  expect not trays.any(tray => is_overdue(request, tray))
   expect load.grams == trays.sum(tray => Int(tray.grams))
 
   for at, place in load.placements {

@@ -30,6 +30,7 @@ static const char *const obstacles[] = {
   [sterilizer_Obstacle_test_unavailable] = "its test isn't available",
   [sterilizer_Obstacle_too_heavy] = "it's too heavy",
   [sterilizer_Obstacle_no_shelf_suits_it] = "no shelf suits it",
+  [sterilizer_Obstacle_overdue] = "it's overdue",
 };
 
 static void print_time(const char *before, int64_t seconds) {
