@@ -71,8 +71,12 @@ fn plan_packed(request: Request, previous: Plan) -> Plan {
 
 // `packed_plan` is the plan for the same request without its expected trays.
 fn add_expected(request: Request, packed_plan: Plan) -> Plan {
-  job = Job(request)
-  written_out(job, best_schedule(job, packed_plan, max_rounds: 0))
+  job = Job.around(request, packed_plan)
+
+  // Trays that are only overdue leave the loads as they are.
+  has_any_to_add = request.trays.any(tray => tray.expected_at() > request.now)
+  max_rounds = if has_any_to_add { Int.max_value() } else { 0 }
+  written_out(job, best_schedule(job, packed_plan, max_rounds))
 }
 
 fn written_out(job: Job, schedule: Schedule) -> Plan {

@@ -4,9 +4,9 @@ import ./request { Seconds, Time }
 
 // Lower is better. Costs are compared field by field, so each only settles ties in those above it.
 pub data Cost {
-  // The trays that are late, were on time in the previous plan, and haven't changed since.
+  // The trays that are ready after the time that the job promises them.
   broken_promises: Int = 0,
-  // The same, whether they've changed or not.
+  // The trays that are late and were on time in the previous plan, whether they've changed or not.
   newly_late: Int = 0,
   late_trays: Int = 0,
   late_seconds: i128 = 0,
@@ -24,11 +24,11 @@ pub fn Cost.of_tray(
   ready_at: Int,
   deadline: Time,
   margin: Seconds,
-  is_promised: Bool,
+  promised_by: Int?,
   was_on_time: Bool,
 ) -> Cost {
   Cost {
-    broken_promises: Int(is_promised and ready_at > deadline),
+    broken_promises: Int(promised_by is some(time) and ready_at > time),
     newly_late: Int(was_on_time and ready_at > deadline),
     late_trays: Int(ready_at > deadline),
     late_seconds: max(ready_at - deadline, 0),

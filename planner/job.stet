@@ -14,11 +14,14 @@ pub data Job {
   // The previous plan had it neither on time nor late.
   is_new: List<Bool>,
   was_on_time: List<Bool>,
-  // It was on time, and hasn't changed since.
-  is_promised: List<Bool>,
+  // When it has to be ready, if that comes before all else.
+  promised_by: List<Int?>,
+  // Some tray is expected, so a run may be held.
+  has_expected: Bool,
 }
 
-// `unchanged` is the previous plan without the trays that have changed.
+// `unchanged` is the previous plan without the trays that have changed. Each tray that it had on
+// time is promised by its deadline.
 pub fn Job.new(request: Request, previous: Plan = Plan {}, unchanged: Plan = Plan {}) -> Job {
   claim identical(result.request, request) and promises_match(result, unchanged)
   claim result.routes.size == request.trays.size
@@ -35,13 +38,44 @@ pub fn Job.new(request: Request, previous: Plan = Plan {}, unchanged: Plan = Pla
     request.trays.size,
     at => not was_on_time[at] and not late.has(request.trays[at].id),
   )
-  Job { request, routes, is_new, was_on_time, is_promised: on_time_trays(request, unchanged) }
+  is_promised = on_time_trays(request, unchanged)
+  promised_by: List<Int?> = List.filled_by(request.trays.size, at => if is_promised[at] {
+    Int(request.trays[at].deadline)
+  } else {
+    none
+  })
+
+  has_expected = request.trays.any(tray => tray.is_expected)
+  Job { request, routes, is_new, was_on_time, promised_by, has_expected }
+}
+
+// The job of adding the expected trays to a plan of the packed ones. Each of those is promised its
+// margin, or else the time that it has in that plan.
+pub fn Job.around(request: Request, packed_plan: Plan) -> Job {
+  claim identical(result.request, request)
+
+  ready = ready_by_id(packed_plan)
+  promised_by = request.trays.map(
+    tray => ready.get(tray.id).map(time => max(time, tray.deadline - request.policy.margin_seconds))
+  )
+  Job { ..Job(request, packed_plan, packed_plan), promised_by }
+}
+
+fn ready_by_id(plan: Plan) -> Map<Int, Int> {
+  var ready = Map<Int, Int>()
+  for queue in plan.queues {
+    for load in queue.loads {
+      for place in load.placements { ready[place.tray_id] = load.ready_at }
+    }
+  }
+
+  ready
 }
 
 pub fn Job.tray_cost(self, tray: Size, ready_at: Int) -> Cost {
   deadline = @request.trays[tray].deadline
   margin = @request.policy.margin_seconds
-  Cost.of_tray(ready_at, deadline, margin, @is_promised[tray], @was_on_time[tray])
+  Cost.of_tray(ready_at, deadline, margin, @promised_by[tray], @was_on_time[tray])
 }
 
 pub fn Job.sort_by_deadline(self, edit trays: [Size]) {

@@ -11,6 +11,8 @@ pub type Batch {
   pub readonly placements: List<Placement> = [],
   pub readonly grams: Int = 0,
   pub readonly needs_test: Bool = false,
+  // When the last of its expected trays should be packed, or 0 if it has none.
+  pub readonly expected_at: Int = 0,
   used: List<ShelfUse>,
 }
 
@@ -23,6 +25,8 @@ pub spec fn Batch.is_sound(self, machine: Machine, trays: [Tray]) -> Bool {
     and rules.is_within_limits(trays, machine, cycle, @placements)
     and @grams == rules.weight(trays, @placements)
     and @needs_test == rules.asks_for_test(trays, @placements)
+    and @expected_at == rules.expected_at(trays, @placements)
+    and rules.are_marked(trays, @placements)
     and @used.sum(shelf => shelf.width_mm) == rules.width(trays, @placements)
     and @used.size == machine.shelves.size
     and (every at, shelf in @used {
@@ -99,11 +103,19 @@ pub fn Batch.add(edit self, machine: Machine, trays: [Tray], index: Size, shelf:
   if shelf >= machine.shelves.size or not @has_room(machine, tray, shelf) { return false }
 
   offset_mm = @used[shelf].width_mm
-  @placements.push(Placement { tray_id: tray.id, tray_index: index, shelf, offset_mm })
+  @placements.push(Placement {
+    tray_id: tray.id,
+    tray_index: index,
+    shelf,
+    offset_mm,
+    is_expected: tray.is_expected,
+  })
+
   @used[shelf].width_mm += tray.space.width_mm
   @used[shelf].grams += tray.grams
   @grams += tray.grams
   @needs_test = @needs_test or tray.needs_test
+  @expected_at = max(@expected_at, tray.expected_at())
   true
 }
 

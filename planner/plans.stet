@@ -9,6 +9,8 @@ pub data Placement {
   shelf: Size,
   // From the shelf's left edge to the left edge of the tray's space.
   offset_mm: Int,
+  // The tray hasn't been packed yet.
+  is_expected: Bool = false,
 }
 
 // Why a tray can't be run even alone. It's said of the machine and cycle that come nearest to
@@ -31,8 +33,8 @@ pub data Load {
   placements: List<Placement>,
   grams: Int,
   is_tested: Bool,
-  // When the machine could first run it. The load is waiting for more trays if `starts_at` is
-  // later.
+  // When the machine could first run it, once all its trays should be packed. The load is waiting
+  // for more trays if `starts_at` is later.
   earliest_start: Int,
   starts_at: Int,
   start_reason: StartReason,

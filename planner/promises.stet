@@ -20,9 +20,11 @@ pub spec fn ready_time(machine: Machine, batch: Batch, start: Int) -> Int {
 
 // Whether being ready then is late for a promised tray.
 pub spec fn breaks_promise(job: Job, tray: Int, ready_at: Int) -> Bool {
-  job.is_promised.get(tray) == true
-    and job.request.trays.get(tray) is some(promised)
-    and ready_at > promised.deadline
+  job.promised_by.get(tray) is some(promise) and promise is some(time) and ready_at > time
+}
+
+pub spec fn is_unpromised(job: Job, tray: Int) -> Bool {
+  job.promised_by.get(tray) is some(promise) and promise is none
 }
 
 pub spec fn is_soon_enough(job: Job, batch: Batch, ready_at: Int) -> Bool {
@@ -64,8 +66,11 @@ pub spec fn carry(batches: [Batch], tray: Int) -> Bool {
 
 // Whether the job's promised trays are just those that were on time in the previous plan.
 pub spec fn promises_match(job: Job, previous: Plan) -> Bool {
-  job.is_promised.size == job.request.trays.size and every at, tray in job.request.trays {
-    job.is_promised[at] == course.is_on_time(previous, tray.id)
+  job.promised_by.size == job.request.trays.size and every at, tray in job.request.trays {
+    match job.promised_by[at] {
+      some(time) => course.is_on_time(previous, tray.id) and time == tray.deadline
+      none => not course.is_on_time(previous, tray.id)
+    }
   }
 }
 

@@ -39,6 +39,11 @@ pub data Tray {
 // Whether the tray should have been packed by now, and hasn't been.
 pub fn Tray.is_overdue(self, now: Time) -> Bool { @is_expected and @waiting_since <= now }
 
+// When the tray should be packed, or 0 if it already is.
+pub fn Tray.expected_at(self) -> Time {
+  if @is_expected { @waiting_since } else { 0 }
+}
+
 // When a cycle's loads are tested, and how long the result takes after cooling.
 pub type Test = unavailable | on_request(Seconds) | every_load(Seconds)
 
@@ -109,7 +114,7 @@ pub fn Request.validate(self) fails Problem {
   if repeated(@machines.map(machine => machine.id)) is some(id) { fail :duplicate_machine(id) }
 
   for tray in @trays {
-    if tray.waiting_since > @now { fail :tray_from_future(tray.id) }
+    if tray.waiting_since > @now and not tray.is_expected { fail :tray_from_future(tray.id) }
   }
 
   for machine in @machines {

@@ -23,3 +23,8 @@ test "a tray that isn't waiting yet is refused" {
   expect Request { now: 99, trays, machines: [] }.validate() fails :tray_from_future(7)
   expect Request { now: 100, trays, machines: [] }.validate() succeeds
 }
+
+test "an expected tray may have any time" {
+  trays = [Tray { ..tray(7), waiting_since: 100, is_expected: true }]
+  expect Request { now: each(99, 100, 101), trays, machines: [] }.validate() succeeds
+}

@@ -8,7 +8,7 @@ import ./request { Cycle, Downtime, Machine, Problem, Request, Tray }
 pub spec fn is_well_formed(request: Request) -> Bool {
   are_distinct(request.trays.map(tray => tray.id))
     and are_distinct(request.machines.map(machine => machine.id))
-    and (every tray in request.trays { tray.waiting_since <= request.now })
+    and (every tray in request.trays { tray.is_expected or tray.waiting_since <= request.now })
     and every machine in request.machines { are_distinct(machine.cycles.map(cycle => cycle.id)) }
 }
 
@@ -18,7 +18,7 @@ pub spec fn is_at_fault(request: Request, problem: Problem) -> Bool {
     :duplicate_tray(id) => is_repeated(request.trays.map(tray => tray.id), id)
     :duplicate_machine(id) => is_repeated(request.machines.map(machine => machine.id), id)
     :tray_from_future(id) => any tray in request.trays {
-      tray.id == id and tray.waiting_since > request.now
+      tray.id == id and not tray.is_expected and tray.waiting_since > request.now
     }
     :machine_repeats_cycle(id) => any machine in request.machines {
       machine.id == id and not are_distinct(machine.cycles.map(cycle => cycle.id))
@@ -97,6 +97,21 @@ pub spec fn width(trays: [Tray], placements: [Placement]) -> Int {
 pub spec fn asks_for_test(trays: [Tray], placements: [Placement]) -> Bool {
   any place in placements {
     trays.get(place.tray_index) is some(tray) and tray.needs_test
+  }
+}
+
+// When the last of the expected trays should be packed, or 0 if there are none.
+pub spec fn expected_at(trays: [Tray], placements: [Placement]) -> Int {
+  last = placements.last() else return 0
+  before = expected_at(trays, placements[..placements.size - 1])
+  tray = trays.get(last.tray_index) else return before
+  if tray.is_expected { max(before, tray.waiting_since) } else { before }
+}
+
+// Each place says whether its tray is still expected.
+pub spec fn are_marked(trays: [Tray], placements: [Placement]) -> Bool {
+  every place in placements {
+    trays.get(place.tray_index) is some(tray) and place.is_expected == tray.is_expected
   }
 }
 
@@ -206,6 +221,7 @@ pub spec fn is_safe(request: Request, machine: Machine, load: Load) -> Bool {
   cycle.id == load.cycle_id
     and not load.placements.is_empty()
     and is_approved(request.trays, cycle, load.placements)
+    and are_marked(request.trays, load.placements)
     and is_within_limits(request.trays, machine, cycle, load.placements)
     and load.grams == weight(request.trays, load.placements)
     and is_timed_in_full(request.trays, cycle, load)
@@ -216,15 +232,16 @@ pub spec fn is_safe(request: Request, machine: Machine, load: Load) -> Bool {
 // Rule 5. A machine's loads follow one another, and only the last may wait.
 pub spec fn take_turns(request: Request, machine: Machine, loads: [Load]) -> Bool {
   every at, load in loads {
-    takes_turn(machine, free_after(request, machine, loads[..at]), load)
+    takes_turn(request, machine, free_after(request, machine, loads[..at]), load)
       and (load.starts_at == load.earliest_start or at == loads.size - 1)
   }
 }
 
-// The load starts once the machine is free, and misses its downtime. `earliest_start` is truly the
-// first chance, so no wait can hide from rule 4.
-pub spec fn takes_turn(machine: Machine, free_at: Int, load: Load) -> Bool {
-  is_first_chance(machine.downtime, free_at, load.ends_at - load.starts_at, load.earliest_start)
+// The load starts once the machine is free and its trays should be packed, and misses the downtime.
+// `earliest_start` is truly the first chance, so no wait can hide from rule 4.
+pub spec fn takes_turn(request: Request, machine: Machine, free_at: Int, load: Load) -> Bool {
+  from = max(free_at, expected_at(request.trays, load.placements))
+  is_first_chance(machine.downtime, from, load.ends_at - load.starts_at, load.earliest_start)
     and load.starts_at >= load.earliest_start
     and avoids(machine.downtime, load.starts_at, load.ends_at)
 }

@@ -3,14 +3,17 @@
 part schedule_proofs
 
 import ./cost { Cost }
+import ./holding { all_may_queue, is_held, may_queue, may_wait }
 import ./job { Job }
 import ./packing { Batch }
 import ./plans { Load }
-import ./promises { breaks_promise, first_chance, is_soon_enough, ready_time, run_seconds }
+import ./promises {
+  breaks_promise, first_chance, is_soon_enough, is_unpromised, ready_time, run_seconds,
+}
 import ./request { Machine }
 import ./routes { Route }
 import ./rules
-import ./timing { earliest_start, turnaround }
+import ./timing { earliest_start, first_start, turnaround }
 
 pub type Run { pub readonly batch: Batch, slot: Slot = Slot {} }
 
@@ -101,7 +104,8 @@ pub fn Schedule.late_trays(self, job: Job) -> List<Size> {
   late
 }
 
-// Puts a tray where it adds the least cost. `routes` has to be some of the tray's own.
+// Puts a tray where it adds the least cost, and takes no hold past its limits. `routes` has to be
+// some of the tray's own.
 pub fn Schedule.insert(edit self, job: Job, tray: Size, routes: [Route]) {
   proved require @is_sound(job)
   claim @is_sound(job)
@@ -127,6 +131,7 @@ pub fn Schedule.insert(edit self, job: Job, tray: Size, routes: [Route]) {
     @try_new_runs(job, tray, route, edit best)
   }
 
+  // No hold keeps a packed tray from going first, or an expected one from going last.
   spot = best else panic("a tray can always have a new run on one of its routes")
 
   prove if is_newcomer { @is_harmless(job, tray, spot) }
@@ -191,17 +196,29 @@ fn Schedule.try_joining(self, job: Job, tray: Size, route: Route, edit best: Spo
   claim if stays_honest { @is_honest(job, tray, best) }
 
   machine = job.request.machines[route.machine]
+  cycle = machine.cycles[route.cycle]
   joiner = job.request.trays[tray]
-  for at, run in @queues[route.machine] {
+  queue = @queues[route.machine]
+  for at, run in queue {
     if run.batch.cycle != route.cycle or run.batch.shelf_for(machine, joiner) is none { continue }
 
-    // A tray that needs a test holds up those that are already in the run.
-    needs_test = run.batch.needs_test or joiner.needs_test
-    ready_at = run.slot.start + turnaround(machine.cycles[route.cycle], needs_test)
-    added =
-      batch_cost(job, run.batch, ready_at).minus(run.slot.cost).plus(job.tray_cost(tray, ready_at))
+    // A tray that comes later, or that needs a test, holds up those that are already in the run.
+    is_delayed = joiner.is_expected and joiner.waiting_since > run.slot.start
+    start = if is_delayed {
+      earliest_start(machine.downtime, joiner.waiting_since, cycle.run_seconds)
+    } else {
+      run.slot.start
+    }
 
-    if beats(added, best) { best = Spot { route, at, is_new_run: false, added } }
+    ready_at = start + turnaround(cycle, run.batch.needs_test or joiner.needs_test)
+    var added =
+      batch_cost(job, run.batch, ready_at).minus(run.slot.cost).plus(job.tray_cost(tray, ready_at))
+    if is_delayed {
+      added = with_delays(job, machine, queue, at + 1, start + cycle.run_seconds, added, best)
+    }
+
+    spot = Spot { route, at, is_new_run: false, added }
+    if beats(added, best) and @keeps_holds(job, tray, spot, start, ready_at) { best = spot }
   }
 }
 
@@ -218,38 +235,91 @@ fn Schedule.try_new_runs(self, job: Job, tray: Size, route: Route, edit best: Sp
       @is_honest(job, tray, best) and (at > queue.size or breaks_none(best))
     }
 
-    start =
-      earliest_start(machine.downtime, free_before(job, machine, queue, at), cycle.run_seconds)
+    from = max(free_before(job, machine, queue, at), job.request.trays[tray].expected_at())
+    start = earliest_start(machine.downtime, from, cycle.run_seconds)
     ready_at = start + turnaround(cycle, job.request.trays[tray].needs_test)
-    var added = job.tray_cost(tray, ready_at).plus(Cost { loads: 1 })
+    own = job.tray_cost(tray, ready_at).plus(Cost { loads: 1 })
+    added = with_delays(job, machine, queue, at, start + cycle.run_seconds, own, best)
+    spot = Spot { route, at, is_new_run: true, added }
+    if beats(added, best) and @keeps_holds(job, tray, spot, start, ready_at) { best = spot }
+  }
+}
 
-    // Each run behind it is pushed back, up to the first that had a gap to spare.
-    var free_at = start + cycle.run_seconds
-    spec is_kept = could_keep(job, machine, queue[at..], free_at)
-    for behind, run in queue[at..] {
-      invariant if stays_honest {
-        added.broken_promises >= 0 and (behind > 0 or added.broken_promises == 0)
-      }
+// Adds to `own` the cost of pushing back the runs from position `at`, if the machine is busy until
+// `busy_until`. It stops at the first that had a gap to spare, or once the sum can't beat `best`.
+inline fn with_delays(
+  job: Job,
+  machine: Machine,
+  queue: [Run],
+  at: Size,
+  busy_until: Int,
+  own: Cost,
+  best: Spot?,
+) -> Cost {
+  spec is_sound =
+    are_timed(job, machine, queue, queue.size) and keep_promises(queue) and own.broken_promises == 0
+  spec is_kept = could_keep(job, machine, queue[at..], busy_until)
 
-      invariant if stays_honest and added.broken_promises == 0 {
-        is_kept == could_keep(job, machine, queue[at + behind..], free_at)
-      }
-
-      prove if stays_honest and free_at <= run.slot.start {
-        could_keep(job, machine, queue[at + behind..], free_at)
-      } by {
-        sooner_is_harmless(job, machine, queue, at + behind, free_at)
-      }
-
-      if free_at <= run.slot.start or not beats(added, best) { break }
-
-      pushed = timed(job, machine, run.batch, free_at)
-      added = added.plus(pushed.cost).minus(run.slot.cost)
-      free_at = pushed.end
+  var added = own, free_at = busy_until
+  for behind, run in queue[at..] {
+    invariant if is_sound {
+      added.broken_promises >= 0 and (behind > 0 or added.broken_promises == 0)
     }
 
-    if beats(added, best) { best = Spot { route, at, is_new_run: true, added } }
+    invariant if is_sound and added.broken_promises == 0 {
+      is_kept == could_keep(job, machine, queue[at + behind..], free_at)
+    }
+
+    prove if is_sound and free_at <= run.slot.start {
+      could_keep(job, machine, queue[at + behind..], free_at)
+    } by {
+      sooner_is_harmless(job, machine, queue, at + behind, free_at)
+    }
+
+    if free_at <= run.slot.start or not beats(added, best) { break }
+
+    pushed = timed(job, machine, run.batch, free_at)
+    added = added.plus(pushed.cost).minus(run.slot.cost)
+    free_at = pushed.end
   }
+
+  added
+}
+
+// Whether the holds ahead of a spot allow the tray there, and its run may be held until `start`.
+// The runs behind can only be pushed back, which never makes a hold longer.
+fn Schedule.keeps_holds(self, job: Job, tray: Size, spot: Spot, start: Int, ready_at: Int) -> Bool {
+  if not job.has_expected { return true }
+
+  request = job.request
+  machine = request.machines[spot.route.machine]
+  queue = @queues[spot.route.machine]
+  for at, run in queue[..spot.at] {
+    if may_queue(request, request.trays[tray], run.slot.start) { continue }
+
+    free_at = free_before(job, machine, queue, at)
+    if is_held(machine, machine.cycles[run.batch.cycle], free_at, run.slot.start) { return false }
+  }
+
+  cycle = machine.cycles[spot.route.cycle]
+  free_at = free_before(job, machine, queue, spot.at)
+  if not is_held(machine, cycle, free_at, start) { return true }
+
+  behind = if spot.is_new_run { spot.at } else { spot.at + 1 }
+  may_wait(request, machine, cycle, request.trays[tray], free_at, start, ready_at)
+    and (spot.is_new_run
+      or queue[spot.at].batch.placements.all(
+        place => may_wait(
+          request,
+          machine,
+          cycle,
+          request.trays[place.tray_index],
+          free_at,
+          start,
+          ready_at,
+        )
+      ))
+    and queue[behind..].all(run => all_may_queue(request, run.batch.placements, start))
 }
 
 fn beats(added: Cost, best: Spot?) -> Bool {
@@ -287,7 +357,7 @@ fn timed(job: Job, machine: Machine, batch: Batch, free_at: Int) -> Slot {
   claim is_slot_for(job, machine, batch, free_at, result)
 
   cycle = machine.cycles[batch.cycle]
-  start = earliest_start(machine.downtime, free_at, cycle.run_seconds)
+  start = first_start(machine, batch, free_at)
   cost = batch_cost(job, batch, start + turnaround(cycle, batch.needs_test))
   Slot { start, end: start + cycle.run_seconds, cost }
 }

@@ -89,7 +89,7 @@ spec fn Schedule.is_harmless(self, job: Job, tray: Int, spot: Spot) -> Bool {
 
 // The case in which an insertion is proved to break no promise.
 spec fn Schedule.takes_newcomer(self, job: Job, tray: Int) -> Bool {
-  @is_sound(job) and @keeps_promises() and job.is_promised.get(tray) == false
+  @is_sound(job) and @keeps_promises() and is_unpromised(job, tray)
 }
 
 spec fn breaks_none(best: Spot?) -> Bool { best is some(spot) and spot.added.broken_promises <= 0 }

@@ -3,12 +3,14 @@
 // differently.
 
 import random { Rng }
+import ./holding { are_holds_allowed }
 import ./job { Job }
 import ./packing { Batch }
 import ./plans { Plan }
 import ./previous { surviving_batches }
-import ./promises { carry, done_at, is_followed }
+import ./promises { carry, done_at, is_followed, is_unpromised }
 import ./schedule { Schedule }
+import ./timetable { queue_for }
 
 // Returns a schedule with every tray that some machine can take. No rule depends on the rounds,
 // which only make it better, so tests lower `max_rounds` to see what holds without their luck.
@@ -45,7 +47,7 @@ fn first_schedule(job: Job, previous: Plan, max_rounds: Int) -> Schedule {
 
   others = left_to_place(job, survivors)
   prove if is_kept {
-    every tray in others { job.is_promised.get(tray) == false }
+    every tray in others { is_unpromised(job, tray) }
   }
 
   insert_all(job, edit schedule, others.filter(tray => not job.is_new[tray]))
@@ -64,7 +66,7 @@ fn first_schedule(job: Job, previous: Plan, max_rounds: Int) -> Schedule {
 fn insert_all(job: Job, edit schedule: Schedule, trays: [Size]) {
   proved require schedule.is_sound(job)
   spec is_kept = (old schedule).keeps_promises()
-    and every tray in trays { job.is_promised.get(tray) == false }
+    and every tray in trays { is_unpromised(job, tray) }
   claim schedule.is_sound(job)
   claim if is_kept { schedule.keeps_promises() }
 
@@ -83,10 +85,24 @@ fn improve(job: Job, edit schedule: Schedule, max_rounds: Int) {
     invariant if (old schedule).keeps_promises() { schedule.keeps_promises() }
 
     trial = reshuffled(job, schedule, edit rng)
-    if trial.cost() < schedule.cost() { schedule = trial }
+    if trial.cost() < schedule.cost() and allows_holds(job, trial) { schedule = trial }
   }
 
   rescue_late_trays(job, edit schedule)
+}
+
+// Putting a tray in keeps the limits on holds, but taking one out may not. The next run can be left
+// held, or held for longer.
+fn allows_holds(job: Job, schedule: Schedule) -> Bool {
+  proved require schedule.is_sound(job)
+
+  if not job.has_expected { return true }
+  for at, machine in job.request.machines {
+    loads = queue_for(job.request, machine, schedule.queues[at]).loads
+    if not are_holds_allowed(job.request, machine, loads) { return false }
+  }
+
+  true
 }
 
 // Returns the trays that some machine can take and that are in none of the batches, by deadline.
@@ -160,7 +176,9 @@ fn rescue_late_trays(job: Job, edit schedule: Schedule) {
       var trial = schedule
       trial.remove(job, [tray])
       trial.insert(job, tray, job.routes[tray])
-      if trial.cost() < schedule.cost() and trial.cost().late_trays < schedule.cost().late_trays {
+      if trial.cost() < schedule.cost()
+          and trial.cost().late_trays < schedule.cost().late_trays
+          and allows_holds(job, trial) {
         schedule = trial
       }
     }

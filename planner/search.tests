@@ -7,7 +7,6 @@ import ./plans { Placement }
 import ./request { Machine, Request, Shelf, Tray }
 import ./routes { Route }
 import ./samples { hour, machine, minute, peroxide, shelf, space, steam, tray }
-import ./timetable { queue_for }
 
 test "a late tray is moved to an idle machine" {
   machines = [Machine { ..machine(1), free_at: hour }, machine(2)]

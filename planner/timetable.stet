@@ -6,7 +6,7 @@ import ./plans { Load, Queue }
 import ./request { Machine, Request }
 import ./rules
 import ./schedule { Run, are_loads_of }
-import ./timing { earliest_start, turnaround }
+import ./timing { first_start, turnaround }
 import ./waiting { choose_start }
 
 pub fn queue_for(request: Request, machine: Machine, runs: [Run]) -> Queue {
@@ -36,11 +36,11 @@ fn load_for(request: Request, machine: Machine, batch: Batch, free_at: Int, is_l
   proved require batch.is_runnable(machine, request.trays)
   claim result.cycle_index == batch.cycle and identical(result.placements, batch.placements)
   claim rules.is_safe(request, machine, result)
-  claim rules.takes_turn(machine, free_at, result)
+  claim rules.takes_turn(request, machine, free_at, result)
   claim rules.starts_for_its_reason(request, machine, result, is_last)
 
   cycle = machine.cycles[batch.cycle]
-  earliest = earliest_start(machine.downtime, free_at, cycle.run_seconds)
+  earliest = first_start(machine, batch, free_at)
   start = choose_start(request, machine, batch, earliest, is_last)
   Load {
     cycle_id: cycle.id,

@@ -1,6 +1,7 @@
 // When a run can start, and when its load is ready.
 
-import ./request { Cycle, Downtime, Seconds }
+import ./packing { Batch }
+import ./request { Cycle, Downtime, Machine, Seconds }
 import ./rules
 
 // Returns the first time, at or after `from`, when a whole run fits between a machine's downtimes.
@@ -17,6 +18,13 @@ pub fn earliest_start(downtime: [Downtime], from: Int, run: Seconds) -> Int {
 
     start = clash.until
   }
+}
+
+// Returns the first time that a machine which is free at `free_at` has all of the batch's trays,
+// and room to run it.
+pub fn first_start(machine: Machine, batch: Batch, free_at: Int) -> Int {
+  run = machine.cycles[batch.cycle].run_seconds
+  earliest_start(machine.downtime, max(free_at, batch.expected_at), run)
 }
 
 // Returns the time from a load's start until it's ready. `needs_test` says whether any of its trays

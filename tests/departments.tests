@@ -28,6 +28,17 @@ pub fn random_newcomer(edit rng: Rng, id: Int, packed_at: Time) -> Tray {
   Tray { ..random_tray(edit rng, id), waiting_since: packed_at, deadline }
 }
 
+// Marks some of the trays as expected within three hours. A few of those are overdue.
+pub fn expect_some(edit rng: Rng, edit request: Request) {
+  for edit tray in request.trays {
+    if rng.chance(0.4) { tray = random_expected(edit rng, tray.id, request.now) }
+  }
+}
+
+pub fn random_expected(edit rng: Rng, id: Int, at: Time) -> Tray {
+  Tray { ..random_newcomer(edit rng, id, at + quarter_hour * rng.below(12)), is_expected: true }
+}
+
 // The same tray, with another deadline, other approved cycles, or a test that it didn't need.
 pub fn amended(edit rng: Rng, tray: Tray, at: Time) -> Tray {
   other = random_newcomer(edit rng, tray.id, at)

@@ -2,7 +2,7 @@
 // is 08:20.
 
 import ../planner/plans { LateTray, Obstacle, Plan }
-import ../planner/request { Cycle, Machine, Policy, Request, Shelf, Tray }
+import ../planner/request { Cycle, Downtime, Machine, Policy, Request, Shelf, Tray }
 import ../planner/samples { hour, minute, shelf, space, steam, tray }
 import ../sterilizer { plan }
 import ./inspector { inspect }
@@ -68,4 +68,80 @@ test "an overdue tray that no machine could take is given that reason" {
 
   expect planned(full_load() + [stuck], now: 8_20).late
     == [LateTray { tray_id: 4, tray_index: 3, outlook: :unplanned(obstacle) }]
+}
+
+fn urgent(since: Int = 8_20) -> Tray { expected(4, since, 10_00, cycle_b) }
+
+fn late_ids(made: Plan) -> List<Int> { made.late.map(entry => entry.tray_id) }
+
+test "a machine is held for an urgent tray, with a full load queued behind" {
+  first = each(packed(1), packed(1, due: 11_00), packed(1, since: 6_20))
+  made = planned([first, packed(2), packed(3), urgent()])
+  expect timetable(made) == "[4] 8:20-9:50, [1, 2, 3] 9:20-10:50" and made.late.is_empty()
+  expect made.queues[0].loads.map(load => load.placements.count(place => place.is_expected))
+    == [1, 0]
+}
+
+test "a hold doesn't take a packed tray's margin, or outlast its wait limit" {
+  first = each(packed(1, due: 10_59), packed(1, since: 6_19))
+  made = planned([first, packed(2), packed(3), urgent()])
+  expect timetable(made) == "[1, 2, 3] 8:00-9:30, [4] 9:00-10:30" and late_ids(made) == [4]
+}
+
+test "a load is held for a tray that can share it" {
+  made = planned([packed(1, due: 10_40), expected(2, 9_00)])
+  expect timetable(made) == "[1, 2] 9:00-10:30"
+  expect made.queues[0].loads[0].earliest_start == at(9_00)
+}
+
+test "a load isn't held if one of its trays would lose its margin" {
+  implant = Tray { ..expected(2, 9_00), needs_test: true }
+  (trays, ready) = each(
+    ([packed(1, due: 10_39), expected(2, 9_00)], "12:30"),
+    ([packed(1, due: 10_40), implant], "13:00"),
+  )
+
+  made = planned(trays)
+  expect timetable(made) == "[1] 8:00-9:30, [2] 11:00-{ready}"
+  expect made.queues[0].loads[1].start_reason is :wait_limit
+}
+
+test "a load isn't held to within a margin of the next downtime" {
+  machine = Machine { ..three_wide, downtime: [Downtime { from: at(10_05), until: at(10_30) }] }
+  made = planned([packed(1, due: 10_40), expected(2, 9_00)], machine: machine)
+  expect timetable(made) == "[1] 8:00-9:30, [2] 9:00-10:30"
+  expect made.queues[0].loads[1].start_reason is :downtime
+}
+
+test "an expected tray isn't held past its own wait limit for a later one" {
+  expect timetable(planned([expected(1, 9_00), expected(2, 11_00)])) == "[1, 2] 11:00-12:30"
+  expect planned([expected(1, 9_00), expected(2, 11_01)]).queues[0].loads.size == 2
+}
+
+test "a hold moves with its tray's time, and ends when the tray is overdue" {
+  first = planned(full_load() + [urgent()])
+  expect timetable(planned(full_load() + [urgent(8_25)], 8_20, first))
+    == "[4] 8:25-9:55, [1, 2, 3] 9:25-10:55"
+
+  overdue = planned(full_load() + [urgent()], 8_20, first)
+  expect timetable(overdue) == "[1, 2, 3] 8:20-9:50"
+  expect overdue.late.map(entry => entry.outlook) == [:unplanned(:overdue)]
+}
+
+test "a packed newcomer comes before an expected tray, until that's packed too" {
+  first = planned(full_load() + [urgent()])
+  others = full_load() + [packed(5, 8_10, 9_50)]
+  expect planned(others + [urgent()], 8_10, first).late
+    == [LateTray { tray_id: 4, tray_index: 4, outlook: :ready_at(at(10_40)) }]
+  expect start_of(planned(others + [urgent()], 8_10, first), 5) == at(8_10)
+
+  made = planned(others + [packed(4, 8_10, 10_00, cycle_b)], 8_10, first)
+  expect made.late == [LateTray { tray_id: 5, tray_index: 3, outlook: :ready_at(at(10_40)) }]
+  expect start_of(made, 4) == at(8_10)
+}
+
+fn start_of(made: Plan, id: Int) -> Int? {
+  made.queues[0].loads.first_where(
+    load => load.placements.any(place => place.tray_id == id)
+  )?.starts_at
 }

@@ -2,7 +2,7 @@
 // planner's code.
 
 import ../planner/plans { Load, Plan }
-import ../planner/request { Cycle, Machine, Request, Tray }
+import ../planner/request { Cycle, Machine, Policy, Request, Tray }
 
 pub fn inspect(request: Request, plan: Plan) {
   expect plan.queues.map(queue => queue.machine_id) == request.machines.map(machine => machine.id)
@@ -10,6 +10,7 @@ pub fn inspect(request: Request, plan: Plan) {
   var ready = Map<Int, Int>()
   for at, machine in request.machines {
     var free_at: Int = max(request.now, machine.free_at)
+    expect holds_keep_limits(request, machine, plan.queues[at].loads)
     for load in plan.queues[at].loads {
       inspect_load(request, machine, load)
       expect load.starts_at >= load.earliest_start >= free_at
@@ -61,7 +62,8 @@ fn inspect_load(request: Request, machine: Machine, load: Load) {
   expect cycle.id == load.cycle_id and not trays.is_empty()
   expect trays.map(tray => tray.id) == load.placements.map(place => place.tray_id)
   expect may_run(machine, cycle, trays, shelves)
-  expect not trays.any(tray => is_overdue(request, tray))
+  expect trays.map(tray => tray.is_expected) == load.placements.map(place => place.is_expected)
+  expect trays.all(tray => tray.waiting_since <= load.starts_at and not is_overdue(request, tray))
   expect load.grams == trays.sum(tray => Int(tray.grams))
 
   for at, place in load.placements {
@@ -80,7 +82,9 @@ fn inspect_load(request: Request, machine: Machine, load: Load) {
 
 // A load that could have started sooner has to leave all of its trays on time.
 fn inspect_wait(request: Request, machine: Machine, load: Load, free_at: Int) {
-  expect load.earliest_start == first_opening(machine, free_at, load.ends_at - load.starts_at)
+  times = load.placements.map(place => Int(request.trays[place.tray_index].waiting_since))
+  from = (times + [free_at]).max() else free_at
+  expect load.earliest_start == first_opening(machine, from, load.ends_at - load.starts_at)
   if load.starts_at == load.earliest_start { return }
 
   for place in load.placements {
@@ -88,6 +92,38 @@ fn inspect_wait(request: Request, machine: Machine, load: Load, free_at: Int) {
     expect load.ready_at + request.policy.margin_seconds <= tray.deadline
     expect load.starts_at <= tray.waiting_since + request.policy.max_wait_seconds
   }
+}
+
+// A hold is a wait for each of the load's trays that could have gone sooner, and it ends by the
+// wait limit of each packed tray behind it.
+pub fn holds_keep_limits(request: Request, machine: Machine, loads: [Load]) -> Bool {
+  Policy { max_wait_seconds, margin_seconds, .. } = request.policy
+  var free_at: Int = max(request.now, machine.free_at)
+  for at, load in loads {
+    run = load.ends_at - load.starts_at
+    for place in load.placements {
+      tray = request.trays[place.tray_index]
+      chance = first_opening(machine, max(free_at, tray.waiting_since), run)
+      if chance == load.earliest_start { continue }
+
+      next_down = machine.downtime.filter(down => down.until > chance).map(down => down.from).min()
+      if next_down is some(from) and load.ends_at + margin_seconds > from { return false }
+      if load.ready_at + margin_seconds > tray.deadline { return false }
+      if load.starts_at > tray.waiting_since + max_wait_seconds { return false }
+    }
+
+    if first_opening(machine, free_at, run) < load.earliest_start {
+      for place in loads[at + 1..].flat_map(behind => behind.placements) {
+        tray = request.trays[place.tray_index]
+        is_too_long = load.earliest_start > tray.waiting_since + max_wait_seconds
+        if is_too_long and not tray.is_expected { return false }
+      }
+    }
+
+    free_at = load.earliest_start + run
+  }
+
+  true
 }
 
 pub fn first_opening(machine: Machine, free_at: Int, run: Int) -> Int {
@@ -100,7 +136,8 @@ pub fn first_opening(machine: Machine, free_at: Int, run: Int) -> Int {
 
 fn could_save(machine: Machine, free_at: Int, tray: Tray) -> Bool {
   machine.cycles.any(cycle => {
-    end = first_opening(machine, free_at, cycle.run_seconds) + cycle.run_seconds
+    from = max(free_at, tray.waiting_since)
+    end = first_opening(machine, from, cycle.run_seconds) + cycle.run_seconds
     ready_at = end + cycle.cooling_seconds + (test_time(cycle, [tray]) else 0)
     ready_at <= tray.deadline and fits_alone(machine, cycle, tray)
   })

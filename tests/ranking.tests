@@ -25,7 +25,11 @@ test "a tray goes to the best place that there is, and the cost is always true" 
   job = Job {
     ..Job(request),
     was_on_time,
-    is_promised: was_on_time.map(was => was and rng.chance(0.6)),
+    promised_by: List.filled_by(was_on_time.size, at => if was_on_time[at] and rng.chance(0.6) {
+      Int(request.trays[at].deadline)
+    } else {
+      none
+    }),
   }
 
   var schedule = Schedule(job), placed = Set<Int>()
@@ -95,7 +99,7 @@ fn rank(job: Job, queues: [List<PlainRun>]) -> Rank {
   overdue = ready.map((tray, time) => (tray, time - job.request.trays[tray].deadline))
   late = overdue.filter(((_, seconds)) => seconds > 0)
   (
-    late.count(((tray, _)) => job.is_promised[tray]),
+    ready.count((tray, time) => job.promised_by[tray] is some(promised) and time > promised),
     late.count(((tray, _)) => job.was_on_time[tray]),
     late.size,
     late.sum(((_, seconds)) => seconds),
