@@ -176,20 +176,20 @@ pub spec fn is_full(
     or 100 * width(trays, placements) >= percent * shelf_width
 }
 
-// Only a machine's last load may wait, and only if it isn't full. It then waits until the limit
-// that its reason names, and `is_safe` keeps it from waiting past any.
+// A load may only wait if it isn't full, and it's last or the next is held. It then waits until the
+// limit that its reason names, and `is_safe` and `take_turns` keep it from waiting past any.
 pub spec fn starts_for_its_reason(
   request: Request,
   machine: Machine,
   load: Load,
-  is_last: Bool,
+  next: Load?,
 ) -> Bool {
   cycle = machine.cycles.get(load.cycle_index) else return false
   if is_full(request.trays, machine, cycle, load.placements, request.policy.full_percent) {
     return load.start_reason is :load_is_full and load.starts_at == load.earliest_start
   }
 
-  if not is_last {
+  if next is some(behind) and not is_held(machine, earliest_end(load), behind) {
     return load.start_reason is :another_load_follows and load.starts_at == load.earliest_start
   }
 
@@ -205,13 +205,14 @@ pub spec fn starts_for_its_reason(
     :downtime => any period in machine.downtime {
       load.ends_at <= period.from <= load.ends_at + margin
     }
-    :load_is_full | :another_load_follows => false
+    :another_load_follows => next is some(behind) and load.ends_at + margin >= behind.earliest_start
+    :load_is_full => false
   }
 }
 
 pub spec fn start_for_their_reasons(request: Request, machine: Machine, loads: [Load]) -> Bool {
   every at, load in loads {
-    starts_for_its_reason(request, machine, load, at == loads.size - 1)
+    starts_for_its_reason(request, machine, load, loads.get(at + 1))
   }
 }
 
@@ -229,11 +230,14 @@ pub spec fn is_safe(request: Request, machine: Machine, load: Load) -> Bool {
     and beats_downtime(request, machine, load)
 }
 
-// Rule 5. A machine's loads follow one another, and only the last may wait.
+// Rule 5. A machine's loads follow one another. One that waits ends a margin before the next could
+// start, so it holds none up.
 pub spec fn take_turns(request: Request, machine: Machine, loads: [Load]) -> Bool {
   every at, load in loads {
     takes_turn(request, machine, free_after(request, machine, loads[..at]), load)
-      and (load.starts_at == load.earliest_start or at == loads.size - 1)
+      and (load.starts_at == load.earliest_start
+        or loads.get(at + 1) is not some(next)
+        or load.ends_at + request.policy.margin_seconds <= next.earliest_start)
   }
 }
 
@@ -246,8 +250,16 @@ pub spec fn takes_turn(request: Request, machine: Machine, free_at: Int, load: L
     and avoids(machine.downtime, load.starts_at, load.ends_at)
 }
 
+// When the machine would be done with these loads, if none of them waited for more trays.
 pub spec fn free_after(request: Request, machine: Machine, loads: [Load]) -> Int {
-  if loads.last() is some(load) { load.ends_at } else { max(request.now, machine.free_at) }
+  if loads.last() is some(load) { earliest_end(load) } else { max(request.now, machine.free_at) }
+}
+
+pub spec fn earliest_end(load: Load) -> Int { load.earliest_start + load.ends_at - load.starts_at }
+
+// Whether a machine that's free at `free_at` had room for the run before its earliest start.
+pub spec fn is_held(machine: Machine, free_at: Int, load: Load) -> Bool {
+  not is_first_chance(machine.downtime, free_at, load.ends_at - load.starts_at, load.earliest_start)
 }
 
 // Rule 6. Each tray is in exactly one load, unless it can't be planned.

@@ -1,13 +1,14 @@
 // Turns a machine's runs into the loads that the caller sees. Every time is worked out afresh, so
 // none rests on the search's bookkeeping.
 
+import ./holding { is_held }
 import ./packing { Batch }
 import ./plans { Load, Queue }
 import ./request { Machine, Request }
 import ./rules
 import ./schedule { Run, are_loads_of }
 import ./timing { first_start, turnaround }
-import ./waiting { choose_start }
+import ./waiting { Behind, choose_start }
 
 pub fn queue_for(request: Request, machine: Machine, runs: [Run]) -> Queue {
   proved require every run in runs { run.batch.is_runnable(machine, request.trays) }
@@ -17,31 +18,49 @@ pub fn queue_for(request: Request, machine: Machine, runs: [Run]) -> Queue {
   claim rules.take_turns(request, machine, result.loads)
   claim rules.start_for_their_reasons(request, machine, result.loads)
 
-  var loads = List<Load>(), free_at: Int = max(request.now, machine.free_at)
+  earliest = earliest_starts(request, machine, runs)
+  var loads = List<Load>()
   for at, run in runs {
-    invariant loads.size == at and free_at == rules.free_after(request, machine, loads)
-    invariant every done, load in loads {
-      rules.starts_for_its_reason(request, machine, load, done == runs.size - 1)
+    behind: Behind = if runs.get(at + 1) is some(next) {
+      free_at = earliest[at] + machine.cycles[run.batch.cycle].run_seconds
+      its_start = earliest[at + 1]
+      is_next_held = is_held(machine, machine.cycles[next.batch.cycle], free_at, its_start)
+      if is_next_held { :held_load(its_start) } else { :ready_load }
+    } else {
+      :nothing
     }
 
-    load = load_for(request, machine, run.batch, free_at, is_last: at == runs.size - 1)
-    free_at = load.ends_at
-    loads.push(load)
+    loads.push(load_for(request, machine, run.batch, earliest[at], behind))
   }
 
   Queue { machine_id: machine.id, loads }
 }
 
-fn load_for(request: Request, machine: Machine, batch: Batch, free_at: Int, is_last: Bool) -> Load {
+// Returns when each run would start, if none waited for more trays.
+fn earliest_starts(request: Request, machine: Machine, runs: [Run]) -> List<Int> {
+  var starts = List<Int>(), free_at: Int = max(request.now, machine.free_at)
+  for run in runs {
+    start = first_start(machine, run.batch, free_at)
+    starts.push(start)
+    free_at = start + machine.cycles[run.batch.cycle].run_seconds
+  }
+
+  starts
+}
+
+fn load_for(
+  request: Request,
+  machine: Machine,
+  batch: Batch,
+  earliest: Int,
+  behind: Behind,
+) -> Load {
   proved require batch.is_runnable(machine, request.trays)
   claim result.cycle_index == batch.cycle and identical(result.placements, batch.placements)
   claim rules.is_safe(request, machine, result)
-  claim rules.takes_turn(request, machine, free_at, result)
-  claim rules.starts_for_its_reason(request, machine, result, is_last)
 
   cycle = machine.cycles[batch.cycle]
-  earliest = first_start(machine, batch, free_at)
-  start = choose_start(request, machine, batch, earliest, is_last)
+  start = choose_start(request, machine, batch, earliest, behind)
   Load {
     cycle_id: cycle.id,
     cycle_index: batch.cycle,

@@ -8,24 +8,32 @@ import ./timing { turnaround }
 
 pub data Start { time: Int, reason: StartReason }
 
-// `earliest` is when the machine could first run the batch. Only a machine's last load may wait, so
-// no other load is ever held up.
+// What's right behind a load on its machine. A held load comes with its earliest start.
+pub type Behind = nothing | ready_load | held_load(Int)
+
+// `earliest` is when the machine could first run the batch. It only waits while the machine would
+// be idle anyway, so no other load is ever held up.
 pub fn choose_start(
   request: Request,
   machine: Machine,
   batch: Batch,
   earliest: Int,
-  is_last: Bool,
+  behind: Behind,
 ) -> Start {
   if batch.is_full(machine, request.policy.full_percent) {
     return Start { time: earliest, reason: :load_is_full }
   }
 
-  if not is_last {
+  if behind is :ready_load {
     return Start { time: earliest, reason: :another_load_follows }
   }
 
-  latest = latest_start(request, machine, batch, earliest)
+  var latest = latest_start(request, machine, batch, earliest)
+  if behind is :held_load(its_start) {
+    lead = machine.cycles[batch.cycle].run_seconds + request.policy.margin_seconds
+    latest.bring_forward(its_start - lead, :another_load_follows)
+  }
+
   Start { ..latest, time: max(earliest, latest.time) }
 }
 

@@ -1,7 +1,7 @@
 // Trays that are still on their way, in a department with one small machine. A time such as 8_20
 // is 08:20.
 
-import ../planner/plans { LateTray, Obstacle, Plan }
+import ../planner/plans { LateTray, Obstacle, Plan, StartReason }
 import ../planner/request { Cycle, Downtime, Machine, Policy, Request, Shelf, Tray }
 import ../planner/samples { hour, minute, shelf, space, steam, tray }
 import ../sterilizer { plan }
@@ -144,4 +144,38 @@ fn start_of(made: Plan, id: Int) -> Int? {
   made.queues[0].loads.first_where(
     load => load.placements.any(place => place.tray_id == id)
   )?.starts_at
+}
+
+// Each load's earliest start, start and reason.
+fn waits(made: Plan) -> List<(Int, Int, StartReason)> {
+  made.queues[0].loads.map(load => (load.earliest_start, load.starts_at, load.start_reason))
+}
+
+test "a partly full load waits until a margin is left before the held load behind it" {
+  made = planned([packed(1), expected(2, 10_30, cycle: cycle_b)])
+  expect timetable(made) == "[1] 9:20-10:50, [2] 12:30-14:00"
+  expect waits(made)
+    == [(at(8_00), at(9_20), :another_load_follows), (at(10_30), at(12_30), :wait_limit)]
+}
+
+test "a load ahead of a held one keeps to the usual limits too" {
+  (ahead, start, reason) = each(
+    (packed(1, due: 10_30), 8_50, StartReason.deadline),
+    (packed(1, since: 7_00), 9_00, StartReason.wait_limit),
+    (Tray { ..packed(1), space: space(900) }, 8_00, StartReason.load_is_full),
+  )
+
+  expect waits(planned([ahead, expected(2, 10_30, cycle: cycle_b)]))[0]
+    == (at(8_00), at(start), reason)
+}
+
+test "a load doesn't wait if the next is held for no longer than the margin" {
+  expect waits(planned([packed(1), expected(2, each(9_00, 9_05, 9_10), cycle: cycle_b)]))[0]
+    == (at(8_00), at(8_00), :another_load_follows)
+}
+
+test "a load doesn't wait if only a downtime keeps the next from starting" {
+  machine = Machine { ..three_wide, downtime: [Downtime { from: at(9_45), until: at(10_30) }] }
+  expect waits(planned([packed(1), expected(2, 10_30, cycle: cycle_b)], machine: machine))[0]
+    == (at(8_00), at(8_00), :another_load_follows)
 }

@@ -11,8 +11,13 @@ pub fn inspect(request: Request, plan: Plan) {
   for at, machine in request.machines {
     var free_at: Int = max(request.now, machine.free_at)
     expect holds_keep_limits(request, machine, plan.queues[at].loads)
-    for load in plan.queues[at].loads {
+    for next, load in plan.queues[at].loads {
       inspect_load(request, machine, load)
+      if plan.queues[at].loads.get(next + 1) is some(behind)
+          and load.starts_at > load.earliest_start {
+        expect load.ends_at + request.policy.margin_seconds <= behind.earliest_start
+      }
+
       expect load.starts_at >= load.earliest_start >= free_at
       inspect_wait(request, machine, load, free_at)
       free_at = load.ends_at
