@@ -7,6 +7,7 @@ import ./holding { are_holds_allowed }
 import ./job { Job }
 import ./packing { Batch }
 import ./plans { Plan }
+import ./precedence { leaves_late_trays_alone }
 import ./previous { surviving_batches }
 import ./promises { carry, done_at, is_followed, is_unpromised }
 import ./schedule { Schedule }
@@ -85,7 +86,11 @@ fn improve(job: Job, edit schedule: Schedule, max_rounds: Int) {
     invariant if (old schedule).keeps_promises() { schedule.keeps_promises() }
 
     trial = reshuffled(job, schedule, edit rng)
-    if trial.cost() < schedule.cost() and allows_holds(job, trial) { schedule = trial }
+    if trial.cost() < schedule.cost()
+        and (not job.has_expected or leaves_late_trays_alone(job, trial))
+        and allows_holds(job, trial) {
+      schedule = trial
+    }
   }
 
   rescue_late_trays(job, edit schedule)
@@ -173,6 +178,9 @@ fn rescue_late_trays(job: Job, edit schedule: Schedule) {
     decreases late_before
 
     for tray in schedule.late_trays(job) {
+      // The packed trays had their turn before the expected ones were added.
+      if job.has_expected and not job.request.trays[tray].is_expected { continue }
+
       var trial = schedule
       trial.remove(job, [tray])
       trial.insert(job, tray, job.routes[tray])

@@ -188,3 +188,21 @@ fn fits_alone(machine: Machine, cycle: Cycle, tray: Tray) -> Bool {
 
   false
 }
+
+// When each tray that's in a load is ready, by its id.
+pub fn ready_times(plan: Plan) -> Map<Int, Int> {
+  loads = plan.queues.flat_map(queue => queue.loads)
+  Map.of_pairs(loads.flat_map(load => load.placements.map(place => (place.tray_id, load.ready_at))))
+}
+
+// How late each tray of a plan with no expected trays may be ready, once there are some.
+pub fn latest_allowed(request: Request, plan: Plan) -> Map<Int, Int> {
+  var limits = ready_times(plan)
+  for tray in request.trays {
+    if edit limits.get(tray.id) is some(limit) {
+      limit = max(limit, tray.deadline - request.policy.margin_seconds)
+    }
+  }
+
+  limits
+}

@@ -1,0 +1,51 @@
+// Packed trays come first. They're planned alone, and adding the expected trays may then cost them
+// only time that they have to spare.
+
+import ./job { Job }
+import ./schedule { Schedule }
+import ./timing { earliest_start, turnaround }
+
+// Whether the late packed trays would be just as late as they were, with the expected trays taken
+// out of the schedule, and still couldn't be saved by a load of their own after a machine's others.
+//
+// The search may come across something better for one of them, but only by luck. To take it would
+// let the next announcement make that tray later again.
+pub fn leaves_late_trays_alone(job: Job, schedule: Schedule) -> Bool {
+  request = job.request
+  var late = List<Size>(), done_at = List<Int>()
+  for at, machine in request.machines {
+    var free_at: Int = max(request.now, machine.free_at)
+    for run in schedule.queues[at] {
+      packed = run.batch.placements.filter(place => not place.is_expected)
+      if packed.is_empty() { continue }
+
+      cycle = machine.cycles[run.batch.cycle]
+      start = earliest_start(machine.downtime, free_at, cycle.run_seconds)
+      needs_test = packed.any(place => request.trays[place.tray_index].needs_test)
+      for place in packed {
+        tray = place.tray_index
+        if job.promised_by[tray] is some(time) and time > request.trays[tray].deadline {
+          if start + turnaround(cycle, needs_test) < time { return false }
+          late.push(tray)
+        }
+      }
+
+      free_at = start + cycle.run_seconds
+    }
+
+    done_at.push(free_at)
+  }
+
+  not late.any(tray => could_follow_in_time(job, tray, done_at))
+}
+
+// Whether a tray would be on time in a load of its own, once some machine is done.
+fn could_follow_in_time(job: Job, tray: Size, done_at: [Int]) -> Bool {
+  follower = job.request.trays[tray]
+  job.routes[tray].any(route => {
+    machine = job.request.machines[route.machine]
+    cycle = machine.cycles[route.cycle]
+    start = earliest_start(machine.downtime, done_at[route.machine], cycle.run_seconds)
+    start + turnaround(cycle, follower.needs_test) <= follower.deadline
+  })
+}

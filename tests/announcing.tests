@@ -1,0 +1,42 @@
+// What expected trays may do to the packed ones, in random departments.
+
+import random
+import ../planner/plans { Outlook, Plan }
+import ../planner/request { Request }
+import ../sterilizer { plan }
+import ./departments { expect_some, random_expected, random_request }
+import ./inspector { inspect, latest_allowed, ready_times }
+
+test "each packed tray keeps its margin, or is no later than with no expected trays" (seed: u32) {
+  set_time_limit(120s)
+  var rng = random.new(seed), request = random_request(edit rng, rng.below(16), rng.between(1, 3))
+  previous = if rng.chance(0.5) { plan(request) } else { Plan {} }
+  expect_some(edit rng, edit request)
+
+  made = plan(request, previous)
+  inspect(request, made)
+  ready = ready_times(made)
+  unannounced = Request { ..request, trays: request.trays.filter(tray => not tray.is_expected) }
+  for id, limit in latest_allowed(unannounced, plan(unannounced, previous)) {
+    expect ready[id] <= limit
+  }
+}
+
+// These are crowded, so that the search for the packed trays alone often leaves something to gain.
+test "announcing trays one by one changes nothing on the late list for a packed tray" {
+  set_time_limit(120s)
+  var rng = random.new(each(0..30)), request = random_request(edit rng, 24, 2)
+  unannounced = packed_lateness(request, plan(request))
+  for id in 0..2 {
+    request.trays.push(random_expected(edit rng, id, request.now))
+    made = plan(request)
+    inspect(request, made)
+    expect packed_lateness(request, made) == unannounced
+  }
+}
+
+fn packed_lateness(request: Request, made: Plan) -> List<(Int, Outlook)> {
+  made.late
+    .filter(entry => not request.trays[entry.tray_index].is_expected)
+    .map(entry => (entry.tray_id, entry.outlook))
+}
