@@ -142,9 +142,7 @@ pub fn Schedule.insert(edit self, job: Job, tray: Size, routes: [Route]) {
     queue.insert(spot.at, Run { batch: Batch(machine, spot.route.cycle) })
   }
 
-  edit batch = queue[spot.at].batch
-  shelf = batch.shelf_for(machine, job.request.trays[tray]) else panic("the spot has room")
-  if not batch.add(machine, job.request.trays, tray, shelf) { panic("the shelf has room") }
+  add_tray(job, machine, edit queue[spot.at].batch, tray)
 
   prove if is_newcomer {
     could_keep(job, machine, queue[spot.at..], free_time(job, machine, queue, spot.at))
@@ -159,6 +157,27 @@ pub fn Schedule.insert(edit self, job: Job, tray: Size, routes: [Route]) {
   }
 
   retime(job, machine, edit queue, spot.at)
+}
+
+// Gives a tray a run of its own before position `at`, whatever that does to the cost or the holds.
+pub fn Schedule.insert_alone(edit self, job: Job, tray: Size, route: Route, at: Size) {
+  proved require @is_sound(job)
+  claim @is_sound(job)
+
+  machine = job.request.machines[route.machine]
+  var batch = Batch(machine, route.cycle)
+  add_tray(job, machine, edit batch, tray)
+  edit queue = @queues[route.machine]
+  queue.insert(at, Run { batch })
+  retime(job, machine, edit queue, at)
+}
+
+// The batch has to have room.
+fn add_tray(job: Job, machine: Machine, edit batch: Batch, tray: Size) {
+  proved require batch.is_sound(machine, job.request.trays)
+
+  shelf = batch.shelf_for(machine, job.request.trays[tray]) else panic("the spot has room")
+  if not batch.add(machine, job.request.trays, tray, shelf) { panic("the shelf has room") }
 }
 
 // Takes trays out of their runs, and drops any run that's left empty.

@@ -102,12 +102,22 @@ fn allows_holds(job: Job, schedule: Schedule) -> Bool {
   proved require schedule.is_sound(job)
 
   if not job.has_expected { return true }
-  for at, machine in job.request.machines {
-    loads = queue_for(job.request, machine, schedule.queues[at]).loads
-    if not are_holds_allowed(job.request, machine, loads) { return false }
+  for at in 0..job.request.machines.size {
+    if not allows_holds_on(job, schedule, at) { return false }
   }
 
   true
+}
+
+fn allows_holds_on(job: Job, schedule: Schedule, at: Size) -> Bool {
+  proved require schedule.is_sound(job)
+
+  machine = job.request.machines[at]
+  are_holds_allowed(
+    job.request,
+    machine,
+    queue_for(job.request, machine, schedule.queues[at]).loads,
+  )
 }
 
 // Returns the trays that some machine can take and that are in none of the batches, by deadline.
@@ -181,20 +191,46 @@ fn rescue_late_trays(job: Job, edit schedule: Schedule) {
       // The packed trays had their turn before the expected ones were added.
       if job.has_expected and not job.request.trays[tray].is_expected { continue }
 
-      var trial = schedule
-      trial.remove(job, [tray])
-      trial.insert(job, tray, job.routes[tray])
-      if trial.cost() < schedule.cost()
-          and trial.cost().late_trays < schedule.cost().late_trays
-          and allows_holds(job, trial) {
-        schedule = trial
-      }
+      if rescued(job, schedule, tray) is some(better) { schedule = better }
     }
 
     late_now = schedule.cost().late_trays
     if late_now >= late_before { return }
     late_before = late_now
   }
+}
+
+// Returns a better schedule with fewer late trays, if moving just this one gives one.
+fn rescued(job: Job, schedule: Schedule, tray: Size) -> Schedule? {
+  proved require schedule.is_sound(job)
+  claim if result is some(better) { better.is_sound(job) }
+  claim if result is some(better) and schedule.keeps_promises() { better.keeps_promises() }
+
+  var trial = schedule
+  trial.remove(job, [tray])
+  trial.insert(job, tray, job.routes[tray])
+  if not saves_a_tray(trial, schedule) { return none }
+  if allows_holds(job, trial) { return trial }
+
+  // Taking the tray out has left a load held for too long. Only a load of its own on that machine
+  // can fill the gap.
+  var rest = schedule
+  rest.remove(job, [tray])
+  for route in job.routes[tray] {
+    if allows_holds_on(job, rest, route.machine) { continue }
+
+    for at in 0..=rest.queues[route.machine].size {
+      trial = rest
+      trial.insert_alone(job, tray, route, at)
+      if saves_a_tray(trial, schedule) and allows_holds(job, trial) { return trial }
+    }
+  }
+
+  none
+}
+
+fn saves_a_tray(trial: Schedule, schedule: Schedule) -> Bool {
+  trial.cost() < schedule.cost() and trial.cost().late_trays < schedule.cost().late_trays
 }
 
 // Picks up to three runs, and all or some of the trays in each.

@@ -1,10 +1,11 @@
 import random
 import ../sterilizer { plan }
-import ../tests/departments { follow, quarter_hour, random_request, reorder }
-import ../tests/inspector { inspect }
+import ../tests/departments { expect_some, follow, quarter_hour, random_request, reorder }
+import ../tests/inspector { inspect, latest_allowed }
+import ../tests/rescue { expect_none_could_be_saved }
 import ./lateness { late_trays }
 import ./plans { Placement }
-import ./request { Machine, Request, Shelf, Tray }
+import ./request { Cycle, Machine, Policy, Request, Shelf, Tray }
 import ./routes { Route }
 import ./samples { hour, machine, minute, peroxide, shelf, space, steam, tray }
 
@@ -66,12 +67,58 @@ test "with no rounds at all, machines that come back into service save the trays
   request = random_request(edit rng, 20, 3)
   short_handed = plan(Request { ..request, machines: request.machines[..1] })
   schedule = best_schedule(Job(request, short_handed, short_handed), short_handed, max_rounds: 0)
+  inspect(request, as_plan(request, schedule))
+}
+
+fn as_plan(request: Request, schedule: Schedule) -> Plan {
   queues = List.filled_by(
     request.machines.size,
     at => queue_for(request, request.machines[at], schedule.queues[at]),
   )
 
-  inspect(request, Plan { queues, late: late_trays(request, queues) })
+  Plan { queues, late: late_trays(request, queues) }
+}
+
+test "with no rounds at all, no expected tray is late that a load of its own would save" (
+  seed: u32,
+) {
+  var rng = random.new(seed), request = random_request(edit rng, 14, rng.between(1, 3))
+  expect_some(edit rng, edit request)
+  packed = request.without_expected()
+  packed_plan = as_plan(packed, best_schedule(Job(packed), Plan {}, max_rounds: 0))
+  schedule = best_schedule(Job.around(request, packed_plan), packed_plan, max_rounds: 0)
+  inspect(request, as_plan(request, schedule))
+  expect_none_could_be_saved(
+    request,
+    as_plan(request, schedule),
+    latest_allowed(packed, packed_plan),
+  )
+}
+
+// Tray 1 would be ready soonest on machine 2. But without it, machine 1 would be held for tray 3,
+// past tray 2's wait limit.
+test "an expected tray is saved on its own machine, if leaving would leave that held for too long" {
+  uncooled = Cycle { ..steam, id: 3, cooling_seconds: 0 }
+  trays: List<Tray> = [
+    Tray { ..tray(1, 70 * minute, [1, 2, 3]), waiting_since: 1, is_expected: true },
+    tray(2),
+    Tray { ..tray(3), waiting_since: hour, is_expected: true },
+  ]
+
+  quick = Cycle { ..peroxide, test: :unavailable }
+  machines = [machine(1, [steam, uncooled]), machine(2, [quick])]
+  request = Request { now: 0, trays, machines, policy: Policy { max_wait_seconds: minute } }
+  job = Job(request)
+
+  var schedule = Schedule(job)
+  schedule.insert_alone(job, 0, Route { machine: 0, cycle: 0 }, 0)
+  schedule.insert_alone(job, 1, Route { machine: 0, cycle: 0 }, 1)
+  schedule.insert(job, 2, job.routes[2])
+  expect schedule.late_trays(job) == [0] and allows_holds(job, schedule)
+
+  rescue_late_trays(job, edit schedule)
+  expect schedule.late_trays(job).is_empty() and allows_holds(job, schedule)
+  expect schedule.queues.map(queue => queue.size) == [2, 0]
 }
 
 // The rounds often mend a bad start, so a slip here seldom shows in a plan.

@@ -6,8 +6,9 @@ import ../planner/request { Request }
 import ../sterilizer { plan }
 import ./departments { expect_some, random_expected, random_request }
 import ./inspector { inspect, latest_allowed, ready_times }
+import ./rescue { expect_none_could_be_saved }
 
-test "each packed tray keeps its margin, or is no later than with no expected trays" (seed: u32) {
+test "packed trays give up only spare time, and expected trays get what that can save" (seed: u32) {
   set_time_limit(120s)
   var rng = random.new(seed), request = random_request(edit rng, rng.below(16), rng.between(1, 3))
   previous = if rng.chance(0.5) { plan(request) } else { Plan {} }
@@ -17,9 +18,9 @@ test "each packed tray keeps its margin, or is no later than with no expected tr
   inspect(request, made)
   ready = ready_times(made)
   unannounced = Request { ..request, trays: request.trays.filter(tray => not tray.is_expected) }
-  for id, limit in latest_allowed(unannounced, plan(unannounced, previous)) {
-    expect ready[id] <= limit
-  }
+  limits = latest_allowed(unannounced, plan(unannounced, previous))
+  for id, limit in limits { expect ready[id] <= limit }
+  expect_none_could_be_saved(request, made, limits)
 }
 
 // These are crowded, so that the search for the packed trays alone often leaves something to gain.

@@ -181,7 +181,7 @@ fn fits_anywhere(request: Request, tray: Tray) -> Bool {
   request.machines.any(machine => machine.cycles.any(cycle => fits_alone(machine, cycle, tray)))
 }
 
-fn fits_alone(machine: Machine, cycle: Cycle, tray: Tray) -> Bool {
+pub fn fits_alone(machine: Machine, cycle: Cycle, tray: Tray) -> Bool {
   for shelf in 0..machine.shelves.size {
     if may_run(machine, cycle, [tray], [shelf]) { return true }
   }
