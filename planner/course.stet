@@ -1,8 +1,8 @@
 // What rule 4 means by "while staff follow the plan". As in rules.stet, none of this is shared with
-// the planner.
+// the planner. Each request here has only the trays that are packed.
 
 import ./plans { Load, Placement, Plan, Queue }
-import ./request { Cycle, Machine, Request }
+import ./request { Cycle, Machine, Request, Tray }
 import ./rules
 
 // Whether the plan has a tray with that id, and doesn't list it as late.
@@ -17,21 +17,58 @@ pub spec fn unchanged_part(request: Request, plan: Plan) -> Plan {
 }
 
 pub spec fn unchanged_queue(request: Request, plan: Plan, queue: Queue) -> Queue {
-  Queue { ..queue, loads: queue.loads.map(load => unchanged_load(request, plan, load)) }
+  Queue {
+    ..queue,
+    loads: queue.loads.map(load => unchanged_load(request, plan, queue.machine_id, load)),
+  }
 }
 
-pub spec fn unchanged_load(request: Request, plan: Plan, load: Load) -> Load {
-  placements = load.placements.filter(place => not has_changed(request, plan, load, place.tray_id))
-  Load { ..load, placements }
+// If the rest of a load no longer fits, each tray that was still expected has changed too.
+pub spec fn unchanged_load(request: Request, plan: Plan, machine_id: Int, load: Load) -> Load {
+  placements = load.placements.filter(place => not has_changed(request, plan, load, place))
+  if is_outgrown(request, machine_id, load.cycle_id, placements) {
+    Load { ..load, placements: placements.filter(place => not place.is_expected) }
+  } else {
+    Load { ..load, placements }
+  }
 }
 
-// Whether a tray now needs another cycle or a test, or is due before a load that was in time for
-// it.
-pub spec fn has_changed(request: Request, plan: Plan, load: Load, id: Int) -> Bool {
+pub spec fn is_outgrown(
+  request: Request,
+  machine_id: Int,
+  cycle_id: Int,
+  placements: [Placement],
+) -> Bool {
+  request.machines.first_where(machine => machine.id == machine_id) is some(machine)
+    and machine.cycles.first_where(cycle => cycle.id == cycle_id) is some(cycle)
+    and not fit_as_planned(request.trays, machine, cycle, still_waiting(request, placements))
+}
+
+// Whether the trays could keep rules 1 and 2 on those shelves, with any offsets.
+pub spec fn fit_as_planned(
+  trays: [Tray],
+  machine: Machine,
+  cycle: Cycle,
+  placements: [Placement],
+) -> Bool {
+  rules.is_approved(trays, cycle, placements)
+    and rules.weight(trays, placements) <= cycle.max_grams
+    and (every place in placements { rules.suits_shelf(trays, machine, place) })
+    and every at, shelf in machine.shelves {
+      rules.weight_on(trays, placements, at) <= shelf.max_grams
+        and rules.width_on(trays, placements, at) <= shelf.space.width_mm
+    }
+}
+
+// Whether a tray now needs another cycle or a test, is due before a load that was in time for it,
+// or was expected and has missed its load's start.
+pub spec fn has_changed(request: Request, plan: Plan, load: Load, place: Placement) -> Bool {
+  id = place.tray_id
   index_of(request, id) is some(at)
     and request.trays.get(at) is some(tray)
     and (not tray.cycles.has(load.cycle_id)
       or (tray.needs_test and not load.is_tested)
+      or (place.is_expected and tray.waiting_since > load.starts_at)
       or (tray.deadline < load.ready_at and every entry in plan.late { entry.tray_id != id }))
 }
 
@@ -89,8 +126,7 @@ pub spec fn can_run(
 ) -> Bool {
   left = still_waiting(request, load.placements)
   testing = rules.test_seconds(cycle, rules.asks_for_test(request.trays, left))
-  rules.is_approved(request.trays, cycle, left)
-    and rules.is_within_limits(request.trays, machine, cycle, left)
+  fit_as_planned(request.trays, machine, cycle, left)
     and load.ends_at == load.starts_at + cycle.run_seconds
     and rules.avoids(machine.downtime, load.starts_at + delay, load.ends_at + delay)
     and every place in left {

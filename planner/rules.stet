@@ -62,11 +62,16 @@ pub spec fn is_within_limits(
 }
 
 pub spec fn is_inside_shelf(trays: [Tray], machine: Machine, place: Placement) -> Bool {
-  tray = trays.get(place.tray_index) else return false
   shelf = machine.shelves.get(place.shelf) else return false
   0 <= place.offset_mm
     and right_edge(trays, place) <= shelf.space.width_mm
-    and tray.space.depth_mm <= shelf.space.depth_mm
+    and suits_shelf(trays, machine, place)
+}
+
+pub spec fn suits_shelf(trays: [Tray], machine: Machine, place: Placement) -> Bool {
+  tray = trays.get(place.tray_index) else return false
+  shelf = machine.shelves.get(place.shelf) else return false
+  tray.space.depth_mm <= shelf.space.depth_mm
     and tray.space.height_mm <= shelf.space.height_mm
     and (tray.level is not :bottom_shelf or place.shelf == 0)
     and (tray.level is not :top_shelf or place.shelf + 1 == machine.shelves.size)
@@ -92,6 +97,15 @@ pub spec fn grams_of(trays: [Tray], place: Placement) -> Int {
 
 pub spec fn width(trays: [Tray], placements: [Placement]) -> Int {
   placements.sum(place => right_edge(trays, place) - place.offset_mm)
+}
+
+pub spec fn width_on(trays: [Tray], placements: [Placement], shelf: Int) -> Int {
+  placements.sum(place => if place.shelf == shelf { width_of(trays, place) } else { 0 })
+}
+
+pub spec fn width_of(trays: [Tray], place: Placement) -> Int {
+  tray = trays.get(place.tray_index) else return 0
+  tray.space.width_mm
 }
 
 pub spec fn asks_for_test(trays: [Tray], placements: [Placement]) -> Bool {

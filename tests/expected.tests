@@ -179,3 +179,49 @@ test "a load doesn't wait if only a downtime keeps the next from starting" {
   expect waits(planned([packed(1), expected(2, 10_30, cycle: cycle_b)], machine: machine))[0]
     == (at(8_00), at(8_00), :another_load_follows)
 }
+
+test "a tray that's packed after its load has gone doesn't take the place of the next" {
+  third = packed(3, due: 11_00, cycle: cycle_b)
+  first = planned([packed(1, due: 10_00), expected(2, 8_20, 10_55), third])
+  expect timetable(first) == "[1, 2] 8:20-9:50, [3] 9:20-10:50"
+
+  busy = Machine { ..three_wide, free_at: at(9_20) }
+  made = planned([packed(2, each(8_21, 8_30), 10_55), third], 8_30, first, busy)
+  expect start_of(made, 3) == at(9_20)
+  expect made.late == [LateTray { tray_id: 2, tray_index: 0, outlook: :ready_at(at(11_50)) }]
+}
+
+test "a tray that comes too heavy or too wide to share doesn't take its loadmate's place" {
+  first = planned([packed(1, due: 10_40), expected(2, 9_00, 10_35)])
+  expect timetable(first) == "[1, 2] 9:00-10:30"
+
+  arrived = packed(2, 9_00, 10_35)
+  larger = each(Tray { ..arrived, grams: 18_001 }, Tray { ..arrived, space: space(601) })
+
+  // The order of the places in a load doesn't say which tray gives way.
+  var previous = first
+  if each(false, true) { previous.queues[0].loads[0].placements.reverse() }
+
+  made = planned([packed(1, due: 10_40), larger], 9_00, previous)
+  expect start_of(made, 1) == at(9_00)
+  expect made.late == [LateTray { tray_id: 2, tray_index: 1, outlook: :ready_at(at(11_30)) }]
+}
+
+// Tray 3's deadline is moved up. If tray 2 had changed too, it would give way, as the less late.
+test "a tray that's packed by its load's start, and still fits, has its promise" {
+  first = planned([packed(1), expected(2, 9_00, 10_40), expected(3, 9_00, cycle: cycle_b)])
+  expect timetable(first) == "[1, 2] 9:00-10:30, [3] 11:00-12:30"
+
+  arrived = packed(2, 9_00, 10_40)
+  larger = each(arrived, Tray { ..arrived, grams: 18_000 }, Tray { ..arrived, space: space(600) })
+  moved_up = packed(3, 9_00, 10_30, cycle_b)
+  expect late_ids(planned([packed(1), larger, moved_up], 9_00, first)) == [3]
+}
+
+test "a tray that's still expected has no promise, even against other expected trays" {
+  first = planned([urgent()])
+  expect first.late.is_empty()
+  expect late_ids(
+    planned([urgent(), expected(5, 8_20, 10_00), expected(6, 8_20, 10_00)], 8_00, first)
+  ) == [4]
+}
