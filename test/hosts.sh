@@ -15,3 +15,8 @@ grep -q "valid Grams" dist/tracker.log
 dist/backlog 300 8 8    # A large hospital's busy shift.
 dist/backlog 5000 12 72 # Several days' trays at once.
 dist/backlog 2000 2 8   # Far more than the machines can do in time.
+
+# The same, with a third of the trays still on their way.
+dist/backlog 300 8 8 33
+dist/backlog 5000 12 72 33
+dist/backlog 2000 2 8 33

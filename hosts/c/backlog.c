@@ -1,6 +1,7 @@
 // Plans a large backlog, checks that every tray is accounted for, and says how long it took.
 // It then plans again after a rush of urgent trays, and checks that they've made no other tray late.
-// Usage: backlog TRAYS MACHINES HOURS, where the deadlines are spread over that many hours.
+// Usage: backlog TRAYS MACHINES HOURS [PERCENT], where the deadlines are spread over that many hours,
+// and that share of the trays is still expected.
 #include <stdio.h>
 #include <stdlib.h>
 #include <time.h>
@@ -22,10 +23,13 @@ static sterilizer_Tray random_tray(int64_t id, int hours) {
 
 enum { RUSH = 50 };
 
-// Whether each of the first `tray_count` trays that's late now was late before. Both lists are in order.
-static bool has_none_newly_late(const sterilizer_LateTrayList *before, const sterilizer_LateTrayList *now, int tray_count) {
+// Whether each packed one of the first `tray_count` trays that's late now was late before. Both lists are in order.
+static bool has_none_newly_late(
+  const sterilizer_LateTrayList *before, const sterilizer_LateTrayList *now, const sterilizer_Tray *trays, int tray_count
+) {
   size_t at = 0;
   for (size_t i = 0; i < now->size && now->data[i].tray_index < tray_count; i++) {
+    if (trays[now->data[i].tray_index].is_expected) continue;
     while (at < before->size && before->data[at].tray_id != now->data[i].tray_id) at++;
     if (at == before->size) return false;
   }
@@ -34,7 +38,7 @@ static bool has_none_newly_late(const sterilizer_LateTrayList *before, const ste
 }
 
 int main(int argc, char **argv) {
-  if (argc != 4) return 2;
+  if (argc != 4 && argc != 5) return 2;
   int tray_count = atoi(argv[1]), machine_count = atoi(argv[2]), hours = atoi(argv[3]);
   if (tray_count < 1 || machine_count < 2 || hours < 1) return 2;
 
@@ -42,6 +46,11 @@ int main(int argc, char **argv) {
   sterilizer_Machine *machines = calloc(machine_count, sizeof *machines);
   if (!trays || !machines) return 1;
   for (int i = 0; i < tray_count; i++) trays[i] = random_tray(i, hours);
+  for (int i = 0, percent = argc == 5 ? atoi(argv[4]) : 0; i < tray_count; i++) {
+    trays[i].is_expected = i % 100 < percent;
+    if (trays[i].is_expected) trays[i].waiting_since = 1 + rand() % (trays[i].deadline - HOUR);
+  }
+
   for (int i = 0; i < machine_count; i++) machines[i] = i % 4 == 1 ? peroxide_machine(i) : steam_machine(i);
 
   sterilizer_Request request = {
@@ -68,7 +77,7 @@ int main(int argc, char **argv) {
   request.trays.size += RUSH;
   sterilizer_PlanOrProblem next = sterilizer_plan(&request, &result.ok);
   if (next.kind != sterilizer_PlanOrProblem_ok) return 1;
-  bool is_kept = has_none_newly_late(&result.ok.late, &next.ok.late, tray_count);
+  bool is_kept = has_none_newly_late(&result.ok.late, &next.ok.late, trays, tray_count);
   if (!is_kept) fputs("A tray that was on time is now late\n", stderr);
 
   sterilizer_drop_Plan(&next.ok);

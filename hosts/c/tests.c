@@ -91,6 +91,29 @@ static void test_a_waiting_load_keeps_its_machine_in_the_next_plan(void) {
   sterilizer_drop_Plan(&second.ok);
 }
 
+static void test_an_expected_tray_is_waited_for_until_it_is_overdue(void) {
+  sterilizer_Tray trays[] = {sample_tray(7, 3 * HOUR), sample_tray(8, 3 * HOUR)};
+  trays[1].is_expected = true;
+  trays[1].waiting_since = HOUR;
+  sterilizer_Machine machines[] = {steam_machine(1)};
+  sterilizer_Request request = {.trays = LIST(trays), .machines = LIST(machines), .policy = policy};
+  Replanner replanner = {0};
+  EXPECT(replan(&replanner, &request) == PLANNED && replanner.plan.late.size == 0);
+
+  const sterilizer_Load *load = &replanner.plan.queues.data[0].loads.data[0];
+  EXPECT(load->earliest_start == HOUR && load->placements.size == 2);
+  for (size_t i = 0; i < 2; i++) {
+    EXPECT(load->placements.data[i].is_expected == (load->placements.data[i].tray_id == 8));
+  }
+
+  request.now = HOUR;
+  EXPECT(replan(&replanner, &request) == PLANNED && replanner.plan.late.size == 1);
+  const sterilizer_LateTray *late = &replanner.plan.late.data[0];
+  EXPECT(late->tray_id == 8 && late->outlook.kind == sterilizer_Outlook_unplanned);
+  EXPECT(late->outlook.unplanned == sterilizer_Obstacle_overdue);
+  forget_plan(&replanner);
+}
+
 static void test_an_empty_request_has_an_empty_plan(void) {
   sterilizer_Request request = {0};
   sterilizer_PlanOrProblem result = sterilizer_plan(&request, &no_plan);
@@ -243,6 +266,7 @@ int main(void) {
   sterilizer_use_allocator(&watchful_allocator);
   test_a_load_waits_only_while_its_implant_stays_on_time();
   test_a_waiting_load_keeps_its_machine_in_the_next_plan();
+  test_an_expected_tray_is_waited_for_until_it_is_overdue();
   test_an_empty_request_has_an_empty_plan();
   test_a_repeated_tray_is_named();
   test_a_value_out_of_range_stops_only_that_call();

@@ -40,6 +40,18 @@ static void print_time(const char *before, int64_t seconds) {
   printf("%s%s", before, text);
 }
 
+// Says so if the machine, which is free at `free_at`, stands idle until one of the load's trays comes.
+static void print_hold(const sterilizer_Request *request, int64_t machine_id, int64_t free_at, const sterilizer_Load *load) {
+  for (size_t i = 0; i < load->placements.size; i++) {
+    const sterilizer_Tray *tray = &request->trays.data[load->placements.data[i].tray_index];
+    if (tray->is_expected && tray->waiting_since == load->earliest_start && load->earliest_start > free_at) {
+      printf("Machine %" PRId64 ": HOLD for tray %" PRId64, machine_id, tray->id);
+      print_time(", expected at ", tray->waiting_since);
+      putchar('\n');
+    }
+  }
+}
+
 static void print_load(int64_t machine_id, const sterilizer_Load *load) {
   printf("Machine %" PRId64 ", %s: ", machine_id, cycle_names[load->cycle_id]);
   print_time(load->starts_at > load->earliest_start ? "wait for more trays until " : "start at ", load->starts_at);
@@ -49,14 +61,21 @@ static void print_load(int64_t machine_id, const sterilizer_Load *load) {
 
   for (size_t i = 0; i < load->placements.size; i++) {
     const sterilizer_Placement *place = &load->placements.data[i];
-    printf("  tray %" PRId64 " on shelf %" PRId64 " at %" PRId64 " mm\n", place->tray_id, place->shelf, place->offset_mm);
+    printf("  tray %" PRId64 " on shelf %" PRId64 " at %" PRId64 " mm", place->tray_id, place->shelf, place->offset_mm);
+    puts(place->is_expected ? " (still expected)" : "");
   }
 }
 
 static void print_plan(const sterilizer_Request *request, const sterilizer_Plan *plan) {
   for (size_t i = 0; i < plan->queues.size; i++) {
     const sterilizer_Queue *queue = &plan->queues.data[i];
-    for (size_t j = 0; j < queue->loads.size; j++) print_load(queue->machine_id, &queue->loads.data[j]);
+    int64_t free_at = request->machines.data[i].free_at;
+    for (size_t j = 0; j < queue->loads.size; j++) {
+      const sterilizer_Load *load = &queue->loads.data[j];
+      print_hold(request, queue->machine_id, free_at, load);
+      print_load(queue->machine_id, load);
+      free_at = load->ends_at;
+    }
   }
 
   for (size_t i = 0; i < plan->late.size; i++) {
@@ -126,6 +145,23 @@ int main(void) {
 
   request.now = AT(7, 25);
   waiting[3].grams = 5000;
+  show_new_plan(&replanner, &request);
+
+  // The steam load has been started, and tray 104's is about to be when an urgent tray is announced.
+  // It's too heavy to share that load.
+  machines[0].free_at = replanner.plan.queues.data[0].loads.data[0].ends_at;
+  sterilizer_Tray announced[] = {
+    trays[3],
+    {.id = 107, .cycles = LIST(peroxide_only), .grams = 8000, .space = half, .is_expected = true,
+     .waiting_since = AT(8, 15), .deadline = AT(9, 45)},
+  };
+
+  request.now = AT(8, 10);
+  request.trays = (sterilizer_TrayList)LIST(announced);
+  show_new_plan(&replanner, &request);
+
+  // It hasn't come, so the machine isn't held any longer.
+  request.now = AT(8, 15);
   show_new_plan(&replanner, &request);
   forget_plan(&replanner);
 }

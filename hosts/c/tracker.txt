@@ -17,3 +17,13 @@ Machine 1, prevacuum: wait for more trays until 08:10 (a tray is due), tested an
 Machine 2, peroxide: wait for more trays until 08:15 (a tray has waited long enough), tested and ready at 09:32
   tray 104 on shelf 0 at 0 mm
 LATE: tray 105, due at 15:00, is in no load: no machine runs its cycles
+== 08:10
+Machine 2: HOLD for tray 107, expected at 08:15
+Machine 2, peroxide: start at 08:15 (it's full), tested and ready at 09:32
+  tray 107 on shelf 0 at 0 mm (still expected)
+Machine 2, peroxide: start at 09:02 (a tray has waited long enough), tested and ready at 10:19
+  tray 104 on shelf 0 at 0 mm
+== 08:15
+Machine 2, peroxide: start at 08:15 (a tray has waited long enough), tested and ready at 09:32
+  tray 104 on shelf 0 at 0 mm
+LATE: tray 107, due at 09:45, is in no load: it's overdue
