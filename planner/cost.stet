@@ -4,7 +4,7 @@ import ./request { Seconds, Time }
 
 // Lower is better. Costs are compared field by field, so each only settles ties in those above it.
 pub data Cost {
-  // The trays that are ready after the time that the job promises them.
+  // The trays that are ready after the time that the job promises them, and without their margin.
   broken_promises: Int = 0,
   // The trays that are late and were on time in the previous plan, whether they've changed or not.
   newly_late: Int = 0,
@@ -27,14 +27,13 @@ pub fn Cost.of_tray(
   promised_by: Int?,
   was_on_time: Bool,
 ) -> Cost {
-  Cost {
-    broken_promises: Int(promised_by is some(time) and ready_at > time),
-    newly_late: Int(was_on_time and ready_at > deadline),
-    late_trays: Int(ready_at > deadline),
-    late_seconds: max(ready_at - deadline, 0),
-    tight_trays: Int(ready_at > deadline - margin),
-    ready_total: ready_at,
-  }
+  if ready_at <= deadline - margin { return Cost { ready_total: ready_at } }
+
+  broken_promises = Int(promised_by is some(time) and ready_at > time)
+  tight = Cost { broken_promises, tight_trays: 1, ready_total: ready_at }
+  if ready_at <= deadline { return tight }
+
+  Cost { ..tight, newly_late: Int(was_on_time), late_trays: 1, late_seconds: ready_at - deadline }
 }
 
 pub fn Cost.plus(self, other: Cost) -> Cost {

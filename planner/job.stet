@@ -14,7 +14,7 @@ pub data Job {
   // The previous plan had it neither on time nor late.
   is_new: List<Bool>,
   was_on_time: List<Bool>,
-  // When it has to be ready, if that comes before all else.
+  // When it has to be ready, before all else, unless it still has the margin to spare.
   promised_by: List<Int?>,
   // Some tray is expected, so a run may be held.
   has_expected: Bool,
@@ -49,15 +49,13 @@ pub fn Job.new(request: Request, previous: Plan = Plan {}, unchanged: Plan = Pla
   Job { request, routes, is_new, was_on_time, promised_by, has_expected }
 }
 
-// The job of adding the expected trays to a plan of the packed ones. Each of those is promised its
-// margin, or else the time that it has in that plan.
+// The job of adding the expected trays to a plan of the packed ones. Each of those is promised the
+// time that it has in that plan.
 pub fn Job.around(request: Request, packed_plan: Plan) -> Job {
   claim identical(result.request, request)
 
   ready = ready_by_id(packed_plan)
-  promised_by = request.trays.map(
-    tray => ready.get(tray.id).map(time => max(time, tray.deadline - request.policy.margin_seconds))
-  )
+  promised_by = request.trays.map(tray => ready.get(tray.id))
   Job { ..Job(request, packed_plan, packed_plan), promised_by }
 }
 

@@ -20,7 +20,11 @@ pub spec fn ready_time(machine: Machine, batch: Batch, start: Int) -> Int {
 
 // Whether being ready then is late for a promised tray.
 pub spec fn breaks_promise(job: Job, tray: Int, ready_at: Int) -> Bool {
-  job.promised_by.get(tray) is some(promise) and promise is some(time) and ready_at > time
+  job.promised_by.get(tray) is some(promise)
+    and promise is some(time)
+    and ready_at > time
+    and job.request.trays.get(tray) is some(promised)
+    and ready_at + job.request.policy.margin_seconds > promised.deadline
 }
 
 pub spec fn is_unpromised(job: Job, tray: Int) -> Bool {

@@ -210,7 +210,7 @@ fn Run.holds_any(self, trays: [Size]) -> Bool {
   @batch.placements.any(place => trays.has(place.tray_index))
 }
 
-fn Schedule.try_joining(self, job: Job, tray: Size, route: Route, edit best: Spot?) {
+inline fn Schedule.try_joining(self, job: Job, tray: Size, route: Route, edit best: Spot?) {
   spec stays_honest = @takes_newcomer(job, tray) and @is_honest(job, tray, old best)
   claim if stays_honest { @is_honest(job, tray, best) }
 
@@ -236,8 +236,10 @@ fn Schedule.try_joining(self, job: Job, tray: Size, route: Route, edit best: Spo
       added = with_delays(job, machine, queue, at + 1, start + cycle.run_seconds, added, best)
     }
 
+    if not beats(added, best) { continue }
+
     spot = Spot { route, at, is_new_run: false, added }
-    if beats(added, best) and @keeps_holds(job, tray, spot, start, ready_at) { best = spot }
+    if not job.has_expected or @keeps_holds(job, tray, spot, start, ready_at) { best = spot }
   }
 }
 
@@ -249,18 +251,22 @@ fn Schedule.try_new_runs(self, job: Job, tray: Size, route: Route, edit best: Sp
   machine = job.request.machines[route.machine]
   cycle = machine.cycles[route.cycle]
   queue = @queues[route.machine]
+  expected_at = job.request.trays[tray].expected_at()
+  until_ready = turnaround(cycle, job.request.trays[tray].needs_test)
   for at in reverse 0..queue.size + 1 {
     invariant if stays_honest {
       @is_honest(job, tray, best) and (at > queue.size or breaks_none(best))
     }
 
-    from = max(free_before(job, machine, queue, at), job.request.trays[tray].expected_at())
+    from = max(free_before(job, machine, queue, at), expected_at)
     start = earliest_start(machine.downtime, from, cycle.run_seconds)
-    ready_at = start + turnaround(cycle, job.request.trays[tray].needs_test)
+    ready_at = start + until_ready
     own = job.tray_cost(tray, ready_at).plus(Cost { loads: 1 })
     added = with_delays(job, machine, queue, at, start + cycle.run_seconds, own, best)
+    if not beats(added, best) { continue }
+
     spot = Spot { route, at, is_new_run: true, added }
-    if beats(added, best) and @keeps_holds(job, tray, spot, start, ready_at) { best = spot }
+    if not job.has_expected or @keeps_holds(job, tray, spot, start, ready_at) { best = spot }
   }
 }
 
@@ -308,8 +314,6 @@ inline fn with_delays(
 // Whether the holds ahead of a spot allow the tray there, and its run may be held until `start`.
 // The runs behind can only be pushed back, which never makes a hold longer.
 fn Schedule.keeps_holds(self, job: Job, tray: Size, spot: Spot, start: Int, ready_at: Int) -> Bool {
-  if not job.has_expected { return true }
-
   request = job.request
   machine = request.machines[spot.route.machine]
   queue = @queues[spot.route.machine]
