@@ -2,9 +2,11 @@
 
 import ./planner/changes { without_changed_trays }
 import ./planner/course
+import ./planner/holding { are_holds_allowed }
 import ./planner/job { Job }
 import ./planner/lateness { late_trays }
 import ./planner/plans { Plan, Queue }
+import ./planner/precedence { keeps_packed_times, packed_lateness, was_late_alone }
 import ./planner/promises { is_kept_by, none_is_listed_late }
 import ./planner/request { Problem, Request }
 import ./planner/rules
@@ -12,12 +14,13 @@ import ./planner/schedule { Schedule, loads_keep_promises }
 import ./planner/search { best_schedule }
 import ./planner/timetable { queue_for }
 
-// Plans a load for every tray that some machine can take. It keeps nothing and doesn't read the
-// clock, so the same arguments always get the same plan.
+// Plans a load for every tray that some machine can take, unless it's overdue. It keeps nothing and
+// doesn't read the clock, so the same arguments always get the same plan. Packed trays come before
+// expected ones, for which a machine may be held.
 //
-// Pass the last plan as `previous`, or an empty one the first time. Trays that were on time in it
-// then come first, so that a load that has been waiting doesn't lose its machine to a newcomer, or
-// to a tray that has become more urgent.
+// Pass the last plan as `previous`, or an empty one the first time. Packed trays that were on time
+// in it then come first, so that a load that has been waiting doesn't lose its machine to a
+// newcomer, or to a tray that has become more urgent.
 export fn plan(request: Request, previous: Plan = Plan {}) -> Plan fails Problem uses nothing {
   claim terminates
   claim succeeds == rules.is_well_formed(request)
@@ -29,7 +32,10 @@ export fn plan(request: Request, previous: Plan = Plan {}) -> Plan fails Problem
       queue.machine_id == machine.id
         and rules.take_turns(request, machine, queue.loads)
         and rules.start_for_their_reasons(request, machine, queue.loads)
-        and every load in queue.loads { rules.is_safe(request, machine, load) }
+        and rules.hold_harmlessly(request, machine, queue.loads)
+        and every load in queue.loads {
+          rules.is_safe(request, machine, load) and rules.has_its_trays(request, load)
+        }
     }
   }
 
@@ -44,23 +50,61 @@ export fn plan(request: Request, previous: Plan = Plan {}) -> Plan fails Problem
     }
   }
 
+  // This is what the same call gives with the expected trays left out.
+  spec unannounced = plan_packed(packed, previous)
+  claim if succeeds and not request.trays.any(tray => tray.is_expected) {
+    identical(result, unannounced)
+  }
+
+  claim if succeeds and request.trays.any(tray => tray.is_expected) {
+    rules.put_packed_first(request, result.queues, unannounced.queues)
+  }
+
+  claim if succeeds {
+    identical(
+      rules.packed_lateness(request, result.late),
+      rules.packed_lateness(packed, unannounced.late),
+    )
+  }
+
   request.validate()
+  prove if not request.trays.any(tray => tray.is_expected) { identical(packed, request) }
   if not request.trays.any(tray => tray.is_expected) { return plan_packed(request, previous) }
 
-  add_expected(request, plan_packed(request.without_expected(), previous))
+  packed_request = request.without_expected()
+  prove rules.is_well_formed(packed_request)
+  packed_plan = plan_packed(packed_request, previous)
+  planned = add_expected(request, packed_plan)
+  if not keeps_packed_times(request, planned, packed_plan)
+      or packed_lateness(request, planned) != packed_lateness(packed_request, packed_plan) {
+    panic("a packed tray has given way to an expected one")
+  }
+
+  proof was_late_alone(request, planned.late, packed_request, packed_plan.late)
+  planned
+}
+
+// Rule 8. Calls that differ only in their expected trays have the same packed trays late, and by as
+// much.
+pub proof fn announcing_is_harmless(before: Request, after: Request, previous: Plan) {
+  require identical(before.without_expected(), after.without_expected())
+  claim if plan(before, previous) returns first and plan(after, previous) returns second {
+    identical(rules.packed_lateness(before, first.late), rules.packed_lateness(after, second.late))
+  }
 }
 
 // Plans a request that has no expected trays.
 fn plan_packed(request: Request, previous: Plan) -> Plan {
   spec standing = course.unchanged_part(request, previous)
-  claim if rules.is_well_formed(request) and course.is_on_course(request, standing) {
+  spec is_valid = rules.is_well_formed(request) and not request.trays.any(tray => tray.is_expected)
+  claim if is_valid and course.is_on_course(request, standing) {
     every entry in result.late { not course.is_on_time(standing, entry.tray_id) }
   }
 
   unchanged = without_changed_trays(request, previous)
   job = Job(request, previous, unchanged)
   planned = written_out(job, best_schedule(job, unchanged))
-  prove if rules.is_well_formed(request) and course.is_on_course(request, unchanged) {
+  prove if is_valid and course.is_on_course(request, unchanged) {
     every entry in planned.late { not course.is_on_time(unchanged, entry.tray_id) }
   } by {
     none_is_listed_late(job, unchanged, planned.queues, planned.late)
@@ -79,8 +123,14 @@ fn add_expected(request: Request, packed_plan: Plan) -> Plan {
   written_out(job, best_schedule(job, packed_plan, max_rounds))
 }
 
+// Turns a schedule into what the caller sees.
 fn written_out(job: Job, schedule: Schedule) -> Plan {
   proved require schedule.is_sound(job)
+  claim if rules.is_well_formed(job.request) {
+    every queue in result.queues {
+      every load in queue.loads { rules.has_its_trays(job.request, load) }
+    }
+  }
 
   var queues = List<Queue>()
   for at, machine in job.request.machines {
@@ -89,6 +139,10 @@ fn written_out(job: Job, schedule: Schedule) -> Plan {
     }
 
     queue = queue_for(job.request, machine, schedule.queues[at])
+    if not are_holds_allowed(job.request, machine, queue.loads) {
+      panic("a load is held for too long")
+    }
+
     proof loads_keep_promises(job, schedule, at, queue.loads)
     queues.push(queue)
   }

@@ -4,8 +4,8 @@
 import ./course
 import ./packing { Batch }
 import ./plans { Load, Placement, Plan, Queue }
-import ./previous { indexes_by_id }
-import ./request { Request }
+import ./previous { indexes_by_id, part_weighs_less, waiting_grows }
+import ./request { Machine, Request, Tray }
 import ./rules
 
 // Returns the previous plan without each tray that its load no longer serves. The request has only
@@ -58,10 +58,24 @@ pub fn without_changed_trays(request: Request, previous: Plan) -> Plan {
         placements.push(place)
       }
 
+      prove if is_valid {
+        identical(
+          placements,
+          load.placements.filter(place => not course.has_changed(request, previous, load, place)),
+        )
+      }
+
       // A plan has no weights or sizes, so the blame falls on every tray that was only an estimate.
       if placements.any(place => place.is_expected)
           and is_outgrown(request, queue.machine_id, load.cycle_id, placements, indexes) {
         placements.retain(place => not place.is_expected)
+      }
+
+      prove if is_valid {
+        identical(
+          placements,
+          course.unchanged_load(request, previous, queue.machine_id, load).placements,
+        )
       }
 
       loads.push(Load { ..load, placements })
@@ -82,14 +96,58 @@ fn is_outgrown(
   placements: [Placement],
   indexes: Map<Int, Size>,
 ) -> Bool {
+  spec is_indexed = every id: Int { indexes.get(id) == course.index_of(request, id) }
+  claim if is_indexed {
+    result == course.is_outgrown(request, machine_id, cycle_id, placements)
+  }
+
   machine = request.machines.first_where(machine => machine.id == machine_id) else return false
   cycle = machine.cycles.find_where(cycle => cycle.id == cycle_id) else return false
 
   var batch = Batch(machine, cycle)
-  for place in placements {
+  spec trays = request.trays
+  spec left = course.still_waiting(request, placements)
+  for at, place in placements {
+    invariant batch.is_sound(machine, trays) and batch.cycle == cycle
+    invariant if is_indexed {
+      is_packed_as(batch, trays, machine, course.still_waiting(request, placements[..at]))
+    }
+
+    spec done = course.still_waiting(request, placements[..at])
+    spec with_this = course.still_waiting(request, placements[..at + 1])
+    prove identical(placements[..at + 1][..at], placements[..at])
+    proof waiting_grows(request, placements, at + 1)
+    prove identical(left[..with_this.size], with_this)
+    proof part_weighs_less(trays, left, with_this.size, place.shelf)
     tray = indexes.get(place.tray_id) else continue
+    prove if is_indexed {
+      identical(with_this, done + [Placement { ..place, tray_index: tray }])
+    }
+
+    prove if is_indexed {
+      identical(left[done.size], Placement { ..place, tray_index: tray })
+    }
+
     if not batch.add(machine, request.trays, tray, place.shelf) { return true }
   }
 
+  prove identical(placements[..placements.size], placements)
   false
+}
+
+// Whether those trays fit, and the batch has the same totals.
+spec fn is_packed_as(
+  batch: Batch,
+  trays: [Tray],
+  machine: Machine,
+  placements: [Placement],
+) -> Bool {
+  machine.cycles.get(batch.cycle) is some(cycle)
+    and course.fit_as_planned(trays, machine, cycle, placements)
+    and batch.grams == rules.weight(trays, placements)
+    and every shelf in 0..machine.shelves.size {
+      rules.weight_on(trays, batch.placements, shelf) == rules.weight_on(trays, placements, shelf)
+        and rules.width_on(trays, batch.placements, shelf)
+          == rules.width_on(trays, placements, shelf)
+    }
 }

@@ -3,10 +3,15 @@
 
 import ./plans { Load, Placement }
 import ./request { Cycle, Machine, Request, Tray }
+import ./rules
 import ./timing { earliest_start }
 
 // Whether the load would have an earlier start, but for an expected tray.
 pub fn is_held(machine: Machine, cycle: Cycle, free_at: Int, start: Int) -> Bool {
+  claim if free_at <= start and rules.avoids(machine.downtime, start, start + cycle.run_seconds) {
+    result != rules.is_first_chance(machine.downtime, free_at, cycle.run_seconds, start)
+  }
+
   free_at < start and earliest_start(machine.downtime, free_at, cycle.run_seconds) < start
 }
 
@@ -41,12 +46,36 @@ pub fn all_may_queue(request: Request, placements: [Placement], start: Int) -> B
 
 // Whether each of a machine's loads that's held keeps to the limits.
 pub fn are_holds_allowed(request: Request, machine: Machine, loads: [Load]) -> Bool {
+  spec is_timed = rules.take_turns(request, machine, loads)
+    and every load in loads { rules.is_safe(request, machine, load) }
+  claim if result and is_timed { rules.hold_harmlessly(request, machine, loads) }
+
   var free_at: Int = max(request.now, machine.free_at)
   for at, load in loads {
+    invariant if is_timed {
+      free_at == rules.free_after(request, machine, loads[..at]) and free_at >= request.now
+    }
+
+    invariant if is_timed {
+      every done in 0..at { rules.is_harmless_hold(request, machine, loads, done) }
+    }
+
     cycle = machine.cycles[load.cycle_index]
     start = load.earliest_start
     if is_held(machine, cycle, free_at, start) {
-      for place in load.placements {
+      for next, place in load.placements {
+        invariant if is_timed {
+          every done in load.placements[..next] {
+            rules.is_held_harmlessly(
+              request,
+              machine,
+              free_at,
+              load,
+              request.trays[done.tray_index],
+            )
+          }
+        }
+
         tray = request.trays[place.tray_index]
         if not may_wait(request, machine, cycle, tray, free_at, start, load.ready_at) {
           return false

@@ -6,6 +6,7 @@ import ./previous { on_time_trays }
 import ./promises { promises_match }
 import ./request { Request }
 import ./routes { Route, routes_for }
+import ./rules
 
 pub data Job {
   request: read Request,
@@ -25,6 +26,7 @@ pub data Job {
 pub fn Job.new(request: Request, previous: Plan = Plan {}, unchanged: Plan = Plan {}) -> Job {
   claim identical(result.request, request) and promises_match(result, unchanged)
   claim result.routes.size == request.trays.size
+  claim result.has_expected == request.trays.any(tray => tray.is_expected)
 
   routes = request.trays.map(tray => if tray.is_overdue(request.now) {
     []
@@ -59,7 +61,11 @@ pub fn Job.around(request: Request, packed_plan: Plan) -> Job {
   Job { ..Job(request, packed_plan, packed_plan), promised_by }
 }
 
-fn ready_by_id(plan: Plan) -> Map<Int, Int> {
+pub fn ready_by_id(plan: Plan) -> Map<Int, Int> {
+  claim every id: Int {
+    if result.get(id) is some(time) { rules.is_ready_no_sooner(plan.queues, id, time) }
+  }
+
   var ready = Map<Int, Int>()
   for queue in plan.queues {
     for load in queue.loads {

@@ -1,5 +1,5 @@
 // Finds the trays that a plan won't have ready in time. It reads the finished loads, and panics if
-// the search has lost a tray or placed one twice.
+// the search has lost a tray, placed one twice, or placed one that's overdue.
 
 import ./plans { LateTray, Load, Obstacle, Outlook, Queue }
 import ./request { Request, Tray }
@@ -10,6 +10,9 @@ pub fn late_trays(request: Request, queues: [Queue]) -> List<LateTray> {
   claim rules.places_every_tray(request, queues)
   claim rules.reports_lateness(request, queues, result)
   claim rules.names_obstacles(request, result)
+  claim every queue in queues {
+    every load in queue.loads { rules.has_none_overdue(request, load) }
+  }
 
   ready = ready_times(queues, request.trays.size)
   var late = List<LateTray>()
@@ -26,12 +29,17 @@ pub fn late_trays(request: Request, queues: [Queue]) -> List<LateTray> {
     invariant every at in 0..tray_index {
       match ready[at] {
         some(time) => rules.is_listed(late, at) == (time > request.trays[at].deadline)
+          and not rules.is_overdue(request, request.trays[at])
         none => rules.is_listed(late, at) and rules.cannot_be_planned(request, request.trays[at])
       }
     }
 
     outlook: Outlook = match ready[tray_index] {
-      some(time) => if time <= tray.deadline { continue } else { :ready_at(time) }
+      some(time) => {
+        if tray.is_overdue(request.now) { panic("the search placed an overdue tray") }
+        if time <= tray.deadline { continue }
+        :ready_at(time)
+      }
       none => :unplanned(why_unplanned(request, tray))
     }
 

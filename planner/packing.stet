@@ -30,7 +30,9 @@ pub spec fn Batch.is_sound(self, machine: Machine, trays: [Tray]) -> Bool {
     and @used.sum(shelf => shelf.width_mm) == rules.width(trays, @placements)
     and @used.size == machine.shelves.size
     and (every at, shelf in @used {
-      shelf.width_mm >= 0 and shelf.grams == rules.weight_on(trays, @placements, at)
+      shelf.width_mm == rules.width_on(trays, @placements, at)
+        and 0 <= shelf.width_mm <= machine.shelves[at].space.width_mm
+        and shelf.grams == rules.weight_on(trays, @placements, at)
     })
     and (every place in @placements {
       rules.right_edge(trays, place) <= @used[place.shelf].width_mm
@@ -40,12 +42,6 @@ pub spec fn Batch.is_sound(self, machine: Machine, trays: [Tray]) -> Bool {
 // Whether it's worth running, as well as sound.
 pub spec fn Batch.is_runnable(self, machine: Machine, trays: [Tray]) -> Bool {
   @is_sound(machine, trays) and not @placements.is_empty()
-}
-
-// How much of a shelf's width is taken.
-pub spec fn Batch.row_end(self, shelf: Int) -> Int {
-  row = @used.get(shelf) else return 0
-  row.width_mm
 }
 
 pub fn Batch.new(machine: Machine, cycle: Size) -> Batch {

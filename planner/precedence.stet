@@ -1,9 +1,61 @@
 // Packed trays come first. They're planned alone, and adding the expected trays may then cost them
 // only time that they have to spare.
 
-import ./job { Job }
+import ./job { Job, ready_by_id }
+import ./plans { LateTray, Outlook, Plan }
+import ./request { Request }
+import ./rules
 import ./schedule { Schedule }
 import ./timing { earliest_start, turnaround }
+
+// Whether a finished plan has each packed tray ready with the margin to spare, or no later than the
+// plan of the packed trays alone does.
+pub fn keeps_packed_times(request: Request, planned: Plan, packed_plan: Plan) -> Bool {
+  claim if result {
+    rules.put_packed_first(request, planned.queues, packed_plan.queues)
+  }
+
+  ready = ready_by_id(packed_plan)
+  planned.queues.all(queue => queue.loads.all(load => load.placements.all(place => {
+    tray = request.trays[place.tray_index]
+    tray.is_expected
+      or load.ready_at + request.policy.margin_seconds <= tray.deadline
+      or (ready.get(tray.id) is some(time) and load.ready_at <= time)
+  })))
+}
+
+// What a plan's late list says of the packed trays.
+pub fn packed_lateness(request: Request, planned: Plan) -> List<(Int, Outlook)> {
+  claim identical(result, rules.packed_lateness(request, planned.late))
+
+  planned.late
+    .filter(entry => request.trays.get(entry.tray_index) is some(tray) and not tray.is_expected)
+    .map(entry => (entry.tray_id, entry.outlook))
+}
+
+pub proof fn was_late_alone(
+  request: Request,
+  late: [LateTray],
+  packed: Request,
+  alone: [LateTray],
+) {
+  require identical(rules.packed_lateness(request, late), rules.packed_lateness(packed, alone))
+  claim every entry in late {
+    if request.trays.get(entry.tray_index) is some(tray) and not tray.is_expected {
+      any other in alone { other.tray_id == entry.tray_id }
+    }
+  }
+
+  prove every entry in late {
+    if request.trays.get(entry.tray_index) is some(tray) and not tray.is_expected {
+      any pair in rules.packed_lateness(request, late) { pair.0 == entry.tray_id }
+    }
+  }
+
+  prove every pair in rules.packed_lateness(packed, alone) {
+    any other in alone { other.tray_id == pair.0 }
+  }
+}
 
 // Whether the late packed trays would be just as late as they were, with the expected trays taken
 // out of the schedule, and still couldn't be saved by a load of their own after a machine's others.

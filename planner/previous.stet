@@ -7,7 +7,7 @@ import ./course { any_holds, holds, index_of, is_on_time, still_waiting }
 import ./job { Job }
 import ./packing { Batch }
 import ./plans { Load, Placement, Plan }
-import ./promises { carry, done_at, is_followed, keep_in_turn, promises_match }
+import ./promises { carry, done_at, is_all_packed, is_followed, keep_in_turn, promises_match }
 import ./request { Machine, Request, Tray }
 import ./rules
 
@@ -117,6 +117,7 @@ fn surviving_queue(
 ) -> List<Batch> {
   spec request = job.request
   spec is_kept = promises_match(job, previous)
+    and is_all_packed(job)
     and rules.are_distinct(machine.cycles.map(cycle => cycle.id))
     and course.can_run_in_turn(request, previous, machine, loads)
     and course.repeats_no_tray(loads)
@@ -177,8 +178,7 @@ fn repacked(
   spec left = still_waiting(request, placements)
   spec still_fits = awaits(request, old unplaced, placements)
     and (every at, place in placements { not holds(placements[..at], place.tray_id) })
-    and rules.is_approved(trays, machine.cycles[cycle], left)
-    and rules.is_within_limits(trays, machine, machine.cycles[cycle], left)
+    and course.fit_as_planned(trays, machine, machine.cycles[cycle], left)
 
   claim result.is_sound(machine, trays) and result.cycle == cycle
   claim if still_fits { is_same_layout(result.placements, left) }
@@ -217,8 +217,9 @@ fn repacked(
     }
 
     invariant if still_fits {
-      every next, later in left {
-        next < batch.placements.size or batch.row_end(later.shelf) <= later.offset_mm
+      every shelf in 0..machine.shelves.size {
+        rules.width_on(trays, batch.placements, shelf)
+          == rules.width_on(trays, still_waiting(request, placements[..at]), shelf)
       }
     }
 

@@ -1,4 +1,4 @@
-// The terms and lemmas that only the proofs of previous.stet need.
+// The terms and lemmas that only the proofs of previous.stet and changes.stet need.
 
 part of previous
 
@@ -16,7 +16,7 @@ spec fn is_same_layout(these: [Placement], those: [Placement]) -> Bool {
   }
 }
 
-proof fn waiting_grows(request: Request, placements: [Placement], count: Int) {
+pub proof fn waiting_grows(request: Request, placements: [Placement], count: Int) {
   require 0 <= count <= placements.size
   decreases placements.size - count
   claim still_waiting(request, placements[..count]).is_prefix_of(still_waiting(request, placements))
@@ -24,11 +24,13 @@ proof fn waiting_grows(request: Request, placements: [Placement], count: Int) {
   if count < placements.size { waiting_grows(request, placements, count + 1) }
 }
 
-proof fn part_weighs_less(trays: [Tray], placements: [Placement], count: Int, shelf: Int) {
+pub proof fn part_weighs_less(trays: [Tray], placements: [Placement], count: Int, shelf: Int) {
   require 0 <= count <= placements.size
   claim rules.weight(trays, placements[..count]) <= rules.weight(trays, placements)
   claim rules.weight_on(trays, placements[..count], shelf)
     <= rules.weight_on(trays, placements, shelf)
+  claim rules.width_on(trays, placements[..count], shelf)
+    <= rules.width_on(trays, placements, shelf)
 }
 
 spec fn awaits_all(request: Request, unplaced: Map<Int, Size>, loads: [Load]) -> Bool {

@@ -18,7 +18,7 @@ pub spec fn ready_time(machine: Machine, batch: Batch, start: Int) -> Int {
   start + cycle.run_seconds + cycle.cooling_seconds + rules.test_seconds(cycle, batch.needs_test)
 }
 
-// Whether being ready then is late for a promised tray.
+// Whether being ready then is too late for a promised tray.
 pub spec fn breaks_promise(job: Job, tray: Int, ready_at: Int) -> Bool {
   job.promised_by.get(tray) is some(promise)
     and promise is some(time)
@@ -46,18 +46,23 @@ pub spec fn first_chance(downtime: [Downtime], from: Int, run: Int) -> Int {
   }
 }
 
+// When a machine that's free at `free_at` could start the batch.
+pub spec fn start_time(machine: Machine, batch: Batch, free_at: Int) -> Int {
+  first_chance(machine.downtime, max(free_at, batch.expected_at), run_seconds(machine, batch))
+}
+
 // When a machine would be done with these batches, if it ran each as soon as it could.
 pub spec fn done_at(request: Request, machine: Machine, batches: [Batch]) -> Int {
   last = batches.last() else return max(request.now, machine.free_at)
   free_at = done_at(request, machine, batches[..batches.size - 1])
-  first_chance(machine.downtime, free_at, run_seconds(machine, last)) + run_seconds(machine, last)
+  start_time(machine, last, free_at) + run_seconds(machine, last)
 }
 
 // Whether the batches keep their promises, if a machine runs each as soon as it can.
 pub spec fn keep_in_turn(job: Job, machine: Machine, batches: [Batch]) -> Bool {
   every at, batch in batches {
     free_at = done_at(job.request, machine, batches[..at])
-    start = first_chance(machine.downtime, free_at, run_seconds(machine, batch))
+    start = start_time(machine, batch, free_at)
     is_soon_enough(job, batch, ready_time(machine, batch, start))
   }
 }
@@ -78,9 +83,14 @@ pub spec fn promises_match(job: Job, previous: Plan) -> Bool {
   }
 }
 
+pub spec fn is_all_packed(job: Job) -> Bool {
+  not job.has_expected and every tray in job.request.trays { not tray.is_expected }
+}
+
 // The case in which every promise is proved to be kept.
 pub spec fn is_followed(job: Job, previous: Plan) -> Bool {
   rules.is_well_formed(job.request)
+    and is_all_packed(job)
     and promises_match(job, previous)
     and course.is_on_course(job.request, previous)
 }
@@ -142,6 +152,8 @@ proof fn weighs_no_more(trays: [Tray], placements: [Placement], at: Int) {
   claim rules.grams_of(trays, placements[at]) <= rules.weight(trays, placements)
   claim rules.grams_of(trays, placements[at])
     <= rules.weight_on(trays, placements, placements[at].shelf)
+  claim rules.width_of(trays, placements[at])
+    <= rules.width_on(trays, placements, placements[at].shelf)
 }
 
 proof fn is_in_a_load(queues: [Queue], tray: Int) {

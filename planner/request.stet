@@ -95,6 +95,8 @@ pub data Request {
 }
 
 pub fn Request.without_expected(self) -> Request {
+  claim identical(result, rules.without_expected(self))
+
   Request { ..self, trays: @trays.filter(tray => not tray.is_expected) }
 }
 

@@ -1,7 +1,7 @@
 // The rules of NOTES.md, as the claims use them. They share no code with the planner, so that one
 // slip can't change both.
 
-import ./plans { LateTray, Load, Obstacle, Placement, Queue }
+import ./plans { LateTray, Load, Obstacle, Outlook, Placement, Queue }
 import ./request { Cycle, Downtime, Machine, Problem, Request, Tray }
 
 // The requests that have to get a plan.
@@ -116,6 +116,17 @@ pub spec fn asks_for_test(trays: [Tray], placements: [Placement]) -> Bool {
 
 // When the last of the expected trays should be packed, or 0 if there are none.
 pub spec fn expected_at(trays: [Tray], placements: [Placement]) -> Int {
+  claim result >= 0
+  claim every place in placements {
+    if trays.get(place.tray_index) is some(tray) and tray.is_expected {
+      tray.waiting_since <= result
+    }
+  }
+
+  claim result == 0 or any place in placements {
+    trays.get(place.tray_index) is some(tray) and tray.is_expected and tray.waiting_since == result
+  }
+
   last = placements.last() else return 0
   before = expected_at(trays, placements[..placements.size - 1])
   tray = trays.get(last.tray_index) else return before
@@ -249,10 +260,14 @@ pub spec fn is_safe(request: Request, machine: Machine, load: Load) -> Bool {
 pub spec fn take_turns(request: Request, machine: Machine, loads: [Load]) -> Bool {
   every at, load in loads {
     takes_turn(request, machine, free_after(request, machine, loads[..at]), load)
-      and (load.starts_at == load.earliest_start
-        or loads.get(at + 1) is not some(next)
-        or load.ends_at + request.policy.margin_seconds <= next.earliest_start)
+      and clears(request, load, loads.get(at + 1))
   }
+}
+
+pub spec fn clears(request: Request, load: Load, next: Load?) -> Bool {
+  behind = next else return true
+  load.starts_at == load.earliest_start
+    or load.ends_at + request.policy.margin_seconds <= behind.earliest_start
 }
 
 // The load starts once the machine is free and its trays should be packed, and misses the downtime.
@@ -276,10 +291,105 @@ pub spec fn is_held(machine: Machine, free_at: Int, load: Load) -> Bool {
   not is_first_chance(machine.downtime, free_at, load.ends_at - load.starts_at, load.earliest_start)
 }
 
-// Rule 6. Each tray is in exactly one load, unless it can't be planned.
+// Rule 4. A hold is a wait for each of the load's trays that could have gone sooner, and it ends by
+// the wait limit of each packed tray behind it. `is_safe` covers any wait that follows the hold.
+pub spec fn hold_harmlessly(request: Request, machine: Machine, loads: [Load]) -> Bool {
+  every at in 0..loads.size { is_harmless_hold(request, machine, loads, at) }
+}
+
+pub spec fn is_harmless_hold(request: Request, machine: Machine, loads: [Load], at: Int) -> Bool {
+  load = loads.get(at) else return false
+  free_at = free_after(request, machine, loads[..at])
+  if not is_held(machine, free_at, load) { return true }
+
+  (every place in load.placements {
+    request.trays.get(place.tray_index) is some(tray)
+      and is_held_harmlessly(request, machine, free_at, load, tray)
+  })
+    and every behind in loads[at + 1..] {
+      can_outwait(request, behind.placements, load.earliest_start)
+    }
+}
+
+pub spec fn is_held_harmlessly(
+  request: Request,
+  machine: Machine,
+  free_at: Int,
+  load: Load,
+  tray: Tray,
+) -> Bool {
+  margin = request.policy.margin_seconds
+  every chance in max(free_at, tray.waiting_since)..load.earliest_start {
+    if avoids(machine.downtime, chance, chance + load.ends_at - load.starts_at) {
+      load.ready_at + margin <= tray.deadline
+        and load.earliest_start <= tray.waiting_since + request.policy.max_wait_seconds
+        and every period in machine.downtime {
+          period.until <= chance or earliest_end(load) + margin <= period.from
+        }
+    }
+  }
+}
+
+pub spec fn can_outwait(request: Request, placements: [Placement], hold_end: Int) -> Bool {
+  every place in placements {
+    request.trays.get(place.tray_index) is some(tray)
+      and (tray.is_expected or hold_end <= tray.waiting_since + request.policy.max_wait_seconds)
+  }
+}
+
+// Rule 7. A load starts once all its trays should be packed, and if that's now, they are.
+pub spec fn has_its_trays(request: Request, load: Load) -> Bool {
+  every place in load.placements {
+    request.trays.get(place.tray_index) is some(tray)
+      and tray.waiting_since <= load.starts_at
+      and (load.starts_at > request.now or not tray.is_expected)
+  }
+}
+
+pub spec fn has_none_overdue(request: Request, load: Load) -> Bool {
+  every place in load.placements {
+    request.trays.get(place.tray_index) is some(tray) and not is_overdue(request, tray)
+  }
+}
+
+pub spec fn without_expected(request: Request) -> Request {
+  Request { ..request, trays: request.trays.filter(tray => not tray.is_expected) }
+}
+
+// Rule 8. What a late list says of the packed trays.
+pub spec fn packed_lateness(request: Request, late: [LateTray]) -> [(Int, Outlook)] {
+  late
+    .filter(entry => request.trays.get(entry.tray_index) is some(tray) and not tray.is_expected)
+    .map(entry => (entry.tray_id, entry.outlook))
+}
+
+// Each packed tray has the margin to spare, or is ready no later than in `unannounced`.
+pub spec fn put_packed_first(request: Request, queues: [Queue], unannounced: [Queue]) -> Bool {
+  every queue in queues {
+    every load in queue.loads {
+      every place in load.placements {
+        request.trays.get(place.tray_index) is some(tray)
+          and (tray.is_expected
+            or load.ready_at + request.policy.margin_seconds <= tray.deadline
+            or is_ready_no_sooner(unannounced, tray.id, load.ready_at))
+      }
+    }
+  }
+}
+
+pub spec fn is_ready_no_sooner(queues: [Queue], id: Int, time: Int) -> Bool {
+  any queue in queues {
+    any load in queue.loads {
+      load.ready_at >= time and any place in load.placements { place.tray_id == id }
+    }
+  }
+}
+
+// Rule 6. Each tray is in exactly one load, unless it can't be planned. One that's overdue is in
+// none.
 pub spec fn places_every_tray(request: Request, queues: [Queue]) -> Bool {
   every at, tray in request.trays {
-    times_placed(queues, at) == 1
+    (times_placed(queues, at) == 1 and not is_overdue(request, tray))
       or (times_placed(queues, at) == 0 and cannot_be_planned(request, tray))
   }
 }

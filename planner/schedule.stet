@@ -8,7 +8,8 @@ import ./job { Job }
 import ./packing { Batch }
 import ./plans { Load }
 import ./promises {
-  breaks_promise, first_chance, is_soon_enough, is_unpromised, ready_time, run_seconds,
+  breaks_promise, first_chance, is_soon_enough, is_unpromised, ready_time, run_seconds, start_time,
+  is_all_packed,
 }
 import ./request { Machine }
 import ./routes { Route }
@@ -35,7 +36,7 @@ pub spec fn Schedule.is_sound(self, job: Job) -> Bool {
   }
 }
 
-// Whether no run is late for a tray that was on time in the previous plan.
+// Whether no run is too late for a tray that the job has promised.
 pub spec fn Schedule.keeps_promises(self) -> Bool {
   every queue in @queues { keep_promises(queue) }
 }
@@ -59,8 +60,7 @@ pub fn Schedule.append(edit self, job: Job, machine: Size, take batch: Batch) {
   proved require @is_sound(job)
   proved require batch.is_runnable(job.request.machines[machine], job.request.trays)
   spec runner = job.request.machines[machine]
-  spec start =
-    first_chance(runner.downtime, (old self).free_at(job, machine), run_seconds(runner, old batch))
+  spec start = start_time(runner, old batch, (old self).free_at(job, machine))
   claim @is_sound(job)
   claim @free_at(job, machine) == start + run_seconds(runner, batch)
   claim every at, queue in @queues { at == machine or identical(queue, (old @queues)[at]) }
@@ -281,9 +281,15 @@ inline fn with_delays(
   own: Cost,
   best: Spot?,
 ) -> Cost {
+  require at <= queue.size
   spec is_sound =
     are_timed(job, machine, queue, queue.size) and keep_promises(queue) and own.broken_promises == 0
   spec is_kept = could_keep(job, machine, queue[at..], busy_until)
+  claim if is_sound {
+    result.broken_promises >= 0 and (at < queue.size or result.broken_promises == 0)
+  }
+
+  claim if is_sound and result.broken_promises == 0 and beats(result, best) { is_kept }
 
   var added = own, free_at = busy_until
   for behind, run in queue[at..] {

@@ -15,7 +15,12 @@ spec fn are_timed(job: Job, machine: Machine, queue: [Run], count: Int) -> Bool 
 
 // Of a slot's cost, the proofs only need to know whether it breaks a promise.
 spec fn is_slot_for(job: Job, machine: Machine, batch: Batch, free_at: Int, slot: Slot) -> Bool {
-  rules.is_first_chance(machine.downtime, free_at, run_seconds(machine, batch), slot.start)
+  rules.is_first_chance(
+    machine.downtime,
+    max(free_at, batch.expected_at),
+    run_seconds(machine, batch),
+    slot.start,
+  )
     and slot.end == slot.start + run_seconds(machine, batch)
     and slot.cost.broken_promises >= 0
     and (slot.cost.broken_promises == 0)
@@ -42,7 +47,7 @@ spec fn keep_promises(runs: [Run]) -> Bool {
 // Whether the runs would keep their promises, if they were timed again from `free_at`.
 spec fn could_keep(job: Job, machine: Machine, runs: [Run], free_at: Int) -> Bool {
   run = runs.first() else return true
-  start = first_chance(machine.downtime, free_at, run_seconds(machine, run.batch))
+  start = start_time(machine, run.batch, free_at)
   is_soon_enough(job, run.batch, ready_time(machine, run.batch, start))
     and could_keep(job, machine, runs[1..], start + run_seconds(machine, run.batch))
 }
@@ -56,7 +61,7 @@ proof fn sooner_is_harmless(job: Job, machine: Machine, queue: [Run], at: Int, f
 
   if at < queue.size {
     run = run_seconds(machine, queue[at].batch)
-    start = first_chance(machine.downtime, free_at, run)
+    start = start_time(machine, queue[at].batch, free_at)
     sooner_is_harmless(job, machine, queue, at + 1, start + run)
   }
 }
@@ -74,8 +79,11 @@ spec fn Schedule.is_harmless(self, job: Job, tray: Int, spot: Spot) -> Bool {
   cycle = machine.cycles.get(spot.route.cycle) else return false
   queue = @queues.get(spot.route.machine) else return false
   if spot.is_new_run {
-    start =
-      first_chance(machine.downtime, free_time(job, machine, queue, spot.at), cycle.run_seconds)
+    start = first_chance(
+      machine.downtime,
+      max(free_time(job, machine, queue, spot.at), 0),
+      cycle.run_seconds,
+    )
     return spot.at <= queue.size
       and could_keep(job, machine, queue[spot.at..], start + cycle.run_seconds)
   }
@@ -89,7 +97,7 @@ spec fn Schedule.is_harmless(self, job: Job, tray: Int, spot: Spot) -> Bool {
 
 // The case in which an insertion is proved to break no promise.
 spec fn Schedule.takes_newcomer(self, job: Job, tray: Int) -> Bool {
-  @is_sound(job) and @keeps_promises() and is_unpromised(job, tray)
+  @is_sound(job) and @keeps_promises() and is_all_packed(job) and is_unpromised(job, tray)
 }
 
 spec fn breaks_none(best: Spot?) -> Bool { best is some(spot) and spot.added.broken_promises <= 0 }
@@ -124,6 +132,7 @@ pub proof fn loads_keep_promises(job: Job, schedule: Schedule, at: Int, loads: [
 }
 
 proof fn starts_with_its_run(job: Job, machine: Machine, runs: [Run], loads: [Load], at: Int) {
+  require are_runnable(job, machine, runs)
   require are_timed(job, machine, runs, runs.size) and 0 <= at < runs.size
   require are_loads_of(runs, loads) and rules.take_turns(job.request, machine, loads)
   require every load in loads { rules.is_safe(job.request, machine, load) }

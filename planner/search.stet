@@ -1,6 +1,6 @@
 // Looks for the schedule with the lowest cost. It starts from the previous plan, inserts the other
 // trays by deadline with newcomers last, and then keeps taking a few out and putting them back
-// differently.
+// differently. It runs for the packed trays, and again from their plan if there are expected ones.
 
 import random { Rng }
 import ./holding { are_holds_allowed }
@@ -9,7 +9,7 @@ import ./packing { Batch }
 import ./plans { Plan }
 import ./precedence { leaves_late_trays_alone }
 import ./previous { surviving_batches }
-import ./promises { carry, done_at, is_followed, is_unpromised }
+import ./promises { carry, done_at, is_all_packed, is_followed, is_unpromised }
 import ./schedule { Schedule }
 import ./timetable { queue_for }
 
@@ -67,6 +67,7 @@ fn first_schedule(job: Job, previous: Plan, max_rounds: Int) -> Schedule {
 fn insert_all(job: Job, edit schedule: Schedule, trays: [Size]) {
   proved require schedule.is_sound(job)
   spec is_kept = (old schedule).keeps_promises()
+    and is_all_packed(job)
     and every tray in trays { is_unpromised(job, tray) }
   claim schedule.is_sound(job)
   claim if is_kept { schedule.keeps_promises() }
