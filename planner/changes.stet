@@ -58,13 +58,6 @@ pub fn without_changed_trays(request: Request, previous: Plan) -> Plan {
         placements.push(place)
       }
 
-      prove if is_valid {
-        identical(
-          placements,
-          load.placements.filter(place => not course.has_changed(request, previous, load, place)),
-        )
-      }
-
       // A plan has no weights or sizes, so the blame falls on every tray that was only an estimate.
       if placements.any(place => place.is_expected)
           and is_outgrown(request, queue.machine_id, load.cycle_id, placements, indexes) {

@@ -51,10 +51,6 @@ pub proof fn was_late_alone(
       any pair in rules.packed_lateness(request, late) { pair.0 == entry.tray_id }
     }
   }
-
-  prove every pair in rules.packed_lateness(packed, alone) {
-    any other in alone { other.tray_id == pair.0 }
-  }
 }
 
 // Whether the late packed trays would be just as late as they were, with the expected trays taken

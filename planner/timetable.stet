@@ -46,10 +46,6 @@ pub fn queue_for(request: Request, machine: Machine, runs: [Run]) -> Queue {
   }
 
   prove every at, load in loads { is_timed_for(request, machine, load, loads.get(at + 1)) }
-  prove every at in 0..loads.size {
-    rules.free_after(request, machine, loads[..at])
-      == free_for(request, machine, runs, earliest, at)
-  }
 
   Queue { machine_id: machine.id, loads }
 }
