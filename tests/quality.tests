@@ -4,8 +4,9 @@ import random
 import ../planner/request { Cycle, Machine, Millimeters, Request, Tray }
 import ../planner/samples { hour, machine, peroxide, space, steam, tray }
 import ../sterilizer { plan }
-import ./departments { quarter_hour, random_request }
-import ./inspector { may_run, test_time }
+import ./departments { expect_some, quarter_hour, random_request }
+import ./inspector { latest_allowed, may_run, test_time }
+import ./rescue { PlainRun, late_if_allowed }
 
 fn load_count(trays: [Tray], only: Machine = machine(1)) -> Int {
   plan(Request { now: 0, trays, machines: [only] }).queues[0].loads.size
@@ -37,6 +38,56 @@ test "small departments have as few late trays as any plan could" {
   free_at = max(request.now, request.machines[0].free_at)
   fewest = request.trays.size - most_on_time(request, request.trays, 0, free_at)
   expect plan(request).late.size == fewest
+}
+
+test "with expected trays, small departments have as few late as the rules allow" {
+  set_time_limit(120s)
+  var rng = random.new(each(0..300)), request = random_request(edit rng, 5, 2)
+  expect_some(edit rng, edit request)
+  packed = Request { ..request, trays: request.trays.filter(one => not one.is_expected) }
+  made = plan(request)
+  placed = made.queues.flat_map(
+    queue => queue.loads.flat_map(load => load.placements.map(place => place.tray_index))
+  )
+
+  fewest = fewest_late(request, latest_allowed(packed, plan(packed)), [[], []], placed)
+  expect made.late.count(entry => entry.outlook is :ready_at(_)) == fewest
+}
+
+// Tries every place in the queues for each of the trays that are left. Returns none if no way keeps
+// the limits on holds and on packed trays.
+fn fewest_late(
+  request: Request,
+  limits: Map<Int, Int>,
+  queues: [List<PlainRun>],
+  left: [Size],
+) -> Int? {
+  next =
+    left.first() else return late_if_allowed(request, queues, limits).map(late => Int(late.size))
+
+  var ways = List<List<List<PlainRun>>>()
+  for on, current in request.machines {
+    for at, run in queues[on] {
+      trays = (run.trays + [next]).map(index => request.trays[index])
+      if not can_pack(current, current.cycles[run.cycle], trays, []) { continue }
+
+      var joined = copy queues
+      joined[on][at].trays.push(next)
+      ways.push(joined)
+    }
+
+    for cycle in 0..current.cycles.size {
+      if not can_pack(current, current.cycles[cycle], [request.trays[next]], []) { continue }
+
+      for at in 0..=queues[on].size {
+        var alone = copy queues
+        alone[on].insert(at, PlainRun { cycle, trays: [next] })
+        ways.push(alone)
+      }
+    }
+  }
+
+  ways.filter_map(way => fewest_late(request, limits, way, left[1..])).min()
 }
 
 // These are too large to search exhaustively, so the limits come from a run, which gave 166 late

@@ -6,7 +6,7 @@ import ../planner/request { Machine, Request }
 import ./inspector { first_opening, fits_alone, holds_keep_limits, test_time }
 
 // The index of a cycle, and the indexes of its trays.
-data PlainRun { cycle: Size, trays: List<Size> }
+pub data PlainRun { cycle: Size, trays: List<Size> }
 
 // `limits` says how late each packed tray may be ready, by its id.
 pub fn expect_none_could_be_saved(request: Request, plan: Plan, limits: Map<Int, Int>) {
@@ -42,7 +42,11 @@ fn runs_without(loads: [Load], leaving: Size) -> List<PlainRun> {
 }
 
 // Returns the ids of the late trays, or none if a hold or a packed tray is past its limit.
-fn late_if_allowed(request: Request, queues: [List<PlainRun>], limits: Map<Int, Int>) -> Set<Int>? {
+pub fn late_if_allowed(
+  request: Request,
+  queues: [List<PlainRun>],
+  limits: Map<Int, Int>,
+) -> Set<Int>? {
   var late = Set<Int>()
   for on, machine in request.machines {
     loads = timed(request, machine, queues[on])
