@@ -1,7 +1,8 @@
 # Sterilizer load planner
 A library for a sterile processing department's tracking program in C. Given the waiting trays and
 the machines, it builds loads, decides when a partly full one should start, and returns shelf
-positions, ready times and the trays that will be late. It keeps no records and releases nothing.
+positions, ready times and the trays that will be late. It can also plan for trays that are still on
+their way, and hold a machine for one. It keeps no records and releases nothing.
 
 ## Build it and run the sample tracker
 ```sh
@@ -9,7 +10,7 @@ stet release sterilizer.stet --lib c -o dist/c
 cc -O2 -iquote dist/c hosts/c/tracker.c dist/c/libsterilizer.a -pthread -o dist/tracker
 dist/tracker
 ```
-It plans three times, and [hosts/c/tracker.txt](hosts/c/tracker.txt) has all that it prints:
+It plans five times, and [hosts/c/tracker.txt](hosts/c/tracker.txt) has all that it prints:
 ```
 == 07:00
 Machine 1, prevacuum: start at 07:10 (another load follows), ready at 08:40
@@ -24,6 +25,14 @@ LATE: tray 105, due at 15:00, is in no load: no machine runs its cycles
 == 07:20
 No new plan, so the last one stands
 ...
+== 08:10
+Machine 2: HOLD for tray 107, expected at 08:15
+Machine 2, peroxide: start at 08:15 (it's full), tested and ready at 09:32
+  tray 107 on shelf 0 at 0 mm (still expected)
+...
+== 08:15
+...
+LATE: tray 107, due at 09:45, is in no load: it's overdue
 ```
 
 ## Call it
@@ -33,15 +42,21 @@ Units are seconds, grams and millimeters, and times are as `time()` gives them.
 
 1. Fill in a request with the time, the trays that aren't in a machine yet, the machines that are in
    service, and a policy for waiting.
-2. Have staff start each load at its `starts_at`. Then drop its trays from the request, and set its
-   machine's `free_at`.
+2. Have staff start each load at its `starts_at`, with whichever of its trays are there. Then drop
+   those from the request, and set its machine's `free_at`.
 3. Plan again whenever anything changes, and **pass the last plan as `previous`** (all zeros the
-   first time). While the machines run as planned, a tray that was on time then stays on time,
-   whatever else arrives or becomes more urgent. Without it, a load that has waited can lose its
-   machine to newer trays.
+   first time). While the machines run as planned, a packed tray that was on time then stays on
+   time, whatever else arrives or becomes more urgent. Without it, a load that has waited can lose
+   its machine to newer trays.
 
-A repeated id, or a tray whose `waiting_since` is in the future, gives a `Problem` that names it. A
-number that's out of range, such as a weight of 0, stops the call, **which ends the process unless
+To announce a tray that's on its way, set `is_expected`, and give the time when it should be packed as
+its `waiting_since`. It's planned like any other, and its place has `is_expected` too. Once it's
+packed, clear the mark, give its real time, weight and size, and plan again before its load starts.
+If its time comes first, plan again then: it's listed as `overdue`, and no machine is held for it,
+until you clear the mark or give a later time.
+
+A repeated id, or a packed tray whose `waiting_since` is in the future, gives a `Problem` that names
+it. A number that's out of range, such as a weight of 0, stops the call, **which ends the process unless
 the call is inside `sterilizer_TRY`**. A stop doesn't say which tray or machine had that number.
 
 [hosts/c/replanner.h](hosts/c/replanner.h) makes each call that way and passes it the last plan, so
@@ -56,21 +71,26 @@ copy it, or do as it does:
 A plan that was made outside `sterilizer_TRY` is freed with `sterilizer_drop_Plan`.
 
 ## How it chooses
-It prefers, in this order: keeping on time the trays that were (first those that haven't changed), the
-fewest late trays, the least total lateness, the most trays with the policy's margin to spare, the
-fewest loads, and the earliest ready times. The search is a heuristic, so a better plan may exist,
-but no tray is left late if a load of its own after some machine's others would save it. After a
-breakdown or a late start, the trays that it already knew are planned first, as if no others had
+It prefers, in this order: keeping on time the packed trays that were (first those that haven't
+changed), the fewest late trays, the least total lateness, the most trays with the policy's margin to
+spare, the fewest loads, and the earliest ready times. The search is a heuristic, so a better plan may
+exist, but no tray is left late if a load of its own after some machine's others would save it. After
+a breakdown or a late start, the trays that it already knew are planned first, as if no others had
 arrived, and newcomers get the room that those can spare.
 
-A machine's last load waits for more trays if it isn't full. It starts when a tray's deadline, the
-policy's wait limit or the machine's next downtime requires. [NOTES.md](NOTES.md) has the finer
-rules, and the questions that the department should confirm.
+The packed trays are planned first, as if none were expected. The expected trays are then added under
+the same preferences, but may only cost a packed tray time that it has to spare. A machine may be
+*held* for one, and stand idle even with a full load queued behind.
+
+A load that isn't full waits for more trays if it's a machine's last, or if the next is held. It starts
+when a tray's deadline, the policy's wait limit, the machine's next downtime or that held load
+requires. [NOTES.md](NOTES.md) has the finer rules, and the questions that the department should confirm.
 
 A plan takes about 0.3 s for 300 trays on 8 machines, and 0.6 s for 5,000 on 12. After a breakdown or
 a late start it may search twice. It's slower when one machine has hundreds of loads, late or not
 (about 12 s for 5,000 trays on 2 machines, or for 300 loads on one). A long list of downtime slows it
-too (1.6 s for those 300 trays, with a year of nightly breaks), so leave out any that has ended.
+too (1.6 s for those 300 trays, with a year of nightly breaks), so leave out any that has ended. With
+expected trays it searches once more, and takes up to about three times as long.
 
 ## What's proved
 These hold for every plan that's returned, for the data that the caller gave.
@@ -79,40 +99,52 @@ These hold for every plan that's returned, for the data that the caller gave.
 - No load or shelf is over its weight limit. Each tray is inside a shelf that suits its size and
   level, and overlaps no other. No load is empty.
 - A ready time is the start, plus the run, the cooling and any test that the cycle or a tray requires.
-- A load that starts later than its machine could start it has every one of its trays ready by its
-  deadline, with the margin to spare. It waits past no tray's wait limit, and ends a margin before
-  any downtime that it could have finished before.
-- A load that's full, or has another behind it, starts as soon as its machine can run it. Any other
+- A load's earliest start is its machine's first chance to run it once all its trays should be packed.
+  It never starts before that, and each place says whether its tray is still expected.
+- A load that waits beyond its earliest start has every one of its trays ready by its deadline, with
+  the margin to spare. It waits past no tray's wait limit, and ends a margin before any downtime that
+  it could have finished before, and before the next load's earliest start.
+- A load that's full, or has another behind it that isn't held, starts at its earliest start. Any other
   waits until the first of those limits, and its `start_reason` names one that it has reached.
 - A machine's loads don't overlap each other or its downtime, or start before it's free.
 - The late list has exactly the trays that are ready after their deadlines or are in no load. For one
-  in no load, it says what stops the tray in the cycle that comes nearest to taking it.
-- **A tray that was on time in `previous` isn't on the late list,** whatever trays have arrived, if
-  each load of `previous` that still has a tray waiting could run as planned, or as much later as its
-  machine is behind: it would miss the downtime, and its trays still fit and would still be in time.
-  A tray that now needs another cycle, a test or an earlier ready time is left out of both the promise
-  and its condition, so it can't make another tray late. [planner/course.stet](planner/course.stet)
-  has the exact terms. If any one load fails the condition, as after a breakdown, this proof says
-  nothing of any tray.
+  in no load, it says what stops the tray in the cycle that comes nearest to taking it, or
+  if a machine could take it, that it's overdue.
+- **A packed tray that was on time in `previous` isn't on the late list,** whatever trays have arrived,
+  if each load of `previous` that still has a packed tray waiting could run as planned, or as much
+  later as its machine is behind: it would miss the downtime, and its packed trays still fit their
+  shelves and would still be in time. A tray that has changed, as NOTES.md defines it, is left out of
+  both the promise and its condition, so it can't make another tray late.
+  [planner/course.stet](planner/course.stet) has the exact terms. If any one load fails the condition,
+  as after a breakdown, this proof says nothing of any tray. If the request has expected trays, it
+  rests on the last of the checks below.
 
 Of every call, it's also proved that:
 - It gives a `Problem` only for a malformed request, and the tray or machine that it names has that
   fault. A malformed request never gets a plan.
 - It doesn't run forever. That sets no limit on its time, and it may end by stopping.
 
-**Checked on every call:** each tray is in exactly one load, unless no machine could take it even
-alone. If a bug broke that, the call would stop and return no plan. The ranges of the numbers that C
-passes in are checked too.
+**Checked on every call.** If a bug broke one of these, the call would stop and return no plan. The
+ranges of the numbers that C passes in are checked too.
+- Each tray is in exactly one load, unless it's overdue or no machine could take it even alone. An
+  overdue tray is in none, so a load that starts now has only packed trays.
+- A hold keeps to the deadlines, the wait limits and the next downtime of the load's trays that could
+  have gone sooner, and ends by the wait limit of each packed tray behind it.
+- Each packed tray is ready with the margin to spare, or no later than the same call would have it with
+  the expected trays left out. The same packed trays are late, and by as much, whichever are announced.
 
 **Only tested:**
 - That a call with valid numbers never stops, whatever its `previous` holds.
 - That starting each load at its time meets the condition above, over random shifts. So does starting
-  late, on machines with no downtime, by no more than every on-time tray has to spare.
+  late, on machines with no downtime, by no more than every on-time tray has to spare. It's still met
+  when expected trays come early, late, heavier, wider or never.
 - That after a breakdown, an overrun or a late start, no more of the trays that were on time are late
   with newcomers than without them, in random departments.
-- That no tray is left late when a load of its own would save it.
-- The order of preferences, against a plain version that tries every place for one tray.
-- That plans are good. On 150 small departments, they have as few late trays as an exhaustive search.
-  On 40 busier ones, the late trays and the loads stay close to recorded totals.
+- That no tray is left late when a load of its own would save it: after a machine's others, or for an
+  expected tray, anywhere that the rules allow and that makes no other tray late.
+- The order of preferences, against a plain version that tries every place for one packed tray.
+- That plans are good. On 150 small departments, they have as few late trays as an exhaustive search,
+  and so do 300 with expected trays. On 40 busier ones, the late trays and the loads stay close to
+  recorded totals.
 - The C programs, and the crossing between C and the library. That includes keeping the last plan
   through a call that stops, is refused or runs out of memory, and leaking nothing.
