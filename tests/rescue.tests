@@ -64,7 +64,7 @@ pub fn late_if_allowed(
 }
 
 // Only the trays and times of these loads mean anything.
-fn timed(request: Request, machine: Machine, runs: [PlainRun]) -> List<Load> {
+pub fn timed(request: Request, machine: Machine, runs: [PlainRun]) -> List<Load> {
   var loads = List<Load>(), free_at: Int = max(request.now, machine.free_at)
   for run in runs {
     cycle = machine.cycles[run.cycle]
