@@ -1,15 +1,7 @@
 # Notes
 
 ## Open questions
-1. **May announcing a tray ever help a packed tray that's late?** Assumed no. The search that adds
-   the expected trays can come across a better place for a late packed tray, by luck. If it took
-   that place, the next announcement could lose it again, which rule 8 forbids. So a late packed tray
-   is exactly as late as with no expected trays. The alternative is to take the gain, and hold rule 8
-   only against a call with no expected trays at all.
-2. **What if staff start a load without a tray that was packed in time for it?** They might if it
-   came heavier, and the caller didn't plan again first. Its loadmates have then left the request, so
-   the planner can't see that they didn't fit. Assumed that it keeps its promise, like any tray that's
-   left behind, and another tray may be the one that's late. The alternative is to count it as changed.
+None.
 
 ## Rules that must always hold
 1. **Approved cycle.** A tray goes only into a cycle that's listed for it.
@@ -29,6 +21,8 @@
    one that starts now has only packed trays.
 8. **Announcing is harmless.** Announcing a tray never makes a packed tray late, or later if it's late
    already.
+9. **No move for nothing.** Asking again with nothing changed moves no tray, unless the plan gets
+   strictly better or a rule requires it.
 
 ## Other rules
 Loads and times:
@@ -59,12 +53,22 @@ Expected trays:
   run ends a margin before the held load's earliest start. That limit's reason is
   `another_load_follows`.
 - Each packed tray is ready either with the margin to spare, or no later than the same call would
-  have it with the expected trays left out.
+  have it with the expected trays left out. One that's late there is exactly as late, even if the
+  search that adds the expected trays comes across a better place for it.
 - No expected tray is left late if a load of its own, anywhere in a machine's queue, would save it
   within these rules and make no other tray late.
 
 Between plans:
-- A load that hasn't started may be regrouped by the next plan, when that gives a better one.
+- A load that hasn't started may be regrouped by the next plan, when that gives a better one. Plans
+  are compared over all their trays, as if no load waited for more.
+- If what's left of the previous plan keeps every rule, each tray keeps its machine, load, shelf and
+  position, and the loads keep their order, unless the new plan is strictly better. Times are worked
+  out afresh, and trays slide along a shelf when one leaves or changes width.
+- A new tray is fitted into that plan, and the others move only if that's better than leaving them.
+- If staying put would break a rule, the expected trays are planned afresh around the packed ones,
+  and any tray may move.
+- If no tray is marked as expected in the request or in the previous plan's loads, a tray that has
+  changed is given a place afresh, even if its old one was as good.
 - A newcomer never takes the place of a tray that was on time. To override that in an emergency, the
   caller plans again with no previous plan. But a load that has waited may lose its margin to one.
 - After a breakdown or a long delay, the stranded trays may take the place of a load that has waited
@@ -77,6 +81,8 @@ Between plans:
 - A tray that was expected has also changed if it was packed after its planned load's start, or if
   that load's packed trays no longer fit on their planned shelves. They may slide along a shelf, and
   those that have changed in another way aren't counted.
+- A tray that was packed in time for its load, and that staff left behind, keeps its promise. That's
+  so even if it came too heavy to fit, so another tray may be the one that's late.
 - A plan doesn't record a tray's weight, size or level. So if one that was already packed is
   corrected, and its load no longer fits, another tray may be the one that's late.
 - Whatever in the previous plan no longer matches the request is planned again, with no error.

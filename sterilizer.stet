@@ -11,7 +11,7 @@ import ./planner/promises { is_kept_by, none_is_listed_late }
 import ./planner/request { Problem, Request }
 import ./planner/rules
 import ./planner/schedule { Schedule, loads_keep_promises }
-import ./planner/search { best_schedule }
+import ./planner/search { full_schedule, packed_schedule }
 import ./planner/timetable { queue_for }
 
 // Plans a load for every tray that some machine can take, unless it's overdue. It keeps nothing and
@@ -20,7 +20,8 @@ import ./planner/timetable { queue_for }
 //
 // Pass the last plan as `previous`, or an empty one the first time. Packed trays that were on time
 // in it then come first, so that a load that has been waiting doesn't lose its machine to a
-// newcomer, or to a tray that has become more urgent.
+// newcomer, or to a tray that has become more urgent. Trays keep their places in it, unless a rule
+// or a better plan moves them.
 export fn plan(request: Request, previous: Plan = Plan {}) -> Plan fails Problem uses nothing {
   claim terminates
   claim succeeds == rules.is_well_formed(request)
@@ -74,7 +75,7 @@ export fn plan(request: Request, previous: Plan = Plan {}) -> Plan fails Problem
   packed_request = request.without_expected()
   prove rules.is_well_formed(packed_request)
   packed_plan = plan_packed(packed_request, previous)
-  planned = add_expected(request, packed_plan)
+  planned = add_expected(request, previous, packed_plan)
   if not keeps_packed_times(request, planned, packed_plan)
       or packed_lateness(request, planned) != packed_lateness(packed_request, packed_plan) {
     panic("a packed tray has given way to an expected one")
@@ -103,7 +104,7 @@ fn plan_packed(request: Request, previous: Plan) -> Plan {
 
   unchanged = without_changed_trays(request, previous)
   job = Job(request, previous, unchanged)
-  planned = written_out(job, best_schedule(job, unchanged))
+  planned = written_out(job, packed_schedule(job, previous, unchanged))
   prove if is_valid and course.is_on_course(request, unchanged) {
     every entry in planned.late { not course.is_on_time(unchanged, entry.tray_id) }
   } by {
@@ -114,13 +115,9 @@ fn plan_packed(request: Request, previous: Plan) -> Plan {
 }
 
 // `packed_plan` is the plan for the same request without its expected trays.
-fn add_expected(request: Request, packed_plan: Plan) -> Plan {
+fn add_expected(request: Request, previous: Plan, packed_plan: Plan) -> Plan {
   job = Job.around(request, packed_plan)
-
-  // Trays that are only overdue leave the loads as they are.
-  has_any_to_add = request.trays.any(tray => tray.expected_at() > request.now)
-  max_rounds = if has_any_to_add { Int.max_value() } else { 0 }
-  written_out(job, best_schedule(job, packed_plan, max_rounds))
+  written_out(job, full_schedule(job, previous, packed_plan))
 }
 
 // Turns a schedule into what the caller sees.

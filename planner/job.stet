@@ -19,6 +19,8 @@ pub data Job {
   promised_by: List<Int?>,
   // Some tray is expected, so a run may be held.
   has_expected: Bool,
+  // Some load of the previous plan had a tray that was expected.
+  had_expected: Bool,
 }
 
 // `unchanged` is the previous plan without the trays that have changed. Each tray that it had on
@@ -48,7 +50,11 @@ pub fn Job.new(request: Request, previous: Plan = Plan {}, unchanged: Plan = Pla
   })
 
   has_expected = request.trays.any(tray => tray.is_expected)
-  Job { request, routes, is_new, was_on_time, promised_by, has_expected }
+  had_expected = previous.queues.any(
+    queue => queue.loads.any(load => load.placements.any(place => place.is_expected))
+  )
+
+  Job { request, routes, is_new, was_on_time, promised_by, has_expected, had_expected }
 }
 
 // The job of adding the expected trays to a plan of the packed ones. Each of those is promised the

@@ -46,6 +46,10 @@ pub fn surviving_batches(job: Job, previous: Plan) -> List<List<Batch>> {
 
   request = job.request
   var unplaced = indexes_by_id(request)
+  if job.has_expected {
+    unplaced.retain((_, at) => not request.trays[at].is_overdue(request.now))
+  }
+
   var queues = List.filled(request.machines.size, List<Batch>())
   for at, machine in request.machines {
     invariant queues.size == request.machines.size

@@ -89,6 +89,10 @@ pub fn Schedule.cost(self) -> Cost {
   total
 }
 
+pub fn Schedule.tray_count(self) -> Size {
+  @queues.sum(queue => queue.sum(run => run.batch.placements.size))
+}
+
 pub fn Schedule.late_trays(self, job: Job) -> List<Size> {
   var late = List<Size>()
   for at, queue in @queues {

@@ -1,6 +1,8 @@
 // Looks for the schedule with the lowest cost. It starts from the previous plan, inserts the other
 // trays by deadline with newcomers last, and then keeps taking a few out and putting them back
-// differently. It runs for the packed trays, and again from their plan if there are expected ones.
+// differently. It runs for the packed trays, and again for all of them if some are expected.
+
+part staying
 
 import random { Rng }
 import ./holding { are_holds_allowed }
@@ -9,7 +11,7 @@ import ./packing { Batch }
 import ./plans { Plan }
 import ./precedence { leaves_late_trays_alone }
 import ./previous { surviving_batches }
-import ./promises { carry, done_at, is_all_packed, is_followed, is_unpromised }
+import ./promises { carry, done_at, is_all_packed, is_followed, is_unpromised, keep_in_turn }
 import ./schedule { Schedule }
 import ./timetable { queue_for }
 
@@ -30,6 +32,41 @@ fn first_schedule(job: Job, previous: Plan, max_rounds: Int) -> Schedule {
   claim if is_kept { result.keeps_promises() }
 
   survivors = surviving_batches(job, previous)
+  var schedule = carried_over(job, survivors)
+  others = left_to_place(job, survivors)
+  prove if is_kept {
+    every tray in others { is_unpromised(job, tray) }
+  }
+
+  insert_all(job, edit schedule, others.filter(tray => not job.is_new[tray]))
+
+  // Placing a newcomer makes no on-time tray late, but it can fill the room that would have saved
+  // one. So if any are late, the search first does all that it would have done with no newcomers.
+  newcomers = others.filter(tray => job.is_new[tray])
+  if schedule.cost().newly_late > 0 and not newcomers.is_empty() {
+    improve(job, edit schedule, max_rounds)
+  }
+
+  insert_all(job, edit schedule, newcomers)
+  schedule
+}
+
+// Gives each machine its batches, in order.
+fn carried_over(job: Job, survivors: [List<Batch>]) -> Schedule {
+  proved require survivors.size == job.request.machines.size
+  proved require every at, batches in survivors {
+    every batch in batches {
+      batch.is_runnable(job.request.machines[at], job.request.trays)
+    }
+  }
+
+  spec is_kept = every at, batches in survivors {
+    keep_in_turn(job, job.request.machines[at], batches)
+  }
+
+  claim result.is_sound(job)
+  claim if is_kept { result.keeps_promises() }
+
   var schedule = Schedule(job)
   for machine, batches in survivors {
     invariant every at, queue in schedule.queues { at < machine or queue.is_empty() }
@@ -46,21 +83,6 @@ fn first_schedule(job: Job, previous: Plan, max_rounds: Int) -> Schedule {
     }
   }
 
-  others = left_to_place(job, survivors)
-  prove if is_kept {
-    every tray in others { is_unpromised(job, tray) }
-  }
-
-  insert_all(job, edit schedule, others.filter(tray => not job.is_new[tray]))
-
-  // Placing a newcomer makes no on-time tray late, but it can fill the room that would have saved
-  // one. So if any are late, the search first does all that it would have done with no newcomers.
-  newcomers = others.filter(tray => job.is_new[tray])
-  if schedule.cost().newly_late > 0 and not newcomers.is_empty() {
-    improve(job, edit schedule, max_rounds)
-  }
-
-  insert_all(job, edit schedule, newcomers)
   schedule
 }
 
@@ -81,20 +103,22 @@ fn improve(job: Job, edit schedule: Schedule, max_rounds: Int) {
   claim schedule.is_sound(job)
   claim if (old schedule).keeps_promises() { schedule.keeps_promises() }
 
-  tray_count = schedule.queues.sum(queue => queue.sum(run => run.batch.placements.size))
   var rng = random.new(0)  // The seed is fixed, so that a request always gets the same plan.
-  for _ in 0..min(rounds_for(tray_count), max_rounds) {
+  for _ in 0..min(rounds_for(schedule.tray_count()), max_rounds) {
     invariant if (old schedule).keeps_promises() { schedule.keeps_promises() }
 
     trial = reshuffled(job, schedule, edit rng)
-    if trial.cost() < schedule.cost()
-        and (not job.has_expected or leaves_late_trays_alone(job, trial))
-        and allows_holds(job, trial) {
-      schedule = trial
-    }
+    if trial.cost() < schedule.cost() and is_allowed(job, trial) { schedule = trial }
   }
 
   rescue_late_trays(job, edit schedule)
+}
+
+// Whether the schedule keeps the rules on expected trays that its cost doesn't show.
+fn is_allowed(job: Job, schedule: Schedule) -> Bool {
+  proved require schedule.is_sound(job)
+
+  (not job.has_expected or leaves_late_trays_alone(job, schedule)) and allows_holds(job, schedule)
 }
 
 // Putting a tray in keeps the limits on holds, but taking one out may not. The next run can be left

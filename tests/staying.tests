@@ -159,6 +159,23 @@ test "no tray moves when an expected one slips" {
   expect starts(made)[0] == at(8_35) and made.queues[0].loads[0].ready_at == at(10_05)
 }
 
+test "no tray moves when an expected one is packed late, before its load has started" {
+  still_expected: List<Tray> = each([], [for_b(expected(5, 14_00, 18_00))])
+  var request = one_held_load()
+  request.trays.extend(still_expected)
+  first = planned(request)
+
+  request.now = at(8_32)
+  request.trays[3] = packed(4, 10_10, since: 8_32)
+  expect rows(planned(request, first)) == rows(first)
+}
+
+test "when a tray is overdue, the others close up" {
+  request = department(1, [expected(1, 8_10, 10_00), expected(2, 8_20), expected(3, 8_20)])
+  previous = written(request, [[([3, 1, 2], 8_20)]])
+  expect rows(planned(Request { ..request, now: at(8_10) }, previous)) == [[[3, 2]]]
+}
+
 test "a tray that's announced for later moves no other" {
   var request = two_held_loads()
   first = planned(request)

@@ -1,0 +1,81 @@
+// Keeps trays where the previous plan had them, in a department that marks trays as expected. Staff
+// load their carts from a plan, so only a better one, or a rule, may move a tray.
+
+part of search
+
+// Returns a schedule of a request that has only packed trays. `unchanged` is the previous plan
+// without the trays that have changed.
+pub fn packed_schedule(job: Job, previous: Plan, unchanged: Plan) -> Schedule {
+  claim result.is_sound(job)
+  claim if is_followed(job, unchanged) { result.keeps_promises() }
+
+  found = best_schedule(job, unchanged)
+  if not job.had_expected { return found }
+
+  // The search gave each tray that has changed a new place, though its old one may be as good.
+  var kept = unmoved(job, previous) else return found
+  rescue_late_trays(job, edit kept)
+  if found.cost() < kept.cost() { found } else { kept }
+}
+
+// Returns a schedule of a request that has expected trays. `packed_plan` is the plan of its packed
+// trays alone, which sets their limits.
+pub fn full_schedule(job: Job, previous: Plan, packed_plan: Plan) -> Schedule {
+  claim result.is_sound(job)
+
+  // Trays that are only overdue leave the packed trays' search nothing to add.
+  has_any_to_add = job.request.trays.any(tray => tray.expected_at() > job.request.now)
+  max_rounds = if has_any_to_add { Int.max_value() } else { 0 }
+
+  var kept = unmoved(job, previous) else return best_schedule(job, packed_plan, max_rounds)
+  if kept.cost().broken_promises > 0 or not is_allowed(job, kept) {
+    return best_schedule(job, packed_plan, max_rounds)
+  }
+
+  improve(job, edit kept, max_rounds)
+
+  // The packed trays' search may have found a gain that this one hasn't.
+  var fresh = first_schedule(job, packed_plan, max_rounds)
+  if kept.cost() <= fresh.cost() { return kept }
+
+  improve(job, edit fresh, max_rounds)
+  fresh
+}
+
+// Returns what's left of the previous plan, with the other trays fitted in, or none if nothing is
+// left. It may break a promise, or the limits on a hold.
+fn unmoved(job: Job, previous: Plan) -> Schedule? {
+  claim if result is some(schedule) { schedule.is_sound(job) }
+
+  survivors = surviving_batches(job, previous)
+  if survivors.all(batches => batches.is_empty()) { return none }
+
+  var schedule = carried_over(job, survivors), others = left_to_place(job, survivors)
+  others.sort_by(tray => job.request.trays[tray].is_expected)
+  insert_all(job, edit schedule, others)
+  if others.size > 1 { refit(job, edit schedule, others) }
+  schedule
+}
+
+// Trays that are put in one at a time can get in each other's way, and the search would mend that
+// by moving any tray. This moves only these, in their share of the rounds.
+fn refit(job: Job, edit schedule: Schedule, trays: [Size]) {
+  proved require schedule.is_sound(job)
+  claim schedule.is_sound(job)
+
+  tray_count = schedule.tray_count()
+  var rng = random.new(0)
+  for _ in 0..rounds_for(tray_count) * trays.size / tray_count {
+    var moving = rng.sample(trays, rng.between(2, 4)), trial = schedule
+    trial.remove(job, moving)
+
+    // A run that isn't the best for one tray may be the best for several.
+    if rng.below(2) == 0 and moving.pop() is some(first) {
+      route = job.routes[first][rng.below(job.routes[first].size)]
+      trial.insert_alone(job, first, route, rng.between(0, trial.queues[route.machine].size))
+    }
+
+    insert_all(job, edit trial, moving)
+    if trial.cost() < schedule.cost() and is_allowed(job, trial) { schedule = trial }
+  }
+}
