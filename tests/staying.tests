@@ -85,6 +85,17 @@ test "asking again swaps no loads between machines" {
   }
 }
 
+// Alone, trays 5 to 7 would share a load. It's no gain to run one late tray before another.
+test "asking again swaps no trays that are late" {
+  late = [1, 2, 3, 4].map(id => packed(id, 9_00, width: 600))
+  narrow = [5, 6, 7].map(id => packed(id, 20_00))
+  wide = [8, 9, 10].map(id => expected(id, 9_00, 20_00, width: 400))
+  request = department(1, late + narrow + wide)
+  first = planned(request)
+  expect first.late.map(entry => entry.tray_id) == [1, 2, 3, 4] and starts(first).size == 7
+  expect planned(request, first) == first
+}
+
 test "asking again makes no tray late" {
   request = department(2, [
     packed(1, 9_40),
