@@ -4,7 +4,7 @@
 
 import random { Rng }
 import ../planner/plans { Load, Plan }
-import ../planner/request { Machine, Request }
+import ../planner/request { Machine, Request, Tray }
 import ../sterilizer { plan }
 import ./departments {
   amended, expect_some, follow, quarter_hour, random_expected, random_newcomer, random_request,
@@ -29,6 +29,22 @@ test "asking again gives the same plan, or a better one, or one that a rule requ
   inspect(request, second)
   if best_without_moving(request, first) is some(staying) {
     expect second == first or rank(request, first, left_of(request, second)) < staying
+  }
+}
+
+// No rule excuses moving for ever. Each tray has two just like it, so that many plans tie.
+test "asking again and again comes to rest" {
+  set_time_limit(120s)
+  var rng = random.new(each(0..400)), request = random_request(edit rng, 6, rng.between(1, 2))
+  expect_some(edit rng, edit request)
+  request.trays =
+    request.trays.flat_map(tray => [0, 1, 2].map(twin => Tray { ..tray, id: 3 * tray.id + twin }))
+
+  var seen = List<Plan>(), last = plan(request)
+  while seen.last() != last {
+    expect not seen.has(last)
+    seen.push(last)
+    last = plan(request, last)
   }
 }
 
