@@ -65,6 +65,8 @@ Between plans:
   position, and the loads keep their order, unless the new plan is strictly better. Times are worked
   out afresh, and trays slide along a shelf when one leaves or changes width.
 - A new tray is fitted into that plan, and the others move only if that's better than leaving them.
+- After a plan with expected trays, the packed trays' search doesn't have one tray that lacks its
+  margin sooner and another later just to save a load, or for earlier ready times.
 - If staying put would break a rule, the expected trays are planned afresh around the packed ones,
   and any tray may move.
 - If no tray is marked as expected in the request or in the previous plan's loads, a tray that has

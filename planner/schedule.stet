@@ -93,12 +93,28 @@ pub fn Schedule.tray_count(self) -> Size {
   @queues.sum(queue => queue.sum(run => run.batch.placements.size))
 }
 
+// When each tray is ready, or 0 for one that's in no run.
+pub fn Schedule.ready_times(self, job: Job) -> List<Int> {
+  var times = List.filled(job.request.trays.size, 0)
+  for at, queue in @queues {
+    for run in queue {
+      ready_at = run.ready_at(job.request.machines[at])
+      for place in run.batch.placements { times[place.tray_index] = ready_at }
+    }
+  }
+
+  times
+}
+
+fn Run.ready_at(self, machine: Machine) -> Int {
+  @slot.start + turnaround(machine.cycles[@batch.cycle], @batch.needs_test)
+}
+
 pub fn Schedule.late_trays(self, job: Job) -> List<Size> {
   var late = List<Size>()
   for at, queue in @queues {
     for run in queue {
-      cycle = job.request.machines[at].cycles[run.batch.cycle]
-      ready_at = run.slot.start + turnaround(cycle, run.batch.needs_test)
+      ready_at = run.ready_at(job.request.machines[at])
       for place in run.batch.placements {
         if ready_at > job.request.trays[place.tray_index].deadline { late.push(place.tray_index) }
       }

@@ -5,6 +5,7 @@
 part staying
 
 import random { Rng }
+import ./cost { Cost }
 import ./holding { are_holds_allowed }
 import ./job { Job }
 import ./packing { Batch }
@@ -108,7 +109,11 @@ fn improve(job: Job, edit schedule: Schedule, max_rounds: Int) {
     invariant if (old schedule).keeps_promises() { schedule.keeps_promises() }
 
     trial = reshuffled(job, schedule, edit rng)
-    if trial.cost() < schedule.cost() and is_allowed(job, trial) { schedule = trial }
+    if trial.cost() < schedule.cost()
+        and is_allowed(job, trial)
+        and not (job.had_expected and only_trades_time(job, schedule, trial)) {
+      schedule = trial
+    }
   }
 
   rescue_late_trays(job, edit schedule)

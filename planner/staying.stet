@@ -79,3 +79,25 @@ fn refit(job: Job, edit schedule: Schedule, trays: [Size]) {
     if trial.cost() < schedule.cost() and is_allowed(job, trial) { schedule = trial }
   }
 }
+
+// Whether the trial has one tray that lacks its margin sooner and another later, with nothing
+// gained in lateness or margins. A plan with expected trays would have to follow suit, though they
+// may undo whatever else it saves, and the next call could then trade the two back.
+fn only_trades_time(job: Job, schedule: Schedule, trial: Schedule) -> Bool {
+  cost = schedule.cost()
+  if Cost { ..trial.cost(), loads: cost.loads, ready_total: cost.ready_total } != cost {
+    return false
+  }
+
+  before = schedule.ready_times(job)
+  after = trial.ready_times(job)
+  var is_any_sooner = false, is_any_later = false
+  for at, tray in job.request.trays {
+    if max(before[at], after[at]) + job.request.policy.margin_seconds <= tray.deadline { continue }
+
+    if after[at] < before[at] { is_any_sooner = true }
+    if after[at] > before[at] { is_any_later = true }
+  }
+
+  is_any_sooner and is_any_later
+}
