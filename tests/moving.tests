@@ -135,8 +135,8 @@ fn is_overdue(request: Request, index: Size) -> Bool {
 // What README.md says that the planner prefers, in its order. Lower is better.
 type Rank = (Int, Int, Int, Int, Int, Int)
 
-// The rank of the best plan that moves no tray, or none if each of them breaks a rule. A department
-// that marks no trays isn't judged.
+// The rank of the best plan that moves no tray, or none if each of them breaks a rule, or what's
+// left of the previous plan does. A department that marks no trays isn't judged.
 fn best_without_moving(request: Request, previous: Plan) -> Rank? {
   has_expected = request.trays.any(tray => tray.is_expected)
   loads = previous.queues.flat_map(queue => queue.loads)
@@ -145,6 +145,7 @@ fn best_without_moving(request: Request, previous: Plan) -> Rank? {
 
   left = left_of(request, previous)
   if not all_fit(request, left) { return none }
+  if late_if_allowed(request, runs_of(left), limits: Map<Int, Int>()) is none { return none }
 
   var ways: List<Layout> = [left]
   known = ready_times(previous)
