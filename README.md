@@ -47,7 +47,7 @@ Units are seconds, grams and millimeters, and times are as `time()` gives them.
 3. Plan again whenever anything changes, and **pass the last plan as `previous`** (all zeros the
    first time). While the machines run as planned, a packed tray that was on time then stays on
    time, whatever else arrives or becomes more urgent. Without it, a load that has waited can lose
-   its machine to newer trays.
+   its machine to newer trays, and any tray can change places.
 
 To announce a tray that's on its way, set `is_expected`, and give the time when it should be packed as
 its `waiting_since`. It's planned like any other, and its place has `is_expected` too. Once it's
@@ -82,15 +82,20 @@ The packed trays are planned first, as if none were expected. The expected trays
 the same preferences, but may only cost a packed tray time that it has to spare. A machine may be
 *held* for one, and stand idle even with a full load queued behind.
 
+Staff can load carts from the plan before the start. Trays keep their places from one plan to the
+next, expected ones too, and new trays are fitted in around them. They move only for a plan that's
+strictly better by those preferences, however slightly, or when staying would break a rule.
+
 A load that isn't full waits for more trays if it's a machine's last, or if the next is held. It starts
 when a tray's deadline, the policy's wait limit, the machine's next downtime or that held load
-requires. [NOTES.md](NOTES.md) has the finer rules, and the questions that the department should confirm.
+requires. [NOTES.md](NOTES.md) has the finer rules.
 
 A plan takes about 0.3 s for 300 trays on 8 machines, and 0.6 s for 5,000 on 12. After a breakdown or
 a late start it may search twice. It's slower when one machine has hundreds of loads, late or not
 (about 12 s for 5,000 trays on 2 machines, or for 300 loads on one). A long list of downtime slows it
 too (1.6 s for those 300 trays, with a year of nightly breaks), so leave out any that has ended. With
-expected trays it searches once more, and takes up to about three times as long.
+expected trays it searches once more, and takes up to about three times as long. It can be a
+little more when most of the trays are new since the last plan.
 
 ## What's proved
 These hold for every plan that's returned, for the data that the caller gave.
@@ -142,6 +147,10 @@ ranges of the numbers that C passes in are checked too.
   with newcomers than without them, in random departments.
 - That no tray is left late when a load of its own would save it: after a machine's others, or for an
   expected tray, anywhere that the rules allow and that makes no other tray late.
+- That trays keep their places, once any is expected. In random departments and shifts, each plan
+  leaves them where they were, or beats every way of fitting the new trays in, or a rule ruled those
+  out. Fitting in several at once is a search, which may miss a way. Asking again and again comes to
+  rest on one plan.
 - The order of preferences, against a plain version that tries every place for one packed tray.
 - That plans are good. On 150 small departments, they have as few late trays as an exhaustive search,
   and so do 300 with expected trays. On 40 busier ones, the late trays and the loads stay close to

@@ -20,8 +20,8 @@ import ./planner/timetable { queue_for }
 //
 // Pass the last plan as `previous`, or an empty one the first time. Packed trays that were on time
 // in it then come first, so that a load that has been waiting doesn't lose its machine to a
-// newcomer, or to a tray that has become more urgent. Trays keep their places in it, unless a rule
-// or a better plan moves them.
+// newcomer, or to a tray that has become more urgent. Trays that haven't changed keep their places,
+// unless a rule or a better plan moves them.
 export fn plan(request: Request, previous: Plan = Plan {}) -> Plan fails Problem uses nothing {
   claim terminates
   claim succeeds == rules.is_well_formed(request)
