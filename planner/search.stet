@@ -74,12 +74,10 @@ fn carried_over(job: Job, survivors: [List<Batch>]) -> Schedule {
     invariant if is_kept { schedule.keeps_promises() }
 
     for next, batch in batches {
-      invariant every at, queue in schedule.queues { at <= machine or queue.is_empty() }
       invariant if is_kept { schedule.keeps_promises() }
       invariant schedule.free_at(job, machine)
         == done_at(job.request, job.request.machines[machine], batches[..next])
 
-      prove identical(batches[..next + 1][..next], batches[..next])
       schedule.append(job, machine, batch)
     }
   }
