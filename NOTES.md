@@ -1,7 +1,11 @@
 # Notes
 
 ## Open questions
-None.
+- **Should a rush tray be allowed to make a tray late that the last plan had on time?** The ticket says
+  that other trays make way for it, and rule 4 says that such a tray stays on time whatever arrives.
+  The ticket doesn't name rule 4, so that stands, and the rush tray gets the soonest place that keeps
+  it. In a busy department that can be hours later. To put it first regardless, the caller plans again
+  with no previous plan.
 
 ## Rules that must always hold
 1. **Approved cycle.** A tray goes only into a cycle that's listed for it.
@@ -11,9 +15,9 @@ None.
 4. **Waiting is harmless.** A load never waits for more trays, or is held for one, if that would make
    one of its own late. While staff start each load on time with whichever of its trays are there, a
    packed tray that was on time and hasn't changed stays on time in the next plan. That's so whatever
-   arrives, whatever becomes of other trays' deadlines, cycles and tests, and whether expected trays
-   come early, late, heavier or never. It assumes that the machines run as planned, and that the trays
-   that were packed still fit their loads.
+   arrives, whatever becomes of other trays' deadlines, cycles, tests and rush marks, and whether
+   expected trays come early, late, heavier or never. It assumes that the machines run as planned, and
+   that the trays that were packed still fit their loads.
 5. **Machines are really free.** A machine runs one load at a time, and none while it's busy or down.
 6. **No tray is forgotten.** Each tray is in exactly one load, unless it's overdue or no machine can
    take it, and the late list has exactly the trays that won't be ready when they're needed.
@@ -23,13 +27,16 @@ None.
    already.
 9. **No move for nothing.** Asking again with nothing changed moves no tray, unless the plan gets
    strictly better or a rule requires it.
+10. **Rush doesn't wait.** A load with a rush tray never waits for more trays, and isn't held for one.
+    A *rush tray* is a packed tray with the rush mark.
+11. **Announcing doesn't delay rush.** Announcing a tray never makes a rush tray ready later.
 
 ## Other rules
 Loads and times:
 - A test holds the whole load, and runs after the cooling.
 - A tray that needs a test never goes into a cycle whose test is `unavailable`.
 - A tray that's ready exactly at its deadline is on time.
-- A tray that's late anyway may be put behind trays that can still be saved.
+- A tray that's late anyway may be put behind trays that can still be saved, unless it's rush.
 - On a machine with one shelf, that shelf is both the top and the bottom.
 - One bad record means no new plan for any tray.
 
@@ -58,6 +65,18 @@ Expected trays:
 - No expected tray is left late if a load of its own, anywhere in a machine's queue, would save it
   within these rules and make no other tray late.
 
+Rush trays:
+- A rush tray gets the machine, cycle and load that have it ready soonest, whatever its deadline. With
+  several, the fewest of them are late, and then the sum of their ready times is least. Only rule 4
+  comes before that.
+- So a rush tray may make a tray late that's new, still expected or has changed, and a late one later.
+- Rule 4 lapses once what's left of the previous plan no longer has all its unchanged, on-time trays on
+  time, as after a breakdown or a long delay. In that call, rush trays come before all of those too.
+- A load with a rush tray has the reason `rush`, even if it's full or another load follows.
+- A rush tray is ready exactly when the same call would have it with the expected trays left out. An
+  expected tray may share its load only if it should be packed by then.
+- Setting or clearing the mark doesn't make a tray one that has changed, so it keeps its promise.
+
 Between plans:
 - A load that hasn't started may be regrouped by the next plan, when that gives a better one. Plans
   are compared over all their trays, as if no load waited for more.
@@ -66,20 +85,21 @@ Between plans:
   out afresh, and trays slide along a shelf when one leaves or changes width.
 - A new tray is fitted into that plan, and the others move only if that's better than leaving them.
 - After a plan with expected trays, the packed trays' search doesn't have one tray that lacks its
-  margin sooner and another later just to save a load, or for earlier ready times.
+  margin or is rush sooner, and another later, just to save a load or for earlier ready times.
 - If staying put would break a rule, the expected trays are planned afresh around the packed ones,
   and any tray may move.
 - If no tray is marked as expected in the request or in the previous plan's loads, a tray that has
   changed is given a place afresh, even if its old one was as good.
-- A newcomer never takes the place of a tray that was on time. To override that in an emergency, the
-  caller plans again with no previous plan. But a load that has waited may lose its margin to one.
+- A newcomer never takes the place of a tray that was on time, except as a rush tray may. To override
+  that in an emergency, the caller plans again with no previous plan. But a load that has waited may
+  lose its margin to one.
 - After a breakdown or a long delay, the stranded trays may take the place of a load that has waited
   on a healthy machine, if fewer of the trays that were on time then end up late, or as many less late.
 - A tray that's still expected has no promise of staying on time, and no preference for having been.
   Once packed, it has the promise of any tray that the last plan had on time.
 - A tray has *changed* if it's no longer approved for its planned cycle, needs a test that its load
   didn't have, or was on time and is now due before its planned ready time. If it was on time, it
-  then comes after the on-time trays that haven't changed, and before all others.
+  then comes after rush trays and the on-time trays that haven't changed, and before all others.
 - A tray that was expected has also changed if it was packed after its planned load's start, or if
   that load's packed trays no longer fit on their planned shelves. They may slide along a shelf, and
   those that have changed in another way aren't counted.
