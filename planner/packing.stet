@@ -128,6 +128,10 @@ pub fn Batch.without(self, machine: Machine, trays: [Tray], leaving: [Size]) -> 
   rest
 }
 
+pub fn Batch.has_rush(self, trays: [Tray]) -> Bool {
+  @placements.any(place => trays[place.tray_index].goes_first())
+}
+
 // Whether the batch has that much of either the weight or the shelf width that it may have.
 pub fn Batch.is_full(self, machine: Machine, percent: Percent) -> Bool {
   claim every trays: List<Tray> {

@@ -24,7 +24,7 @@ pub type Obstacle =
   | overdue
 
 // Why a load doesn't wait any longer than it does.
-pub type StartReason = load_is_full | another_load_follows | deadline | wait_limit | downtime
+pub type StartReason = load_is_full | another_load_follows | deadline | wait_limit | downtime | rush
 
 // One run of a machine.
 pub data Load {

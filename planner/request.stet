@@ -34,7 +34,12 @@ pub data Tray {
   deadline: Time,
   // It's still on its way, so its weight and size are only estimates.
   is_expected: Bool = false,
+  // Someone is waiting for it, so it goes first. This does nothing while it's still expected.
+  is_rush: Bool = false,
 }
+
+// Whether it's a rush tray, which it only is once it's packed.
+pub fn Tray.goes_first(self) -> Bool { @is_rush and not @is_expected }
 
 // Whether the tray should have been packed by now, and hasn't been.
 pub fn Tray.is_overdue(self, now: Time) -> Bool { @is_expected and @waiting_since <= now }

@@ -114,6 +114,12 @@ pub spec fn asks_for_test(trays: [Tray], placements: [Placement]) -> Bool {
   }
 }
 
+pub spec fn is_rush(tray: Tray) -> Bool { tray.is_rush and not tray.is_expected }
+
+pub spec fn has_rush(trays: [Tray], placements: [Placement]) -> Bool {
+  any place in placements { trays.get(place.tray_index) is some(tray) and is_rush(tray) }
+}
+
 // When the last of the expected trays should be packed, or 0 if there are none.
 pub spec fn expected_at(trays: [Tray], placements: [Placement]) -> Int {
   claim result >= 0
@@ -201,8 +207,9 @@ pub spec fn is_full(
     or 100 * width(trays, placements) >= percent * shelf_width
 }
 
-// A load may only wait if it isn't full, and it's last or the next is held. It then waits until the
-// limit that its reason names, and `is_safe` and `take_turns` keep it from waiting past any.
+// A load may only wait if it has no rush tray, isn't full, and is last or the next is held. It then
+// waits until the limit that its reason names, and `is_safe` and `take_turns` keep it from waiting
+// past any.
 pub spec fn starts_for_its_reason(
   request: Request,
   machine: Machine,
@@ -210,6 +217,10 @@ pub spec fn starts_for_its_reason(
   next: Load?,
 ) -> Bool {
   cycle = machine.cycles.get(load.cycle_index) else return false
+  if has_rush(request.trays, load.placements) {
+    return load.start_reason is :rush and load.starts_at == load.earliest_start
+  }
+
   if is_full(request.trays, machine, cycle, load.placements, request.policy.full_percent) {
     return load.start_reason is :load_is_full and load.starts_at == load.earliest_start
   }
@@ -231,7 +242,7 @@ pub spec fn starts_for_its_reason(
       load.ends_at <= period.from <= load.ends_at + margin
     }
     :another_load_follows => next is some(behind) and load.ends_at + margin >= behind.earliest_start
-    :load_is_full => false
+    :load_is_full | :rush => false
   }
 }
 

@@ -20,6 +20,8 @@ pub fn choose_start(
   earliest: Int,
   behind: Behind,
 ) -> Start {
+  if batch.has_rush(request.trays) { return Start { time: earliest, reason: :rush } }
+
   if batch.is_full(machine, request.policy.full_percent) {
     return Start { time: earliest, reason: :load_is_full }
   }
@@ -102,7 +104,7 @@ spec fn is_limit(
     :downtime => any period in machine.downtime {
       period.until > earliest and ends_at + margin == period.from
     }
-    :load_is_full | :another_load_follows => false
+    :load_is_full | :another_load_follows | :rush => false
   }
 }
 

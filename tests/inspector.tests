@@ -60,6 +60,8 @@ fn is_overdue(request: Request, tray: Tray) -> Bool {
   tray.is_expected and tray.waiting_since <= request.now
 }
 
+pub fn is_rush(tray: Tray) -> Bool { tray.is_rush and not tray.is_expected }
+
 fn inspect_load(request: Request, machine: Machine, load: Load) {
   cycle = machine.cycles[load.cycle_index]
   trays = load.placements.map(place => request.trays[place.tray_index])
@@ -85,11 +87,18 @@ fn inspect_load(request: Request, machine: Machine, load: Load) {
   expect load.ready_at == load.ends_at + cycle.cooling_seconds + (test_time(cycle, trays) else 0)
 }
 
-// A load that could have started sooner has to leave all of its trays on time.
+// A load that could have started sooner has to leave all of its trays on time, and have no rush
+// tray.
 fn inspect_wait(request: Request, machine: Machine, load: Load, free_at: Int) {
   times = load.placements.map(place => Int(request.trays[place.tray_index].waiting_since))
   from = (times + [free_at]).max() else free_at
   expect load.earliest_start == first_opening(machine, from, load.ends_at - load.starts_at)
+  has_rush = load.placements.any(place => is_rush(request.trays[place.tray_index]))
+  expect (load.start_reason is :rush) == has_rush
+  if has_rush {
+    expect load.starts_at == first_opening(machine, free_at, load.ends_at - load.starts_at)
+  }
+
   if load.starts_at == load.earliest_start { return }
 
   for place in load.placements {

@@ -23,6 +23,7 @@ static const char *const start_reasons[] = {
   [sterilizer_StartReason_deadline] = "a tray is due",
   [sterilizer_StartReason_wait_limit] = "a tray has waited long enough",
   [sterilizer_StartReason_downtime] = "the machine goes down",
+  [sterilizer_StartReason_rush] = "rush",
 };
 
 static const char *const obstacles[] = {
