@@ -5,7 +5,11 @@ import ./request { Seconds, Time }
 // Lower is better. Costs are compared field by field, so each only settles ties in those above it.
 pub data Cost {
   // The trays that are ready after the time that the job promises them, and without their margin.
+  // These come even before rush trays, by rule 4.
   broken_promises: Int = 0,
+  late_rush_trays: Int = 0,
+  // The sum of the rush trays' ready times.
+  rush_total: i128 = 0,
   // The trays that are late and were on time in the previous plan, whether they've changed or not.
   newly_late: Int = 0,
   late_trays: Int = 0,
@@ -36,9 +40,21 @@ pub fn Cost.of_tray(
   Cost { ..tight, newly_late: Int(was_on_time), late_trays: 1, late_seconds: ready_at - deadline }
 }
 
+// What a rush tray costs on top of that. No field falls here either.
+pub fn Cost.of_rush(ready_at: Int, deadline: Time) -> Cost {
+  Cost { late_rush_trays: Int(ready_at > deadline), rush_total: ready_at }
+}
+
+// The part of the order that settles where rush trays go.
+pub fn Cost.rush_rank(self) -> (Int, Int, i128) {
+  (@broken_promises, @late_rush_trays, @rush_total)
+}
+
 pub fn Cost.plus(self, other: Cost) -> Cost {
   Cost {
     broken_promises: @broken_promises + other.broken_promises,
+    late_rush_trays: @late_rush_trays + other.late_rush_trays,
+    rush_total: @rush_total + other.rush_total,
     newly_late: @newly_late + other.newly_late,
     late_trays: @late_trays + other.late_trays,
     late_seconds: @late_seconds + other.late_seconds,
@@ -51,6 +67,8 @@ pub fn Cost.plus(self, other: Cost) -> Cost {
 pub fn Cost.minus(self, other: Cost) -> Cost {
   Cost {
     broken_promises: @broken_promises - other.broken_promises,
+    late_rush_trays: @late_rush_trays - other.late_rush_trays,
+    rush_total: @rush_total - other.rush_total,
     newly_late: @newly_late - other.newly_late,
     late_trays: @late_trays - other.late_trays,
     late_seconds: @late_seconds - other.late_seconds,

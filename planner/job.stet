@@ -12,11 +12,14 @@ pub data Job {
   request: read Request,
   // These all have an item for each tray. One that's overdue has no routes.
   routes: List<List<Route>>,
-  // The previous plan had it neither on time nor late.
+  // The previous plan had it neither on time nor late, and it isn't a rush tray, so it's placed
+  // last.
   is_new: List<Bool>,
   was_on_time: List<Bool>,
   // When it has to be ready, before all else, unless it still has the margin to spare.
   promised_by: List<Int?>,
+  // The rush trays that some machine can take.
+  rush_trays: List<Size>,
   // Some tray is expected, so a run may be held.
   has_expected: Bool,
   // Some load of the previous plan had a tray that was expected.
@@ -40,7 +43,9 @@ pub fn Job.new(request: Request, previous: Plan = Plan {}, unchanged: Plan = Pla
   late = Set.of(previous.late.map(entry => entry.tray_id))
   is_new = List.filled_by(
     request.trays.size,
-    at => not was_on_time[at] and not late.has(request.trays[at].id),
+    at => not was_on_time[at]
+      and not late.has(request.trays[at].id)
+      and not request.trays[at].goes_first(),
   )
   is_promised = on_time_trays(request, unchanged)
   promised_by: List<Int?> = List.filled_by(request.trays.size, at => if is_promised[at] {
@@ -49,12 +54,17 @@ pub fn Job.new(request: Request, previous: Plan = Plan {}, unchanged: Plan = Pla
     none
   })
 
+  var rush_trays = List<Size>()
+  for at, tray in request.trays {
+    if tray.goes_first() and not routes[at].is_empty() { rush_trays.push(at) }
+  }
+
   has_expected = request.trays.any(tray => tray.is_expected)
   had_expected = previous.queues.any(
     queue => queue.loads.any(load => load.placements.any(place => place.is_expected))
   )
 
-  Job { request, routes, is_new, was_on_time, promised_by, has_expected, had_expected }
+  Job { request, routes, is_new, was_on_time, promised_by, rush_trays, has_expected, had_expected }
 }
 
 // The job of adding the expected trays to a plan of the packed ones. Each of those is promised the
@@ -83,11 +93,25 @@ pub fn ready_by_id(plan: Plan) -> Map<Int, Int> {
 }
 
 pub fn Job.tray_cost(self, tray: Size, ready_at: Int) -> Cost {
+  @usual_cost(tray, ready_at).plus(@rush_cost(tray, ready_at))
+}
+
+// What the tray would cost without a rush mark.
+pub fn Job.usual_cost(self, tray: Size, ready_at: Int) -> Cost {
   deadline = @request.trays[tray].deadline
   margin = @request.policy.margin_seconds
   Cost.of_tray(ready_at, deadline, margin, @promised_by[tray], @was_on_time[tray])
 }
 
-pub fn Job.sort_by_deadline(self, edit trays: [Size]) {
-  trays.sort_by(tray => (@request.trays[tray].deadline, @request.trays[tray].id))
+pub fn Job.rush_cost(self, tray: Size, ready_at: Int) -> Cost {
+  if not @request.trays[tray].goes_first() { return Cost {} }
+  Cost.of_rush(ready_at, @request.trays[tray].deadline)
+}
+
+// Puts the rush trays first, and then goes by deadline.
+pub fn Job.sort_by_urgency(self, edit trays: [Size]) {
+  trays.sort_by(at => {
+    tray = @request.trays[at]
+    (not tray.goes_first(), tray.deadline, tray.id)
+  })
 }

@@ -273,6 +273,11 @@ fn Schedule.try_new_runs(self, job: Job, tray: Size, route: Route, edit best: Sp
   queue = @queues[route.machine]
   expected_at = job.request.trays[tray].expected_at()
   until_ready = turnaround(cycle, job.request.trays[tray].needs_test)
+
+  // No place is better than one that the tray could have at once, and that held nobody up.
+  soonest = max(free_before(job, machine, queue, 0), expected_at) + until_ready
+  if not beats(job.tray_cost(tray, soonest).plus(Cost { loads: 1 }), best) { return }
+
   for at in reverse 0..queue.size + 1 {
     invariant if stays_honest {
       @is_honest(job, tray, best) and (at > queue.size or breaks_none(best))
@@ -418,7 +423,13 @@ inline fn batch_cost(job: Job, batch: Batch, ready_at: Int) -> Cost {
 
   var total = Cost { loads: 1 }
   for place in batch.placements {
-    total = total.plus(job.tray_cost(place.tray_index, ready_at))
+    total = total.plus(job.usual_cost(place.tray_index, ready_at))
+  }
+
+  // With a loop of their own, rush trays don't slow a department that has none.
+  if job.rush_trays.is_empty() { return total }
+  for place in batch.placements {
+    total = total.plus(job.rush_cost(place.tray_index, ready_at))
   }
 
   total

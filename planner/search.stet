@@ -1,8 +1,8 @@
 // Looks for the schedule with the lowest cost. It starts from the previous plan, inserts the other
-// trays by deadline with newcomers last, and then keeps taking a few out and putting them back
+// trays by urgency with newcomers last, and then keeps taking a few out and putting them back
 // differently. It runs for the packed trays, and again for all of them if some are expected.
 
-part staying
+part rushing, staying
 
 import random { Rng }
 import ./cost { Cost }
@@ -114,7 +114,7 @@ fn improve(job: Job, edit schedule: Schedule, max_rounds: Int) {
     }
   }
 
-  rescue_late_trays(job, edit schedule)
+  settle(job, edit schedule)
 }
 
 // Whether the schedule keeps the rules on expected trays that its cost doesn't show.
@@ -148,7 +148,7 @@ fn allows_holds_on(job: Job, schedule: Schedule, at: Size) -> Bool {
   )
 }
 
-// Returns the trays that some machine can take and that are in none of the batches, by deadline.
+// Returns the trays that some machine can take and that are in none of the batches, by urgency.
 fn left_to_place(job: Job, queues: [List<Batch>]) -> List<Size> {
   claim every tray in result {
     tray < job.request.trays.size and every batches in queues { not carry(batches, tray) }
@@ -167,7 +167,7 @@ fn left_to_place(job: Job, queues: [List<Batch>]) -> List<Size> {
     if not placed.has(tray) and not job.routes[tray].is_empty() { others.push(tray) }
   }
 
-  job.sort_by_deadline(edit others)
+  job.sort_by_urgency(edit others)
   others
 }
 
@@ -185,7 +185,7 @@ fn reshuffled(job: Job, schedule: Schedule, edit rng: Rng) -> Schedule {
 
   rng.shuffle(edit moving)
   match rng.below(3) {
-    0 => job.sort_by_deadline(edit moving)
+    0 => job.sort_by_urgency(edit moving)
     1 => moving.sort_by(tray => -job.request.trays[tray].space.width_mm)
     else => {}
   }

@@ -1,7 +1,9 @@
 import random
 import ../sterilizer { plan }
-import ../tests/departments { expect_some, follow, quarter_hour, random_request, reorder }
-import ../tests/inspector { inspect, latest_allowed }
+import ../tests/departments {
+  expect_some, follow, quarter_hour, random_request, reorder, rush_some,
+}
+import ../tests/inspector { inspect, latest_allowed, ready_times, soonest_alone }
 import ../tests/rescue { expect_none_could_be_saved }
 import ./lateness { late_trays }
 import ./plans { Placement }
@@ -67,6 +69,29 @@ test "with no rounds at all, machines that come back into service save the trays
   request = random_request(edit rng, 20, 3)
   short_handed = plan(Request { ..request, machines: request.machines[..1] })
   schedule = best_schedule(Job(request, short_handed, short_handed), short_handed, max_rounds: 0)
+  inspect(request, as_plan(request, schedule))
+}
+
+test "with no rounds at all, a tray that's marked as rush is as soon as it could be alone" (
+  seed: u32,
+) {
+  var rng = random.new(seed), request = random_request(edit rng, 14, rng.between(1, 3))
+  previous = as_plan(request, best_schedule(Job(request), Plan {}, max_rounds: 0))
+
+  // With that much time, no tray's promise is in the way.
+  for edit one in request.trays { one.deadline += 100 * hour }
+  marked = rng.below(14)
+  request.trays[marked].is_rush = true
+  schedule = best_schedule(Job(request, previous, previous), previous, max_rounds: 0)
+  expect ready_times(as_plan(request, schedule)).get(request.trays[marked].id)
+    == soonest_alone(request, request.trays[marked])
+}
+
+test "with no rounds at all, a plan with rush trays keeps every rule" (seed: u32) {
+  var rng = random.new(seed), request = random_request(edit rng, 20, rng.between(1, 3))
+  previous = as_plan(request, best_schedule(Job(request), Plan {}, max_rounds: 0))
+  rush_some(edit rng, edit request)
+  schedule = best_schedule(Job(request, previous, previous), previous, max_rounds: 0)
   inspect(request, as_plan(request, schedule))
 }
 

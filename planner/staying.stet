@@ -14,7 +14,7 @@ pub fn packed_schedule(job: Job, previous: Plan, unchanged: Plan) -> Schedule {
 
   // The search gave each tray that has changed a new place, though its old one may be as good.
   var kept = unmoved(job, previous) else return found
-  rescue_late_trays(job, edit kept)
+  settle(job, edit kept)
   if found.cost() < kept.cost() { found } else { kept }
 }
 

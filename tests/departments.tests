@@ -35,6 +35,11 @@ pub fn expect_some(edit rng: Rng, edit request: Request) {
   }
 }
 
+// Gives the rush mark to about a quarter of the trays, and takes it from the others.
+pub fn rush_some(edit rng: Rng, edit request: Request) {
+  for edit tray in request.trays { tray.is_rush = rng.chance(0.25) }
+}
+
 pub fn random_expected(edit rng: Rng, id: Int, at: Time) -> Tray {
   Tray { ..random_newcomer(edit rng, id, at + quarter_hour * rng.below(12)), is_expected: true }
 }

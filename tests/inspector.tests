@@ -157,6 +157,21 @@ fn could_save(machine: Machine, free_at: Int, tray: Tray) -> Bool {
   })
 }
 
+// When a packed tray would be ready if it had the department to itself.
+pub fn soonest_alone(request: Request, tray: Tray) -> Int? {
+  var times = List<Int>()
+  for machine in request.machines {
+    for cycle in machine.cycles.filter(cycle => fits_alone(machine, cycle, tray)) {
+      start = first_opening(machine, max(request.now, machine.free_at), cycle.run_seconds)
+      times.push(
+        start + cycle.run_seconds + cycle.cooling_seconds + (test_time(cycle, [tray]) else 0)
+      )
+    }
+  }
+
+  times.min()
+}
+
 // How long the test of these trays takes, or none if they have no test.
 pub fn test_time(cycle: Cycle, trays: [Tray]) -> Int? {
   match cycle.test {

@@ -6,11 +6,11 @@ import ../planner/job { Job }
 import ../planner/packing { Batch }
 import ../planner/request { Request }
 import ../planner/schedule { Schedule }
-import ./departments { random_request }
+import ./departments { random_request, rush_some }
 import ./inspector { first_opening, test_time }
 
 // What README.md says that the planner prefers, in its order. Lower is better.
-type Rank = (Int, Int, Int, Int, Int, Int, Int)
+type Rank = (Int, Int, Int, Int, Int, Int, Int, Int, Int)
 
 // The cycle of a run, and the indexes of its trays.
 data PlainRun { cycle: Int, trays: List<Int> }
@@ -20,6 +20,8 @@ test "a tray goes to the best place that there is, and the cost is always true" 
 
   // A deadline that's missed by a second has to count.
   for edit tray in request.trays { tray.deadline += rng.between(-1, 1) }
+
+  if each(false, true) { rush_some(edit rng, edit request) }
 
   was_on_time = request.trays.map(_ => rng.chance(0.5))
   job = Job {
@@ -61,6 +63,8 @@ fn plain_run(batch: Batch) -> PlainRun {
 fn as_rank(cost: Cost) -> Rank {
   (
     cost.broken_promises,
+    cost.late_rush_trays,
+    Int(cost.rush_total),
     cost.newly_late,
     cost.late_trays,
     Int(cost.late_seconds),
@@ -100,6 +104,8 @@ fn rank(job: Job, queues: [List<PlainRun>]) -> Rank {
   late = overdue.filter(((_, seconds)) => seconds > 0)
   (
     ready.count((tray, time) => job.promised_by[tray] is some(promised) and time > promised),
+    late.count(((tray, _)) => job.request.trays[tray].is_rush),
+    ready.map((tray, time) => if job.request.trays[tray].is_rush { time } else { 0 }).sum(),
     late.count(((tray, _)) => job.was_on_time[tray]),
     late.size,
     late.sum(((_, seconds)) => seconds),

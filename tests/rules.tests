@@ -2,7 +2,7 @@ import random
 import ../planner/plans { Plan }
 import ../planner/request { Request }
 import ../sterilizer { plan }
-import ./departments { expect_some, random_request }
+import ./departments { expect_some, random_request, rush_some }
 import ./inspector { inspect }
 
 test "a random department's plan keeps every rule" (seed: u32) {
@@ -14,6 +14,12 @@ test "a random department's plan keeps every rule" (seed: u32) {
 test "so does one with expected trays" (seed: u32) {
   var rng = random.new(seed), request = random_request(edit rng, rng.below(20), rng.between(1, 3))
   expect_some(edit rng, edit request)
+  inspect(request, plan(request))
+}
+
+test "so does one with rush trays" (seed: u32) {
+  var rng = random.new(seed), request = random_request(edit rng, rng.below(20), rng.between(1, 3))
+  rush_some(edit rng, edit request)
   inspect(request, plan(request))
 }
 

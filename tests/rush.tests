@@ -2,7 +2,7 @@
 // 08:20.
 
 import ../planner/plans { Load, Plan }
-import ../planner/request { Cycle, Machine, Policy, Request, Shelf, Tray }
+import ../planner/request { Cycle, Downtime, Machine, Policy, Request, Shelf, Tray }
 import ../planner/samples { hour, minute, shelf, space, steam, tray }
 import ../sterilizer { plan }
 import ./inspector { inspect }
@@ -56,6 +56,12 @@ fn load_text(load: Load) -> Text {
 
 fn clock_text(time: Int) -> Text { "{time / hour}:{(time % hour / minute).zero_pad(2)}" }
 
+fn late_ids(made: Plan) -> List<Int> { made.late.map(entry => entry.tray_id) }
+
+fn tested(one: Tray) -> Tray { Tray { ..one, needs_test: true } }
+
+fn full_load(due: Int = 16_00) -> List<Tray> { [packed(1, due), packed(2, due), packed(3, due)] }
+
 test "a load with a rush tray starts at once, however empty it is" {
   expect timetable(planned([rush(1), packed(2)])) == "[1, 2] 8:00-9:30 rush"
   expect timetable(planned([packed(1), packed(2)])) == "[1, 2] 10:00-11:30 wait_limit"
@@ -72,4 +78,82 @@ test "the mark does nothing until the tray is packed" {
 
   arrived = Tray { ..rush(1), waiting_since: at(8_30) }
   expect timetable(planned([arrived], first, now: 8_30)) == "[1] 8:30-10:00 rush"
+}
+
+test "other trays share its load only if it's ready no later for that" {
+  expect timetable(planned([rush(1), tested(packed(2))]))
+    == "[1] 8:00-9:30 rush, [2] 10:00-12:00 wait_limit"
+  expect timetable(planned([tested(rush(1)), packed(2)])) == "[1, 2] 8:00-10:00 rush"
+}
+
+test "it goes first even if it's late anyway, and makes others late" {
+  made = planned(full_load(10_00) + [rush(4, 9_29, cycle_b)])
+  expect timetable(made) == "[4] 8:00-9:30 rush, [1, 2, 3] 9:00-10:30 load_is_full"
+  expect late_ids(made) == [1, 2, 3, 4]
+}
+
+test "it gets the machine and cycle that have it ready soonest" {
+  cycle_c = Cycle { ..steam, id: 3, run_seconds: 30 * minute, cooling_seconds: 10 * minute }
+  quick = Machine { ..three_wide, id: 2, cycles: [cycle_a, cycle_b, cycle_c], free_at: at(8_20) }
+  trays = [Tray { ..rush(1), cycles: [cycle_a.id, cycle_c.id] }]
+  expect timetable(planned(trays, machines: [three_wide, quick])) == " | [1] 8:20-9:00 rush"
+
+  delayed = each(
+    Machine { ..quick, free_at: at(8_51) },
+    Machine { ..quick, downtime: [Downtime { from: at(8_45), until: at(9_00) }] },
+  )
+
+  expect timetable(planned(trays, machines: [three_wide, delayed])) == "[1] 8:00-9:30 rush | "
+}
+
+test "of several, the fewest are late, and then their ready times are least" {
+  pair = [rush(2, cycle: cycle_b), rush(3, cycle: cycle_b)]
+  expect timetable(planned([rush(1)] + pair)) == "[2, 3] 8:00-9:30 rush, [1] 9:00-10:30 rush"
+  expect timetable(planned([rush(1, 10_00)] + pair)) == "[1] 8:00-9:30 rush, [2, 3] 9:00-10:30 rush"
+}
+
+test "a planned load makes way for it, and goes back once the mark is cleared" {
+  first = planned(full_load())
+  trays = full_load() + [rush(4, cycle: cycle_b)]
+  second = planned(trays, first)
+  expect timetable(second) == "[4] 8:00-9:30 rush, [1, 2, 3] 9:00-10:30 load_is_full"
+  expect second.queues[0].loads[1].placements == first.queues[0].loads[0].placements
+  expect planned(trays, second) == second
+  expect timetable(planned(full_load() + [packed(4, cycle: cycle_b)], second))
+    == "[1, 2, 3] 8:00-9:30 load_is_full, [4] 10:00-11:30 wait_limit"
+}
+
+test "a tray that would be a minute late no longer goes behind 90 others" {
+  others = List.filled_by(90, id => packed(id + 1, due: 10_30 + 1_00 * (id / 3)))
+  first = planned(others + [packed(91, 9_29, cycle_b)])
+  previous = each(Plan {}, first)
+  made = planned(others + [rush(91, 9_29, cycle_b)], previous)
+  expect load_text(made.queues[0].loads[0]) == "[91] 8:00-9:30 rush"
+  expect late_ids(made) == [91]
+}
+
+test "one that no machine can take is on the late list, as any other would be" {
+  made = planned([Tray { ..rush(1), grams: 40_000 }, packed(2)])
+  expect timetable(made) == "[2] 10:00-11:30 wait_limit"
+  expect made.late.map(entry => entry.outlook) == [:unplanned(:too_heavy)]
+}
+
+// Rule 4 outranks the rush mark.
+test "a tray that the last plan had on time stays on time, unless the caller starts afresh" {
+  trays = full_load(10_00) + [rush(4, 9_30, cycle_b)]
+  made = planned(trays, planned(full_load(10_00)))
+  expect timetable(made) == "[1, 2, 3] 8:00-9:30 load_is_full, [4] 9:00-10:30 rush"
+  expect late_ids(made) == [4]
+  expect late_ids(planned(trays)) == [1, 2, 3]
+}
+
+test "such a tray gives up its margin, though" {
+  made = planned(full_load(10_30) + [rush(4, cycle: cycle_b)], planned(full_load(10_30)))
+  expect timetable(made) == "[4] 8:00-9:30 rush, [1, 2, 3] 9:00-10:30 load_is_full"
+}
+
+test "a tray that has changed makes way, even if it was on time" {
+  first = planned([packed(1)])
+  made = planned([packed(1, 10_00), rush(2, cycle: cycle_b)], first)
+  expect timetable(made) == "[2] 8:00-9:30 rush, [1] 9:00-10:30 deadline"
 }
