@@ -4,8 +4,8 @@ import ./request { Seconds, Time }
 
 // Lower is better. Costs are compared field by field, so each only settles ties in those above it.
 pub data Cost {
-  // The trays that are ready after the time that the job promises them, and without their margin.
-  // These come even before rush trays, by rule 4.
+  // The trays that are ready after the time that the job promises them, and are rush trays or lack
+  // their margin. These come before all else, by rules 4, 8 and 11.
   broken_promises: Int = 0,
   late_rush_trays: Int = 0,
   // The sum of the rush trays' ready times.
@@ -40,9 +40,15 @@ pub fn Cost.of_tray(
   Cost { ..tight, newly_late: Int(was_on_time), late_trays: 1, late_seconds: ready_at - deadline }
 }
 
-// What a rush tray costs on top of that. No field falls here either.
-pub fn Cost.of_rush(ready_at: Int, deadline: Time) -> Cost {
-  Cost { late_rush_trays: Int(ready_at > deadline), rush_total: ready_at }
+// What a rush tray costs on top of that. No field falls here either. Having its margin doesn't
+// excuse a broken promise, as it does for any other tray.
+pub fn Cost.of_rush(ready_at: Int, deadline: Time, margin: Seconds, promised_by: Int?) -> Cost {
+  is_broken = ready_at <= deadline - margin and promised_by is some(time) and ready_at > time
+  Cost {
+    broken_promises: Int(is_broken),
+    late_rush_trays: Int(ready_at > deadline),
+    rush_total: ready_at,
+  }
 }
 
 // The part of the order that settles where rush trays go.

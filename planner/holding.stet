@@ -15,7 +15,8 @@ pub fn is_held(machine: Machine, cycle: Cycle, free_at: Int, start: Int) -> Bool
   free_at < start and earliest_start(machine.downtime, free_at, cycle.run_seconds) < start
 }
 
-// Whether one of a load's own trays allows that start. If it could have gone sooner, it's waiting.
+// Whether one of a load's own trays allows that start. If it could have gone sooner, it's waiting,
+// which a rush tray never does.
 pub fn may_wait(
   request: Request,
   machine: Machine,
@@ -28,7 +29,8 @@ pub fn may_wait(
   chance = earliest_start(machine.downtime, max(free_at, tray.expected_at()), cycle.run_seconds)
   margin = request.policy.margin_seconds
   chance >= start
-    or (ready_at + margin <= tray.deadline
+    or (not tray.goes_first()
+      and ready_at + margin <= tray.deadline
       and start <= tray.waiting_since + request.policy.max_wait_seconds
       and machine.downtime.all(
         period => period.until <= chance or start + cycle.run_seconds + margin <= period.from

@@ -16,7 +16,7 @@ pub data Job {
   // last.
   is_new: List<Bool>,
   was_on_time: List<Bool>,
-  // When it has to be ready, before all else, unless it still has the margin to spare.
+  // When it has to be ready, before all else, unless it has the margin to spare and isn't rush.
   promised_by: List<Int?>,
   // The rush trays that some machine can take.
   rush_trays: List<Size>,
@@ -105,7 +105,8 @@ pub fn Job.usual_cost(self, tray: Size, ready_at: Int) -> Cost {
 
 pub fn Job.rush_cost(self, tray: Size, ready_at: Int) -> Cost {
   if not @request.trays[tray].goes_first() { return Cost {} }
-  Cost.of_rush(ready_at, @request.trays[tray].deadline)
+  deadline = @request.trays[tray].deadline
+  Cost.of_rush(ready_at, deadline, @request.policy.margin_seconds, @promised_by[tray])
 }
 
 // Puts the rush trays first, and then goes by deadline.

@@ -1,5 +1,5 @@
 // Packed trays come first. They're planned alone, and adding the expected trays may then cost them
-// only time that they have to spare.
+// only time that they have to spare. A rush tray has none.
 
 import ./job { Job, ready_by_id }
 import ./plans { LateTray, Outlook, Plan }
@@ -53,12 +53,13 @@ pub proof fn was_late_alone(
   }
 }
 
-// Whether the late packed trays would be just as late as they were, with the expected trays taken
-// out of the schedule, and still couldn't be saved by a load of their own after a machine's others.
+// Whether the rush trays and the late packed trays would be ready no sooner than they were, with
+// the expected trays taken out of the schedule, and the late ones still couldn't be saved by a load
+// of their own after a machine's others.
 //
 // The search may come across something better for one of them, but only by luck. To take it would
 // let the next announcement make that tray later again.
-pub fn leaves_late_trays_alone(job: Job, schedule: Schedule) -> Bool {
+pub fn leaves_fixed_trays_alone(job: Job, schedule: Schedule) -> Bool {
   request = job.request
   var late = List<Size>(), done_at = List<Int>()
   for at, machine in request.machines {
@@ -72,10 +73,11 @@ pub fn leaves_late_trays_alone(job: Job, schedule: Schedule) -> Bool {
       needs_test = packed.any(place => request.trays[place.tray_index].needs_test)
       for place in packed {
         tray = place.tray_index
-        if job.promised_by[tray] is some(time) and time > request.trays[tray].deadline {
-          if start + turnaround(cycle, needs_test) < time { return false }
-          late.push(tray)
-        }
+        time = job.promised_by[tray] else continue
+        is_late = time > request.trays[tray].deadline
+        is_fixed = is_late or request.trays[tray].goes_first()
+        if is_fixed and start + turnaround(cycle, needs_test) < time { return false }
+        if is_late { late.push(tray) }
       }
 
       free_at = start + cycle.run_seconds

@@ -37,7 +37,7 @@ fn is_left_alone(queues: [List<Size>]) -> Bool {
   }
 
   job = Job.around(request, packed_plan)
-  leaves_late_trays_alone(job, one_by_one(job, queues))
+  leaves_fixed_trays_alone(job, one_by_one(job, queues))
 }
 
 test "other trays may move around a late packed tray" {

@@ -24,7 +24,8 @@ pub spec fn breaks_promise(job: Job, tray: Int, ready_at: Int) -> Bool {
     and promise is some(time)
     and ready_at > time
     and job.request.trays.get(tray) is some(promised)
-    and ready_at + job.request.policy.margin_seconds > promised.deadline
+    and (rules.is_rush(promised)
+      or ready_at + job.request.policy.margin_seconds > promised.deadline)
 }
 
 pub spec fn is_unpromised(job: Job, tray: Int) -> Bool {

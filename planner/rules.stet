@@ -332,7 +332,8 @@ pub spec fn is_held_harmlessly(
   margin = request.policy.margin_seconds
   every chance in max(free_at, tray.waiting_since)..load.earliest_start {
     if avoids(machine.downtime, chance, chance + load.ends_at - load.starts_at) {
-      load.ready_at + margin <= tray.deadline
+      not is_rush(tray)
+        and load.ready_at + margin <= tray.deadline
         and load.earliest_start <= tray.waiting_since + request.policy.max_wait_seconds
         and every period in machine.downtime {
           period.until <= chance or earliest_end(load) + margin <= period.from

@@ -10,7 +10,7 @@ import ./holding { are_holds_allowed }
 import ./job { Job }
 import ./packing { Batch }
 import ./plans { Plan }
-import ./precedence { leaves_late_trays_alone }
+import ./precedence { leaves_fixed_trays_alone }
 import ./previous { surviving_batches }
 import ./promises { carry, done_at, is_all_packed, is_followed, is_unpromised, keep_in_turn }
 import ./schedule { Schedule }
@@ -121,7 +121,7 @@ fn improve(job: Job, edit schedule: Schedule, max_rounds: Int) {
 fn is_allowed(job: Job, schedule: Schedule) -> Bool {
   proved require schedule.is_sound(job)
 
-  (not job.has_expected or leaves_late_trays_alone(job, schedule)) and allows_holds(job, schedule)
+  (not job.has_expected or leaves_fixed_trays_alone(job, schedule)) and allows_holds(job, schedule)
 }
 
 // Putting a tray in keeps the limits on holds, but taking one out may not. The next run can be left

@@ -80,9 +80,10 @@ fn refit(job: Job, edit schedule: Schedule, trays: [Size]) {
   }
 }
 
-// Whether the trial has one tray that lacks its margin sooner and another later, with nothing
-// gained in lateness or margins. A plan with expected trays would have to follow suit, though they
-// may undo whatever else it saves, and the next call could then trade the two back.
+// Whether the trial has one tray that's rush or lacks its margin sooner and another later, with
+// nothing gained in rush times, lateness or margins. A plan with expected trays would have to
+// follow suit, though they may undo whatever else it saves, and the next call could then trade the
+// two back.
 fn only_trades_time(job: Job, schedule: Schedule, trial: Schedule) -> Bool {
   cost = schedule.cost()
   if Cost { ..trial.cost(), loads: cost.loads, ready_total: cost.ready_total } != cost {
@@ -93,7 +94,8 @@ fn only_trades_time(job: Job, schedule: Schedule, trial: Schedule) -> Bool {
   after = trial.ready_times(job)
   var is_any_sooner = false, is_any_later = false
   for at, tray in job.request.trays {
-    if max(before[at], after[at]) + job.request.policy.margin_seconds <= tray.deadline { continue }
+    has_margin = max(before[at], after[at]) + job.request.policy.margin_seconds <= tray.deadline
+    if has_margin and not tray.goes_first() { continue }
 
     if after[at] < before[at] { is_any_sooner = true }
     if after[at] > before[at] { is_any_later = true }

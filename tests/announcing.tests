@@ -4,8 +4,8 @@ import random
 import ../planner/plans { Outlook, Plan }
 import ../planner/request { Request }
 import ../sterilizer { plan }
-import ./departments { expect_some, random_expected, random_request }
-import ./inspector { inspect, latest_allowed, ready_times }
+import ./departments { expect_some, random_expected, random_request, rush_some }
+import ./inspector { inspect, is_rush, latest_allowed, ready_times }
 import ./rescue { expect_none_could_be_saved }
 
 test "packed trays give up only spare time, and expected trays get what that can save" (seed: u32) {
@@ -13,6 +13,7 @@ test "packed trays give up only spare time, and expected trays get what that can
   var rng = random.new(seed), request = random_request(edit rng, rng.below(16), rng.between(1, 3))
   previous = if rng.chance(0.5) { plan(request) } else { Plan {} }
   expect_some(edit rng, edit request)
+  if each(false, true) { rush_some(edit rng, edit request) }
 
   made = plan(request, previous)
   inspect(request, made)
@@ -34,6 +35,25 @@ test "announcing trays one by one changes nothing on the late list for a packed 
     inspect(request, made)
     expect packed_lateness(request, made) == unannounced
   }
+}
+
+test "announcing trays one by one changes no rush tray's ready time" {
+  set_time_limit(120s)
+  var rng = random.new(each(0..40)), request = random_request(edit rng, 20, 2)
+  previous = if rng.chance(0.5) { plan(request) } else { Plan {} }
+  rush_some(edit rng, edit request)
+  unannounced = rush_times(request, plan(request, previous))
+  for id in 0..3 {
+    request.trays.push(random_expected(edit rng, id, request.now))
+    made = plan(request, previous)
+    inspect(request, made)
+    expect rush_times(request, made) == unannounced
+  }
+}
+
+fn rush_times(request: Request, made: Plan) -> List<Int?> {
+  ready = ready_times(made)
+  request.trays.filter(is_rush).map(tray => ready.get(tray.id))
 }
 
 fn packed_lateness(request: Request, made: Plan) -> List<(Int, Outlook)> {

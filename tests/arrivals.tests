@@ -5,16 +5,16 @@ import ../planner/course
 import ../planner/plans { Load, Placement, Plan }
 import ../planner/request { Machine, Request, Tray }
 import ../sterilizer { plan }
-import ./departments { quarter_hour, random_expected, random_newcomer, random_request }
+import ./departments { quarter_hour, random_expected, random_newcomer, random_request, rush_some }
 import ./inspector { inspect, may_run }
 
 test "over a shift, no packed tray that was on time and hasn't changed becomes late" {
   set_time_limit(120s)
   var rng = random.new(each(0..40))
-  shift_with_arrivals(edit rng, plan_count: 16)
+  shift_with_arrivals(edit rng, plan_count: 16, has_rush: each(false, true))
 }
 
-fn shift_with_arrivals(edit rng: Rng, plan_count: Int) {
+fn shift_with_arrivals(edit rng: Rng, plan_count: Int, has_rush: Bool) {
   var request = random_request(edit rng, 4, 2), planned = Plan {}, next_id = 0
   for _ in 0..plan_count {
     // The proof of rule 4 starts from this, so it has to be what following a plan really gives.
@@ -22,6 +22,8 @@ fn shift_with_arrivals(edit rng: Rng, plan_count: Int) {
       request.without_expected(),
       course.unchanged_part(request.without_expected(), planned),
     )
+
+    if has_rush { rush_some(edit rng, edit request) }
 
     promised = promised_ids(request, planned)
     planned = plan(request, planned)

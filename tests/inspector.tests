@@ -122,7 +122,7 @@ pub fn holds_keep_limits(request: Request, machine: Machine, loads: [Load]) -> B
 
       next_down = machine.downtime.filter(down => down.until > chance).map(down => down.from).min()
       if next_down is some(from) and load.ends_at + margin_seconds > from { return false }
-      if load.ready_at + margin_seconds > tray.deadline { return false }
+      if is_rush(tray) or load.ready_at + margin_seconds > tray.deadline { return false }
       if load.starts_at > tray.waiting_since + max_wait_seconds { return false }
     }
 
@@ -222,7 +222,7 @@ pub fn ready_times(plan: Plan) -> Map<Int, Int> {
 // How late each tray of a plan with no expected trays may be ready, once there are some.
 pub fn latest_allowed(request: Request, plan: Plan) -> Map<Int, Int> {
   var limits = ready_times(plan)
-  for tray in request.trays {
+  for tray in request.trays.filter(tray => not is_rush(tray)) {
     if edit limits.get(tray.id) is some(limit) {
       limit = max(limit, tray.deadline - request.policy.margin_seconds)
     }

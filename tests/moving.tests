@@ -8,9 +8,9 @@ import ../planner/request { Machine, Request, Tray }
 import ../sterilizer { plan }
 import ./departments {
   amended, expect_some, follow, quarter_hour, random_expected, random_newcomer, random_request,
-  reorder,
+  reorder, rush_some,
 }
-import ./inspector { inspect, latest_allowed, may_run, ready_times }
+import ./inspector { inspect, is_rush, latest_allowed, may_run, ready_times }
 import ./rescue { PlainRun, late_if_allowed, timed }
 
 // The index of a load's cycle, and of each of its trays and that tray's shelf. The trays on a shelf
@@ -24,6 +24,8 @@ test "asking again gives the same plan, or a better one, or one that a rule requ
   set_time_limit(120s)
   var rng = random.new(seed), request = random_request(edit rng, rng.below(14), rng.between(1, 3))
   expect_some(edit rng, edit request)
+  if each(false, true) { rush_some(edit rng, edit request) }
+
   first = plan(request)
   second = plan(request, first)
   inspect(request, second)
@@ -37,6 +39,8 @@ test "asking again and again comes to rest" {
   set_time_limit(120s)
   var rng = random.new(each(0..400)), request = random_request(edit rng, 6, rng.between(1, 2))
   expect_some(edit rng, edit request)
+  if each(false, true) { rush_some(edit rng, edit request) }
+
   request.trays =
     request.trays.flat_map(tray => [0, 1, 2].map(twin => Tray { ..tray, id: 3 * tray.id + twin }))
 
@@ -54,9 +58,14 @@ test "over a shift, trays move only for a better plan, or when a rule requires i
   var rng = random.new(each(0..60)), request = random_request(edit rng, 8, rng.between(1, 3))
   expect_some(edit rng, edit request)
 
+  has_rush = each(false, true)
   var previous = plan(request), judged = 0
   for step in 0..12 {
     change_something(edit rng, edit request, previous, new_id: 2 * step)
+    for edit tray in request.trays {
+      if has_rush and rng.chance(0.1) { tray.is_rush = not tray.is_rush }
+    }
+
     made = plan(request, previous)
     inspect(request, made)
     if best_without_moving(request, previous) is some(staying) {
@@ -133,7 +142,7 @@ fn is_overdue(request: Request, index: Size) -> Bool {
 }
 
 // What README.md says that the planner prefers, in its order. Lower is better.
-type Rank = (Int, Int, Int, Int, Int, Int)
+type Rank = (Int, Int, Int, Int, Int, Int, Int, Int)
 
 // The rank of the best plan that moves no tray, or none if each of them breaks a rule, or what's
 // left of the previous plan does. A department that marks no trays isn't judged.
@@ -158,7 +167,7 @@ fn best_without_moving(request: Request, previous: Plan) -> Rank? {
 
   // With none expected, the only rule that's left is that trays stay on time.
   if not has_expected {
-    return ways.map(way => rank(request, previous, way)).filter(found => found.0 == 0).min()
+    return ways.map(way => rank(request, previous, way)).filter(found => found.2 == 0).min()
   }
 
   packed = Request { ..request, trays: request.trays.filter(tray => not tray.is_expected) }
@@ -210,10 +219,15 @@ fn fits(request: Request, machine: Machine, cart: Cart) -> Bool {
   may_run(machine, machine.cycles[cart.cycle], trays, cart.places.map(((_, shelf)) => Int(shelf)))
 }
 
-// Whether each packed tray that's late in the plan of the packed trays alone is just as late here.
+// Whether each tray that's rush or late in the plan of the packed trays alone has the same time
+// here.
 fn is_as_late_as(request: Request, layout: Layout, alone: Plan) -> Bool {
   ready = ready_by_id(request, layout)
+  ready_alone = ready_times(alone)
   alone.late.all(entry => entry.outlook is not :ready_at(time) or ready.get(entry.tray_id) == time)
+    and request.trays.all(
+      tray => not is_rush(tray) or ready.get(tray.id) == ready_alone.get(tray.id)
+    )
 }
 
 fn rank(request: Request, previous: Plan, layout: Layout) -> Rank {
@@ -223,6 +237,8 @@ fn rank(request: Request, previous: Plan, layout: Layout) -> Rank {
   late = trays.filter(tray => ready[tray.id] > tray.deadline)
   was_late = previous.late.map(entry => entry.tray_id)
   (
+    late.count(is_rush),
+    trays.filter(is_rush).sum(tray => ready[tray.id]),
     late.count(tray => not tray.is_expected and known.has(tray.id) and not was_late.has(tray.id)),
     late.size,
     late.sum(tray => ready[tray.id] - tray.deadline),

@@ -19,6 +19,7 @@ test "so does one with expected trays" (seed: u32) {
 
 test "so does one with rush trays" (seed: u32) {
   var rng = random.new(seed), request = random_request(edit rng, rng.below(20), rng.between(1, 3))
+  if each(false, true) { expect_some(edit rng, edit request) }
   rush_some(edit rng, edit request)
   inspect(request, plan(request))
 }

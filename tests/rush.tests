@@ -157,3 +157,28 @@ test "a tray that has changed makes way, even if it was on time" {
   made = planned([packed(1, 10_00), rush(2, cycle: cycle_b)], first)
   expect timetable(made) == "[2] 8:00-9:30 rush, [1] 9:00-10:30 deadline"
 }
+
+test "a machine isn't held for an expected tray ahead of it" {
+  announced = expected(packed(2, 10_00, cycle_b), 8_20)
+  made = planned([rush(1), announced])
+  expect timetable(made) == "[1] 8:00-9:30 rush, [2] 9:00-10:30 deadline"
+  expect late_ids(made) == [2]
+  expect timetable(planned([packed(1), announced]))
+    == "[2] 8:20-9:50 another_load_follows, [1] 10:00-11:30 wait_limit"
+}
+
+test "a hold ends when a tray behind it is marked" {
+  announced = expected(packed(2, 10_00, cycle_b), 8_20)
+  expect timetable(planned([rush(1), announced], planned([packed(1), announced])))
+    == "[1] 8:00-9:30 rush, [2] 9:00-10:30 deadline"
+}
+
+test "an expected tray shares its load only if it should be packed by then" {
+  busy = [Machine { ..three_wide, free_at: at(8_30) }]
+  is_marked = each(false, true)
+  other = Tray { ..packed(2), is_rush: is_marked }
+  expect timetable(planned([rush(1), expected(other, 8_30)], machines: busy))
+    == "[1, 2] 8:30-10:00 rush"
+  expect timetable(planned([rush(1), expected(other, 8_31)], machines: busy))
+    == "[1] 8:30-10:00 rush, [2] 10:31-12:01 wait_limit"
+}
