@@ -92,6 +92,8 @@ pub fn ready_by_id(plan: Plan) -> Map<Int, Int> {
   ready
 }
 
+pub fn Job.is_rush(self, tray: Size) -> Bool { @request.trays[tray].goes_first() }
+
 pub fn Job.tray_cost(self, tray: Size, ready_at: Int) -> Cost {
   @usual_cost(tray, ready_at).plus(@rush_cost(tray, ready_at))
 }
@@ -104,7 +106,7 @@ pub fn Job.usual_cost(self, tray: Size, ready_at: Int) -> Cost {
 }
 
 pub fn Job.rush_cost(self, tray: Size, ready_at: Int) -> Cost {
-  if not @request.trays[tray].goes_first() { return Cost {} }
+  if not @is_rush(tray) { return Cost {} }
   deadline = @request.trays[tray].deadline
   Cost.of_rush(ready_at, deadline, @request.policy.margin_seconds, @promised_by[tray])
 }

@@ -75,7 +75,7 @@ pub fn leaves_fixed_trays_alone(job: Job, schedule: Schedule) -> Bool {
         tray = place.tray_index
         time = job.promised_by[tray] else continue
         is_late = time > request.trays[tray].deadline
-        is_fixed = is_late or request.trays[tray].goes_first()
+        is_fixed = is_late or job.is_rush(tray)
         if is_fixed and start + turnaround(cycle, needs_test) < time { return false }
         if is_late { late.push(tray) }
       }

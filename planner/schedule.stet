@@ -124,6 +124,28 @@ pub fn Schedule.late_trays(self, job: Job) -> List<Size> {
   late
 }
 
+// The places where a run of its own would have a packed tray ready before `limit`, soonest first.
+// Each is a route, and the position that the run would have.
+pub fn Schedule.places_before(self, job: Job, tray: Size, limit: Int) -> List<(Route, Size)> {
+  var places = List<(Int, Route, Size)>()
+  for route in job.routes[tray] {
+    machine = job.request.machines[route.machine]
+    cycle = machine.cycles[route.cycle]
+    queue = @queues[route.machine]
+    for at in 0..=queue.size {
+      free_at = free_before(job, machine, queue, at)
+      start = earliest_start(machine.downtime, free_at, cycle.run_seconds)
+      ready_at = start + turnaround(cycle, job.request.trays[tray].needs_test)
+      if ready_at >= limit { break }
+      places.push((ready_at, route, at))
+    }
+  }
+
+  places.sorted_by(place => place.0).map(((_, route, at)) => (route, at))
+}
+
+pub fn Run.breaks_a_promise(self) -> Bool { @slot.cost.broken_promises > 0 }
+
 // Puts a tray where it adds the least cost, and takes no hold past its limits. `routes` has to be
 // some of the tray's own.
 pub fn Schedule.insert(edit self, job: Job, tray: Size, routes: [Route]) {

@@ -13,7 +13,7 @@ import ./plans { Plan }
 import ./precedence { leaves_fixed_trays_alone }
 import ./previous { surviving_batches }
 import ./promises { carry, done_at, is_all_packed, is_followed, is_unpromised, keep_in_turn }
-import ./schedule { Schedule }
+import ./schedule { Run, Schedule }
 import ./timetable { queue_for }
 
 // Returns a schedule with every tray that some machine can take. No rule depends on the rounds,
@@ -40,6 +40,7 @@ fn first_schedule(job: Job, previous: Plan, max_rounds: Int) -> Schedule {
   }
 
   insert_all(job, edit schedule, others.filter(tray => not job.is_new[tray]))
+  make_way(job, edit schedule, max_rounds)
 
   // Placing a newcomer makes no on-time tray late, but it can fill the room that would have saved
   // one. So if any are late, the search first does all that it would have done with no newcomers.
@@ -180,15 +181,19 @@ fn reshuffled(job: Job, schedule: Schedule, edit rng: Rng) -> Schedule {
   proved require schedule.is_sound(job)
   claim result.is_sound(job)
 
-  var moving = pick_trays(schedule, edit rng), trial = schedule
+  moving = pick_trays(schedule, edit rng)
+  var trial = schedule
   trial.remove(job, moving)
+  put_back(job, edit trial, moving, edit rng)
+  trial
+}
 
-  rng.shuffle(edit moving)
-  match rng.below(3) {
-    0 => job.sort_by_urgency(edit moving)
-    1 => moving.sort_by(tray => -job.request.trays[tray].space.width_mm)
-    else => {}
-  }
+// Inserts trays that were taken out.
+fn put_back(job: Job, edit trial: Schedule, take moving: List<Size>, edit rng: Rng) {
+  proved require trial.is_sound(job)
+  claim trial.is_sound(job)
+
+  put_in_some_order(job, edit moving, edit rng)
 
   // Left to itself, a tray never opens a run of a slower cycle, even one that others could share.
   is_first_forced = rng.below(2) == 0
@@ -200,8 +205,15 @@ fn reshuffled(job: Job, schedule: Schedule, edit rng: Rng) -> Schedule {
       trial.insert(job, tray, routes)
     }
   }
+}
 
-  trial
+fn put_in_some_order(job: Job, edit trays: [Size], edit rng: Rng) {
+  rng.shuffle(edit trays)
+  match rng.below(3) {
+    0 => job.sort_by_urgency(edit trays)
+    1 => trays.sort_by(tray => -job.request.trays[tray].space.width_mm)
+    else => {}
+  }
 }
 
 // The rounds are random, and may overlook a tray. This makes sure that none is left late when

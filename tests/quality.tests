@@ -65,6 +65,15 @@ fn fewest_late(
   next =
     left.first() else return late_if_allowed(request, queues, limits).map(late => Int(late.size))
 
+  ways = ways_to_add(request, queues, next)
+  ways.filter_map(way => fewest_late(request, limits, way, left[1..])).min()
+}
+
+pub fn ways_to_add(
+  request: Request,
+  queues: [List<PlainRun>],
+  next: Size,
+) -> List<List<List<PlainRun>>> {
   var ways = List<List<List<PlainRun>>>()
   for on, current in request.machines {
     for at, run in queues[on] {
@@ -87,7 +96,7 @@ fn fewest_late(
     }
   }
 
-  ways.filter_map(way => fewest_late(request, limits, way, left[1..])).min()
+  ways
 }
 
 // These are too large to search exhaustively, so the limits come from a run, which gave 166 late

@@ -182,3 +182,43 @@ test "an expected tray shares its load only if it should be packed by then" {
   expect timetable(planned([rush(1), expected(other, 8_31)], machines: busy))
     == "[1] 8:30-10:00 rush, [2] 10:31-12:01 wait_limit"
 }
+
+// A hundred full loads, each of which is due just when it's ready.
+fn tight_backlog() -> List<Tray> {
+  List.filled_by(300, id => packed(id, due: 9_30 + 1_00 * (id / 3)))
+}
+
+// In the next two, the search's ordinary rounds would seldom pick the loads that have to change.
+test "a load with time to spare drops behind those that have none, to let it go first" {
+  set_time_limit(120s)
+  var trays = tight_backlog()
+  first = planned(trays)
+  slack = each(0, 1, 2)
+  for index, edit one in trays {
+    if index / 3 == slack { one.deadline += 100 * hour }
+    if index / 3 < slack { one.deadline += hour }
+  }
+
+  made = planned(trays + [rush(300, cycle: cycle_b)], first)
+  expect load_text(made.queues[0].loads[0]) == "[300] 8:00-9:30 rush"
+  expect made.late.is_empty()
+}
+
+test "where there's no time for another load, trays are repacked to let it go first" {
+  set_time_limit(120s)
+  var trays = tight_backlog()
+  first = planned(trays)
+
+  // Tray 0 can take tray 100's place, and that one fits in the gap that tray 200 leaves.
+  (trays[0].deadline, trays[100].deadline) = (trays[100].deadline, trays[200].deadline)
+  (trays[100].space, trays[200].space) = (space(200), space(100))
+  made = planned(trays + [rush(300)], first)
+  expect load_text(made.queues[0].loads[0]) == "[1, 2, 300] 8:00-9:30 rush"
+  expect made.late.is_empty()
+}
+
+test "it takes the shelf space of a tray that can wait, in a load whose other trays can't" {
+  trays = [packed(1, 9_30), packed(2, 9_30), packed(3)]
+  expect timetable(planned(trays + [rush(4)], planned(trays)))
+    == "[1, 2, 4] 8:00-9:30 rush, [3] 10:00-11:30 wait_limit"
+}

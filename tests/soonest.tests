@@ -1,0 +1,96 @@
+// Whether rush trays are as soon as any plan could have them, by an exhaustive search that calls
+// none of the planner's code.
+
+import random { Rng }
+import ../planner/plans { Plan }
+import ../planner/request { Request, Tray }
+import ../sterilizer { plan }
+import ./departments { quarter_hour, random_newcomer, random_request }
+import ./inspector { inspect, is_rush, ready_times, soonest_alone }
+import ./quality { ways_to_add }
+import ./rescue { PlainRun, timed }
+
+// How many rush trays are late, and the sum of their ready times.
+type Rank = (Int, Int)
+
+test "with no previous plan, one rush tray is as soon as if it were alone" (seed: u32) {
+  var rng = random.new(seed), request = random_request(edit rng, 16, rng.between(1, 3))
+  request.trays[0].is_rush = true
+  expect ready_times(plan(request)).get(request.trays[0].id)
+    == soonest_alone(request, request.trays[0])
+}
+
+// The search isn't exact, so these two are fixed samples and not laws.
+test "several rush trays are as soon as any plan could have them" {
+  set_time_limit(120s)
+  var rng = random.new(each(0..150)), request = random_request(edit rng, 10, 2)
+  for at in 0..rng.between(2, 5) { request.trays[at].is_rush = true }
+  expect_soonest(request, Plan {})
+}
+
+test "rush trays are as soon as they could be with the on-time trays kept on time" {
+  set_time_limit(120s)
+  var rng = random.new(each(0..300)), request = random_request(edit rng, 5, rng.between(1, 2))
+  previous = plan(request)
+  leave_little_spare(edit rng, edit request, previous)
+  request.trays[0].is_rush = rng.chance(0.5)
+  request.trays.push(Tray { ..random_newcomer(edit rng, 0, request.now), is_rush: true })
+  expect_soonest(request, previous)
+}
+
+// Moves each on-time tray's deadline to within two hours of its ready time.
+fn leave_little_spare(edit rng: Rng, edit request: Request, made: Plan) {
+  ready = ready_times(made)
+  for edit tray in request.trays {
+    if ready.get(tray.id) is some(time) and time <= tray.deadline {
+      tray.deadline = time + quarter_hour * rng.below(8)
+    }
+  }
+}
+
+fn expect_soonest(request: Request, previous: Plan) {
+  made = plan(request, previous)
+  inspect(request, made)
+  ready = ready_times(made)
+  before = ready_times(previous)
+  promised = Set.of(before.keys().filter(id => not previous.late.any(late => late.tray_id == id)))
+  expect not made.late.any(late => promised.has(late.tray_id))
+
+  // Any other tray can go after all of these.
+  var trays = List<Size>()
+  for at, tray in request.trays {
+    if ready.has(tray.id) and (is_rush(tray) or promised.has(tray.id)) { trays.push(at) }
+  }
+
+  idle = List.filled(request.machines.size, List<PlainRun>())
+  expect best_rank(request, promised, idle, trays) == rank(request, ready)
+}
+
+// Tries every place for each of the trays that are left. Returns none if each way makes a promised
+// tray late. Adding a tray makes no other sooner.
+fn best_rank(
+  request: Request,
+  promised: Set<Int>,
+  queues: [List<PlainRun>],
+  left: [Size],
+) -> Rank? {
+  var ready = Map<Int, Int>()
+  for on, machine in request.machines {
+    for load in timed(request, machine, queues[on]) {
+      for place in load.placements {
+        is_late = load.ready_at > request.trays[place.tray_index].deadline
+        if is_late and promised.has(place.tray_id) { return none }
+        ready[place.tray_id] = load.ready_at
+      }
+    }
+  }
+
+  next = left.first() else return rank(request, ready)
+  ways = ways_to_add(request, queues, next)
+  ways.filter_map(way => best_rank(request, promised, way, left[1..])).min()
+}
+
+fn rank(request: Request, ready: Map<Int, Int>) -> Rank {
+  trays = request.trays.filter(tray => is_rush(tray) and ready.has(tray.id))
+  (trays.count(tray => ready[tray.id] > tray.deadline), trays.sum(tray => ready[tray.id]))
+}
