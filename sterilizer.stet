@@ -11,7 +11,7 @@ import ./planner/promises { is_kept_by, none_is_listed_late }
 import ./planner/request { Problem, Request }
 import ./planner/rules
 import ./planner/schedule { Schedule, loads_keep_promises }
-import ./planner/search { full_schedule, packed_schedule }
+import ./planner/search { full_schedule, packed_schedule, with_binding_promises }
 import ./planner/timetable { queue_for }
 
 // Plans a load for every tray that some machine can take, unless it's overdue. It keeps nothing and
@@ -103,7 +103,7 @@ fn plan_packed(request: Request, previous: Plan) -> Plan {
   }
 
   unchanged = without_changed_trays(request, previous)
-  job = Job(request, previous, unchanged)
+  job = with_binding_promises(Job(request, previous, unchanged), unchanged)
   planned = written_out(job, packed_schedule(job, previous, unchanged))
   prove if is_valid and course.is_on_course(request, unchanged) {
     every entry in planned.late { not course.is_on_time(unchanged, entry.tray_id) }

@@ -11,6 +11,7 @@ pub data Cost {
   // The sum of the rush trays' ready times.
   rush_total: i128 = 0,
   // The trays that are late and were on time in the previous plan, whether they've changed or not.
+  // One whose promise has lapsed counts for more than all those that have changed.
   newly_late: Int = 0,
   late_trays: Int = 0,
   late_seconds: i128 = 0,

@@ -18,6 +18,8 @@ pub data Job {
   was_on_time: List<Bool>,
   // When it has to be ready, before all else, unless it has the margin to spare and isn't rush.
   promised_by: List<Int?>,
+  // Its promise has lapsed, so it comes after the rush trays, though still before all others.
+  has_lapsed: List<Bool>,
   // The rush trays that some machine can take.
   rush_trays: List<Size>,
   // Some tray is expected, so a run may be held.
@@ -54,6 +56,7 @@ pub fn Job.new(request: Request, previous: Plan = Plan {}, unchanged: Plan = Pla
     none
   })
 
+  has_lapsed = List.filled(request.trays.size, false)
   var rush_trays = List<Size>()
   for at, tray in request.trays {
     if tray.goes_first() and not routes[at].is_empty() { rush_trays.push(at) }
@@ -64,7 +67,17 @@ pub fn Job.new(request: Request, previous: Plan = Plan {}, unchanged: Plan = Pla
     queue => queue.loads.any(load => load.placements.any(place => place.is_expected))
   )
 
-  Job { request, routes, is_new, was_on_time, promised_by, rush_trays, has_expected, had_expected }
+  Job {
+    request,
+    routes,
+    is_new,
+    was_on_time,
+    promised_by,
+    has_lapsed,
+    rush_trays,
+    has_expected,
+    had_expected,
+  }
 }
 
 // The job of adding the expected trays to a plan of the packed ones. Each of those is promised the
@@ -75,6 +88,14 @@ pub fn Job.around(request: Request, packed_plan: Plan) -> Job {
   ready = ready_by_id(packed_plan)
   promised_by = request.trays.map(tray => ready.get(tray.id))
   Job { ..Job(request, packed_plan, packed_plan), promised_by }
+}
+
+pub fn Job.with_promises_lapsed(take self) -> Job {
+  Job {
+    ..self,
+    promised_by: List.filled(@promised_by.size, none),
+    has_lapsed: @promised_by.map(promise => promise is not none),
+  }
 }
 
 pub fn ready_by_id(plan: Plan) -> Map<Int, Int> {
@@ -95,20 +116,27 @@ pub fn ready_by_id(plan: Plan) -> Map<Int, Int> {
 pub fn Job.is_rush(self, tray: Size) -> Bool { @request.trays[tray].goes_first() }
 
 pub fn Job.tray_cost(self, tray: Size, ready_at: Int) -> Cost {
-  @usual_cost(tray, ready_at).plus(@rush_cost(tray, ready_at))
+  usual = @usual_cost(tray, ready_at)
+  if @rush_trays.is_empty() { usual } else { usual.plus(@rush_cost(tray, ready_at)) }
 }
 
-// What the tray would cost without a rush mark.
+// What the tray would cost in a department with no rush trays.
 pub fn Job.usual_cost(self, tray: Size, ready_at: Int) -> Cost {
   deadline = @request.trays[tray].deadline
   margin = @request.policy.margin_seconds
   Cost.of_tray(ready_at, deadline, margin, @promised_by[tray], @was_on_time[tray])
 }
 
+// What it costs on top of that in one that has some.
 pub fn Job.rush_cost(self, tray: Size, ready_at: Int) -> Cost {
-  if not @is_rush(tray) { return Cost {} }
   deadline = @request.trays[tray].deadline
-  Cost.of_rush(ready_at, deadline, @request.policy.margin_seconds, @promised_by[tray])
+  var cost = Cost {}
+  if @is_rush(tray) {
+    cost = Cost.of_rush(ready_at, deadline, @request.policy.margin_seconds, @promised_by[tray])
+  }
+
+  if @has_lapsed[tray] and ready_at > deadline { cost.newly_late = @request.trays.size }
+  cost
 }
 
 // Puts the rush trays first, and then goes by deadline.

@@ -3,6 +3,20 @@
 
 part of search
 
+// Only rule 4 lets a promised tray keep a rush tray waiting, and that rule ends when the previous
+// plan can no longer be followed. `unchanged` is that plan without the trays that have changed.
+pub fn with_binding_promises(take job: Job, unchanged: Plan) -> Job {
+  claim identical(result.request, (old job).request)
+  claim if is_followed(old job, unchanged) { identical(result, old job) }
+
+  if job.rush_trays.is_empty() { return job }
+
+  survivors = surviving_batches(job, unchanged)
+  is_on_course = carried_over(job, survivors).cost().broken_promises == 0
+    and left_to_place(job, survivors).all(tray => job.promised_by[tray] is none)
+  if is_on_course { job } else { job.with_promises_lapsed() }
+}
+
 // Leaves no rush tray that moving just that one would have sooner, and no late tray that it would
 // save. Either kind of move can make room for the other.
 fn settle(job: Job, edit schedule: Schedule) {

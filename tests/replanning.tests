@@ -7,7 +7,7 @@ import ../planner/request { Cycle, Machine, Millimeters, Policy, Request, Tray }
 import ../planner/samples { hour, machine, minute, peroxide, shelf, space, steam, tray }
 import ../sterilizer { plan }
 import ./departments {
-  amended, disrupt, follow, quarter_hour, random_newcomer, random_request, reorder,
+  amended, disrupt, follow, quarter_hour, random_newcomer, random_request, reorder, rush_some,
 }
 import ./inspector { inspect }
 
@@ -97,7 +97,8 @@ test "a load that's started as late as its margin allows is still on time" {
 }
 
 test "when staff run late, trays with that much to spare stay on time" (seed: u32) {
-  (request, first) = running_late(seed)
+  var (request, first) = running_late(seed)
+  if each(false, true) { request.trays[request.trays.size - 1].is_rush = true }
   late = late_ids(plan(request, first))
   expect late.filter(id => id >= 10 and not late_ids(first).has(id)) == []
 }
@@ -238,6 +239,12 @@ test "over a shift, no tray that was on time becomes late" (seed: u32) {
   work_shift(edit rng, plan_count: 16, fewest_new: 1, most_new: 1)
 }
 
+test "nor does one with rush marks that come and go" (seed: u32) {
+  set_time_limit(120s)
+  var rng = random.new(seed)
+  work_shift(edit rng, plan_count: 8, fewest_new: 1, most_new: 3, has_rush: true)
+}
+
 // Here the machines fall behind, so a plan that's made afresh often has other trays late.
 test "over a long, busy shift, no tray that was on time becomes late" {
   set_time_limit(120s)
@@ -246,7 +253,13 @@ test "over a long, busy shift, no tray that was on time becomes late" {
   work_shift(edit rng, 25, fewest_new, most_new)
 }
 
-fn work_shift(edit rng: Rng, plan_count: Int, fewest_new: Int, most_new: Int) {
+fn work_shift(
+  edit rng: Rng,
+  plan_count: Int,
+  fewest_new: Int,
+  most_new: Int,
+  has_rush: Bool = false,
+) {
   var request = random_request(edit rng, 5, 2), next_id = 0
   var planned = Plan {}, on_time = Set<Int>()
   for _ in 0..plan_count {
@@ -264,6 +277,7 @@ fn work_shift(edit rng: Rng, plan_count: Int, fewest_new: Int, most_new: Int) {
       next_id += 1
     }
 
+    if has_rush { rush_some(edit rng, edit request) }
     reorder(edit rng, edit request)
   }
 }

@@ -222,3 +222,33 @@ test "it takes the shelf space of a tray that can wait, in a load whose other tr
   expect timetable(planned(trays + [rush(4)], planned(trays)))
     == "[1, 2, 4] 8:00-9:30 rush, [3] 10:00-11:30 wait_limit"
 }
+
+// Rule 4 assumes that the machines run as planned.
+test "after a breakdown, it comes before a stranded tray that was on time" {
+  trays = [packed(1, 9_30), rush(2, cycle: cycle_b)]
+  first = planned(trays, machines: [three_wide, Machine { ..three_wide, id: 2 }])
+  expect first.late.is_empty()
+
+  left = Machine { ..three_wide, id: each(1, 2) }
+  expect timetable(planned(trays, first, machines: [left]))
+    == "[2] 8:00-9:30 rush, [1] 9:00-10:30 deadline"
+}
+
+test "a delay ends the promises only once it makes some tray late" {
+  trays: List<Tray> = [packed(1, 9_40), packed(2, 9_50)]
+  first = planned(trays)
+  with_rush = trays + [rush(3, cycle: cycle_b)]
+  expect timetable(planned(with_rush, first, now: 8_10))
+    == "[1, 2] 8:10-9:40 another_load_follows, [3] 9:10-10:40 rush"
+  expect timetable(planned(with_rush, first, now: 8_11))
+    == "[3] 8:11-9:41 rush, [1, 2] 9:11-10:41 deadline"
+}
+
+test "behind it, a stranded tray still comes before two that have changed" {
+  stranded = packed(1, 10_30, cycle_b)
+  first = planned([stranded, packed(2), packed(3)], machines: [Machine { ..three_wide, id: 2 }])
+  wide = Tray { ..rush(4), space: space(900) }
+  made = planned([stranded, packed(2, 10_30), packed(3, 10_30), wide], first)
+  expect load_text(made.queues[0].loads[0]) == "[4] 8:00-9:30 rush"
+  expect late_ids(made) == [2, 3]
+}

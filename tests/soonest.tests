@@ -5,7 +5,7 @@ import random { Rng }
 import ../planner/plans { Plan }
 import ../planner/request { Request, Tray }
 import ../sterilizer { plan }
-import ./departments { quarter_hour, random_newcomer, random_request }
+import ./departments { disrupt, quarter_hour, random_newcomer, random_request }
 import ./inspector { inspect, is_rush, ready_times, soonest_alone }
 import ./quality { ways_to_add }
 import ./rescue { PlainRun, timed }
@@ -36,6 +36,21 @@ test "rush trays are as soon as they could be with the on-time trays kept on tim
   request.trays[0].is_rush = rng.chance(0.5)
   request.trays.push(Tray { ..random_newcomer(edit rng, 0, request.now), is_rush: true })
   expect_soonest(request, previous)
+}
+
+test "whatever goes wrong, a rush tray is as soon as if it were alone, or no promise is broken" (
+  seed: u32,
+) {
+  var rng = random.new(seed), request = random_request(edit rng, 12, 3)
+  previous = plan(request)
+  disrupt(edit rng, edit request)
+  request.trays[0].is_rush = true
+  made = plan(request, previous)
+  inspect(request, made)
+
+  was_late = previous.late.map(late => late.tray_id)
+  expect ready_times(made).get(request.trays[0].id) == soonest_alone(request, request.trays[0])
+    or made.late.all(late => was_late.has(late.tray_id) or late.outlook is :unplanned(_))
 }
 
 // Moves each on-time tray's deadline to within two hours of its ready time.
