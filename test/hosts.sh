@@ -20,3 +20,8 @@ dist/backlog 2000 2 8   # Far more than the machines can do in time.
 dist/backlog 300 8 8 33
 dist/backlog 5000 12 72 33
 dist/backlog 2000 2 8 33
+
+# With a few rush trays, and with nothing but.
+dist/backlog 300 8 8 33 5
+dist/backlog 5000 12 72 0 50
+dist/backlog 300 8 8 0 300

@@ -1,7 +1,7 @@
 // Plans a large backlog, checks that every tray is accounted for, and says how long it took.
-// It then plans again after a rush of urgent trays, and checks that they've made no other tray late.
-// Usage: backlog TRAYS MACHINES HOURS [PERCENT], where the deadlines are spread over that many hours,
-// and that share of the trays is still expected.
+// It then plans again after a wave of urgent trays, and checks that they've made no other tray late.
+// Usage: backlog TRAYS MACHINES HOURS [PERCENT [RUSH]], where the deadlines are spread over that many hours,
+// that share of the trays is still expected, and that many of each call's new trays have the rush mark.
 #include <stdio.h>
 #include <stdlib.h>
 #include <time.h>
@@ -21,7 +21,7 @@ static sterilizer_Tray random_tray(int64_t id, int hours) {
   return tray;
 }
 
-enum { RUSH = 50 };
+enum { URGENT = 50 };
 
 // Whether each packed one of the first `tray_count` trays that's late now was late before. Both lists are in order.
 static bool has_none_newly_late(
@@ -38,18 +38,21 @@ static bool has_none_newly_late(
 }
 
 int main(int argc, char **argv) {
-  if (argc != 4 && argc != 5) return 2;
+  if (argc < 4 || argc > 6) return 2;
   int tray_count = atoi(argv[1]), machine_count = atoi(argv[2]), hours = atoi(argv[3]);
   if (tray_count < 1 || machine_count < 2 || hours < 1) return 2;
 
-  sterilizer_Tray *trays = calloc(tray_count + RUSH, sizeof *trays);
+  sterilizer_Tray *trays = calloc(tray_count + URGENT, sizeof *trays);
   sterilizer_Machine *machines = calloc(machine_count, sizeof *machines);
   if (!trays || !machines) return 1;
   for (int i = 0; i < tray_count; i++) trays[i] = random_tray(i, hours);
-  for (int i = 0, percent = argc == 5 ? atoi(argv[4]) : 0; i < tray_count; i++) {
+  for (int i = 0, percent = argc > 4 ? atoi(argv[4]) : 0; i < tray_count; i++) {
     trays[i].is_expected = i % 100 < percent;
     if (trays[i].is_expected) trays[i].waiting_since = 1 + rand() % (trays[i].deadline - HOUR);
   }
+
+  int rush_count = argc > 5 ? atoi(argv[5]) : 0;
+  for (int i = 0; i < tray_count; i++) trays[i].is_rush = tray_count - i <= rush_count;
 
   for (int i = 0; i < machine_count; i++) machines[i] = i % 4 == 1 ? peroxide_machine(i) : steam_machine(i);
 
@@ -73,8 +76,9 @@ int main(int argc, char **argv) {
 
   printf("%zu trays in %zu loads, %zu late, in %.2f s\n", placed, loads, result.ok.late.size, seconds);
 
-  for (int i = tray_count; i < tray_count + RUSH; i++) trays[i] = random_tray(i, 1);
-  request.trays.size += RUSH;
+  for (int i = tray_count; i < tray_count + URGENT; i++) trays[i] = random_tray(i, 1);
+  for (int i = 0; i < URGENT; i++) trays[tray_count + i].is_rush = i < rush_count;
+  request.trays.size += URGENT;
   sterilizer_PlanOrProblem next = sterilizer_plan(&request, &result.ok);
   if (next.kind != sterilizer_PlanOrProblem_ok) return 1;
   bool is_kept = has_none_newly_late(&result.ok.late, &next.ok.late, trays, tray_count);

@@ -114,6 +114,22 @@ static void test_an_expected_tray_is_waited_for_until_it_is_overdue(void) {
   forget_plan(&replanner);
 }
 
+static void test_a_load_stops_waiting_while_a_tray_is_marked_as_rush(void) {
+  sterilizer_Tray trays[] = {sample_tray(7, 8 * HOUR)};
+  sterilizer_Machine machines[] = {steam_machine(1)};
+  sterilizer_Request request = {.trays = LIST(trays), .machines = LIST(machines), .policy = policy};
+  Replanner replanner = {0};
+  for (int call = 0; call < 3; call++) {
+    trays[0].is_rush = call == 1;
+    EXPECT(replan(&replanner, &request) == PLANNED);
+    const sterilizer_Load *load = &replanner.plan.queues.data[0].loads.data[0];
+    EXPECT(load->starts_at == (call == 1 ? 0 : 2 * HOUR));
+    EXPECT(load->start_reason == (call == 1 ? sterilizer_StartReason_rush : sterilizer_StartReason_wait_limit));
+  }
+
+  forget_plan(&replanner);
+}
+
 static void test_an_empty_request_has_an_empty_plan(void) {
   sterilizer_Request request = {0};
   sterilizer_PlanOrProblem result = sterilizer_plan(&request, &no_plan);
@@ -267,6 +283,7 @@ int main(void) {
   test_a_load_waits_only_while_its_implant_stays_on_time();
   test_a_waiting_load_keeps_its_machine_in_the_next_plan();
   test_an_expected_tray_is_waited_for_until_it_is_overdue();
+  test_a_load_stops_waiting_while_a_tray_is_marked_as_rush();
   test_an_empty_request_has_an_empty_plan();
   test_a_repeated_tray_is_named();
   test_a_value_out_of_range_stops_only_that_call();

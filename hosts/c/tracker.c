@@ -164,5 +164,16 @@ int main(void) {
   // It hasn't come, so the machine isn't held any longer.
   request.now = AT(8, 15);
   show_new_plan(&replanner, &request);
+
+  // Tray 104's load has been started. A surgeon is waiting for the next tray that comes in.
+  machines[1].free_at = replanner.plan.queues.data[1].loads.data[0].ends_at;
+  sterilizer_Tray dropped[] = {
+    {.id = 108, .cycles = LIST(any_steam), .grams = 3000, .space = half, .is_rush = true,
+     .waiting_since = AT(9, 5), .deadline = AT(14, 0)},
+  };
+
+  request.now = AT(9, 5);
+  request.trays = (sterilizer_TrayList)LIST(dropped);
+  show_new_plan(&replanner, &request);
   forget_plan(&replanner);
 }

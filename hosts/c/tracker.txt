@@ -27,3 +27,6 @@ Machine 2, peroxide: start at 09:02 (a tray has waited long enough), tested and 
 Machine 2, peroxide: start at 08:15 (a tray has waited long enough), tested and ready at 09:32
   tray 104 on shelf 0 at 0 mm
 LATE: tray 107, due at 09:45, is in no load: it's overdue
+== 09:05
+Machine 1, prevacuum: start at 09:05 (rush), ready at 10:35
+  tray 108 on shelf 1 at 0 mm
