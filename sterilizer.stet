@@ -6,7 +6,7 @@ import ./planner/holding { are_holds_allowed }
 import ./planner/job { Job }
 import ./planner/lateness { late_trays }
 import ./planner/plans { Plan, Queue }
-import ./planner/precedence { keeps_packed_times, packed_lateness, was_late_alone }
+import ./planner/precedence { keeps_packed_times, packed_lateness, rush_times, was_late_alone }
 import ./planner/promises { is_kept_by, none_is_listed_late }
 import ./planner/request { Problem, Request }
 import ./planner/rules
@@ -15,12 +15,13 @@ import ./planner/search { full_schedule, packed_schedule, with_binding_promises 
 import ./planner/timetable { queue_for }
 
 // Plans a load for every tray that some machine can take, unless it's overdue. It keeps nothing and
-// doesn't read the clock, so the same arguments always get the same plan. Packed trays come before
-// expected ones, for which a machine may be held.
+// doesn't read the clock, so the same arguments always get the same plan. Rush trays come before
+// the other packed ones, and those before expected ones, for which a machine may be held.
 //
 // Pass the last plan as `previous`, or an empty one the first time. Packed trays that were on time
 // in it then come first, so that a load that has been waiting doesn't lose its machine to a
-// newcomer, or to a tray that has become more urgent. Trays that haven't changed keep their places,
+// newcomer, or to a tray that has become more urgent. While that plan can be followed, they even
+// come before rush trays. Trays that haven't changed keep their places,
 // unless a rule or a better plan moves them.
 export fn plan(request: Request, previous: Plan = Plan {}) -> Plan fails Problem uses nothing {
   claim terminates
@@ -34,6 +35,7 @@ export fn plan(request: Request, previous: Plan = Plan {}) -> Plan fails Problem
         and rules.take_turns(request, machine, queue.loads)
         and rules.start_for_their_reasons(request, machine, queue.loads)
         and rules.hold_harmlessly(request, machine, queue.loads)
+        and rules.keep_no_rush_waiting(request, machine, queue.loads)
         and every load in queue.loads {
           rules.is_safe(request, machine, load) and rules.has_its_trays(request, load)
         }
@@ -68,6 +70,13 @@ export fn plan(request: Request, previous: Plan = Plan {}) -> Plan fails Problem
     )
   }
 
+  claim if succeeds {
+    identical(
+      rules.rush_times(packed.trays, result.queues),
+      rules.rush_times(packed.trays, unannounced.queues),
+    )
+  }
+
   request.validate()
   prove if not request.trays.any(tray => tray.is_expected) { identical(packed, request) }
   if not request.trays.any(tray => tray.is_expected) { return plan_packed(request, previous) }
@@ -77,7 +86,9 @@ export fn plan(request: Request, previous: Plan = Plan {}) -> Plan fails Problem
   packed_plan = plan_packed(packed_request, previous)
   planned = add_expected(request, previous, packed_plan)
   if not keeps_packed_times(request, planned, packed_plan)
-      or packed_lateness(request, planned) != packed_lateness(packed_request, packed_plan) {
+      or packed_lateness(request, planned) != packed_lateness(packed_request, packed_plan)
+      or rush_times(packed_request.trays, planned)
+        != rush_times(packed_request.trays, packed_plan) {
     panic("a packed tray has given way to an expected one")
   }
 
@@ -91,6 +102,16 @@ pub proof fn announcing_is_harmless(before: Request, after: Request, previous: P
   require identical(before.without_expected(), after.without_expected())
   claim if plan(before, previous) returns first and plan(after, previous) returns second {
     identical(rules.packed_lateness(before, first.late), rules.packed_lateness(after, second.late))
+  }
+}
+
+// Rule 11. Such calls also have each rush tray ready at the same time.
+pub proof fn announcing_delays_no_rush(before: Request, after: Request, previous: Plan) {
+  require identical(before.without_expected(), after.without_expected())
+
+  spec packed = before.without_expected().trays
+  claim if plan(before, previous) returns first and plan(after, previous) returns second {
+    identical(rules.rush_times(packed, first.queues), rules.rush_times(packed, second.queues))
   }
 }
 

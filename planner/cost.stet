@@ -52,8 +52,10 @@ pub fn Cost.of_rush(ready_at: Int, deadline: Time, margin: Seconds, promised_by:
   }
 }
 
-// The part of the order that settles where rush trays go.
-pub fn Cost.rush_rank(self) -> (Int, Int, i128) {
+pub type Total = i128 where it >= 0
+
+// The part of a whole schedule's cost that settles where rush trays go.
+pub fn Cost.rush_rank(self) -> (Total, Total, Total) {
   (@broken_promises, @late_rush_trays, @rush_total)
 }
 

@@ -3,7 +3,7 @@
 
 import ./job { Job, ready_by_id }
 import ./plans { LateTray, Outlook, Plan }
-import ./request { Request }
+import ./request { Request, Tray }
 import ./rules
 import ./schedule { Schedule }
 import ./timing { earliest_start, turnaround }
@@ -31,6 +31,16 @@ pub fn packed_lateness(request: Request, planned: Plan) -> List<(Int, Outlook)> 
   planned.late
     .filter(entry => request.trays.get(entry.tray_index) is some(tray) and not tray.is_expected)
     .map(entry => (entry.tray_id, entry.outlook))
+}
+
+// When a plan has each rush tray ready.
+pub fn rush_times(trays: [Tray], planned: Plan) -> List<Int?> {
+  claim identical(result, rules.rush_times(trays, planned.queues))
+
+  loads = planned.queues.flat_map(queue => queue.loads)
+  trays.filter(tray => tray.goes_first()).map(tray => {
+    loads.first_where(load => load.placements.any(place => place.tray_id == tray.id))?.ready_at
+  })
 }
 
 pub proof fn was_late_alone(

@@ -18,14 +18,20 @@ pub spec fn ready_time(machine: Machine, batch: Batch, start: Int) -> Int {
   start + cycle.run_seconds + cycle.cooling_seconds + rules.test_seconds(cycle, batch.needs_test)
 }
 
-// Whether being ready then is too late for a promised tray.
+// Whether being ready then is too late for a promised tray. Having its margin is no excuse for a
+// rush tray, though the search only looks for one in a job that lists some.
 pub spec fn breaks_promise(job: Job, tray: Int, ready_at: Int) -> Bool {
   job.promised_by.get(tray) is some(promise)
     and promise is some(time)
     and ready_at > time
     and job.request.trays.get(tray) is some(promised)
-    and (rules.is_rush(promised)
-      or ready_at + job.request.policy.margin_seconds > promised.deadline)
+    and (lacks_margin(job, tray, ready_at)
+      or (rules.is_rush(promised) and not job.rush_trays.is_empty()))
+}
+
+pub spec fn lacks_margin(job: Job, tray: Int, ready_at: Int) -> Bool {
+  job.request.trays.get(tray) is some(one)
+    and ready_at + job.request.policy.margin_seconds > one.deadline
 }
 
 pub spec fn is_unpromised(job: Job, tray: Int) -> Bool {

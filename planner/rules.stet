@@ -349,6 +349,33 @@ pub spec fn can_outwait(request: Request, placements: [Placement], hold_end: Int
   }
 }
 
+// Rule 10. A load with a rush tray starts at its machine's first chance after the loads ahead of
+// it, so it neither waits nor is held. The load right ahead doesn't wait either.
+pub spec fn keep_no_rush_waiting(request: Request, machine: Machine, loads: [Load]) -> Bool {
+  every at, load in loads {
+    if has_rush(request.trays, load.placements) {
+      free_at = if loads.get(at - 1) is some(ahead) {
+        ahead.ends_at
+      } else {
+        max(request.now, machine.free_at)
+      }
+
+      is_first_chance(machine.downtime, free_at, load.ends_at - load.starts_at, load.starts_at)
+    }
+  }
+}
+
+// Rule 11. When each of these trays that's a rush tray is ready, if it's in a load.
+pub spec fn rush_times(trays: [Tray], queues: [Queue]) -> [Int?] {
+  trays.filter(tray => is_rush(tray)).map(tray => ready_time(queues, tray.id))
+}
+
+pub spec fn ready_time(queues: [Queue], id: Int) -> Int? {
+  loads = queues.flat_map(queue => queue.loads)
+  load = try loads.first_where(load => load.placements.any(place => place.tray_id == id))
+  load.ready_at
+}
+
 // Rule 7. A load starts once all its trays should be packed, and if that's now, they are.
 pub spec fn has_its_trays(request: Request, load: Load) -> Bool {
   every place in load.placements {

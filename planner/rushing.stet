@@ -29,26 +29,32 @@ fn settle(job: Job, edit schedule: Schedule) {
   // The rush trays had their turn before the expected ones were added.
   if job.has_expected { return }
 
-  while move_up_each(job, edit schedule) { rescue_late_trays(job, edit schedule) }
+  var before = schedule.cost().rush_rank()
+  loop {
+    decreases (before.0, before.1, before.2)
+    invariant if (old schedule).keeps_promises() { schedule.keeps_promises() }
+
+    move_up_each(job, edit schedule)
+    after = schedule.cost().rush_rank()
+    if after >= before { return }
+
+    rescue_late_trays(job, edit schedule)
+    before = after
+  }
 }
 
-// Gives each rush tray in turn its best place. Returns whether any moved.
-fn move_up_each(job: Job, edit schedule: Schedule) -> Bool {
+// Gives each rush tray in turn its best place.
+fn move_up_each(job: Job, edit schedule: Schedule) {
   proved require schedule.is_sound(job)
   claim schedule.is_sound(job)
   claim if (old schedule).keeps_promises() { schedule.keeps_promises() }
 
-  var has_moved = false
   for tray in job.rush_trays {
     var trial = schedule
     trial.remove(job, [tray])
     trial.insert(job, tray, job.routes[tray])
-    if trial.cost().rush_rank() < schedule.cost().rush_rank() {
-      (schedule, has_moved) = (trial, true)
-    }
+    if trial.cost().rush_rank() < schedule.cost().rush_rank() { schedule = trial }
   }
-
-  has_moved
 }
 
 // Looks for ways to have rush trays sooner that take more than one move. A rush tray can't simply
@@ -60,7 +66,7 @@ fn make_way(job: Job, edit schedule: Schedule, max_rounds: Int) {
 
   if job.has_expected or job.rush_trays.is_empty() { return }
 
-  _ = move_up_each(job, edit schedule)
+  move_up_each(job, edit schedule)
   rounds = min(rounds_for(schedule.tray_count()), max_rounds)
   var rng = random.new(0)
 

@@ -9,7 +9,7 @@ import ./packing { Batch }
 import ./plans { Load }
 import ./promises {
   breaks_promise, first_chance, is_soon_enough, is_unpromised, ready_time, run_seconds, start_time,
-  is_all_packed,
+  is_all_packed, lacks_margin,
 }
 import ./request { Machine }
 import ./routes { Route }
@@ -444,13 +444,27 @@ inline fn batch_cost(job: Job, batch: Batch, ready_at: Int) -> Cost {
   claim (result.broken_promises == 0) == is_soon_enough(job, batch, ready_at)
 
   var total = Cost { loads: 1 }
-  for place in batch.placements {
+  for at, place in batch.placements {
+    invariant total.broken_promises >= 0
+    invariant (total.broken_promises == 0) == every done in batch.placements[..at] {
+      not (breaks_promise(job, done.tray_index, ready_at)
+        and lacks_margin(job, done.tray_index, ready_at))
+    }
+
     total = total.plus(job.usual_cost(place.tray_index, ready_at))
   }
 
   // With a loop of their own, rush trays don't slow a department that has none.
   if job.rush_trays.is_empty() { return total }
-  for place in batch.placements {
+
+  spec usual = total.broken_promises
+  for at, place in batch.placements {
+    invariant total.broken_promises >= usual
+    invariant (total.broken_promises == usual) == every done in batch.placements[..at] {
+      not breaks_promise(job, done.tray_index, ready_at)
+        or lacks_margin(job, done.tray_index, ready_at)
+    }
+
     total = total.plus(job.rush_cost(place.tray_index, ready_at))
   }
 

@@ -110,7 +110,7 @@ pub spec fn are_loads_of(runs: [Run], loads: [Load]) -> Bool {
 }
 
 // The loads that are made from a machine's runs keep the promises that the runs do. Each starts
-// when its run does, or else waits, and then all of its trays are on time.
+// when its run does, or else waits, and then all of its trays are on time and none is rush.
 pub proof fn loads_keep_promises(job: Job, schedule: Schedule, at: Int, loads: [Load]) {
   require schedule.is_sound(job) and 0 <= at < schedule.queues.size
 
@@ -119,6 +119,7 @@ pub proof fn loads_keep_promises(job: Job, schedule: Schedule, at: Int, loads: [
 
   require are_loads_of(runs, loads) and rules.take_turns(job.request, machine, loads)
   require every load in loads { rules.is_safe(job.request, machine, load) }
+  require rules.start_for_their_reasons(job.request, machine, loads)
 
   claim if schedule.keeps_promises() {
     every load in loads {
