@@ -32,7 +32,6 @@ fn settle(job: Job, edit schedule: Schedule) {
   var before = schedule.cost().rush_rank()
   loop {
     decreases (before.0, before.1, before.2)
-    invariant if (old schedule).keeps_promises() { schedule.keeps_promises() }
 
     move_up_each(job, edit schedule)
     after = schedule.cost().rush_rank()

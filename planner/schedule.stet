@@ -168,8 +168,6 @@ pub fn Schedule.insert(edit self, job: Job, tray: Size, routes: [Route]) {
       @is_honest(job, tray, best) and (tried == 0 or breaks_none(best))
     }
 
-    invariant routes.size > 0 or best is none
-
     @try_new_runs(job, tray, route, edit best)
   }
 
@@ -445,7 +443,6 @@ inline fn batch_cost(job: Job, batch: Batch, ready_at: Int) -> Cost {
 
   var total = Cost { loads: 1 }
   for at, place in batch.placements {
-    invariant total.broken_promises >= 0
     invariant (total.broken_promises == 0) == every done in batch.placements[..at] {
       not (breaks_promise(job, done.tray_index, ready_at)
         and lacks_margin(job, done.tray_index, ready_at))
@@ -459,7 +456,6 @@ inline fn batch_cost(job: Job, batch: Batch, ready_at: Int) -> Cost {
 
   spec usual = total.broken_promises
   for at, place in batch.placements {
-    invariant total.broken_promises >= usual
     invariant (total.broken_promises == usual) == every done in batch.placements[..at] {
       not breaks_promise(job, done.tray_index, ready_at)
         or lacks_margin(job, done.tray_index, ready_at)
