@@ -6,6 +6,8 @@
   The ticket doesn't name rule 4, so that stands, and the rush tray gets the soonest place that keeps
   it. In a busy department that can be hours later. To put it first regardless, the caller plans again
   with no previous plan.
+- **Should it after a breakdown or a long delay?** Rule 4 assumes that the machines run as planned, so
+  there the ticket stands. In that call a rush tray may make any tray late, even on a healthy machine.
 
 ## Rules that must always hold
 1. **Approved cycle.** A tray goes only into a cycle that's listed for it.
@@ -74,7 +76,8 @@ Rush trays:
   time, as after a breakdown or a long delay. In that call, rush trays come before all of those too.
 - A load with a rush tray has the reason `rush`, even if it's full or another load follows.
 - A rush tray is ready exactly when the same call would have it with the expected trays left out. An
-  expected tray may share its load only if it should be packed by then.
+  expected tray may share its load only if it should be packed by then. Once packed, a tray that was
+  announced has its promise as any other does, even against a rush tray that comes later.
 - Setting or clearing the mark doesn't make a tray one that has changed, so it keeps its promise.
 
 Between plans:

@@ -2,7 +2,8 @@
 A library for a sterile processing department's tracking program in C. Given the waiting trays and
 the machines, it builds loads, decides when a partly full one should start, and returns shelf
 positions, ready times and the trays that will be late. It can also plan for trays that are still on
-their way, and hold a machine for one. It keeps no records and releases nothing.
+their way, and hold a machine for one. A tray that a surgeon is waiting for can be marked as rush. It
+keeps no records and releases nothing.
 
 ## Build it and run the sample tracker
 ```sh
@@ -10,7 +11,7 @@ stet release sterilizer.stet --lib c -o dist/c
 cc -O2 -iquote dist/c hosts/c/tracker.c dist/c/libsterilizer.a -pthread -o dist/tracker
 dist/tracker
 ```
-It plans five times, and [hosts/c/tracker.txt](hosts/c/tracker.txt) has all that it prints:
+It plans six times, and [hosts/c/tracker.txt](hosts/c/tracker.txt) has all that it prints:
 ```
 == 07:00
 Machine 1, prevacuum: start at 07:10 (another load follows), ready at 08:40
@@ -33,6 +34,9 @@ Machine 2, peroxide: start at 08:15 (it's full), tested and ready at 09:32
 == 08:15
 ...
 LATE: tray 107, due at 09:45, is in no load: it's overdue
+== 09:05
+Machine 1, prevacuum: start at 09:05 (rush), ready at 10:35
+...
 ```
 
 ## Call it
@@ -55,6 +59,12 @@ packed, clear the mark, give its real time, weight and size, and plan again befo
 If its time comes first, plan again then: it's listed as `overdue`, and no machine is held for it,
 until you clear the mark or give a later time.
 
+When someone is waiting for a tray, set `is_rush` and leave its deadline as it is. The mark may be set
+or cleared between calls, and does nothing until the tray is packed. The tray then goes first, and its
+load starts as soon as it can, with the reason `rush`. **It doesn't make a tray late that `previous`
+had on time,** while that plan can still be followed, so in a busy department it may have to queue. To
+put it first regardless, plan with no previous plan.
+
 A repeated id, or a packed tray whose `waiting_since` is in the future, gives a `Problem` that names
 it. A number that's out of range, such as a weight of 0, stops the call, **which ends the process unless
 the call is inside `sterilizer_TRY`**. A stop doesn't say which tray or machine had that number.
@@ -71,31 +81,40 @@ copy it, or do as it does:
 A plan that was made outside `sterilizer_TRY` is freed with `sterilizer_drop_Plan`.
 
 ## How it chooses
-It prefers, in this order: keeping on time the packed trays that were (first those that haven't
-changed), the fewest late trays, the least total lateness, the most trays with the policy's margin to
-spare, the fewest loads, and the earliest ready times. The search is a heuristic, so a better plan may
-exist, but no tray is left late if a load of its own after some machine's others would save it. After
-a breakdown or a late start, the trays that it already knew are planned first, as if no others had
-arrived, and newcomers get the room that those can spare.
+It prefers, in this order:
+1. Keeping on time the packed trays that were, and that haven't changed.
+2. The fewest late rush trays, and then the least sum of the rush trays' ready times. This comes first
+   if a breakdown or a delay has left the last plan unable to keep all the trays above on time.
+3. Keeping on time the packed trays that were, and that have changed.
+4. The fewest late trays, the least total lateness, the most trays with the policy's margin to spare,
+   the fewest loads, and the earliest ready times.
+
+The search is a heuristic, so a better plan may exist, but no tray is left late if a load of its own
+after some machine's others would save it. After a breakdown or a late start, the trays that it already
+knew and the rush trays are planned first, as if no others had arrived, and newcomers get the room that
+those can spare. Where on-time trays keep a rush tray from simply going first, it reorders and repacks
+their loads to make room. In a large, overloaded department it can miss a way to do that.
 
 The packed trays are planned first, as if none were expected. The expected trays are then added under
-the same preferences, but may only cost a packed tray time that it has to spare. A machine may be
-*held* for one, and stand idle even with a full load queued behind.
+the same preferences, but may only cost a packed tray time that it has to spare, and a rush tray none.
+A machine may be *held* for one, and stand idle even with a full load queued behind.
 
 Staff can load carts from the plan before the start. Trays keep their places from one plan to the
 next, expected ones too, and new trays are fitted in around them. They move only for a plan that's
 strictly better by those preferences, however slightly, or when staying would break a rule.
 
-A load that isn't full waits for more trays if it's a machine's last, or if the next is held. It starts
-when a tray's deadline, the policy's wait limit, the machine's next downtime or that held load
-requires. [NOTES.md](NOTES.md) has the finer rules.
+A load that isn't full and has no rush tray waits for more trays if it's a machine's last, or if the
+next is held. It starts when a tray's deadline, the policy's wait limit, the machine's next downtime or
+that held load requires. [NOTES.md](NOTES.md) has the finer rules.
 
 A plan takes about 0.3 s for 300 trays on 8 machines, and 0.6 s for 5,000 on 12. After a breakdown or
 a late start it may search twice. It's slower when one machine has hundreds of loads, late or not
 (about 12 s for 5,000 trays on 2 machines, or for 300 loads on one). A long list of downtime slows it
 too (1.6 s for those 300 trays, with a year of nightly breaks), so leave out any that has ended. With
 expected trays it searches once more, and takes up to about three times as long. It can be a
-little more when most of the trays are new since the last plan.
+little more when most of the trays are new since the last plan. Rush trays that can't simply go
+first can make it take up to about four times as long, and thousands of them longer (8 s for 5,000 on 12
+machines).
 
 ## What's proved
 These hold for every plan that's returned, for the data that the caller gave.
@@ -109,17 +128,18 @@ These hold for every plan that's returned, for the data that the caller gave.
 - A load that waits beyond its earliest start has every one of its trays ready by its deadline, with
   the margin to spare. It waits past no tray's wait limit, and ends a margin before any downtime that
   it could have finished before, and before the next load's earliest start.
-- A load that's full, or has another behind it that isn't held, starts at its earliest start. Any other
-  waits until the first of those limits, and its `start_reason` names one that it has reached.
+- A load that has a rush tray, is full, or has another behind it that isn't held, starts at its earliest
+  start. Any other waits until the first of those limits, and its `start_reason` names one that it has
+  reached. The reason is `rush` just if it has a rush tray.
 - A machine's loads don't overlap each other or its downtime, or start before it's free.
 - The late list has exactly the trays that are ready after their deadlines or are in no load. For one
   in no load, it says what stops the tray in the cycle that comes nearest to taking it, or
   if a machine could take it, that it's overdue.
-- **A packed tray that was on time in `previous` isn't on the late list,** whatever trays have arrived,
-  if each load of `previous` that still has a packed tray waiting could run as planned, or as much
-  later as its machine is behind: it would miss the downtime, and its packed trays still fit their
-  shelves and would still be in time. A tray that has changed, as NOTES.md defines it, is left out of
-  both the promise and its condition, so it can't make another tray late.
+- **A packed tray that was on time in `previous` isn't on the late list,** whatever trays have arrived
+  or are rush, if each load of `previous` that still has a packed tray waiting could run as planned, or
+  as much later as its machine is behind: it would miss the downtime, and its packed trays still fit
+  their shelves and would still be in time. A tray that has changed, as NOTES.md defines it, is left out
+  of both the promise and its condition, so it can't make another tray late.
   [planner/course.stet](planner/course.stet) has the exact terms. If any one load fails the condition,
   as after a breakdown, this proof says nothing of any tray. If the request has expected trays, it
   rests on the last of the checks below.
@@ -135,6 +155,8 @@ ranges of the numbers that C passes in are checked too.
   overdue tray is in none, so a load that starts now has only packed trays.
 - A hold keeps to the deadlines, the wait limits and the next downtime of the load's trays that could
   have gone sooner, and ends by the wait limit of each packed tray behind it.
+- A load with a rush tray isn't held. So it starts at its machine's first chance after the load ahead.
+- Each rush tray is ready at the same time, whichever trays are announced in that call.
 - Each packed tray is ready with the margin to spare, or no later than the same call would have it with
   the expected trays left out. The same packed trays are late, and by as much, whichever are announced.
 
@@ -144,7 +166,9 @@ ranges of the numbers that C passes in are checked too.
   late, on machines with no downtime, by no more than every on-time tray has to spare. It's still met
   when expected trays come early, late, heavier, wider or never.
 - That after a breakdown, an overrun or a late start, no more of the trays that were on time are late
-  with newcomers than without them, in random departments.
+  with newcomers than without them, in random departments with no rush trays.
+- That rush trays go first. One that no on-time tray holds up is as soon as if it were alone. On 450
+  small departments, with and without a previous plan, they do as well as an exhaustive search.
 - That no tray is left late when a load of its own would save it: after a machine's others, or for an
   expected tray, anywhere that the rules allow and that makes no other tray late.
 - That trays keep their places, once any is expected. In random departments and shifts, each plan
