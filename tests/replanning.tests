@@ -97,8 +97,14 @@ test "a load that's started as late as its margin allows is still on time" {
 }
 
 test "when staff run late, trays with that much to spare stay on time" (seed: u32) {
+  (request, first) = running_late(seed)
+  late = late_ids(plan(request, first))
+  expect late.filter(id => id >= 10 and not late_ids(first).has(id)) == []
+}
+
+test "so they do if a newcomer is rush" (seed: u32) {
   var (request, first) = running_late(seed)
-  if each(false, true) { request.trays[request.trays.size - 1].is_rush = true }
+  request.trays[request.trays.size - 1].is_rush = true
   late = late_ids(plan(request, first))
   expect late.filter(id => id >= 10 and not late_ids(first).has(id)) == []
 }
