@@ -61,9 +61,9 @@ until you clear the mark or give a later time.
 
 When someone is waiting for a tray, set `is_rush` and leave its deadline as it is. The mark may be set
 or cleared between calls, and does nothing until the tray is packed. The tray then goes first, and its
-load starts as soon as it can, with the reason `rush`. **It doesn't make a tray late that `previous`
-had on time,** while that plan can still be followed, so in a busy department it may have to queue. To
-put it first regardless, plan with no previous plan.
+load starts as soon as it can, with the reason `rush`. **It doesn't make a packed, unchanged tray late
+that `previous` had on time,** while that plan can still be followed, so in a busy department it may
+have to queue. To put it first regardless, plan with no previous plan.
 
 A repeated id, or a packed tray whose `waiting_since` is in the future, gives a `Problem` that names
 it. A number that's out of range, such as a weight of 0, stops the call, **which ends the process unless
@@ -123,30 +123,38 @@ These hold for every plan that's returned, for the data that the caller gave.
 - No load or shelf is over its weight limit. Each tray is inside a shelf that suits its size and
   level, and overlaps no other. No load is empty.
 - A ready time is the start, plus the run, the cooling and any test that the cycle or a tray requires.
-- A load's earliest start is its machine's first chance to run it once all its trays should be packed.
-  It never starts before that, and each place says whether its tray is still expected.
-- A load that waits beyond its earliest start has every one of its trays ready by its deadline, with
-  the margin to spare. It waits past no tray's wait limit, and ends a margin before any downtime that
-  it could have finished before, and before the next load's earliest start.
-- A load that has a rush tray, is full, or has another behind it that isn't held, starts at its earliest
-  start. Any other waits until the first of those limits, and its `start_reason` names one that it has
-  reached. The reason is `rush` just if it has a rush tray.
+- A load's *earliest start* is its machine's first chance to run it, after the loads ahead of it and
+  once all its trays should be packed. It never starts before that.
+- Each place says whether its tray is still expected.
+- A load starts at its earliest start if it has a rush tray, is full, or is followed by a load that
+  isn't held. Its reason is `rush` exactly when it has a rush tray.
+- Any other load waits for more trays until the first of these limits, and its `start_reason` names one
+  that it has reached. If one has passed already, it doesn't wait.
+  - Each of its trays is ready by its deadline, with the margin to spare.
+  - None of its trays is past the wait limit.
+  - Its run ends a margin before any downtime that it could have finished before.
+  - Its run ends a margin before the next load's earliest start.
 - A machine's loads don't overlap each other or its downtime, or start before it's free.
-- The late list has exactly the trays that are ready after their deadlines or are in no load. For one
-  in no load, it says what stops the tray in the cycle that comes nearest to taking it, or
-  if a machine could take it, that it's overdue.
-- **A packed tray that was on time in `previous` isn't on the late list,** whatever trays have arrived
-  or are rush, if each load of `previous` that still has a packed tray waiting could run as planned, or
-  as much later as its machine is behind: it would miss the downtime, and its packed trays still fit
-  their shelves and would still be in time. A tray that has changed, as NOTES.md defines it, is left out
-  of both the promise and its condition, so it can't make another tray late.
-  [planner/course.stet](planner/course.stet) has the exact terms. If any one load fails the condition,
-  as after a breakdown, this proof says nothing of any tray. If the request has expected trays, it
-  rests on the last of the checks below.
+- The late list has exactly the trays that are ready after their deadlines or are in no load. A tray
+  in no load is listed as overdue if some machine could take it. Otherwise the list says what stops it,
+  in the cycle that comes nearest to taking it.
+- **A packed tray that was on time in `previous` stays on time, while that plan can still be followed,**
+  whatever trays have arrived or are rush. [planner/course.stet](planner/course.stet) has the exact terms.
+  - The plan can be followed if each of its loads that still has a packed tray could run at its planned
+    time, plus any delay on its machine. The run has to avoid the downtime, the packed trays have to fit
+    their shelves, and those that were on time have to be ready in time.
+  - If even one load can't, as after a breakdown, a delay or a corrected weight, this is proved of no
+    tray on any machine.
+  - A tray that has changed, as NOTES.md defines it, has no such promise, and can't cost another tray its
+    promise.
+  - If the request has expected trays, the proof relies on the last of the checks below.
+
+Beyond that promise, nothing is proved about which machine a load gets, or how many loads go ahead of
+it. So it isn't proved that a rush tray goes first, and the limits on a wait don't limit time in a queue.
 
 Of every call, it's also proved that:
-- It gives a `Problem` only for a malformed request, and the tray or machine that it names has that
-  fault. A malformed request never gets a plan.
+- It gives a `Problem` only for a repeated id, or a packed tray whose `waiting_since` is in the future,
+  and names a tray or machine that has that fault. Such a request never gets a plan.
 - It doesn't run forever. That sets no limit on its time, and it may end by stopping.
 
 **Checked on every call.** If a bug broke one of these, the call would stop and return no plan. The
@@ -156,19 +164,24 @@ ranges of the numbers that C passes in are checked too.
 - A hold keeps to the deadlines, the wait limits and the next downtime of the load's trays that could
   have gone sooner, and ends by the wait limit of each packed tray behind it.
 - A load with a rush tray isn't held. So it starts at its machine's first chance after the load ahead.
-- Each rush tray is ready at the same time, whichever trays are announced in that call.
+- Each rush tray is ready at the same time, whichever trays are announced.
 - Each packed tray is ready with the margin to spare, or no later than the same call would have it with
   the expected trays left out. The same packed trays are late, and by as much, whichever are announced.
 
+The last two compare calls that have the same `previous`. A tray that was announced in an earlier call
+can still make a packed tray later, even a rush tray.
+
 **Only tested:**
 - That a call with valid numbers never stops, whatever its `previous` holds.
-- That starting each load at its time meets the condition above, over random shifts. So does starting
-  late, on machines with no downtime, by no more than every on-time tray has to spare. It's still met
-  when expected trays come early, late, heavier, wider or never.
+- That a plan can still be followed if staff start each load at its time, over random shifts, and even
+  if expected trays come early, late, heavier, wider or never. The same goes for starting late, on
+  machines with no downtime, by no more than every on-time tray has to spare.
 - That after a breakdown, an overrun or a late start, no more of the trays that were on time are late
   with newcomers than without them, in random departments with no rush trays.
-- That rush trays go first. One that no on-time tray holds up is as soon as if it were alone. On 450
-  small departments, with and without a previous plan, they do as well as an exhaustive search.
+- That rush trays go first. A single one that no on-time tray holds up is as soon as if it were alone.
+  On 450 sample departments of up to 10 trays, with and without a previous plan, rush trays do as well
+  as in an exhaustive search. But with several of them, or with on-time trays in the way, the search
+  sometimes misses a better plan even at about that size. [REVIEWS.md](REVIEWS.md) has cases.
 - That no tray is left late when a load of its own would save it: after a machine's others, or for an
   expected tray, anywhere that the rules allow and that makes no other tray late.
 - That trays keep their places, once any is expected. In random departments and shifts, each plan
