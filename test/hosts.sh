@@ -3,7 +3,7 @@
 set -eu
 
 stet build --lib c sterilizer.stet -o dist/c
-for program in tracker tests backlog; do
+for program in tracker tests backlog breakdown; do
   cc -O2 -Wall -Wextra -iquote dist/c "hosts/c/$program.c" dist/c/libsterilizer.a -pthread -o "dist/$program"
 done
 
@@ -25,3 +25,7 @@ dist/backlog 2000 2 8 33
 dist/backlog 300 8 8 33 5
 dist/backlog 5000 12 72 0 50
 dist/backlog 300 8 8 0 300
+
+# A machine goes down for a week.
+dist/breakdown 300 8 6 71 9
+dist/breakdown 5000 12 72 1 120

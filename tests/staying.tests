@@ -2,10 +2,10 @@
 // Each machine here takes three trays. A time such as 8_20 is 08:20.
 
 import ../planner/plans { LateTray, Load, Placement, Plan, Queue }
-import ../planner/request { Cycle, Machine, Millimeters, Policy, Request, Tray }
+import ../planner/request { Cycle, Downtime, Machine, Millimeters, Policy, Request, Tray }
 import ../planner/samples { hour, minute, shelf, space, steam, tray }
 import ../sterilizer { plan }
-import ./inspector { inspect }
+import ./inspector { inspect, ready_times }
 
 const cycle_a = steam
 const cycle_b = Cycle { ..steam, id: 2 }
@@ -213,4 +213,14 @@ test "trays are regrouped when a packed one would otherwise give way to an expec
   expect rows(made)[0].map(row => row.sorted()) == [[1, 2, 3], [4]]
   expect starts(made) == [at(8_00), at(9_00)]
   expect made.late == [LateTray { tray_id: 4, tray_index: 3, outlook: :ready_at(at(10_30)) }]
+}
+
+test "no tray stays on a machine that's down for a week, even if it's late on any other" {
+  set_time_limit(120s)
+  var request = department(12, List.filled_by(1_200, id => packed(id + 1)))
+  first = planned(request)
+  request.machines[0].downtime = [Downtime { from: at(8_00), until: at(8_00) + 7 * 24 * hour }]
+  made = planned(request, first)
+  expect rows(made)[0] == []
+  expect ready_times(made).values().max() == 24 * hour + at(21_30)
 }

@@ -5,21 +5,7 @@
 #include <stdio.h>
 #include <stdlib.h>
 #include <time.h>
-#include "department.h"
-
-static int64_t approved[] = {PEROXIDE, PREVACUUM, GRAVITY};
-
-static sterilizer_Tray random_tray(int64_t id, int hours) {
-  // A fifth of the trays are for peroxide, and the rest for one or both kinds of steam.
-  bool is_steam = rand() % 5;
-  sterilizer_Tray tray = {.id = id, .cycles = {.data = &approved[is_steam], .size = 1}};
-  if (is_steam) tray.cycles.size += rand() % 2;
-  tray.grams = 1000 + rand() % (is_steam ? 9000 : 3000);
-  tray.space = (sterilizer_Space){.width_mm = 100 + rand() % 300, .depth_mm = 580, .height_mm = 150};
-  tray.needs_test = rand() % 10 == 0;
-  tray.deadline = 2 * HOUR + rand() % (hours * HOUR);
-  return tray;
-}
+#include "backlog.h"
 
 enum { URGENT = 50 };
 
@@ -54,7 +40,7 @@ int main(int argc, char **argv) {
   int rush_count = argc > 5 ? atoi(argv[5]) : 0;
   for (int i = 0; i < tray_count; i++) trays[i].is_rush = tray_count - i <= rush_count;
 
-  for (int i = 0; i < machine_count; i++) machines[i] = i % 4 == 1 ? peroxide_machine(i) : steam_machine(i);
+  for (int i = 0; i < machine_count; i++) machines[i] = nth_machine(i);
 
   sterilizer_Request request = {
     .trays = {.data = trays, .size = tray_count},
