@@ -45,6 +45,7 @@ export fn plan(request: Request, previous: Plan = Plan {}) -> Plan fails Problem
   claim if succeeds { rules.places_every_tray(request, result.queues) }
   claim if succeeds { rules.reports_lateness(request, result.queues, result.late) }
   claim if succeeds { rules.names_obstacles(request, result.late) }
+  claim if succeeds { rules.leave_none_behind(request, result.queues, result.late) }
   spec packed = request.without_expected()
   spec standing = course.unchanged_part(packed, previous)
   claim if succeeds and course.is_on_course(packed, standing) {

@@ -534,3 +534,40 @@ pub spec fn first_obstacle(cycle: Cycle, tray: Tray) -> Obstacle {
   if tray.grams > cycle.max_grams { return :too_heavy }
   :no_shelf_suits_it
 }
+
+// Rule 12. No late, packed tray would be ready sooner in a load of its own after a machine's last.
+pub spec fn leave_none_behind(request: Request, queues: [Queue], late: [LateTray]) -> Bool {
+  every at, machine in request.machines {
+    queues.get(at) is some(queue)
+      and has_none_sooner(request, machine, free_after(request, machine, queue.loads), late)
+  }
+}
+
+pub spec fn has_none_sooner(
+  request: Request,
+  machine: Machine,
+  free_at: Int,
+  late: [LateTray],
+) -> Bool {
+  every entry in late {
+    if entry.outlook is :ready_at(time)
+        and request.trays.get(entry.tray_index) is some(tray)
+        and not tray.is_expected {
+      every cycle in machine.cycles { not is_sooner_alone(machine, cycle, free_at, tray, time) }
+    }
+  }
+}
+
+pub spec fn is_sooner_alone(
+  machine: Machine,
+  cycle: Cycle,
+  free_at: Int,
+  tray: Tray,
+  ready_at: Int,
+) -> Bool {
+  lead = cycle.run_seconds + cycle.cooling_seconds + test_seconds(cycle, tray.needs_test)
+  (any shelf in 0..machine.shelves.size { fits_alone(machine, cycle, shelf, tray) })
+    and any start in free_at..ready_at - lead {
+      avoids(machine.downtime, start, start + cycle.run_seconds)
+    }
+}

@@ -7,7 +7,7 @@ import ../tests/inspector { inspect, latest_allowed, ready_times, soonest_alone 
 import ../tests/rescue { expect_none_could_be_saved }
 import ./lateness { late_trays }
 import ./plans { Placement }
-import ./request { Cycle, Machine, Policy, Request, Shelf, Tray }
+import ./request { Cycle, Downtime, Machine, Policy, Request, Shelf, Tray }
 import ./routes { Route }
 import ./samples { hour, machine, minute, peroxide, shelf, space, steam, tray }
 
@@ -70,6 +70,23 @@ test "with no rounds at all, machines that come back into service save the trays
   short_handed = plan(Request { ..request, machines: request.machines[..1] })
   schedule = best_schedule(Job(request, short_handed, short_handed), short_handed, max_rounds: 0)
   inspect(request, as_plan(request, schedule))
+}
+
+test "with no rounds at all, a long breakdown leaves no late tray behind" (seed: u32) {
+  var rng = random.new(seed), request = random_request(edit rng, 20, 3)
+  if rng.chance(0.5) { expect_some(edit rng, edit request) }
+  if rng.chance(0.5) { rush_some(edit rng, edit request) }
+
+  previous = plan_with_no_rounds(request, Plan {})
+  from = request.now + quarter_hour * rng.below(8)
+  request.machines[0].downtime.push(Downtime { from, until: from + 7 * 24 * hour })
+  inspect(request, plan_with_no_rounds(request, each(previous, Plan {})))
+}
+
+fn plan_with_no_rounds(request: Request, previous: Plan) -> Plan {
+  packed = request.without_expected()
+  alone = as_plan(packed, best_schedule(Job(packed, previous, previous), previous, max_rounds: 0))
+  as_plan(request, best_schedule(Job.around(request, alone), alone, max_rounds: 0))
 }
 
 test "with no rounds at all, a tray that's marked as rush is as soon as it could be alone" (

@@ -3,6 +3,7 @@
 
 import ../planner/plans { Load, Plan }
 import ../planner/request { Cycle, Machine, Policy, Request, Tray }
+import ./rescue { runs_without, timed }
 
 pub fn inspect(request: Request, plan: Plan) {
   expect plan.queues.map(queue => queue.machine_id) == request.machines.map(machine => machine.id)
@@ -27,16 +28,6 @@ pub fn inspect(request: Request, plan: Plan) {
         ready[place.tray_id] = load.ready_at
       }
     }
-
-    // No tray is late that this machine could save once it's done, if it didn't wait.
-    if plan.queues[at].loads.last() is some(last) {
-      free_at -= last.starts_at - last.earliest_start
-    }
-
-    for entry in plan.late {
-      tray = request.trays[entry.tray_index]
-      expect is_overdue(request, tray) or not could_save(machine, free_at, tray)
-    }
   }
 
   late = request.trays.filter(
@@ -46,7 +37,10 @@ pub fn inspect(request: Request, plan: Plan) {
   for at, entry in plan.late {
     expect request.trays[entry.tray_index] == late[at]
     match entry.outlook {
-      :ready_at(time) => expect ready.get(entry.tray_id) == time
+      :ready_at(time) => {
+        expect ready.get(entry.tray_id) == time
+        expect times_if_last(request, plan, entry.tray_index).all(other => time <= other)
+      }
       :unplanned(:overdue) => {
         expect not ready.has(entry.tray_id) and fits_anywhere(request, late[at])
         expect is_overdue(request, late[at])
@@ -148,13 +142,25 @@ pub fn first_opening(machine: Machine, free_at: Int, run: Int) -> Int {
     else panic("there's room after the last downtime")
 }
 
-fn could_save(machine: Machine, free_at: Int, tray: Tray) -> Bool {
-  machine.cycles.any(cycle => {
-    from = max(free_at, tray.waiting_since)
-    end = first_opening(machine, from, cycle.run_seconds) + cycle.run_seconds
-    ready_at = end + cycle.cooling_seconds + (test_time(cycle, [tray]) else 0)
-    ready_at <= tray.deadline and fits_alone(machine, cycle, tray)
-  })
+// When a tray would be ready in each load of its own that it could have after a machine's others.
+// An expected tray has none if its leaving would leave a load held for too long.
+fn times_if_last(request: Request, plan: Plan, index: Size) -> List<Int> {
+  tray = request.trays[index]
+  var times = List<Int>()
+  for at, machine in request.machines {
+    others = timed(request, machine, runs_without(plan.queues[at].loads, index))
+    if tray.is_expected and not holds_keep_limits(request, machine, others) { return [] }
+
+    free_at = others.last()?.ends_at else max(request.now, machine.free_at)
+    for cycle in machine.cycles.filter(cycle => fits_alone(machine, cycle, tray)) {
+      start = first_opening(machine, max(free_at, tray.waiting_since), cycle.run_seconds)
+      times.push(
+        start + cycle.run_seconds + cycle.cooling_seconds + (test_time(cycle, [tray]) else 0)
+      )
+    }
+  }
+
+  times
 }
 
 // When a packed tray would be ready if it had the department to itself.

@@ -32,7 +32,7 @@ pub fn expect_none_could_be_saved(request: Request, plan: Plan, limits: Map<Int,
   }
 }
 
-fn runs_without(loads: [Load], leaving: Size) -> List<PlainRun> {
+pub fn runs_without(loads: [Load], leaving: Size) -> List<PlainRun> {
   runs = loads.map(load => PlainRun {
     cycle: load.cycle_index,
     trays: load.placements.map(place => place.tray_index).filter(tray => tray != leaving),
