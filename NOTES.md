@@ -32,6 +32,9 @@
 10. **Rush doesn't wait.** A load with a rush tray never waits for more trays, and isn't held for one.
     A *rush tray* is a packed tray with the rush mark.
 11. **Announcing doesn't delay rush.** Announcing a tray never makes a rush tray ready later.
+12. **No tray is left behind.** No late, packed tray would be ready sooner in a load of its own after
+    some machine's others. Nor would a late expected one, unless its leaving would take a hold past its
+    limits.
 
 ## Other rules
 Loads and times:
@@ -63,7 +66,8 @@ Expected trays:
   `another_load_follows`.
 - Each packed tray is ready either with the margin to spare, or no later than the same call would
   have it with the expected trays left out. One that's late there is exactly as late, even if the
-  search that adds the expected trays comes across a better place for it.
+  search that adds the expected trays comes across a better place for it. Rule 12 holds for the packed
+  trays even with the expected ones taken out of the plan.
 - No expected tray is left late if a load of its own, anywhere in a machine's queue, would save it
   within these rules and make no other tray late.
 

@@ -89,8 +89,8 @@ It prefers, in this order:
 4. The fewest late trays, the least total lateness, the most trays with the policy's margin to spare,
    the fewest loads, and the earliest ready times.
 
-The search is a heuristic, so a better plan may exist, but no tray is left late if a load of its own
-after some machine's others would save it. After a breakdown or a late start, the trays that it already
+The search is a heuristic, so a better plan may exist, but no late tray would be sooner in a load of
+its own after some machine's others. After a breakdown or a late start, the trays that it already
 knew and the rush trays are planned first, as if no others had arrived, and newcomers get the room that
 those can spare. Where on-time trays keep a rush tray from simply going first, it reorders and repacks
 their loads to make room. In a large, overloaded department it can miss a way to do that.
@@ -163,6 +163,7 @@ ranges of the numbers that C passes in are checked too.
   overdue tray is in none, so a load that starts now has only packed trays.
 - A hold keeps to the deadlines, the wait limits and the next downtime of the load's trays that could
   have gone sooner, and ends by the wait limit of each packed tray behind it.
+- No late, packed tray would be ready sooner in a load of its own after some machine's last.
 - A load with a rush tray isn't held. So it starts at its machine's first chance after the load ahead.
 - Each rush tray is ready at the same time, whichever trays are announced.
 - Each packed tray is ready with the margin to spare, or no later than the same call would have it with
@@ -182,8 +183,10 @@ can still make a packed tray later, even a rush tray.
   On 450 sample departments of up to 10 trays, with and without a previous plan, rush trays do as well
   as in an exhaustive search. But with several of them, or with on-time trays in the way, the search
   sometimes misses a better plan even at about that size. [REVIEWS.md](REVIEWS.md) has cases.
-- That no tray is left late when a load of its own would save it: after a machine's others, or for an
-  expected tray, anywhere that the rules allow and that makes no other tray late.
+- That no late tray would be sooner after a machine's other loads, even if it's expected, or its leaving
+  would take a load off that machine.
+- That no expected tray is left late when a load of its own would save it, anywhere that the rules allow
+  and that makes no other tray late.
 - That trays keep their places, once any is expected. In random departments and shifts, each plan
   leaves them where they were, or beats every way of fitting the new trays in, or a rule ruled those
   out. Fitting in several at once is a search, which may miss a way. Asking again and again comes to

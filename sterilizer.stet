@@ -4,7 +4,7 @@ import ./planner/changes { without_changed_trays }
 import ./planner/course
 import ./planner/holding { are_holds_allowed }
 import ./planner/job { Job }
-import ./planner/lateness { late_trays }
+import ./planner/lateness { late_trays, leaves_none_behind }
 import ./planner/plans { Plan, Queue }
 import ./planner/precedence { keeps_packed_times, packed_lateness, rush_times, was_late_alone }
 import ./planner/promises { is_kept_by, none_is_listed_late }
@@ -167,5 +167,6 @@ fn written_out(job: Job, schedule: Schedule) -> Plan {
   }
 
   late = late_trays(job.request, queues)
+  if not leaves_none_behind(job.request, queues, late) { panic("a late tray could be sooner") }
   Plan { queues, late }
 }

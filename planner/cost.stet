@@ -59,6 +59,11 @@ pub fn Cost.rush_rank(self) -> (Total, Total, Total) {
   (@broken_promises, @late_rush_trays, @rush_total)
 }
 
+// The part that settles how late any tray is.
+pub fn Cost.lateness_rank(self) -> (Total, Total, Total, Total, Total, Total) {
+  (@broken_promises, @late_rush_trays, @rush_total, @newly_late, @late_trays, @late_seconds)
+}
+
 pub fn Cost.plus(self, other: Cost) -> Cost {
   Cost {
     broken_promises: @broken_promises + other.broken_promises,

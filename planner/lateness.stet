@@ -1,10 +1,12 @@
 // Finds the trays that a plan won't have ready in time. It reads the finished loads, and panics if
 // the search has lost a tray, placed one twice, or placed one that's overdue.
 
+import ./packing { Batch }
 import ./plans { LateTray, Load, Obstacle, Outlook, Queue }
-import ./request { Request, Tray }
+import ./request { Machine, Request, Tray }
 import ./routes { obstacle_for, routes_for }
 import ./rules
+import ./timing { ready_alone }
 
 pub fn late_trays(request: Request, queues: [Queue]) -> List<LateTray> {
   claim rules.places_every_tray(request, queues)
@@ -47,6 +49,45 @@ pub fn late_trays(request: Request, queues: [Queue]) -> List<LateTray> {
   }
 
   late
+}
+
+// Whether no late, packed tray would be ready sooner in a load of its own after a machine's last.
+pub fn leaves_none_behind(request: Request, queues: [Queue], late: [LateTray]) -> Bool {
+  claim if result { rules.leave_none_behind(request, queues, late) }
+
+  for at, machine in request.machines {
+    free_at: Int = match queues[at].loads.last() {
+      some(last) => last.earliest_start + last.ends_at - last.starts_at
+      none => max(request.now, machine.free_at)
+    }
+
+    if not has_none_sooner(request, machine, free_at, late) { return false }
+  }
+
+  true
+}
+
+fn has_none_sooner(request: Request, machine: Machine, free_at: Int, late: [LateTray]) -> Bool {
+  claim if result { rules.has_none_sooner(request, machine, free_at, late) }
+
+  late.all(entry => {
+    tray = request.trays[entry.tray_index]
+    :ready_at(time) = entry.outlook else return true
+    tray.is_expected or not is_sooner_alone(machine, free_at, tray, time)
+  })
+}
+
+fn is_sooner_alone(machine: Machine, free_at: Int, tray: Tray, ready_at: Int) -> Bool {
+  claim result or tray.is_expected or every cycle in machine.cycles {
+    not rules.is_sooner_alone(machine, cycle, free_at, tray, ready_at)
+  }
+
+  for at, cycle in machine.cycles {
+    fits = Batch(machine, at).shelf_for(machine, tray) is not none
+    if fits and ready_alone(machine, cycle, tray, free_at) < ready_at { return true }
+  }
+
+  false
 }
 
 fn why_unplanned(request: Request, tray: Tray) -> Obstacle {

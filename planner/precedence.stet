@@ -6,7 +6,6 @@ import ./plans { LateTray, Outlook, Plan }
 import ./request { Request, Tray }
 import ./rules
 import ./schedule { Schedule }
-import ./timing { earliest_start, turnaround }
 
 // Whether a finished plan has each packed tray ready with the margin to spare, or no later than the
 // plan of the packed trays alone does.
@@ -64,48 +63,31 @@ pub proof fn was_late_alone(
 }
 
 // Whether the rush trays and the late packed trays would be ready no sooner than they were, with
-// the expected trays taken out of the schedule, and the late ones still couldn't be saved by a load
-// of their own after a machine's others.
+// the expected trays taken out of the schedule, and the late ones still wouldn't be sooner in a
+// load of their own after a machine's others.
 //
 // The search may come across something better for one of them, but only by luck. To take it would
 // let the next announcement make that tray later again.
 pub fn leaves_fixed_trays_alone(job: Job, schedule: Schedule) -> Bool {
-  request = job.request
-  var late = List<Size>(), done_at = List<Int>()
-  for at, machine in request.machines {
-    var free_at: Int = max(request.now, machine.free_at)
-    for run in schedule.queues[at] {
-      packed = run.batch.placements.filter(place => not place.is_expected)
-      if packed.is_empty() { continue }
-
-      cycle = machine.cycles[run.batch.cycle]
-      start = earliest_start(machine.downtime, free_at, cycle.run_seconds)
-      needs_test = packed.any(place => request.trays[place.tray_index].needs_test)
-      for place in packed {
-        tray = place.tray_index
-        time = job.promised_by[tray] else continue
-        is_late = time > request.trays[tray].deadline
-        is_fixed = is_late or job.is_rush(tray)
-        if is_fixed and start + turnaround(cycle, needs_test) < time { return false }
-        if is_late { late.push(tray) }
-      }
-
-      free_at = start + cycle.run_seconds
-    }
-
-    done_at.push(free_at)
+  packed = packed_part(job, schedule)
+  for tray, ready_at in packed.ready_times(job) {
+    time = job.promised_by[tray] else continue
+    is_fixed = time > job.request.trays[tray].deadline or job.is_rush(tray)
+    if is_fixed and ready_at < time { return false }
   }
 
-  not late.any(tray => could_follow_in_time(job, tray, done_at))
+  packed.left_behind(job).is_empty()
 }
 
-// Whether a tray would be on time in a load of its own, once some machine is done.
-fn could_follow_in_time(job: Job, tray: Size, done_at: [Int]) -> Bool {
-  follower = job.request.trays[tray]
-  job.routes[tray].any(route => {
-    machine = job.request.machines[route.machine]
-    cycle = machine.cycles[route.cycle]
-    start = earliest_start(machine.downtime, done_at[route.machine], cycle.run_seconds)
-    start + turnaround(cycle, follower.needs_test) <= follower.deadline
-  })
+fn packed_part(job: Job, schedule: Schedule) -> Schedule {
+  var packed = Schedule(job)
+  for at, machine in job.request.machines {
+    for run in schedule.queues[at] {
+      expected = run.batch.placements.filter(place => place.is_expected)
+      batch = run.batch.without(machine, job.request.trays, expected.map(place => place.tray_index))
+      if not batch.placements.is_empty() { packed.append(job, at, batch) }
+    }
+  }
+
+  packed
 }

@@ -17,8 +17,8 @@ pub fn with_binding_promises(take job: Job, unchanged: Plan) -> Job {
   if is_on_course { job } else { job.with_promises_lapsed() }
 }
 
-// Leaves no rush tray that moving just that one would have sooner, and no late tray that it would
-// save. Either kind of move can make room for the other.
+// Leaves no rush tray that moving just that one would have sooner, and rescues the late
+// trays. Either kind of move can make room for the other.
 fn settle(job: Job, edit schedule: Schedule) {
   proved require schedule.is_sound(job)
   claim schedule.is_sound(job)
@@ -49,9 +49,7 @@ fn move_up_each(job: Job, edit schedule: Schedule) {
   claim if (old schedule).keeps_promises() { schedule.keeps_promises() }
 
   for tray in job.rush_trays {
-    var trial = schedule
-    trial.remove(job, [tray])
-    trial.insert(job, tray, job.routes[tray])
+    trial = with_tray_moved(job, schedule, tray)
     if trial.cost().rush_rank() < schedule.cost().rush_rank() { schedule = trial }
   }
 }

@@ -14,7 +14,7 @@ import ./promises {
 import ./request { Machine }
 import ./routes { Route }
 import ./rules
-import ./timing { earliest_start, first_start, turnaround }
+import ./timing { earliest_start, first_start, ready_alone, turnaround }
 
 pub type Run { pub readonly batch: Batch, slot: Slot = Slot {} }
 
@@ -124,6 +124,49 @@ pub fn Schedule.late_trays(self, job: Job) -> List<Size> {
   late
 }
 
+// The late trays that would be ready sooner in a run of their own, after some machine's others.
+pub fn Schedule.left_behind(self, job: Job) -> List<Size> {
+  var found = List<Size>()
+  for on, queue in @queues {
+    for at, run in queue {
+      ready_at = run.ready_at(job.request.machines[on])
+      for place in run.batch.placements {
+        tray = job.request.trays[place.tray_index]
+        if ready_at <= tray.deadline { continue }
+
+        could_be_sooner = job.routes[place.tray_index].any(route => {
+          machine = job.request.machines[route.machine]
+          runs = @queues[route.machine]
+          free_at = if route.machine == on and run.batch.placements.size == 1 {
+            done_without(job, machine, runs, at, ready_at)
+          } else {
+            free_before(job, machine, runs, runs.size)
+          }
+
+          free_at < ready_at
+            and ready_alone(machine, machine.cycles[route.cycle], tray, free_at) < ready_at
+        })
+
+        if could_be_sooner { found.push(place.tray_index) }
+      }
+    }
+  }
+
+  found
+}
+
+// Returns when the machine would be done, without the run at position `at`. It stops counting once
+// that reaches `limit`.
+fn done_without(job: Job, machine: Machine, queue: [Run], at: Size, limit: Int) -> Int {
+  var free_at = free_before(job, machine, queue, at)
+  for run in queue[at + 1..] {
+    if free_at >= limit { break }
+    free_at = first_start(machine, run.batch, free_at) + machine.cycles[run.batch.cycle].run_seconds
+  }
+
+  free_at
+}
+
 // The places where a run of its own would have a packed tray ready before `limit`, soonest first.
 // Each is a route, and the position that the run would have.
 pub fn Schedule.places_before(self, job: Job, tray: Size, limit: Int) -> List<(Route, Size)> {
@@ -134,8 +177,7 @@ pub fn Schedule.places_before(self, job: Job, tray: Size, limit: Int) -> List<(R
     queue = @queues[route.machine]
     for at in 0..=queue.size {
       free_at = free_before(job, machine, queue, at)
-      start = earliest_start(machine.downtime, free_at, cycle.run_seconds)
-      ready_at = start + turnaround(cycle, job.request.trays[tray].needs_test)
+      ready_at = ready_alone(machine, cycle, job.request.trays[tray], free_at)
       if ready_at >= limit { break }
       places.push((ready_at, route, at))
     }

@@ -216,28 +216,65 @@ fn put_in_some_order(job: Job, edit trays: [Size], edit rng: Rng) {
   }
 }
 
-// The rounds are random, and may overlook a tray. This makes sure that none is left late when
-// moving just that one would save it.
+// The rounds are random, and may overlook a tray. This moves each late one if that saves it, and
+// makes sure that none is later than rule 12 allows.
 fn rescue_late_trays(job: Job, edit schedule: Schedule) {
   proved require schedule.is_sound(job)
   claim schedule.is_sound(job)
   claim if (old schedule).keeps_promises() { schedule.keeps_promises() }
 
-  var late_before = schedule.cost().late_trays
-  while late_before > 0 {
-    decreases late_before
+  var before = schedule.cost().lateness_rank()
+  loop {
+    decreases (before.0, before.1, before.2, before.3, before.4, before.5)
 
-    for tray in schedule.late_trays(job) {
+    late = schedule.late_trays(job)
+    for tray in late {
       // The packed trays had their turn before the expected ones were added.
       if job.has_expected and not job.request.trays[tray].is_expected { continue }
 
       if rescued(job, schedule, tray) is some(better) { schedule = better }
     }
 
-    late_now = schedule.cost().late_trays
-    if late_now >= late_before { return }
-    late_before = late_now
+    bring_forward(job, edit schedule)
+    after = schedule.cost().lateness_rank()
+    if after >= before { return }
+
+    // A pass is slow, and only expected trays are owed another when this one has saved none.
+    if not job.has_expected and schedule.cost().late_trays >= late.size { return }
+    before = after
   }
+}
+
+// Gives each tray that's left behind its best place. That can free a machine sooner for another.
+fn bring_forward(job: Job, edit schedule: Schedule) {
+  proved require schedule.is_sound(job)
+  claim schedule.is_sound(job)
+  claim if (old schedule).keeps_promises() { schedule.keeps_promises() }
+
+  var before = schedule.cost().lateness_rank()
+  loop {
+    decreases (before.0, before.1, before.2, before.3, before.4, before.5)
+
+    for tray in schedule.left_behind(job) {
+      trial = with_tray_moved(job, schedule, tray)
+      if trial.cost() < schedule.cost() and allows_holds(job, trial) { schedule = trial }
+    }
+
+    after = schedule.cost().lateness_rank()
+    if after >= before { return }
+    before = after
+  }
+}
+
+// Takes a tray out, and puts it where it adds the least cost.
+fn with_tray_moved(job: Job, schedule: Schedule, tray: Size) -> Schedule {
+  proved require schedule.is_sound(job)
+  claim result.is_sound(job)
+
+  var trial = schedule
+  trial.remove(job, [tray])
+  trial.insert(job, tray, job.routes[tray])
+  trial
 }
 
 // Returns a better schedule with fewer late trays, if moving just this one gives one.
@@ -246,9 +283,7 @@ fn rescued(job: Job, schedule: Schedule, tray: Size) -> Schedule? {
   claim if result is some(better) { better.is_sound(job) }
   claim if result is some(better) and schedule.keeps_promises() { better.keeps_promises() }
 
-  var trial = schedule
-  trial.remove(job, [tray])
-  trial.insert(job, tray, job.routes[tray])
+  var trial = with_tray_moved(job, schedule, tray)
   if not saves_a_tray(trial, schedule) { return none }
   if allows_holds(job, trial) { return trial }
 

@@ -1,7 +1,7 @@
 // When a run can start, and when its load is ready.
 
 import ./packing { Batch }
-import ./request { Cycle, Downtime, Machine, Seconds }
+import ./request { Cycle, Downtime, Machine, Seconds, Tray }
 import ./rules
 
 // Returns the first time, at or after `from`, when a whole run fits between a machine's downtimes.
@@ -25,6 +25,12 @@ pub fn earliest_start(downtime: [Downtime], from: Int, run: Seconds) -> Int {
 pub fn first_start(machine: Machine, batch: Batch, free_at: Int) -> Int {
   run = machine.cycles[batch.cycle].run_seconds
   earliest_start(machine.downtime, max(free_at, batch.expected_at), run)
+}
+
+// Returns when a tray would be ready in a load of its own, on a machine that's free at `free_at`.
+pub fn ready_alone(machine: Machine, cycle: Cycle, tray: Tray, free_at: Int) -> Int {
+  from = if tray.is_expected { max(free_at, tray.waiting_since) } else { free_at }
+  earliest_start(machine.downtime, from, cycle.run_seconds) + turnaround(cycle, tray.needs_test)
 }
 
 // Returns the time from a load's start until it's ready. `needs_test` says whether any of its trays
