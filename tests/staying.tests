@@ -23,6 +23,10 @@ fn expected(id: Int, since: Int, due: Int = 16_00, width: Millimeters = 200) -> 
 
 fn for_b(one: Tray) -> Tray { Tray { ..one, cycles: [cycle_b.id] } }
 
+fn for_either(one: Tray) -> Tray { Tray { ..one, cycles: [cycle_a.id, cycle_b.id] } }
+
+fn tested(one: Tray) -> Tray { Tray { ..one, needs_test: true } }
+
 fn department(machine_count: Size, trays: [Tray], now: Int = 8_00) -> Request {
   machines = List.filled_by(machine_count, on => Machine {
     id: on + 1,
@@ -194,6 +198,39 @@ test "a tray that's announced for later moves no other" {
   made = planned(request, first)
   expect rows(made).map(queue => queue.filter(row => row != [5])) == rows(first)
   expect rows(made).any(queue => queue.has([5]))
+}
+
+test "two new trays don't send a planned one to a machine that's just like its own" {
+  var request = department(2, [tested(for_b(packed(1)))])
+  first = planned(request)
+  expect rows(first) == [[[1]], []]
+
+  request.trays.extend([for_either(packed(2, 10_00)), for_b(packed(3, 12_00))])
+  made = planned(request, first)
+  expect rows(made).map(queue => queue.map(row => row.sorted())) == [[[1]], [[2, 3]]]
+  expect starts(made) == [at(10_00), at(8_20)]
+  expect ready_times(made) == Map.of_pairs([(1, at(12_00)), (2, at(9_50)), (3, at(9_50))])
+}
+
+test "two new trays don't make a late one later for nothing" {
+  var request = department(1, [
+    tested(packed(1, 11_00)),
+    for_either(packed(2, 12_00)),
+    for_b(packed(3, 12_00)),
+    for_either(packed(4, 11_00)),
+    for_either(packed(5, 11_00)),
+    packed(6, 10_00),
+    for_either(packed(7, 11_00)),
+    for_b(packed(8, 10_00)),
+  ])
+
+  first = planned(request)
+  expect rows(first) == [[[6, 1, 4], [8, 5, 7], [3, 2]]]
+
+  request.trays.extend([tested(for_b(packed(9, 10_00))), for_either(packed(10, 12_00))])
+  made = planned(request, first)
+  expect rows(made) == [[[6, 1, 4], [8, 5, 7], [3, 2, 10], [9]]]
+  expect made.late.map(entry => entry.outlook) == [:ready_at(at(10_30)), :ready_at(at(13_00))]
 }
 
 test "trays are regrouped when one is withdrawn, if that saves a load" {
