@@ -80,6 +80,38 @@ test "over a shift, trays move only for a better plan, or when a rule requires i
   expect judged > 0
 }
 
+// Fitting several in is a search, so this is a fixed sample too.
+test "however many trays arrive, the others move only for a plan that beats every fit" {
+  set_time_limit(120s)
+  var rng = random.new(each(0..300)), request = random_request(edit rng, rng.between(1, 9), 2)
+
+  // Plans often tie when the machines are alike.
+  if rng.chance(0.5) {
+    request.machines[1] = Machine { ..request.machines[0], id: 1 }
+  }
+
+  has_expected = each(false, true)
+  if has_expected { expect_some(edit rng, edit request) }
+
+  previous = plan(request)
+  for id in 0..rng.between(2, 3) {
+    request.trays.push(
+      if has_expected and rng.chance(0.3) {
+        random_expected(edit rng, id, request.now)
+      } else {
+        Tray { ..random_newcomer(edit rng, id, request.now), is_rush: rng.chance(0.1) }
+      }
+    )
+  }
+
+  made = plan(request, previous)
+  inspect(request, made)
+  if not keeps_places(request, previous, made)
+      and best_without_moving(request, previous) is some(staying) {
+    expect rank(request, previous, left_of(request, made)) < staying
+  }
+}
+
 fn change_something(edit rng: Rng, edit request: Request, previous: Plan, new_id: Int) {
   later = request.now + 5 * 60 * rng.below(4)
   if rng.chance(0.7) { follow(previous, edit request, until: later) } else { request.now = later }
@@ -145,12 +177,16 @@ fn is_overdue(request: Request, index: Size) -> Bool {
 type Rank = (Int, Int, Int, Int, Int, Int, Int, Int)
 
 // The rank of the best plan that moves no tray, or none if each of them breaks a rule, or what's
-// left of the previous plan does. A department that marks no trays isn't judged.
+// left of the previous plan does. With none expected, a tray that has changed may move anyway.
 fn best_without_moving(request: Request, previous: Plan) -> Rank? {
   has_expected = request.trays.any(tray => tray.is_expected)
   loads = previous.queues.flat_map(queue => queue.loads)
   had_expected = loads.any(load => load.placements.any(place => place.is_expected))
-  if not has_expected and not had_expected { return none }
+  if not has_expected
+      and not had_expected
+      and loads.any(load => has_changed(request, previous, load)) {
+    return none
+  }
 
   left = left_of(request, previous)
   if not all_fit(request, left) { return none }
@@ -178,6 +214,17 @@ fn best_without_moving(request: Request, previous: Plan) -> Rank? {
     .filter(way => is_as_late_as(request, way, alone))
     .map(way => rank(request, previous, way))
     .min()
+}
+
+// Whether one of the load's trays now needs a test, or was on time and is now due sooner than it's
+// ready.
+fn has_changed(request: Request, previous: Plan, load: Load) -> Bool {
+  request.trays.any(tray => {
+    was_late = previous.late.any(entry => entry.tray_id == tray.id)
+    load.placements.any(place => place.tray_id == tray.id)
+      and ((tray.needs_test and not load.is_tested)
+        or (tray.deadline < load.ready_at and not was_late))
+  })
 }
 
 fn ways_to_add(request: Request, layout: Layout, tray: Size) -> List<Layout> {
