@@ -90,7 +90,8 @@ Between plans:
 - If what's left of the previous plan keeps every rule, each tray keeps its machine, load, shelf and
   position, and the loads keep their order, unless the new plan is strictly better. Times are worked
   out afresh, and trays slide along a shelf when one leaves or changes width.
-- A new tray is fitted into that plan, and the others move only if that's better than leaving them.
+- New trays are fitted into that plan, however many there are, and whether or not any is expected. The
+  others move only for a plan that's strictly better than that fit, or where a rule requires it.
 - After a plan with expected trays, the packed trays' search doesn't have one tray that lacks its
   margin or is rush sooner, and another later, just to save a load or for earlier ready times.
 - If staying put would break a rule, the expected trays are planned afresh around the packed ones,

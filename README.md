@@ -187,10 +187,10 @@ can still make a packed tray later, even a rush tray.
   would take a load off that machine.
 - That no expected tray is left late when a load of its own would save it, anywhere that the rules allow
   and that makes no other tray late.
-- That trays keep their places, once any is expected. In random departments and shifts, each plan
-  leaves them where they were, or beats every way of fitting the new trays in, or a rule ruled those
-  out. Fitting in several at once is a search, which may miss a way. Asking again and again comes to
-  rest on one plan.
+- That trays keep their places, whether or not any is expected. In random departments and shifts,
+  each plan leaves them where they were, or beats every way of fitting the new trays in, or a rule ruled
+  those out. Fitting in several at once is a search, which may miss a way. Asking again and again comes
+  to rest on one plan.
 - The order of preferences, against a plain version that tries every place for one packed tray.
 - That plans are good. On 150 small departments, they have as few late trays as an exhaustive search,
   and so do 300 with expected trays. On 40 busier ones, the late trays and the loads stay close to

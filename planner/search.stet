@@ -7,7 +7,7 @@ part rushing, staying
 import random { Rng }
 import ./cost { Cost }
 import ./holding { are_holds_allowed }
-import ./job { Job }
+import ./job { Job, ready_by_id }
 import ./packing { Batch }
 import ./plans { Plan }
 import ./precedence { leaves_fixed_trays_alone }

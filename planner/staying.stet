@@ -1,5 +1,5 @@
-// Keeps trays where the previous plan had them, in a department that marks trays as expected. Staff
-// load their carts from a plan, so only a better one, or a rule, may move a tray.
+// Keeps trays where the previous plan had them. Staff load their carts from a plan, so only a
+// better one, or a rule, may move a tray.
 
 part of search
 
@@ -10,12 +10,27 @@ pub fn packed_schedule(job: Job, previous: Plan, unchanged: Plan) -> Schedule {
   claim if is_followed(job, unchanged) { result.keeps_promises() }
 
   found = best_schedule(job, unchanged)
-  if not job.had_expected { return found }
+  if not job.had_expected and not has_arrivals(job, previous) { return found }
 
-  // The search gave each tray that has changed a new place, though its old one may be as good.
-  var kept = unmoved(job, previous) else return found
+  // The search may have moved planned trays for a gain that moving only the new ones would give. It
+  // also gave each tray that has changed a new place, which stands unless some were expected.
+  var kept = unmoved(job, if job.had_expected { previous } else { unchanged }) else return found
+
+  // Settling is slow when many trays are late, so it's skipped if the fit is beaten already.
+  if not job.had_expected and found.cost() < kept.cost() { return found }
+
   settle(job, edit kept)
   if found.cost() < kept.cost() { found } else { kept }
+}
+
+// Whether there's a tray to place that was in none of the previous plan's loads.
+fn has_arrivals(job: Job, previous: Plan) -> Bool {
+  planned = ready_by_id(previous)
+  for at, tray in job.request.trays {
+    if not planned.has(tray.id) and not job.routes[at].is_empty() { return true }
+  }
+
+  false
 }
 
 // Returns a schedule of a request that has expected trays. `packed_plan` is the plan of its packed
