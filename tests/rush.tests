@@ -60,6 +60,8 @@ fn late_ids(made: Plan) -> List<Int> { made.late.map(entry => entry.tray_id) }
 
 fn tested(one: Tray) -> Tray { Tray { ..one, needs_test: true } }
 
+fn for_either(one: Tray) -> Tray { Tray { ..one, cycles: [cycle_a.id, cycle_b.id] } }
+
 fn full_load(due: Int = 16_00) -> List<Tray> { [packed(1, due), packed(2, due), packed(3, due)] }
 
 test "a load with a rush tray starts at once, however empty it is" {
@@ -251,4 +253,24 @@ test "behind it, a stranded tray still comes before two that have changed" {
   made = planned([stranded, packed(2, 10_30), packed(3, 10_30), wide], first)
   expect load_text(made.queues[0].loads[0]) == "[4] 8:00-9:30 rush"
   expect late_ids(made) == [2, 3]
+}
+
+test "an ordinary tray doesn't make one of nine rush trays late" {
+  trays: List<Tray> = [
+    tested(rush(1, 10_30, cycle_b)),
+    rush(2, 11_30),
+    rush(3, 12_00),
+    tested(rush(4, 12_00, cycle_b)),
+    for_either(rush(5, 10_00)),
+    rush(6, 10_00, cycle_b),
+    rush(7, 11_30, cycle_b),
+    for_either(rush(8, 11_30)),
+    rush(9, 12_30, cycle_b),
+  ]
+
+  expect planned(trays).late.is_empty()
+
+  made = planned(trays + [packed(10, 10_00, cycle_b)])
+  expect late_ids(made) == [10]
+  expect load_text(made.queues[0].loads[3]) == "[10] 11:00-12:30 deadline"
 }
