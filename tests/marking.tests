@@ -1,0 +1,60 @@
+// What a rush mark may do, judged by comparing calls in random departments.
+
+import random { Rng }
+import ../planner/plans { Plan }
+import ../planner/request { Cycle, Machine, Policy, Request, Tray }
+import ../planner/samples { hour, minute, shelf, space, steam, tray }
+import ../sterilizer { plan }
+import ./departments { random_request }
+import ./inspector { inspect, is_rush }
+
+test "with no previous plan, rush trays are no worse off than with all others left out" {
+  set_time_limit(120s)
+  var rng = random.new(each(0..300)), request = crowded_request(edit rng)
+  for edit one in request.trays { one.is_rush = rng.chance(0.7) }
+
+  made = plan(request)
+  inspect(request, made)
+  alone = plan(Request { ..request, trays: request.trays.filter(is_rush) })
+  expect rush_rank(request, made) <= rush_rank(request, alone)
+}
+
+// Most of these have small machines with two cycles, and close deadlines. A better plan then often
+// takes several moves at once, which the search can miss.
+fn crowded_request(edit rng: Rng) -> Request {
+  if rng.chance(0.3) {
+    return random_request(edit rng, rng.between(10, 16), rng.between(1, 3))
+  }
+
+  trays = List.filled_by(rng.between(10, 16), id => Tray {
+    ..tray(id, 30 * minute * rng.between(3, 11), rng.sample([1, 2], rng.between(1, 2))),
+    space: space(200),
+    needs_test: rng.chance(0.2),
+  })
+
+  machines = List.filled_by(rng.between(1, 2), id => Machine {
+    id,
+    cycles: [steam, Cycle { ..steam, id: 2 }],
+    shelves: [shelf],
+  })
+
+  policy = Policy { max_wait_seconds: 2 * hour, margin_seconds: 10 * minute, full_percent: 100 }
+  Request { now: 0, trays, machines, policy }
+}
+
+// How many of the request's rush trays a plan has late, and the sum of their ready times, if no
+// load waited for more trays. Lower is better.
+fn rush_rank(request: Request, made: Plan) -> (Int, Int) {
+  var late = 0, total = 0
+  for load in made.queues.flat_map(queue => queue.loads) {
+    ready_at = load.ready_at - (load.starts_at - load.earliest_start)
+    for one in request.trays {
+      if is_rush(one) and load.placements.any(place => place.tray_id == one.id) {
+        late += Int(ready_at > one.deadline)
+        total += ready_at
+      }
+    }
+  }
+
+  (late, total)
+}
