@@ -75,7 +75,10 @@ Rush trays:
 - A rush tray gets the machine, cycle and load that have it ready soonest, whatever its deadline. With
   several, the fewest of them are late, and then the sum of their ready times is least. Only rule 4
   comes before that.
-- So a rush tray may make a tray late that's new, still expected or has changed, and a late one later.
+- Rush trays are *worse off* if more of them are late, or as many with a greater sum of ready times.
+  That leaves expected trays out, and counts no load's wait for more trays.
+- With no previous plan, they're never worse off than in the same call with all other trays left out.
+- A rush tray may make a tray late that's new, still expected or has changed, and a late one later.
 - Rule 4 lapses once what's left of the previous plan no longer has all its unchanged, on-time trays on
   time, as after a breakdown or a long delay. In that call, rush trays come before all of those too.
 - A load with a rush tray has the reason `rush`, even if it's full or another load follows.

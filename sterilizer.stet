@@ -11,7 +11,7 @@ import ./planner/promises { is_kept_by, none_is_listed_late }
 import ./planner/request { Problem, Request }
 import ./planner/rules
 import ./planner/schedule { Schedule, loads_keep_promises }
-import ./planner/search { full_schedule, packed_schedule, with_binding_promises }
+import ./planner/search { Rivals, catch_up, full_schedule, packed_schedule, with_binding_promises }
 import ./planner/timetable { queue_for }
 
 // Plans a load for every tray that some machine can take, unless it's overdue. It keeps nothing and
@@ -118,6 +118,19 @@ pub proof fn announcing_delays_no_rush(before: Request, after: Request, previous
 
 // Plans a request that has no expected trays.
 fn plan_packed(request: Request, previous: Plan) -> Plan {
+  plan_against(request, previous, rivals_for(request, previous))
+}
+
+// The search can miss in one call what it finds in another. So where a rule says that rush trays
+// are no worse off than in some other call, this makes that call too.
+fn rivals_for(request: Request, previous: Plan) -> Rivals {
+  rush_only = Request { ..request, trays: request.trays.filter(tray => tray.goes_first()) }
+  if rush_only.trays.is_empty() or rush_only == request or previous != Plan {} { return Rivals {} }
+
+  Rivals { simpler: plan_against(rush_only, Plan {}, Rivals {}) }
+}
+
+fn plan_against(request: Request, previous: Plan, rivals: Rivals) -> Plan {
   spec standing = course.unchanged_part(request, previous)
   spec is_valid = rules.is_well_formed(request) and not request.trays.any(tray => tray.is_expected)
   claim if is_valid and course.is_on_course(request, standing) {
@@ -126,7 +139,10 @@ fn plan_packed(request: Request, previous: Plan) -> Plan {
 
   unchanged = without_changed_trays(request, previous)
   job = with_binding_promises(Job(request, previous, unchanged), unchanged)
-  planned = written_out(job, packed_schedule(job, previous, unchanged))
+  var schedule = packed_schedule(job, previous, unchanged)
+  if rivals.simpler is some(simpler) { catch_up(job, edit schedule, simpler) }
+
+  planned = written_out(job, schedule)
   prove if is_valid and course.is_on_course(request, unchanged) {
     every entry in planned.late { not course.is_on_time(unchanged, entry.tray_id) }
   } by {

@@ -17,6 +17,25 @@ pub fn with_binding_promises(take job: Job, unchanged: Plan) -> Job {
   if is_on_course { job } else { job.with_promises_lapsed() }
 }
 
+// The plans of the other calls that the rules compare a call's rush trays with.
+pub data Rivals {
+  // The same call with all other trays left out, if it has no previous plan.
+  simpler: Plan? = none,
+}
+
+// Starts again from another call's plan, if that keeps the promises and is better for rush trays.
+pub fn catch_up(job: Job, edit schedule: Schedule, rival: Plan) {
+  proved require schedule.is_sound(job)
+  claim schedule.is_sound(job)
+  claim if (old schedule).keeps_promises() { schedule.keeps_promises() }
+
+  theirs = carried_over(job, surviving_batches(job, rival))
+  if theirs.cost().rush_rank() >= schedule.cost().rush_rank() { return }
+
+  trial = best_schedule(job, rival)
+  if trial.cost() < schedule.cost() { schedule = trial }
+}
+
 // Leaves no rush tray that moving just that one would have sooner, and rescues the late
 // trays. Either kind of move can make room for the other.
 fn settle(job: Job, edit schedule: Schedule) {
