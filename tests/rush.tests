@@ -274,3 +274,24 @@ test "an ordinary tray doesn't make one of nine rush trays late" {
   expect late_ids(made) == [10]
   expect load_text(made.queues[0].loads[3]) == "[10] 11:00-12:30 deadline"
 }
+
+test "a tray that's on time unmarked is on time marked" {
+  trays: List<Tray> = [
+    for_either(packed(1, 12_30)),
+    packed(2, 12_30, cycle_b),
+    for_either(packed(3, 11_00)),
+    tested(packed(4, 11_30)),
+    for_either(packed(5, 13_00)),
+    for_either(packed(6, 13_00)),
+    packed(7, 11_30),
+    tested(packed(8, 11_00, cycle_b)),
+    packed(9, 12_30, cycle_b),
+    for_either(packed(10, 12_00)),
+    for_either(packed(11, 10_30)),
+  ]
+
+  first = planned(trays)
+  made = planned(trays + [rush(12, 10_30)], first)
+  expect late_ids(first) == [] and late_ids(made) == []
+  expect load_text(made.queues[0].loads[0]) == "[4, 11, 12] 8:00-10:00 rush"
+}
