@@ -6,7 +6,7 @@ import ../planner/request { Cycle, Machine, Policy, Request, Tray }
 import ../planner/samples { hour, minute, shelf, space, steam, tray }
 import ../sterilizer { plan }
 import ./departments { random_request }
-import ./inspector { inspect, is_rush }
+import ./inspector { inspect, is_rush, ready_times }
 
 test "with no previous plan, rush trays are no worse off than with all others left out" {
   set_time_limit(120s)
@@ -17,6 +17,42 @@ test "with no previous plan, rush trays are no worse off than with all others le
   inspect(request, made)
   alone = plan(Request { ..request, trays: request.trays.filter(is_rush) })
   expect rush_rank(request, made) <= rush_rank(request, alone)
+}
+
+test "rush trays are no worse off than with no tray marked" {
+  set_time_limit(120s)
+  var rng = random.new(each(0..300))
+  (request, first) = with_rush_arrivals(edit rng)
+  previous = each(first, Plan {})
+  made = plan(request, previous)
+  inspect(request, made)
+  expect rush_rank(request, made) <= rush_rank(request, plan(unmarked(request), previous))
+}
+
+test "nor than with no previous plan, if that would keep every promise" {
+  set_time_limit(120s)
+  var rng = random.new(each(0..300))
+  (request, previous) = with_rush_arrivals(edit rng)
+  afresh = plan(request)
+  if on_time_ids(afresh).has_all(on_time_ids(previous)) {
+    expect rush_rank(request, plan(request, previous)) <= rush_rank(request, afresh)
+  }
+}
+
+// Returns a request whose last few trays are rush, and the plan from before those arrived.
+fn with_rush_arrivals(edit rng: Rng) -> (Request, Plan) {
+  var request = crowded_request(edit rng)
+  known = request.trays.size - rng.between(1, 6)
+  for edit one in request.trays[known..] { one.is_rush = true }
+  (request, plan(Request { ..request, trays: request.trays[..known] }))
+}
+
+fn unmarked(request: Request) -> Request {
+  Request { ..request, trays: request.trays.map(one => Tray { ..one, is_rush: false }) }
+}
+
+fn on_time_ids(made: Plan) -> Set<Int> {
+  Set.of(ready_times(made).keys().filter(id => not made.late.any(entry => entry.tray_id == id)))
 }
 
 // Most of these have small machines with two cycles, and close deadlines. A better plan then often
