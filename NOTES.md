@@ -35,6 +35,8 @@
 12. **No tray is left behind.** No late, packed tray would be ready sooner in a load of its own after
     some machine's others. Nor would a late expected one, unless its leaving would take a hold past its
     limits.
+13. **A mark doesn't backfire.** Rush trays are never worse off than those trays are in the same call
+    with no tray marked.
 
 ## Other rules
 Loads and times:
@@ -77,6 +79,7 @@ Rush trays:
   comes before that.
 - Rush trays are *worse off* if more of them are late, or as many with a greater sum of ready times.
   That leaves expected trays out, and counts no load's wait for more trays.
+- They're never worse off than with no previous plan, where that plan would keep every promise.
 - With no previous plan, they're never worse off than in the same call with all other trays left out.
 - A rush tray may make a tray late that's new, still expected or has changed, and a late one later.
 - Rule 4 lapses once what's left of the previous plan no longer has all its unchanged, on-time trays on

@@ -8,7 +8,7 @@ import ./planner/lateness { late_trays, leaves_none_behind }
 import ./planner/plans { Plan, Queue }
 import ./planner/precedence { keeps_packed_times, packed_lateness, rush_times, was_late_alone }
 import ./planner/promises { is_kept_by, none_is_listed_late }
-import ./planner/request { Problem, Request }
+import ./planner/request { Problem, Request, Tray }
 import ./planner/rules
 import ./planner/schedule { Schedule, loads_keep_promises }
 import ./planner/search { Rivals, catch_up, full_schedule, packed_schedule, with_binding_promises }
@@ -125,9 +125,21 @@ fn plan_packed(request: Request, previous: Plan) -> Plan {
 // are no worse off than in some other call, this makes that call too.
 fn rivals_for(request: Request, previous: Plan) -> Rivals {
   rush_only = Request { ..request, trays: request.trays.filter(tray => tray.goes_first()) }
-  if rush_only.trays.is_empty() or rush_only == request or previous != Plan {} { return Rivals {} }
+  if rush_only.trays.is_empty() { return Rivals {} }
 
-  Rivals { simpler: plan_against(rush_only, Plan {}, Rivals {}) }
+  var simpler: Plan? = none
+  if rush_only != request { simpler = plan_afresh(rush_only, simpler) }
+  if previous != Plan {} { simpler = plan_afresh(request, simpler) }
+  Rivals { unmarked: plan_unmarked(request, previous), simpler }
+}
+
+fn plan_afresh(request: Request, take simpler: Plan?) -> Plan {
+  plan_against(request, Plan {}, Rivals { unmarked: plan_unmarked(request, Plan {}), simpler })
+}
+
+fn plan_unmarked(request: Request, previous: Plan) -> Plan {
+  trays = request.trays.map(tray => Tray { ..tray, is_rush: false })
+  plan_against(Request { ..request, trays }, previous, Rivals {})
 }
 
 fn plan_against(request: Request, previous: Plan, rivals: Rivals) -> Plan {
@@ -141,6 +153,7 @@ fn plan_against(request: Request, previous: Plan, rivals: Rivals) -> Plan {
   job = with_binding_promises(Job(request, previous, unchanged), unchanged)
   var schedule = packed_schedule(job, previous, unchanged)
   if rivals.simpler is some(simpler) { catch_up(job, edit schedule, simpler) }
+  if rivals.unmarked is some(unmarked) { catch_up(job, edit schedule, unmarked) }
 
   planned = written_out(job, schedule)
   prove if is_valid and course.is_on_course(request, unchanged) {

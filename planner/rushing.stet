@@ -19,7 +19,9 @@ pub fn with_binding_promises(take job: Job, unchanged: Plan) -> Job {
 
 // The plans of the other calls that the rules compare a call's rush trays with.
 pub data Rivals {
-  // The same call with all other trays left out, if it has no previous plan.
+  // The same call with no tray marked.
+  unmarked: Plan? = none,
+  // The same call with no previous plan, or if it has none, with all other trays left out.
   simpler: Plan? = none,
 }
 
