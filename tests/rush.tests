@@ -236,14 +236,73 @@ test "after a breakdown, it comes before a stranded tray that was on time" {
     == "[2] 8:00-9:30 rush, [1] 9:00-10:30 deadline"
 }
 
-test "a delay ends the promises only once it makes some tray late" {
+test "a delay ends a tray's promise only once it makes that tray late" {
   trays: List<Tray> = [packed(1, 9_40), packed(2, 9_50)]
   first = planned(trays)
   with_rush = trays + [rush(3, cycle: cycle_b)]
   expect timetable(planned(with_rush, first, now: 8_10))
     == "[1, 2] 8:10-9:40 another_load_follows, [3] 9:10-10:40 rush"
   expect timetable(planned(with_rush, first, now: 8_11))
-    == "[3] 8:11-9:41 rush, [1, 2] 9:11-10:41 deadline"
+    == "[1, 2] 8:11-9:41 another_load_follows, [3] 9:11-10:41 rush"
+  expect timetable(planned(with_rush, first, now: 8_21))
+    == "[3] 8:21-9:51 rush, [1, 2] 9:21-10:51 deadline"
+}
+
+// Staff start a minute late, which is too late for tray 9 on machine 2. Rush tray 4 has just come.
+fn a_minute_late(due: Int) -> Plan {
+  cycle_c = Cycle { ..steam, id: 3 }
+  machines = [three_wide, Machine { ..three_wide, id: 2, cycles: [cycle_c] }]
+  trays = full_load(due) + [packed(9, 9_30, cycle_c)]
+  newcomer = Tray { ..rush(4, cycle: cycle_b), waiting_since: at(8_01) }
+  planned(trays + [newcomer], planned(trays, machines: machines), 8_01, machines)
+}
+
+test "a delay that makes one tray late leaves the others their promises" {
+  made = a_minute_late(10_00)
+  expect timetable(made)
+    == "[1, 2, 3] 8:01-9:31 load_is_full, [4] 9:01-10:31 rush | [9] 8:01-9:31 deadline"
+  expect late_ids(made) == [9]
+}
+
+test "after a delay, it goes ahead of trays that are late already, or that can wait" {
+  due = each(9_30, 10_31)
+  made = a_minute_late(due)
+  expect timetable(made)
+    == "[4] 8:01-9:31 rush, [1, 2, 3] 9:01-10:31 load_is_full | [9] 8:01-9:31 deadline"
+  expect late_ids(made) == if due == 9_30 { [1, 2, 3, 9] } else { [9] }
+}
+
+// Plans the trays on two machines. Tray 5's is then down all day, and rush tray 4 comes.
+fn after_a_breakdown(trays: [Tray]) -> Plan {
+  var machines = [three_wide, Machine { ..three_wide, id: 2 }]
+  first = planned(trays, machines: machines)
+  expect first.late.is_empty()
+    and first.queues[1].loads[0].placements.any(place => place.tray_id == 5)
+
+  machines[1].downtime = [Downtime { from: at(8_00), until: at(20_00) }]
+  planned(trays + [rush(4, cycle: cycle_b)], first, machines: machines)
+}
+
+test "after a breakdown, the trays on a working machine keep their promises" {
+  made = after_a_breakdown(full_load(10_00) + [5, 6, 7].map(id => packed(id, 10_00)))
+  expect timetable(made)
+    == "[1, 2, 3] 8:00-9:30 load_is_full, [4] 9:00-10:30 rush, [5, 6, 7] 10:00-11:30 load_is_full | "
+  expect late_ids(made) == [5, 6, 7]
+}
+
+test "stranded trays may still take such a tray's place, though a rush tray may not" {
+  wide = Tray { ..packed(1, 10_00), space: space(900) }
+  made = after_a_breakdown([wide] + [5, 6, 7].map(id => packed(id, 10_00)))
+  expect timetable(made)
+    == "[5, 6, 7] 8:00-9:30 load_is_full, [4] 9:00-10:30 rush, [1] 10:00-11:30 deadline | "
+}
+
+test "when a load no longer fits, the trays that still do keep their promises" {
+  var trays = full_load(10_00)
+  first = planned(trays)
+  trays[2].grams = 17_000
+  expect timetable(planned(trays + [rush(4, cycle: cycle_b)], first))
+    == "[1, 2] 8:00-9:30 another_load_follows, [4] 9:00-10:30 rush, [3] 10:00-11:30 deadline"
 }
 
 test "behind it, a stranded tray still comes before two that have changed" {
