@@ -1,12 +1,14 @@
 // What a rush mark may do, judged by comparing calls in random departments.
 
 import random { Rng }
-import ../planner/plans { Plan }
+import ../planner/plans { Load, Placement, Plan }
 import ../planner/request { Cycle, Machine, Policy, Request, Tray }
 import ../planner/samples { hour, minute, shelf, space, steam, tray }
 import ../sterilizer { plan }
-import ./departments { random_request }
-import ./inspector { inspect, is_rush, ready_times }
+import ./departments { disrupt, random_request, rush_some }
+import ./inspector { inspect, is_rush, may_run, ready_times }
+import ./rescue { PlainRun, timed }
+import ./soonest { leave_little_spare }
 
 test "with no previous plan, rush trays are no worse off than with all others left out" {
   set_time_limit(120s)
@@ -37,6 +39,53 @@ test "nor than with no previous plan, if that would keep every promise" {
   if on_time_ids(afresh).has_all(on_time_ids(previous)) {
     expect rush_rank(request, plan(request, previous)) <= rush_rank(request, afresh)
   }
+}
+
+test "whatever goes wrong, a mark makes no tray late that the last plan can still have on time" (
+  seed: u32,
+) {
+  set_time_limit(120s)
+  var rng = random.new(seed), request = random_request(edit rng, 12, 3)
+  previous = plan(request)
+  leave_little_spare(edit rng, edit request, previous)
+  disrupt(edit rng, edit request)
+  request.trays[rng.below(12)].grams += 1_000 * rng.below(6)
+  rush_some(edit rng, edit request)
+
+  made = plan(request, previous)
+  inspect(request, made)
+  spared = on_time_ids(plan(unmarked(request), previous))
+  expect on_time_ids(made).has_all(still_on_time(request, previous).intersection(spared))
+}
+
+// The trays that the plan had on time, and that still are if each of its loads runs as soon as it
+// can, with those of its trays that fit.
+pub fn still_on_time(request: Request, previous: Plan) -> Set<Int> {
+  var found = Set<Int>()
+  for queue in previous.queues {
+    machine = request.machines.first_where(one => one.id == queue.machine_id) else continue
+    runs = queue.loads.map(load => what_fits(request, machine, load))
+    for load in timed(request, machine, runs.filter(run => not run.trays.is_empty())) {
+      for place in load.placements {
+        if load.ready_at <= request.trays[place.tray_index].deadline { found.add(place.tray_id) }
+      }
+    }
+  }
+
+  found.intersection(on_time_ids(previous))
+}
+
+// The request's trays have to be in the order that they were planned in.
+fn what_fits(request: Request, machine: Machine, load: Load) -> PlainRun {
+  var kept = List<Placement>()
+  for next in load.placements.filter(place => place.shelf < machine.shelves.size) {
+    places = kept + [next]
+    trays = places.map(place => request.trays[place.tray_index])
+    shelves = places.map(place => Int(place.shelf))
+    if may_run(machine, machine.cycles[load.cycle_index], trays, shelves) { kept.push(next) }
+  }
+
+  PlainRun { cycle: load.cycle_index, trays: kept.map(place => place.tray_index) }
 }
 
 // Returns a request whose last few trays are rush, and the plan from before those arrived.

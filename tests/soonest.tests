@@ -54,7 +54,7 @@ test "whatever goes wrong, a rush tray is as soon as if it were alone, or no pro
 }
 
 // Moves each on-time tray's deadline to within two hours of its ready time.
-fn leave_little_spare(edit rng: Rng, edit request: Request, made: Plan) {
+pub fn leave_little_spare(edit rng: Rng, edit request: Request, made: Plan) {
   ready = ready_times(made)
   for edit tray in request.trays {
     if ready.get(tray.id) is some(time) and time <= tray.deadline {
