@@ -1,13 +1,7 @@
 # Notes
 
 ## Open questions
-- **Should a rush tray be allowed to make a tray late that the last plan had on time?** The ticket says
-  that other trays make way for it, and rule 4 says that such a tray stays on time whatever arrives.
-  The ticket doesn't name rule 4, so that stands, and the rush tray gets the soonest place that keeps
-  it. In a busy department that can be hours later. To put it first regardless, the caller plans again
-  with no previous plan.
-- **Should it after a breakdown or a long delay?** Rule 4 assumes that the machines run as planned, so
-  there the ticket stands. In that call a rush tray may make any tray late, even on a healthy machine.
+None.
 
 ## Rules that must always hold
 1. **Approved cycle.** A tray goes only into a cycle that's listed for it.
@@ -37,6 +31,10 @@
     limits.
 13. **A mark doesn't backfire.** Rush trays are never worse off than those trays are in the same call
     with no tray marked.
+14. **A mark breaks no promise.** A rush mark never makes an unchanged, packed tray late that the
+    previous plan had on time, and can still have on time.
+
+Rules 8 and 11, and the finer rules on announcing below, compare calls that have the same previous plan.
 
 ## Other rules
 Loads and times:
@@ -75,15 +73,20 @@ Expected trays:
 
 Rush trays:
 - A rush tray gets the machine, cycle and load that have it ready soonest, whatever its deadline. With
-  several, the fewest of them are late, and then the sum of their ready times is least. Only rule 4
-  comes before that.
+  several, the fewest of them are late, and then the sum of their ready times is least. Only the promise to
+  an on-time tray comes before that (rules 4 and 14).
 - Rush trays are *worse off* if more of them are late, or as many with a greater sum of ready times.
   That leaves expected trays out, and counts no load's wait for more trays.
 - They're never worse off than with no previous plan, where that plan would keep every promise.
 - With no previous plan, they're never worse off than in the same call with all other trays left out.
 - A rush tray may make a tray late that's new, still expected or has changed, and a late one later.
-- Rule 4 lapses once what's left of the previous plan no longer has all its unchanged, on-time trays on
-  time, as after a breakdown or a long delay. In that call, rush trays come before all of those too.
+- After a delay, a breakdown or a load that no longer fits, a tray loses its promise against rush trays
+  only if following the previous plan would no longer have it on time. Such a tray is *stranded*.
+  Following the plan means running its loads in order, each as soon as it can, without the trays that
+  have changed. A load's trays go back on their shelves in their listed order, as far as they fit.
+- Stranded trays may still make another promised tray late, if it's late with no tray marked too. Rush
+  trays then leave on time every promised tray that's on time with none marked, stranded or not. If
+  that leaves the rush trays worse off, the stranded trays take no such place.
 - A load with a rush tray has the reason `rush`, even if it's full or another load follows.
 - A rush tray is ready exactly when the same call would have it with the expected trays left out. An
   expected tray may share its load only if it should be packed by then. Once packed, a tray that was

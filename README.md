@@ -62,7 +62,7 @@ until you clear the mark or give a later time.
 When someone is waiting for a tray, set `is_rush` and leave its deadline as it is. The mark may be set
 or cleared between calls, and does nothing until the tray is packed. The tray then goes first, and its
 load starts as soon as it can, with the reason `rush`. **It doesn't make a packed, unchanged tray late
-that `previous` had on time,** while that plan can still be followed, so in a busy department it may
+that `previous` had on time,** if following that plan still would, so in a busy department it may
 have to queue. To put it first regardless, plan with no previous plan.
 
 A repeated id, or a packed tray whose `waiting_since` is in the future, gives a `Problem` that names
@@ -83,8 +83,8 @@ A plan that was made outside `sterilizer_TRY` is freed with `sterilizer_drop_Pla
 ## How it chooses
 It prefers, in this order:
 1. Keeping on time the packed trays that were, and that haven't changed.
-2. The fewest late rush trays, and then the least sum of the rush trays' ready times. This comes first
-   if a breakdown or a delay has left the last plan unable to keep all the trays above on time.
+2. The fewest late rush trays, and then the least sum of the rush trays' ready times. This comes before
+   any tray above that's *stranded*, which means that the last plan can no longer have it on time.
 3. Keeping on time the packed trays that were, and that have changed.
 4. The fewest late trays, the least total lateness, the most trays with the policy's margin to spare,
    the fewest loads, and the earliest ready times.

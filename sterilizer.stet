@@ -2,7 +2,7 @@
 
 import ./planner/changes { without_changed_trays }
 import ./planner/course
-import ./planner/holding { are_holds_allowed }
+import ./planner/holding { are_holds_allowed, no_rush_waits }
 import ./planner/job { Job }
 import ./planner/lateness { late_trays, leaves_none_behind }
 import ./planner/plans { Plan, Queue }
@@ -11,7 +11,9 @@ import ./planner/promises { is_kept_by, none_is_listed_late }
 import ./planner/request { Problem, Request, Tray }
 import ./planner/rules
 import ./planner/schedule { Schedule, loads_keep_promises }
-import ./planner/search { Rivals, catch_up, full_schedule, packed_schedule, with_binding_promises }
+import ./planner/search {
+  Rivals, best_schedule, catch_up, full_schedule, packed_schedule, with_binding_promises,
+}
 import ./planner/timetable { queue_for }
 
 // Plans a load for every tray that some machine can take, unless it's overdue. It keeps nothing and
@@ -20,9 +22,9 @@ import ./planner/timetable { queue_for }
 //
 // Pass the last plan as `previous`, or an empty one the first time. Packed trays that were on time
 // in it then come first, so that a load that has been waiting doesn't lose its machine to a
-// newcomer, or to a tray that has become more urgent. While that plan can be followed, they even
-// come before rush trays. Trays that haven't changed keep their places,
-// unless a rule or a better plan moves them.
+// newcomer, or to a tray that has become more urgent. Those that it can still have on time even
+// come before rush trays. Trays that haven't changed keep their places, unless a rule or a better
+// plan moves them.
 export fn plan(request: Request, previous: Plan = Plan {}) -> Plan fails Problem uses nothing {
   claim terminates
   claim succeeds == rules.is_well_formed(request)
@@ -145,6 +147,7 @@ fn plan_unmarked(request: Request, previous: Plan) -> Plan {
 fn plan_against(request: Request, previous: Plan, rivals: Rivals) -> Plan {
   spec standing = course.unchanged_part(request, previous)
   spec is_valid = rules.is_well_formed(request) and not request.trays.any(tray => tray.is_expected)
+  claim if rules.is_well_formed(request) { keeps_the_rules(request, result) }
   claim if is_valid and course.is_on_course(request, standing) {
     every entry in result.late { not course.is_on_time(standing, entry.tray_id) }
   }
@@ -154,6 +157,14 @@ fn plan_against(request: Request, previous: Plan, rivals: Rivals) -> Plan {
   var schedule = packed_schedule(job, previous, unchanged)
   if rivals.simpler is some(simpler) { catch_up(job, edit schedule, simpler) }
   if rivals.unmarked is some(unmarked) { catch_up(job, edit schedule, unmarked) }
+
+  // So far, the promises that still bind have held off the stranded trays too. Those may have the
+  // places that they get with no tray marked, and the rush trays then have to leave them on time.
+  if rivals.unmarked is some(unmarked) and job.has_lapsed.has(true) {
+    traded = with_binding_promises(Job(request, previous, unchanged), unmarked)
+    trial = best_schedule(traded, unmarked)
+    if trial.cost() < schedule.cost() { return written_out(traded, trial) }
+  }
 
   planned = written_out(job, schedule)
   prove if is_valid and course.is_on_course(request, unchanged) {
@@ -174,11 +185,7 @@ fn add_expected(request: Request, previous: Plan, packed_plan: Plan) -> Plan {
 // Turns a schedule into what the caller sees.
 fn written_out(job: Job, schedule: Schedule) -> Plan {
   proved require schedule.is_sound(job)
-  claim if rules.is_well_formed(job.request) {
-    every queue in result.queues {
-      every load in queue.loads { rules.has_its_trays(job.request, load) }
-    }
-  }
+  claim if rules.is_well_formed(job.request) { keeps_the_rules(job.request, result) }
 
   var queues = List<Queue>()
   for at, machine in job.request.machines {
@@ -191,6 +198,7 @@ fn written_out(job: Job, schedule: Schedule) -> Plan {
       panic("a load is held for too long")
     }
 
+    proof no_rush_waits(job.request, machine, queue.loads)
     proof loads_keep_promises(job, schedule, at, queue.loads)
     queues.push(queue)
   }
@@ -198,4 +206,24 @@ fn written_out(job: Job, schedule: Schedule) -> Plan {
   late = late_trays(job.request, queues)
   if not leaves_none_behind(job.request, queues, late) { panic("a late tray could be sooner") }
   Plan { queues, late }
+}
+
+// The claims of `plan` that a plan keeps by itself, whichever search it came from.
+spec fn keeps_the_rules(request: Request, planned: Plan) -> Bool {
+  planned.queues.size == request.machines.size
+    and (every at, queue in planned.queues {
+      machine = request.machines[at]
+      queue.machine_id == machine.id
+        and rules.take_turns(request, machine, queue.loads)
+        and rules.start_for_their_reasons(request, machine, queue.loads)
+        and rules.hold_harmlessly(request, machine, queue.loads)
+        and rules.keep_no_rush_waiting(request, machine, queue.loads)
+        and every load in queue.loads {
+          rules.is_safe(request, machine, load) and rules.has_its_trays(request, load)
+        }
+    })
+    and rules.places_every_tray(request, planned.queues)
+    and rules.reports_lateness(request, planned.queues, planned.late)
+    and rules.names_obstacles(request, planned.late)
+    and rules.leave_none_behind(request, planned.queues, planned.late)
 }

@@ -94,3 +94,15 @@ pub fn are_holds_allowed(request: Request, machine: Machine, loads: [Load]) -> B
 
   true
 }
+
+// Rule 10 follows from the limits on waits and holds.
+pub proof fn no_rush_waits(request: Request, machine: Machine, loads: [Load]) {
+  require rules.take_turns(request, machine, loads)
+    and rules.hold_harmlessly(request, machine, loads)
+  require rules.start_for_their_reasons(request, machine, loads)
+  require every load in loads {
+    rules.is_safe(request, machine, load) and load.earliest_start >= request.now
+  }
+
+  claim if rules.is_well_formed(request) { rules.keep_no_rush_waiting(request, machine, loads) }
+}

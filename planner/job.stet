@@ -90,12 +90,17 @@ pub fn Job.around(request: Request, packed_plan: Plan) -> Job {
   Job { ..Job(request, packed_plan, packed_plan), promised_by }
 }
 
-pub fn Job.with_promises_lapsed(take self) -> Job {
-  Job {
-    ..self,
-    promised_by: List.filled(@promised_by.size, none),
-    has_lapsed: @promised_by.map(promise => promise is not none),
+// Ends each promise that those ready times wouldn't keep. A time of 0 is for a tray that's in no
+// run.
+pub fn Job.with_promises_lapsed(take self, ready_times: [Int]) -> Job {
+  for tray, ready_at in ready_times {
+    if @promised_by[tray] is some(time) and (ready_at == 0 or ready_at > time) {
+      @promised_by[tray] = none
+      @has_lapsed[tray] = true
+    }
   }
+
+  self
 }
 
 pub fn ready_by_id(plan: Plan) -> Map<Int, Int> {

@@ -3,18 +3,18 @@
 
 part of search
 
-// Only rule 4 lets a promised tray keep a rush tray waiting, and that rule ends when the previous
-// plan can no longer be followed. `unchanged` is that plan without the trays that have changed.
-pub fn with_binding_promises(take job: Job, unchanged: Plan) -> Job {
+// A promised tray may only keep a rush tray waiting if following the plan would have it on time.
+pub fn with_binding_promises(take job: Job, followed: Plan) -> Job {
   claim identical(result.request, (old job).request)
-  claim if is_followed(old job, unchanged) { identical(result, old job) }
+  claim if is_followed(old job, followed) { identical(result, old job) }
 
   if job.rush_trays.is_empty() { return job }
 
-  survivors = surviving_batches(job, unchanged)
-  is_on_course = carried_over(job, survivors).cost().broken_promises == 0
+  survivors = surviving_batches(job, followed)
+  schedule = carried_over(job, survivors)
+  is_on_course = schedule.cost().broken_promises == 0
     and left_to_place(job, survivors).all(tray => job.promised_by[tray] is none)
-  if is_on_course { job } else { job.with_promises_lapsed() }
+  if is_on_course { job } else { job.with_promises_lapsed(schedule.ready_times(job)) }
 }
 
 // The plans of the other calls that the rules compare a call's rush trays with.

@@ -231,9 +231,11 @@ test "after a breakdown, it comes before a stranded tray that was on time" {
   first = planned(trays, machines: [three_wide, Machine { ..three_wide, id: 2 }])
   expect first.late.is_empty()
 
-  left = Machine { ..three_wide, id: each(1, 2) }
-  expect timetable(planned(trays, first, machines: [left]))
-    == "[2] 8:00-9:30 rush, [1] 9:00-10:30 deadline"
+  expect timetable(planned(trays, first)) == "[2] 8:00-9:30 rush, [1] 9:00-10:30 deadline"
+
+  // Tray 1 is on machine 2, so here it's the rush tray that is stranded.
+  expect timetable(planned(trays, first, machines: [Machine { ..three_wide, id: 2 }]))
+    == "[1] 8:00-9:30 another_load_follows, [2] 9:00-10:30 rush"
 }
 
 test "a delay ends a tray's promise only once it makes that tray late" {
@@ -294,7 +296,7 @@ test "stranded trays may still take such a tray's place, though a rush tray may 
   wide = Tray { ..packed(1, 10_00), space: space(900) }
   made = after_a_breakdown([wide] + [5, 6, 7].map(id => packed(id, 10_00)))
   expect timetable(made)
-    == "[5, 6, 7] 8:00-9:30 load_is_full, [4] 9:00-10:30 rush, [1] 10:00-11:30 deadline | "
+    == "[5, 6, 7] 8:00-9:30 load_is_full, [4] 9:00-10:30 rush, [1] 10:00-11:30 load_is_full | "
 }
 
 test "when a load no longer fits, the trays that still do keep their promises" {

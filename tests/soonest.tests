@@ -6,7 +6,8 @@ import ../planner/plans { Plan }
 import ../planner/request { Request, Tray }
 import ../sterilizer { plan }
 import ./departments { disrupt, quarter_hour, random_newcomer, random_request }
-import ./inspector { inspect, is_rush, ready_times, soonest_alone }
+import ./inspector { fits_alone, inspect, is_rush, ready_times, soonest_alone }
+import ./marking { still_on_time }
 import ./quality { ways_to_add }
 import ./rescue { PlainRun, timed }
 
@@ -38,19 +39,44 @@ test "rush trays are as soon as they could be with the on-time trays kept on tim
   expect_soonest(request, previous)
 }
 
-test "whatever goes wrong, a rush tray is as soon as if it were alone, or no promise is broken" (
+test "whatever goes wrong, a rush tray is as soon as if it were alone, unless a promise still binds" (
   seed: u32,
 ) {
+  set_time_limit(120s)
   var rng = random.new(seed), request = random_request(edit rng, 12, 3)
   previous = plan(request)
   disrupt(edit rng, edit request)
   request.trays[0].is_rush = true
   made = plan(request, previous)
   inspect(request, made)
-
-  was_late = previous.late.map(late => late.tray_id)
   expect ready_times(made).get(request.trays[0].id) == soonest_alone(request, request.trays[0])
-    or made.late.all(late => was_late.has(late.tray_id) or late.outlook is :unplanned(_))
+    or not could_go_first(request, previous)
+}
+
+// Whether the first tray would be as soon as if it were alone, in a load of its own ahead of some
+// machine's planned ones, and make none late that would still have been on time.
+fn could_go_first(request: Request, previous: Plan) -> Bool {
+  rush = request.trays[0]
+  promised = still_on_time(request, previous)
+  for machine in request.machines {
+    for cycle in 0..machine.cycles.size {
+      if not fits_alone(machine, machine.cycles[cycle], rush) { continue }
+
+      own = timed(request, machine, [PlainRun { cycle, trays: [0] }])[0]
+      var jumped = copy previous
+      for edit queue in jumped.queues {
+        for edit load in queue.loads { load.placements.retain(place => place.tray_id != rush.id) }
+        if queue.machine_id == machine.id { queue.loads.insert(0, own) }
+      }
+
+      if soonest_alone(request, rush) == own.ready_at
+          and still_on_time(request, jumped).has_all(promised) {
+        return true
+      }
+    }
+  }
+
+  false
 }
 
 // Moves each on-time tray's deadline to within two hours of its ready time.
