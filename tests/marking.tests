@@ -54,8 +54,16 @@ test "whatever goes wrong, a mark makes no tray late that the last plan can stil
 
   made = plan(request, previous)
   inspect(request, made)
-  spared = on_time_ids(plan(unmarked(request), previous))
-  expect on_time_ids(made).has_all(still_on_time(request, previous).intersection(spared))
+  promised = still_on_time(request, previous)
+  usual = plan(unmarked(request), previous)
+  expect on_time_ids(made).has_all(promised.intersection(on_time_ids(usual)))
+
+  // Keeping those promises mustn't leave the rush trays worse off than in the other two calls.
+  afresh = plan(request)
+  expect rush_rank(request, made) <= rush_rank(request, usual)
+  if on_time_ids(afresh).has_all(promised) {
+    expect rush_rank(request, made) <= rush_rank(request, afresh)
+  }
 }
 
 // The trays that the plan had on time, and that still are if each of its loads runs as soon as it
