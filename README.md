@@ -93,7 +93,20 @@ The search is a heuristic, so a better plan may exist, but no late tray would be
 its own after some machine's others. After a breakdown or a late start, the trays that it already
 knew and the rush trays are planned first, as if no others had arrived, and newcomers get the room that
 those can spare. Where on-time trays keep a rush tray from simply going first, it reorders and repacks
-their loads to make room. In a large, overloaded department it can miss a way to do that.
+their loads to make room.
+
+Rush trays are *worse off* if more of them are late, or as many with a greater sum of ready times. A call
+with rush trays also makes these plans of the packed trays, and leaves them no worse off than in any:
+- The same call with no tray marked.
+- The same call with no previous plan, if that keeps the promise of every tray that isn't stranded.
+- If there's no previous plan, the same call with only the rush trays.
+
+The search can still miss, even with about ten trays:
+- A plan that's better for rush trays than all of those, as when several loads would have to be repacked.
+- The best way to fit several new trays in. Planned trays may then move for a plan that only beats the
+  fit that it found.
+- Saving stranded trays at another tray's cost, as it would with no tray marked. It gives that up on every
+  machine if a rush tray gains by going ahead of any stranded tray that could have been saved.
 
 The packed trays are planned first, as if none were expected. The expected trays are then added under
 the same preferences, but may only cost a packed tray time that it has to spare, and a rush tray none.
@@ -107,14 +120,24 @@ A load that isn't full and has no rush tray waits for more trays if it's a machi
 next is held. It starts when a tray's deadline, the policy's wait limit, the machine's next downtime or
 that held load requires. [NOTES.md](NOTES.md) has the finer rules.
 
-A plan takes about 0.3 s for 300 trays on 8 machines, and 0.6 s for 5,000 on 12. After a breakdown or
-a late start it may search twice. It's slower when one machine has hundreds of loads, late or not
-(about 12 s for 5,000 trays on 2 machines, or for 300 loads on one). A long list of downtime slows it
-too (1.6 s for those 300 trays, with a year of nightly breaks), so leave out any that has ended. With
-expected trays it searches once more, and takes up to about three times as long. It can be a
-little more when most of the trays are new since the last plan. Rush trays that can't simply go
-first can make it take up to about four times as long, and thousands of them longer (8 s for 5,000 on 12
-machines).
+These are the times of one call with the sample backlog, in seconds. A slower computer has taken up to
+three times as long.
+
+| Trays | Machines | Rush trays | First plan | With the last plan, and three arrivals | After a breakdown too |
+|-:|-:|-:|-:|-:|-:|
+| 300 | 8 | 0 | 0.1 | 0.1 | 0.2 |
+| 300 | 8 | 1 | 0.2 | 0.4 | 0.8 |
+| 300 | 8 | 300 | 0.6 | 0.8 | 1.6 |
+| 5,000 | 12 | 0 | 0.2 | 0.2 | 0.8 |
+| 5,000 | 12 | 1 to 50 | 0.5 | 0.9 | 3 |
+| 5,000 | 12 | 2,500 to 5,000 | 5 | 7 | 14 |
+| 5,000 | 2 | 0 | 5 | 4 | 10 |
+| 5,000 | 2 | 1 | 11 | 20 | 47 |
+
+It's slow whenever one machine has hundreds of loads, late or not. A year of nightly breaks makes it take
+about five times as long, so leave out any downtime that has ended. With expected trays it searches once
+more, and takes up to about six times as long. It can take twice as long when most of the trays are new
+since the last plan.
 
 ## What's proved
 These hold for every plan that's returned, for the data that the caller gave.
@@ -182,7 +205,10 @@ can still make a packed tray later, even a rush tray.
 - That rush trays go first. A single one that no on-time tray holds up is as soon as if it were alone.
   On 450 sample departments of up to 10 trays, with and without a previous plan, rush trays do as well
   as in an exhaustive search. But with several of them, or with on-time trays in the way, the search
-  sometimes misses a better plan even at about that size. [REVIEWS.md](REVIEWS.md) has cases.
+  sometimes misses a better plan even at about that size.
+- That rush trays are no worse off than in the three other plans above.
+- That after a delay, a breakdown or a load that no longer fits, a rush mark makes no unchanged, packed
+  tray late that the last plan had on time, and still can.
 - That no late tray would be sooner after a machine's other loads, even if it's expected, or its leaving
   would take a load off that machine.
 - That no expected tray is left late when a load of its own would save it, anywhere that the rules allow
