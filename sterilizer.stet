@@ -186,6 +186,9 @@ fn add_expected(request: Request, previous: Plan, packed_plan: Plan) -> Plan {
 fn written_out(job: Job, schedule: Schedule) -> Plan {
   proved require schedule.is_sound(job)
   claim if rules.is_well_formed(job.request) { keeps_the_rules(job.request, result) }
+  claim if schedule.keeps_promises() {
+    every queue in result.queues { is_kept_by(job, queue) }
+  }
 
   var queues = List<Queue>()
   for at, machine in job.request.machines {

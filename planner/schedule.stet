@@ -496,13 +496,7 @@ inline fn batch_cost(job: Job, batch: Batch, ready_at: Int) -> Cost {
   // With a loop of their own, rush trays don't slow a department that has none.
   if job.rush_trays.is_empty() { return total }
 
-  spec usual = total.broken_promises
-  for at, place in batch.placements {
-    invariant (total.broken_promises == usual) == every done in batch.placements[..at] {
-      not breaks_promise(job, done.tray_index, ready_at)
-        or lacks_margin(job, done.tray_index, ready_at)
-    }
-
+  for place in batch.placements {
     total = total.plus(job.rush_cost(place.tray_index, ready_at))
   }
 
