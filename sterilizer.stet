@@ -154,6 +154,8 @@ fn plan_against(request: Request, previous: Plan, rivals: Rivals) -> Plan {
 
   unchanged = without_changed_trays(request, previous)
   job = with_binding_promises(Job(request, previous, unchanged), unchanged)
+  prove if is_valid and course.is_on_course(request, unchanged) { not job.has_lapsed.has(true) }
+
   var schedule = packed_schedule(job, previous, unchanged)
   if rivals.simpler is some(simpler) { catch_up(job, edit schedule, simpler) }
   if rivals.unmarked is some(unmarked) { catch_up(job, edit schedule, unmarked) }
