@@ -108,7 +108,7 @@ pub proof fn announcing_is_harmless(before: Request, after: Request, previous: P
   }
 }
 
-// Rule 11. Such calls also have each rush tray ready at the same time.
+// Such calls also have each rush tray ready at the same time.
 pub proof fn announcing_delays_no_rush(before: Request, after: Request, previous: Plan) {
   require identical(before.without_expected(), after.without_expected())
 

@@ -5,7 +5,7 @@ import ./request { Seconds, Time }
 // Lower is better. Costs are compared field by field, so each only settles ties in those above it.
 pub data Cost {
   // The trays that are ready after the time that the job promises them, and are rush trays or lack
-  // their margin. These come before all else, by rules 4, 8 and 11.
+  // their margin. These come before all else, by rules 4 and 8.
   broken_promises: Int = 0,
   late_rush_trays: Int = 0,
   // The sum of the rush trays' ready times.

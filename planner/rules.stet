@@ -365,7 +365,7 @@ pub spec fn keep_no_rush_waiting(request: Request, machine: Machine, loads: [Loa
   }
 }
 
-// Rule 11. When each of these trays that's a rush tray is ready, if it's in a load.
+// Rule 8. When each of these trays that's a rush tray is ready, if it's in a load.
 pub spec fn rush_times(trays: [Tray], queues: [Queue]) -> [Int?] {
   trays.filter(tray => is_rush(tray)).map(tray => ready_time(queues, tray.id))
 }
@@ -535,7 +535,7 @@ pub spec fn first_obstacle(cycle: Cycle, tray: Tray) -> Obstacle {
   :no_shelf_suits_it
 }
 
-// Rule 12. No late, packed tray would be ready sooner in a load of its own after a machine's last.
+// Rule 11. No late, packed tray would be ready sooner in a load of its own after a machine's last.
 pub spec fn leave_none_behind(request: Request, queues: [Queue], late: [LateTray]) -> Bool {
   every at, machine in request.machines {
     queues.get(at) is some(queue)

@@ -217,7 +217,7 @@ fn put_in_some_order(job: Job, edit trays: [Size], edit rng: Rng) {
 }
 
 // The rounds are random, and may overlook a tray. This moves each late one if that saves it, and
-// makes sure that none is later than rule 12 allows.
+// makes sure that none is later than rule 11 allows.
 fn rescue_late_trays(job: Job, edit schedule: Schedule) {
   proved require schedule.is_sound(job)
   claim schedule.is_sound(job)
