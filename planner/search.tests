@@ -1,10 +1,11 @@
 import random
 import ../sterilizer { plan }
-import ../tests/departments {
+import ../tests/helpers/inspector { expect_none_could_be_saved, inspect }
+import ../tests/helpers/model { soonest_alone }
+import ../tests/helpers/random_departments {
   expect_some, follow, quarter_hour, random_request, reorder, rush_some,
 }
-import ../tests/inspector { inspect, latest_allowed, ready_times, soonest_alone }
-import ../tests/rescue { expect_none_could_be_saved }
+import ../tests/helpers/reading { is_rush, latest_allowed, ready_times }
 import ./lateness { late_trays }
 import ./plans { Placement }
 import ./request { Cycle, Downtime, Machine, Policy, Request, Shelf, Tray }

@@ -4,9 +4,9 @@ import random
 import ../planner/plans { Outlook, Plan }
 import ../planner/request { Request }
 import ../sterilizer { plan }
-import ./departments { expect_some, random_expected, random_request, rush_some }
-import ./inspector { inspect, is_rush, latest_allowed, ready_times }
-import ./rescue { expect_none_could_be_saved }
+import ./helpers/inspector { expect_none_could_be_saved, inspect }
+import ./helpers/random_departments { expect_some, random_expected, random_request, rush_some }
+import ./helpers/reading { is_rush, latest_allowed, ready_times }
 
 test "packed trays give up only spare time, and expected trays get what that can save" (seed: u32) {
   set_time_limit(120s)

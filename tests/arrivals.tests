@@ -3,10 +3,13 @@
 import random { Rng }
 import ../planner/course
 import ../planner/plans { Load, Placement, Plan }
-import ../planner/request { Machine, Request, Tray }
+import ../planner/request { Request, Tray }
 import ../sterilizer { plan }
-import ./departments { quarter_hour, random_expected, random_newcomer, random_request, rush_some }
-import ./inspector { inspect, may_run }
+import ./helpers/inspector { inspect }
+import ./helpers/model { may_run }
+import ./helpers/random_departments {
+  quarter_hour, random_expected, random_newcomer, random_request, rush_some,
+}
 
 test "over a shift, no packed tray that was on time and hasn't changed becomes late" {
   set_time_limit(120s)

@@ -5,7 +5,8 @@ import ../planner/plans { LateTray, Obstacle, Plan, StartReason }
 import ../planner/request { Cycle, Downtime, Machine, Policy, Request, Shelf, Tray }
 import ../planner/samples { hour, minute, shelf, space, steam, tray }
 import ../sterilizer { plan }
-import ./inspector { inspect }
+import ./helpers/inspector { inspect }
+import ./helpers/reading { late_ids }
 
 const cycle_a = steam
 const cycle_b = Cycle { ..steam, id: 2 }
@@ -71,8 +72,6 @@ test "an overdue tray that no machine could take is given that reason" {
 }
 
 fn urgent(since: Int = 8_20) -> Tray { expected(4, since, 10_00, cycle_b) }
-
-fn late_ids(made: Plan) -> List<Int> { made.late.map(entry => entry.tray_id) }
 
 test "a machine is held for an urgent tray, with a full load queued behind" {
   first = each(packed(1), packed(1, due: 11_00), packed(1, since: 6_20))

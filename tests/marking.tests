@@ -1,14 +1,14 @@
 // What a rush mark may do, judged by comparing calls in random departments.
 
 import random { Rng }
-import ../planner/plans { Load, Placement, Plan }
+import ../planner/plans { Plan }
 import ../planner/request { Cycle, Machine, Policy, Request, Tray }
 import ../planner/samples { hour, minute, shelf, space, steam, tray }
 import ../sterilizer { plan }
-import ./departments { disrupt, random_request, rush_some }
-import ./inspector { inspect, is_rush, may_run, ready_times }
-import ./rescue { PlainRun, timed }
-import ./soonest { leave_little_spare }
+import ./helpers/inspector { inspect }
+import ./helpers/model { still_on_time }
+import ./helpers/random_departments { disrupt, leave_little_spare, random_request, rush_some }
+import ./helpers/reading { is_rush, on_time_ids }
 
 test "with no previous plan, rush trays are no worse off than with all others left out" {
   set_time_limit(120s)
@@ -66,36 +66,6 @@ test "whatever goes wrong, a mark makes no tray late that the last plan can stil
   }
 }
 
-// The trays that the plan had on time, and that still are if each of its loads runs as soon as it
-// can, with those of its trays that fit.
-pub fn still_on_time(request: Request, previous: Plan) -> Set<Int> {
-  var found = Set<Int>()
-  for queue in previous.queues {
-    machine = request.machines.first_where(one => one.id == queue.machine_id) else continue
-    runs = queue.loads.map(load => what_fits(request, machine, load))
-    for load in timed(request, machine, runs.filter(run => not run.trays.is_empty())) {
-      for place in load.placements {
-        if load.ready_at <= request.trays[place.tray_index].deadline { found.add(place.tray_id) }
-      }
-    }
-  }
-
-  found.intersection(on_time_ids(previous))
-}
-
-// The request's trays have to be in the order that they were planned in.
-fn what_fits(request: Request, machine: Machine, load: Load) -> PlainRun {
-  var kept = List<Placement>()
-  for next in load.placements.filter(place => place.shelf < machine.shelves.size) {
-    places = kept + [next]
-    trays = places.map(place => request.trays[place.tray_index])
-    shelves = places.map(place => Int(place.shelf))
-    if may_run(machine, machine.cycles[load.cycle_index], trays, shelves) { kept.push(next) }
-  }
-
-  PlainRun { cycle: load.cycle_index, trays: kept.map(place => place.tray_index) }
-}
-
 // Returns a request whose last few trays are rush, and the plan from before those arrived.
 fn with_rush_arrivals(edit rng: Rng) -> (Request, Plan) {
   var request = crowded_request(edit rng)
@@ -106,10 +76,6 @@ fn with_rush_arrivals(edit rng: Rng) -> (Request, Plan) {
 
 fn unmarked(request: Request) -> Request {
   Request { ..request, trays: request.trays.map(one => Tray { ..one, is_rush: false }) }
-}
-
-fn on_time_ids(made: Plan) -> Set<Int> {
-  Set.of(ready_times(made).keys().filter(id => not made.late.any(entry => entry.tray_id == id)))
 }
 
 // Most of these have small machines with two cycles, and close deadlines. A better plan then often

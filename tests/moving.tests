@@ -6,12 +6,13 @@ import random { Rng }
 import ../planner/plans { Load, Plan }
 import ../planner/request { Machine, Request, Tray }
 import ../sterilizer { plan }
-import ./departments {
+import ./helpers/inspector { inspect, late_if_allowed }
+import ./helpers/model { PlainRun, may_run, timed }
+import ./helpers/random_departments {
   amended, expect_some, follow, quarter_hour, random_expected, random_newcomer, random_request,
   reorder, rush_some,
 }
-import ./inspector { inspect, is_rush, latest_allowed, may_run, ready_times }
-import ./rescue { PlainRun, late_if_allowed, timed }
+import ./helpers/reading { is_overdue, is_rush, latest_allowed, ready_times }
 
 // The index of a load's cycle, and of each of its trays and that tray's shelf. The trays on a shelf
 // are in order from the left.
@@ -163,14 +164,10 @@ fn cart_of(request: Request, machine: Machine, load: Load) -> Cart {
   var places = List<(Size, Size)>()
   for place in load.placements.sorted_by(place => (place.shelf, place.offset_mm)) {
     index = request.trays.find_where(tray => tray.id == place.tray_id) else continue
-    if not is_overdue(request, index) { places.push((index, place.shelf)) }
+    if not is_overdue(request, request.trays[index]) { places.push((index, place.shelf)) }
   }
 
   Cart { cycle, places }
-}
-
-fn is_overdue(request: Request, index: Size) -> Bool {
-  request.trays[index].is_expected and request.trays[index].waiting_since <= request.now
 }
 
 // What README.md says that the planner prefers, in its order. Lower is better.
@@ -195,7 +192,7 @@ fn best_without_moving(request: Request, previous: Plan) -> Rank? {
   var ways: List<Layout> = [left]
   known = ready_times(previous)
   for index, tray in request.trays {
-    if known.has(tray.id) or is_overdue(request, index) { continue }
+    if known.has(tray.id) or is_overdue(request, tray) { continue }
 
     with_it = ways.flat_map(way => ways_to_add(request, way, index))
     if not with_it.is_empty() { ways = with_it }

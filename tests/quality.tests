@@ -4,9 +4,10 @@ import random
 import ../planner/request { Cycle, Machine, Millimeters, Request, Tray }
 import ../planner/samples { hour, machine, peroxide, space, steam, tray }
 import ../sterilizer { plan }
-import ./departments { expect_some, quarter_hour, random_request }
-import ./inspector { latest_allowed, may_run, test_time }
-import ./rescue { PlainRun, late_if_allowed }
+import ./helpers/inspector { late_if_allowed }
+import ./helpers/model { PlainRun, can_pack, test_time, ways_to_add }
+import ./helpers/random_departments { expect_some, quarter_hour, random_request }
+import ./helpers/reading { latest_allowed }
 
 fn load_count(trays: [Tray], only: Machine = machine(1)) -> Int {
   plan(Request { now: 0, trays, machines: [only] }).queues[0].loads.size
@@ -69,36 +70,6 @@ fn fewest_late(
   ways.filter_map(way => fewest_late(request, limits, way, left[1..])).min()
 }
 
-pub fn ways_to_add(
-  request: Request,
-  queues: [List<PlainRun>],
-  next: Size,
-) -> List<List<List<PlainRun>>> {
-  var ways = List<List<List<PlainRun>>>()
-  for on, current in request.machines {
-    for at, run in queues[on] {
-      trays = (run.trays + [next]).map(index => request.trays[index])
-      if not can_pack(current, current.cycles[run.cycle], trays, []) { continue }
-
-      var joined = copy queues
-      joined[on][at].trays.push(next)
-      ways.push(joined)
-    }
-
-    for cycle in 0..current.cycles.size {
-      if not can_pack(current, current.cycles[cycle], [request.trays[next]], []) { continue }
-
-      for at in 0..=queues[on].size {
-        var alone = copy queues
-        alone[on].insert(at, PlainRun { cycle, trays: [next] })
-        ways.push(alone)
-      }
-    }
-  }
-
-  ways
-}
-
 // These are too large to search exhaustively, so the limits come from a run, which gave 166 late
 // trays in 307 loads. With a twentieth of the rounds it gave 170 in 318.
 test "busy departments are planned about as well as they have been" {
@@ -147,15 +118,4 @@ fn most_on_time(request: Request, trays: [Tray], at: Int, free_at: Int) -> Int {
   }
 
   most
-}
-
-// Tries every shelf for each tray that doesn't have one yet.
-fn can_pack(into: Machine, cycle: Cycle, trays: [Tray], shelves: [Int]) -> Bool {
-  if not may_run(into, cycle, trays[..shelves.size], shelves) { return false }
-  if shelves.size == trays.size { return true }
-  for shelf in 0..into.shelves.size {
-    if can_pack(into, cycle, trays, shelves + [shelf]) { return true }
-  }
-
-  false
 }

@@ -6,8 +6,8 @@ import ../planner/job { Job }
 import ../planner/packing { Batch }
 import ../planner/request { Request }
 import ../planner/schedule { Schedule }
-import ./departments { random_request, rush_some }
-import ./inspector { first_opening, test_time }
+import ./helpers/model { first_opening, test_time }
+import ./helpers/random_departments { random_request, rush_some }
 
 // What README.md says that the planner prefers, in its order. Lower is better.
 type Rank = (Int, Int, Int, Int, Int, Int, Int, Int, Int)

@@ -6,12 +6,11 @@ import ../planner/plans { Load, Placement, Plan, Queue }
 import ../planner/request { Cycle, Machine, Millimeters, Policy, Request, Tray }
 import ../planner/samples { hour, machine, minute, peroxide, shelf, space, steam, tray }
 import ../sterilizer { plan }
-import ./departments {
+import ./helpers/inspector { inspect }
+import ./helpers/random_departments {
   amended, disrupt, follow, quarter_hour, random_newcomer, random_request, reorder, rush_some,
 }
-import ./inspector { inspect }
-
-fn late_ids(planned: Plan) -> List<Int> { planned.late.map(late => late.tray_id) }
+import ./helpers/reading { is_rush, late_ids }
 
 test "a load that has waited keeps its machine, unless the caller starts afresh" {
   policy = Policy { max_wait_seconds: 4 * hour, full_percent: 100 }

@@ -2,8 +2,8 @@ import random
 import ../planner/plans { Plan }
 import ../planner/request { Request }
 import ../sterilizer { plan }
-import ./departments { expect_some, random_request, rush_some }
-import ./inspector { inspect }
+import ./helpers/inspector { inspect }
+import ./helpers/random_departments { expect_some, random_request, rush_some }
 
 test "a random department's plan keeps every rule" (seed: u32) {
   var rng = random.new(seed)

@@ -5,7 +5,8 @@ import ../planner/plans { Load, Plan }
 import ../planner/request { Cycle, Downtime, Machine, Policy, Request, Shelf, Tray }
 import ../planner/samples { hour, minute, shelf, space, steam, tray }
 import ../sterilizer { plan }
-import ./inspector { inspect }
+import ./helpers/inspector { inspect }
+import ./helpers/reading { is_rush, late_ids }
 
 const cycle_a = steam
 const cycle_b = Cycle { ..steam, id: 2 }
@@ -55,8 +56,6 @@ fn load_text(load: Load) -> Text {
 }
 
 fn clock_text(time: Int) -> Text { "{time / hour}:{(time % hour / minute).zero_pad(2)}" }
-
-fn late_ids(made: Plan) -> List<Int> { made.late.map(entry => entry.tray_id) }
 
 fn tested(one: Tray) -> Tray { Tray { ..one, needs_test: true } }
 

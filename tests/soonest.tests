@@ -1,15 +1,14 @@
 // Whether rush trays are as soon as any plan could have them, by an exhaustive search that calls
 // none of the planner's code.
 
-import random { Rng }
+import random
 import ../planner/plans { Plan }
 import ../planner/request { Request, Tray }
 import ../sterilizer { plan }
-import ./departments { disrupt, quarter_hour, random_newcomer, random_request }
-import ./inspector { fits_alone, inspect, is_rush, ready_times, soonest_alone }
-import ./marking { still_on_time }
-import ./quality { ways_to_add }
-import ./rescue { PlainRun, timed }
+import ./helpers/inspector { inspect }
+import ./helpers/model { PlainRun, fits_alone, soonest_alone, still_on_time, timed, ways_to_add }
+import ./helpers/random_departments { disrupt, leave_little_spare, random_newcomer, random_request }
+import ./helpers/reading { is_rush, ready_times }
 
 // How many rush trays are late, and the sum of their ready times.
 type Rank = (Int, Int)
@@ -77,16 +76,6 @@ fn could_go_first(request: Request, previous: Plan) -> Bool {
   }
 
   false
-}
-
-// Moves each on-time tray's deadline to within two hours of its ready time.
-pub fn leave_little_spare(edit rng: Rng, edit request: Request, made: Plan) {
-  ready = ready_times(made)
-  for edit tray in request.trays {
-    if ready.get(tray.id) is some(time) and time <= tray.deadline {
-      tray.deadline = time + quarter_hour * rng.below(8)
-    }
-  }
 }
 
 fn expect_soonest(request: Request, previous: Plan) {

@@ -5,7 +5,8 @@ import ../planner/plans { LateTray, Load, Placement, Plan, Queue }
 import ../planner/request { Cycle, Downtime, Machine, Millimeters, Policy, Request, Tray }
 import ../planner/samples { hour, minute, shelf, space, steam, tray }
 import ../sterilizer { plan }
-import ./inspector { inspect, ready_times }
+import ./helpers/inspector { inspect }
+import ./helpers/reading { ready_times }
 
 const cycle_a = steam
 const cycle_b = Cycle { ..steam, id: 2 }

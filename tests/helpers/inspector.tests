@@ -1,9 +1,10 @@
 // Checks a plan as a supervisor would, by ids and from the rules' own words. It calls none of the
 // planner's code.
 
-import ../planner/plans { Load, Plan }
-import ../planner/request { Cycle, Machine, Policy, Request, Tray }
-import ./rescue { runs_without, timed }
+import ../../planner/plans { Load, Plan }
+import ../../planner/request { Machine, Policy, Request, Tray }
+import ./model { PlainRun, first_opening, fits_alone, may_run, runs_without, test_time, timed }
+import ./reading { is_overdue, is_rush }
 
 pub fn inspect(request: Request, plan: Plan) {
   expect plan.queues.map(queue => queue.machine_id) == request.machines.map(machine => machine.id)
@@ -49,12 +50,6 @@ pub fn inspect(request: Request, plan: Plan) {
     }
   }
 }
-
-fn is_overdue(request: Request, tray: Tray) -> Bool {
-  tray.is_expected and tray.waiting_since <= request.now
-}
-
-pub fn is_rush(tray: Tray) -> Bool { tray.is_rush and not tray.is_expected }
 
 fn inspect_load(request: Request, machine: Machine, load: Load) {
   cycle = machine.cycles[load.cycle_index]
@@ -104,7 +99,7 @@ fn inspect_wait(request: Request, machine: Machine, load: Load, free_at: Int) {
 
 // A hold is a wait for each of the load's trays that could have gone sooner, and it ends by the
 // wait limit of each packed tray behind it.
-pub fn holds_keep_limits(request: Request, machine: Machine, loads: [Load]) -> Bool {
+fn holds_keep_limits(request: Request, machine: Machine, loads: [Load]) -> Bool {
   Policy { max_wait_seconds, margin_seconds, .. } = request.policy
   var free_at: Int = max(request.now, machine.free_at)
   for at, load in loads {
@@ -134,14 +129,6 @@ pub fn holds_keep_limits(request: Request, machine: Machine, loads: [Load]) -> B
   true
 }
 
-pub fn first_opening(machine: Machine, free_at: Int, run: Int) -> Int {
-  openings = machine.downtime.map(down => max(free_at, down.until)) + [free_at]
-  openings
-      .filter(time => machine.downtime.all(down => down.until <= time or down.from >= time + run))
-      .min()
-    else panic("there's room after the last downtime")
-}
-
 // When a tray would be ready in each load of its own that it could have after a machine's others.
 // An expected tray has none if its leaving would leave a load held for too long.
 fn times_if_last(request: Request, plan: Plan, index: Size) -> List<Int> {
@@ -163,76 +150,53 @@ fn times_if_last(request: Request, plan: Plan, index: Size) -> List<Int> {
   times
 }
 
-// When a packed tray would be ready if it had the department to itself.
-pub fn soonest_alone(request: Request, tray: Tray) -> Int? {
-  var times = List<Int>()
-  for machine in request.machines {
-    for cycle in machine.cycles.filter(cycle => fits_alone(machine, cycle, tray)) {
-      start = first_opening(machine, max(request.now, machine.free_at), cycle.run_seconds)
-      times.push(
-        start + cycle.run_seconds + cycle.cooling_seconds + (test_time(cycle, [tray]) else 0)
-      )
-    }
-  }
-
-  times.min()
-}
-
-// How long the test of these trays takes, or none if they have no test.
-pub fn test_time(cycle: Cycle, trays: [Tray]) -> Int? {
-  match cycle.test {
-    :every_load(seconds) => Int(seconds)
-    :on_request(seconds) if trays.any(tray => tray.needs_test) => Int(seconds)
-    else => none
-  }
-}
-
-// Whether the trays may run together, with each on the shelf that's given for it.
-pub fn may_run(machine: Machine, cycle: Cycle, trays: [Tray], shelves: [Int]) -> Bool {
-  var widths = List.filled(machine.shelves.size, 0), weights = List.filled(machine.shelves.size, 0)
-  for at, tray in trays {
-    on = shelves[at]
-    shelf = machine.shelves[on]
-    widths[on] += tray.space.width_mm
-    weights[on] += tray.grams
-    if widths[on] > shelf.space.width_mm or weights[on] > shelf.max_grams { return false }
-    if tray.space.depth_mm > shelf.space.depth_mm { return false }
-    if tray.space.height_mm > shelf.space.height_mm { return false }
-    if tray.level is :bottom_shelf and on > 0 { return false }
-    if tray.level is :top_shelf and on + 1 < machine.shelves.size { return false }
-    if tray.needs_test and test_time(cycle, trays) is none { return false }
-    if not tray.cycles.has(cycle.id) { return false }
-  }
-
-  weights.sum() <= cycle.max_grams
-}
-
 fn fits_anywhere(request: Request, tray: Tray) -> Bool {
   request.machines.any(machine => machine.cycles.any(cycle => fits_alone(machine, cycle, tray)))
 }
 
-pub fn fits_alone(machine: Machine, cycle: Cycle, tray: Tray) -> Bool {
-  for shelf in 0..machine.shelves.size {
-    if may_run(machine, cycle, [tray], [shelf]) { return true }
+// Tries every load of its own for each expected tray that's late. `limits` says how late each
+// packed tray may be ready, by its id.
+pub fn expect_none_could_be_saved(request: Request, plan: Plan, limits: Map<Int, Int>) {
+  late = Set.of(plan.late.map(entry => entry.tray_id))
+  for entry in plan.late {
+    tray = request.trays[entry.tray_index]
+    if not tray.is_expected or entry.outlook is :unplanned(_) { continue }
+
+    rest = plan.queues.map(queue => runs_without(queue.loads, entry.tray_index))
+    for on, machine in request.machines {
+      for cycle in 0..machine.cycles.size {
+        if not fits_alone(machine, machine.cycles[cycle], tray) { continue }
+
+        for at in 0..=rest[on].size {
+          var queues = copy rest
+          queues[on].insert(at, PlainRun { cycle, trays: [entry.tray_index] })
+          if late_if_allowed(request, queues, limits) is some(late_then) {
+            expect late_then.has(tray.id) or not late.has_all(late_then)
+          }
+        }
+      }
+    }
   }
-
-  false
 }
 
-// When each tray that's in a load is ready, by its id.
-pub fn ready_times(plan: Plan) -> Map<Int, Int> {
-  loads = plan.queues.flat_map(queue => queue.loads)
-  Map.of_pairs(loads.flat_map(load => load.placements.map(place => (place.tray_id, load.ready_at))))
-}
+// Returns the ids of the late trays, or none if a hold or a packed tray is past its limit.
+pub fn late_if_allowed(
+  request: Request,
+  queues: [List<PlainRun>],
+  limits: Map<Int, Int>,
+) -> Set<Int>? {
+  var late = Set<Int>()
+  for on, machine in request.machines {
+    loads = timed(request, machine, queues[on])
+    if not holds_keep_limits(request, machine, loads) { return none }
 
-// How late each tray of a plan with no expected trays may be ready, once there are some.
-pub fn latest_allowed(request: Request, plan: Plan) -> Map<Int, Int> {
-  var limits = ready_times(plan)
-  for tray in request.trays.filter(tray => not is_rush(tray)) {
-    if edit limits.get(tray.id) is some(limit) {
-      limit = max(limit, tray.deadline - request.policy.margin_seconds)
+    for load in loads {
+      for place in load.placements {
+        if limits.get(place.tray_id) is some(limit) and load.ready_at > limit { return none }
+        if load.ready_at > request.trays[place.tray_index].deadline { late.add(place.tray_id) }
+      }
     }
   }
 
-  limits
+  late
 }

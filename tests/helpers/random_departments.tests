@@ -1,10 +1,11 @@
 // Random departments. Sizes and times are round numbers, so that ties and exact fits are common.
 
 import random { Rng }
-import ../planner/plans { Plan }
-import ../planner/request {
+import ../../planner/plans { Plan }
+import ../../planner/request {
   Cycle, Downtime, Level, Machine, Policy, Request, Shelf, Space, Test, Time, Tray,
 }
+import ./reading { ready_times }
 
 pub const quarter_hour = 900
 const now = 100 * quarter_hour
@@ -119,6 +120,16 @@ pub fn follow(planned: Plan, edit request: Request, until: Time, lag: Int = 0) {
   }
 
   request.now = until
+}
+
+// Moves each on-time tray's deadline to within two hours of its ready time.
+pub fn leave_little_spare(edit rng: Rng, edit request: Request, made: Plan) {
+  ready = ready_times(made)
+  for edit tray in request.trays {
+    if ready.get(tray.id) is some(time) and time <= tray.deadline {
+      tray.deadline = time + quarter_hour * rng.below(8)
+    }
+  }
 }
 
 // Does one of the things that can keep a plan from being followed.
