@@ -5,7 +5,7 @@ import ../tests/helpers/model { soonest_alone }
 import ../tests/helpers/random_departments {
   expect_some, follow, quarter_hour, random_request, reorder, rush_some,
 }
-import ../tests/helpers/reading { is_rush, latest_allowed, ready_times }
+import ../tests/helpers/reading { latest_allowed, ready_times }
 import ./lateness { late_trays }
 import ./plans { Placement }
 import ./request { Cycle, Downtime, Machine, Policy, Request, Shelf, Tray }

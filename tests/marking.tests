@@ -8,7 +8,7 @@ import ../sterilizer { plan }
 import ./helpers/inspector { inspect }
 import ./helpers/model { still_on_time }
 import ./helpers/random_departments { disrupt, leave_little_spare, random_request, rush_some }
-import ./helpers/reading { is_rush, on_time_ids }
+import ./helpers/reading { is_rush, on_time_ids, rush_rank }
 
 test "with no previous plan, rush trays are no worse off than with all others left out" {
   set_time_limit(120s)
@@ -18,7 +18,7 @@ test "with no previous plan, rush trays are no worse off than with all others le
   made = plan(request)
   inspect(request, made)
   alone = plan(Request { ..request, trays: request.trays.filter(is_rush) })
-  expect rush_rank(request, made) <= rush_rank(request, alone)
+  expect_no_worse_off(request, made, than: alone)
 }
 
 test "rush trays are no worse off than with no tray marked" {
@@ -28,7 +28,7 @@ test "rush trays are no worse off than with no tray marked" {
   previous = each(first, Plan {})
   made = plan(request, previous)
   inspect(request, made)
-  expect rush_rank(request, made) <= rush_rank(request, plan(unmarked(request), previous))
+  expect_no_worse_off(request, made, than: plan(unmarked(request), previous))
 }
 
 test "nor than with no previous plan, if that would keep every promise" {
@@ -37,7 +37,7 @@ test "nor than with no previous plan, if that would keep every promise" {
   (request, previous) = with_rush_arrivals(edit rng)
   afresh = plan(request)
   if on_time_ids(afresh).has_all(on_time_ids(previous)) {
-    expect rush_rank(request, plan(request, previous)) <= rush_rank(request, afresh)
+    expect_no_worse_off(request, plan(request, previous), than: afresh)
   }
 }
 
@@ -60,10 +60,8 @@ test "whatever goes wrong, a mark makes no tray late that the last plan can stil
 
   // Keeping those promises mustn't leave the rush trays worse off than in the other two calls.
   afresh = plan(request)
-  expect rush_rank(request, made) <= rush_rank(request, usual)
-  if on_time_ids(afresh).has_all(promised) {
-    expect rush_rank(request, made) <= rush_rank(request, afresh)
-  }
+  expect_no_worse_off(request, made, than: usual)
+  if on_time_ids(afresh).has_all(promised) { expect_no_worse_off(request, made, than: afresh) }
 }
 
 // Returns a request whose last few trays are rush, and the plan from before those arrived.
@@ -101,19 +99,19 @@ fn crowded_request(edit rng: Rng) -> Request {
   Request { now: 0, trays, machines, policy }
 }
 
-// How many of the request's rush trays a plan has late, and the sum of their ready times, if no
-// load waited for more trays. Lower is better.
-fn rush_rank(request: Request, made: Plan) -> (Int, Int) {
-  var late = 0, total = 0
+// Rule 12. Both plans are judged by the trays that are rush in this request.
+fn expect_no_worse_off(request: Request, made: Plan, than: Plan) {
+  expect rush_rank(request, times_without_waits(made))
+    <= rush_rank(request, times_without_waits(than))
+}
+
+// When each tray would be ready if no load waited for more trays, by its id.
+fn times_without_waits(made: Plan) -> Map<Int, Int> {
+  var ready = Map<Int, Int>()
   for load in made.queues.flat_map(queue => queue.loads) {
-    ready_at = load.ready_at - (load.starts_at - load.earliest_start)
-    for one in request.trays {
-      if is_rush(one) and load.placements.any(place => place.tray_id == one.id) {
-        late += Int(ready_at > one.deadline)
-        total += ready_at
-      }
-    }
+    wait = load.starts_at - load.earliest_start
+    for place in load.placements { ready[place.tray_id] = load.ready_at - wait }
   }
 
-  (late, total)
+  ready
 }

@@ -12,7 +12,7 @@ import ./helpers/random_departments {
   amended, expect_some, follow, quarter_hour, random_expected, random_newcomer, random_request,
   reorder, rush_some,
 }
-import ./helpers/reading { is_overdue, is_rush, latest_allowed, ready_times }
+import ./helpers/reading { is_overdue, is_rush, late_ids, latest_allowed, ready_times, rush_rank }
 
 // The index of a load's cycle, and of each of its trays and that tray's shelf. The trays on a shelf
 // are in order from the left.
@@ -279,10 +279,11 @@ fn rank(request: Request, previous: Plan, layout: Layout) -> Rank {
   known = ready_times(previous)
   trays = request.trays.filter(tray => ready.has(tray.id))
   late = trays.filter(tray => ready[tray.id] > tray.deadline)
-  was_late = previous.late.map(entry => entry.tray_id)
+  was_late = late_ids(previous)
+  (late_rush_trays, rush_total) = rush_rank(request, ready)
   (
-    late.count(is_rush),
-    trays.filter(is_rush).sum(tray => ready[tray.id]),
+    late_rush_trays,
+    rush_total,
     late.count(tray => not tray.is_expected and known.has(tray.id) and not was_late.has(tray.id)),
     late.size,
     late.sum(tray => ready[tray.id] - tray.deadline),

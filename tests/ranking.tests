@@ -6,14 +6,11 @@ import ../planner/job { Job }
 import ../planner/packing { Batch }
 import ../planner/request { Request }
 import ../planner/schedule { Schedule }
-import ./helpers/model { first_opening, test_time }
+import ./helpers/model { PlainRun, timed }
 import ./helpers/random_departments { random_request, rush_some }
 
 // What README.md says that the planner prefers, in its order. Lower is better.
 type Rank = (Int, Int, Int, Int, Int, Int, Int, Int, Int)
-
-// The cycle of a run, and the indexes of its trays.
-data PlainRun { cycle: Int, trays: List<Int> }
 
 test "a tray goes to the best place that there is, and the cost is always true" {
   var rng = random.new(each(0..100)), request = random_request(edit rng, 14, 2)
@@ -57,7 +54,7 @@ fn plain(schedule: Schedule) -> List<List<PlainRun>> {
 }
 
 fn plain_run(batch: Batch) -> PlainRun {
-  PlainRun { cycle: batch.cycle, trays: batch.placements.map(place => Int(place.tray_index)) }
+  PlainRun { cycle: batch.cycle, trays: batch.placements.map(place => place.tray_index) }
 }
 
 fn as_rank(cost: Cost) -> Rank {
@@ -74,7 +71,7 @@ fn as_rank(cost: Cost) -> Rank {
   )
 }
 
-fn every_way_to_add(job: Job, schedule: Schedule, tray: Int) -> List<List<List<PlainRun>>> {
+fn every_way_to_add(job: Job, schedule: Schedule, tray: Size) -> List<List<List<PlainRun>>> {
   var ways = List<List<List<PlainRun>>>()
   for route in job.routes[tray] {
     machine = job.request.machines[route.machine]
@@ -99,7 +96,7 @@ fn every_way_to_add(job: Job, schedule: Schedule, tray: Int) -> List<List<List<P
 }
 
 fn rank(job: Job, queues: [List<PlainRun>]) -> Rank {
-  ready = ready_times(job.request, queues)
+  ready = ready_by_index(job.request, queues)
   overdue = ready.map((tray, time) => (tray, time - job.request.trays[tray].deadline))
   late = overdue.filter(((_, seconds)) => seconds > 0)
   (
@@ -116,15 +113,11 @@ fn rank(job: Job, queues: [List<PlainRun>]) -> Rank {
 }
 
 // When each tray is ready, if every run starts as soon as it can.
-fn ready_times(request: Request, queues: [List<PlainRun>]) -> Map<Int, Int> {
+fn ready_by_index(request: Request, queues: [List<PlainRun>]) -> Map<Int, Int> {
   var ready = Map<Int, Int>()
   for at, machine in request.machines {
-    var free_at: Int = max(request.now, machine.free_at)
-    for run in queues[at] {
-      cycle = machine.cycles[run.cycle]
-      free_at = first_opening(machine, free_at, cycle.run_seconds) + cycle.run_seconds
-      testing = test_time(cycle, run.trays.map(tray => request.trays[tray])) else 0
-      for tray in run.trays { ready[tray] = free_at + cycle.cooling_seconds + testing }
+    for load in timed(request, machine, queues[at]) {
+      for place in load.placements { ready[place.tray_index] = load.ready_at }
     }
   }
 

@@ -10,7 +10,7 @@ import ./helpers/inspector { inspect }
 import ./helpers/random_departments {
   amended, disrupt, follow, quarter_hour, random_newcomer, random_request, reorder, rush_some,
 }
-import ./helpers/reading { is_rush, late_ids }
+import ./helpers/reading { late_ids }
 
 test "a load that has waited keeps its machine, unless the caller starts afresh" {
   policy = Policy { max_wait_seconds: 4 * hour, full_percent: 100 }

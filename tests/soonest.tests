@@ -8,10 +8,7 @@ import ../sterilizer { plan }
 import ./helpers/inspector { inspect }
 import ./helpers/model { PlainRun, fits_alone, soonest_alone, still_on_time, timed, ways_to_add }
 import ./helpers/random_departments { disrupt, leave_little_spare, random_newcomer, random_request }
-import ./helpers/reading { is_rush, ready_times }
-
-// How many rush trays are late, and the sum of their ready times.
-type Rank = (Int, Int)
+import ./helpers/reading { RushRank, is_rush, on_time_ids, ready_times, rush_rank }
 
 test "with no previous plan, one rush tray is as soon as if it were alone" (seed: u32) {
   var rng = random.new(seed), request = random_request(edit rng, 16, rng.between(1, 3))
@@ -82,8 +79,7 @@ fn expect_soonest(request: Request, previous: Plan) {
   made = plan(request, previous)
   inspect(request, made)
   ready = ready_times(made)
-  before = ready_times(previous)
-  promised = Set.of(before.keys().filter(id => not previous.late.any(late => late.tray_id == id)))
+  promised = on_time_ids(previous)
   expect not made.late.any(late => promised.has(late.tray_id))
 
   // Any other tray can go after all of these.
@@ -93,7 +89,7 @@ fn expect_soonest(request: Request, previous: Plan) {
   }
 
   idle = List.filled(request.machines.size, List<PlainRun>())
-  expect best_rank(request, promised, idle, trays) == rank(request, ready)
+  expect best_rank(request, promised, idle, trays) == rush_rank(request, ready)
 }
 
 // Tries every place for each of the trays that are left. Returns none if each way makes a promised
@@ -103,7 +99,7 @@ fn best_rank(
   promised: Set<Int>,
   queues: [List<PlainRun>],
   left: [Size],
-) -> Rank? {
+) -> RushRank? {
   var ready = Map<Int, Int>()
   for on, machine in request.machines {
     for load in timed(request, machine, queues[on]) {
@@ -115,12 +111,7 @@ fn best_rank(
     }
   }
 
-  next = left.first() else return rank(request, ready)
+  next = left.first() else return rush_rank(request, ready)
   ways = ways_to_add(request, queues, next)
   ways.filter_map(way => best_rank(request, promised, way, left[1..])).min()
-}
-
-fn rank(request: Request, ready: Map<Int, Int>) -> Rank {
-  trays = request.trays.filter(tray => is_rush(tray) and ready.has(tray.id))
-  (trays.count(tray => ready[tray.id] > tray.deadline), trays.sum(tray => ready[tray.id]))
 }

@@ -32,3 +32,12 @@ pub fn latest_allowed(request: Request, plan: Plan) -> Map<Int, Int> {
 
   limits
 }
+
+// How many rush trays are late, and the sum of their ready times. Lower is better.
+pub type RushRank = (Int, Int)
+
+// `ready` has the time of each tray that's in a load, by its id.
+pub fn rush_rank(request: Request, ready: Map<Int, Int>) -> RushRank {
+  trays = request.trays.filter(tray => is_rush(tray) and ready.has(tray.id))
+  (trays.count(tray => ready[tray.id] > tray.deadline), trays.sum(tray => ready[tray.id]))
+}
