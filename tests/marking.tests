@@ -2,13 +2,14 @@
 
 import random { Rng }
 import ../planner/plans { Plan }
-import ../planner/request { Cycle, Machine, Policy, Request, Tray }
-import ../planner/samples { hour, minute, shelf, space, steam, tray }
+import ../planner/request { Request, Tray }
+import ../planner/samples { minute, tray }
 import ../sterilizer { plan }
 import ./helpers/inspector { inspect }
 import ./helpers/model { still_on_time }
 import ./helpers/random_departments { disrupt, leave_little_spare, random_request, rush_some }
 import ./helpers/reading { is_rush, on_time_ids, rush_rank }
+import ./helpers/small_department { policy, three_wide }
 
 test "with no previous plan, rush trays are no worse off than with all others left out" {
   set_time_limit(120s)
@@ -85,17 +86,10 @@ fn crowded_request(edit rng: Rng) -> Request {
 
   trays = List.filled_by(rng.between(10, 16), id => Tray {
     ..tray(id, 30 * minute * rng.between(3, 11), rng.sample([1, 2], rng.between(1, 2))),
-    space: space(200),
     needs_test: rng.chance(0.2),
   })
 
-  machines = List.filled_by(rng.between(1, 2), id => Machine {
-    id,
-    cycles: [steam, Cycle { ..steam, id: 2 }],
-    shelves: [shelf],
-  })
-
-  policy = Policy { max_wait_seconds: 2 * hour, margin_seconds: 10 * minute, full_percent: 100 }
+  machines = List.filled_by(rng.between(1, 2), id => three_wide(id))
   Request { now: 0, trays, machines, policy }
 }
 
