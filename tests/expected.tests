@@ -2,9 +2,11 @@
 
 import ../planner/plans { LateTray, Obstacle, Plan, StartReason }
 import ../planner/request { Downtime, Machine, Tray }
+import ../planner/samples { hour }
 import ./helpers/reading { late_ids }
 import ./helpers/small_department {
-  at, expected, for_b, full_load, packed, planned, tested, three_wide, timetable, with_width,
+  at, expected, for_b, full_load, idle_machines, packed, planned, tested, three_wide, timetable,
+  with_width,
 }
 
 test "an expected tray whose time has come is in no load, and is listed as overdue" {
@@ -186,4 +188,15 @@ test "a tray that's still expected has no promise, even against other expected t
       now: 8_00,
     )
   ) == [4]
+}
+
+test "a late expected tray doesn't stay on a machine that's down for a week" {
+  trays = [expected(1, since: 8_30, due: 9_00)]
+  var machines = idle_machines(2)
+  first = planned(trays, machines: machines)
+  expect timetable(first) == "[1] 8:30-10:00 | " and late_ids(first) == [1]
+
+  machines[0].downtime = [Downtime { from: at(8_00), until: at(8_00) + 7 * 24 * hour }]
+  made = planned(trays, first, machines: machines)
+  expect timetable(made) == " | [1] 8:30-10:00" and late_ids(made) == [1]
 }

@@ -8,6 +8,9 @@ import ./helpers/inspector { late_if_allowed }
 import ./helpers/model { PlainRun, can_pack, test_time, ways_to_add }
 import ./helpers/random_departments { expect_some, quarter_hour, random_request }
 import ./helpers/reading { latest_allowed }
+import ./helpers/small_department {
+  at, cycle_a, for_b, for_either, packed, planned, three_wide, timetable,
+}
 
 fn load_count(trays: [Tray], only: Machine = machine(1)) -> Int {
   plan(Request { now: 0, trays, machines: [only] }).queues[0].loads.size
@@ -22,6 +25,24 @@ test "trays share a slower cycle, rather than each taking its own fastest" {
   three_cycles = machine(1, [steam, peroxide, Cycle { ..peroxide, id: 3 }])
   trays = [tray(1, cycles: [steam.id, peroxide.id]), tray(2, cycles: [steam.id, 3])]
   expect load_count(trays, three_cycles) == 1
+}
+
+test "a tray queues for a busy machine to save a load, but only if it keeps its margin" {
+  machines = [
+    Machine { ..three_wide(1), cycles: [cycle_a] },
+    Machine { ..three_wide(2), free_at: at(11_00) },
+  ]
+
+  (due, loads) =
+    each((12_40, " | [1, 2] 11:00-12:30"), (12_39, "[1] 10:00-11:30 | [2] 11:00-12:30"))
+
+  trays = [for_either(packed(1, due: due)), for_b(packed(2))]
+  expect timetable(planned(trays, machines: machines)) == loads
+}
+
+test "trays for the top and the bottom share a machine's only shelf" {
+  trays = [Tray { ..packed(1), level: :top_shelf }, Tray { ..packed(2), level: :bottom_shelf }]
+  expect timetable(planned(trays)) == "[1, 2] 10:00-11:30"
 }
 
 test "a tray that could go anywhere makes way for one that can't" {

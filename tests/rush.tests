@@ -3,10 +3,10 @@
 import ../planner/plans { Plan }
 import ../planner/request { Cycle, Downtime, Machine, Tray }
 import ../planner/samples { hour, minute, space, steam }
-import ./helpers/reading { late_ids }
+import ./helpers/reading { late_ids, ready_times }
 import ./helpers/small_department {
   at, cycle_a, cycle_b, expected, for_b, for_either, full_load, idle_machines, load_with_reason,
-  marked, packed, planned, rush, tested, three_wide, timetable_with_reasons, with_width,
+  marked, packed, planned, rush, tested, three_wide, timetable, timetable_with_reasons, with_width,
 }
 
 test "a load with a rush tray starts at once, however empty it is" {
@@ -102,6 +102,38 @@ test "a tray that the last plan had on time stays on time, unless the caller sta
 test "such a tray gives up its margin, though" {
   made = planned(full_load(due: 10_30) + [for_b(rush(4))], planned(full_load(due: 10_30)))
   expect timetable_with_reasons(made) == "[4] 8:00-9:30 rush, [1, 2, 3] 9:00-10:30 load_is_full"
+}
+
+test "a tray that was announced has that promise too, once it's packed" {
+  first = planned([for_b(expected(2, since: 8_20, due: 10_00))])
+  trays = [rush(1, since: 8_20), for_b(packed(2, since: 8_20, due: 10_00))]
+  made = planned(trays, first, now: 8_20)
+  expect timetable(made) == "[2] 8:20-9:50, [1] 9:20-10:50" and made.late.is_empty()
+
+  afresh = planned(trays, now: 8_20)
+  expect timetable(afresh) == "[1] 8:20-9:50, [2] 9:20-10:50" and late_ids(afresh) == [2]
+}
+
+test "a tray that's marked keeps its promise, even against more rush trays" {
+  first = planned([packed(1, due: 10_00)])
+  trays = [rush(1, due: 10_00), for_b(rush(2, due: 9_30)), for_b(rush(3, due: 9_30))]
+  made = planned(trays, first)
+  expect timetable(made) == "[1] 8:00-9:30, [2, 3] 9:00-10:30" and late_ids(made) == [2, 3]
+
+  afresh = planned(trays)
+  expect timetable(afresh) == "[2, 3] 8:00-9:30, [1] 9:00-10:30" and late_ids(afresh) == [1]
+}
+
+test "clearing a mark doesn't save the trays that it made late, unless the caller starts afresh" {
+  first = planned(full_load(due: 10_00) + [for_b(rush(4, due: 9_30))])
+  expect timetable(first) == "[4] 8:00-9:30, [1, 2, 3] 9:00-10:30" and late_ids(first) == [1, 2, 3]
+
+  cleared = full_load(due: 10_00) + [for_b(packed(4, due: 9_30))]
+  made = planned(cleared, first)
+  expect timetable(made) == timetable(first) and late_ids(made) == [1, 2, 3]
+
+  afresh = planned(cleared)
+  expect timetable(afresh) == "[1, 2, 3] 8:00-9:30, [4] 9:00-10:30" and late_ids(afresh) == [4]
 }
 
 test "a tray that has changed makes way, even if it was on time" {
@@ -252,6 +284,22 @@ test "stranded trays may still take such a tray's place, though a rush tray may 
     == "[5, 6, 7] 8:00-9:30 load_is_full, [4] 9:00-10:30 rush, [1] 10:00-11:30 load_is_full | "
 }
 
+test "it goes ahead of stranded trays that would be saved with no tray marked" {
+  trays = [with_width(packed(1, due: 10_30), 900)] + [5, 6, 7].map(id => packed(id, due: 10_00))
+  var machines = idle_machines(2)
+  first = planned(trays, machines: machines)
+  expect timetable(first) == "[5, 6, 7] 8:00-9:30 | [1] 8:00-9:30"
+
+  machines[0].downtime = [Downtime { from: at(8_00), until: at(20_00) }]
+  made = planned(trays + [for_b(rush(4))], first, machines: machines)
+  expect timetable(made) == " | [4] 8:00-9:30, [1] 9:00-10:30, [5, 6, 7] 10:00-11:30"
+  expect late_ids(made) == [5, 6, 7]
+
+  unmarked = planned(trays + [for_b(packed(4))], first, machines: machines)
+  expect timetable(unmarked) == " | [5, 6, 7] 8:00-9:30, [1] 9:00-10:30, [4] 10:00-11:30"
+  expect unmarked.late.is_empty()
+}
+
 test "when a load no longer fits, the trays that still do keep their promises" {
   var trays = full_load(due: 10_00)
   first = planned(trays)
@@ -308,4 +356,27 @@ test "a tray that's on time unmarked is on time marked" {
   made = planned(trays + [rush(12, due: 10_30)], first)
   expect late_ids(first) == [] and late_ids(made) == []
   expect load_with_reason(made.queues[0].loads[0]) == "[4, 11, 12] 8:00-10:00 rush"
+}
+
+// The search that starts from the first plan has tray 11 at 11:30, so this needs the plan made
+// afresh.
+test "two rush arrivals are as soon as with no previous plan" {
+  trays: List<Tray> = [
+    packed(1, due: 12_30),
+    for_either(packed(2, due: 11_30)),
+    for_either(packed(3, due: 10_00)),
+    for_either(packed(4, due: 13_00)),
+    for_either(packed(5, due: 10_30)),
+    for_b(packed(6, due: 10_30)),
+    for_b(packed(7, due: 11_30)),
+    for_b(packed(8, due: 12_30)),
+    for_either(packed(9, due: 11_30)),
+  ]
+
+  first = planned(trays)
+  expect first.late.is_empty()
+
+  made = planned(trays + [for_b(rush(10, due: 10_00)), rush(11, due: 12_30)], each(first, Plan {}))
+  ready = ready_times(made)
+  expect ready[10] == at(9_30) and ready[11] == at(10_30) and made.late.is_empty()
 }
