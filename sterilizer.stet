@@ -29,25 +29,9 @@ export fn plan(request: Request, previous: Plan = Plan {}) -> Plan fails Problem
   claim terminates
   claim succeeds == rules.is_well_formed(request)
   claim if fails Problem(problem) { rules.is_at_fault(request, problem) }
-  claim if succeeds { result.queues.size == request.machines.size }
-  claim if succeeds {
-    every at, queue in result.queues {
-      machine = request.machines[at]
-      queue.machine_id == machine.id
-        and rules.take_turns(request, machine, queue.loads)
-        and rules.start_for_their_reasons(request, machine, queue.loads)
-        and rules.hold_harmlessly(request, machine, queue.loads)
-        and rules.keep_no_rush_waiting(request, machine, queue.loads)
-        and every load in queue.loads {
-          rules.is_safe(request, machine, load) and rules.has_its_trays(request, load)
-        }
-    }
-  }
+  claim if succeeds { rules.are_kept_by(request, result) }
 
-  claim if succeeds { rules.places_every_tray(request, result.queues) }
-  claim if succeeds { rules.reports_lateness(request, result.queues, result.late) }
-  claim if succeeds { rules.names_obstacles(request, result.late) }
-  claim if succeeds { rules.leave_none_behind(request, result.queues, result.late) }
+  // Rule 4. While the previous plan can be followed, the trays that it promised stay on time.
   spec packed = request.without_expected()
   spec standing = course.unchanged_part(packed, previous)
   claim if succeeds and course.is_on_course(packed, standing) {
@@ -56,7 +40,7 @@ export fn plan(request: Request, previous: Plan = Plan {}) -> Plan fails Problem
     }
   }
 
-  // This is what the same call gives with the expected trays left out.
+  // Rule 8. This is what the same call gives with the expected trays left out.
   spec unannounced = plan_packed(packed, previous)
   claim if succeeds and not request.trays.any(tray => tray.is_expected) {
     identical(result, unannounced)
@@ -147,7 +131,7 @@ fn plan_unmarked(request: Request, previous: Plan) -> Plan {
 fn plan_against(request: Request, previous: Plan, rivals: Rivals) -> Plan {
   spec standing = course.unchanged_part(request, previous)
   spec is_valid = rules.is_well_formed(request) and not request.trays.any(tray => tray.is_expected)
-  claim if rules.is_well_formed(request) { keeps_the_rules(request, result) }
+  claim if rules.is_well_formed(request) { rules.are_kept_by(request, result) }
   claim if is_valid and course.is_on_course(request, standing) {
     every entry in result.late { not course.is_on_time(standing, entry.tray_id) }
   }
@@ -187,7 +171,7 @@ fn add_expected(request: Request, previous: Plan, packed_plan: Plan) -> Plan {
 // Turns a schedule into what the caller sees.
 fn written_out(job: Job, schedule: Schedule) -> Plan {
   proved require schedule.is_sound(job)
-  claim if rules.is_well_formed(job.request) { keeps_the_rules(job.request, result) }
+  claim if rules.is_well_formed(job.request) { rules.are_kept_by(job.request, result) }
   claim if schedule.keeps_promises() {
     every queue in result.queues { is_kept_by(job, queue) }
   }
@@ -211,24 +195,4 @@ fn written_out(job: Job, schedule: Schedule) -> Plan {
   late = late_trays(job.request, queues)
   if not leaves_none_behind(job.request, queues, late) { panic("a late tray could be sooner") }
   Plan { queues, late }
-}
-
-// The claims of `plan` that a plan keeps by itself, whichever search it came from.
-spec fn keeps_the_rules(request: Request, planned: Plan) -> Bool {
-  planned.queues.size == request.machines.size
-    and (every at, queue in planned.queues {
-      machine = request.machines[at]
-      queue.machine_id == machine.id
-        and rules.take_turns(request, machine, queue.loads)
-        and rules.start_for_their_reasons(request, machine, queue.loads)
-        and rules.hold_harmlessly(request, machine, queue.loads)
-        and rules.keep_no_rush_waiting(request, machine, queue.loads)
-        and every load in queue.loads {
-          rules.is_safe(request, machine, load) and rules.has_its_trays(request, load)
-        }
-    })
-    and rules.places_every_tray(request, planned.queues)
-    and rules.reports_lateness(request, planned.queues, planned.late)
-    and rules.names_obstacles(request, planned.late)
-    and rules.leave_none_behind(request, planned.queues, planned.late)
 }

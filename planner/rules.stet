@@ -1,8 +1,28 @@
 // The rules of NOTES.md, as the claims use them. They share no code with the planner, so that one
 // slip can't change both.
 
-import ./plans { LateTray, Load, Obstacle, Outlook, Placement, Queue }
+import ./plans { LateTray, Load, Obstacle, Outlook, Placement, Plan, Queue }
 import ./request { Cycle, Downtime, Machine, Problem, Request, Tray }
+
+// Every rule that can be judged from one request and its plan. The others compare two plans.
+pub spec fn are_kept_by(request: Request, planned: Plan) -> Bool {
+  planned.queues.size == request.machines.size
+    and (every at, queue in planned.queues {
+      machine = request.machines[at]
+      queue.machine_id == machine.id
+        and take_turns(request, machine, queue.loads)
+        and start_for_their_reasons(request, machine, queue.loads)
+        and hold_harmlessly(request, machine, queue.loads)
+        and keep_no_rush_waiting(request, machine, queue.loads)
+        and every load in queue.loads {
+          is_safe(request, machine, load) and has_its_trays(request, load)
+        }
+    })
+    and places_every_tray(request, planned.queues)
+    and reports_lateness(request, planned.queues, planned.late)
+    and names_obstacles(request, planned.late)
+    and leave_none_behind(request, planned.queues, planned.late)
+}
 
 // The requests that have to get a plan.
 pub spec fn is_well_formed(request: Request) -> Bool {
