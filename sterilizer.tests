@@ -1,4 +1,4 @@
-import ./planner/plans { LateTray, Load, Placement }
+import ./planner/plans { LateTray, Load, Placement, Queue }
 import ./planner/request { Downtime, Machine, Tray }
 import ./planner/samples { hour, machine, minute, peroxide, steam, tray }
 

@@ -31,6 +31,7 @@ pub data Job {
 // `unchanged` is the previous plan without the trays that have changed. Each tray that it had on
 // time is promised by its deadline.
 pub fn Job.new(request: Request, previous: Plan = Plan {}, unchanged: Plan = Plan {}) -> Job {
+  from request
   claim identical(result.request, request) and promises_match(result, unchanged)
   claim result.routes.size == request.trays.size
   claim result.has_expected == request.trays.any(tray => tray.is_expected)

@@ -3,41 +3,6 @@
 
 part of search
 
-// A promised tray may only keep a rush tray waiting if following the plan would have it on time.
-pub fn with_binding_promises(take job: Job, followed: Plan) -> Job {
-  claim identical(result.request, (old job).request)
-  claim if is_followed(old job, followed) { identical(result, old job) }
-
-  if job.rush_trays.is_empty() { return job }
-
-  survivors = surviving_batches(job, followed)
-  schedule = carried_over(job, survivors)
-  is_on_course = schedule.cost().broken_promises == 0
-    and left_to_place(job, survivors).all(tray => job.promised_by[tray] is none)
-  if is_on_course { job } else { job.with_promises_lapsed(schedule.ready_times(job)) }
-}
-
-// The plans of the other calls that the rules compare a call's rush trays with.
-pub data Rivals {
-  // The same call with no tray marked.
-  unmarked: Plan? = none,
-  // The same call with no previous plan, or if it has none, with all other trays left out.
-  simpler: Plan? = none,
-}
-
-// Starts again from another call's plan, if that keeps the promises and is better for rush trays.
-pub fn catch_up(job: Job, edit schedule: Schedule, rival: Plan) {
-  proved require schedule.is_sound(job)
-  claim schedule.is_sound(job)
-  claim if (old schedule).keeps_promises() { schedule.keeps_promises() }
-
-  theirs = carried_over(job, surviving_batches(job, rival))
-  if theirs.cost().rush_rank() >= schedule.cost().rush_rank() { return }
-
-  trial = best_schedule(job, rival)
-  if trial.cost() < schedule.cost() { schedule = trial }
-}
-
 // Leaves no rush tray that moving just that one would have sooner, and rescues the late
 // trays. Either kind of move can make room for the other.
 fn settle(job: Job, edit schedule: Schedule) {

@@ -2,7 +2,7 @@
 // trays by urgency with newcomers last, and then keeps taking a few out and putting them back
 // differently. It runs for the packed trays, and again for all of them if some are expected.
 
-part rushing, staying
+part rushing, staying, stranded
 
 import random { Rng }
 import ./cost { Cost }
@@ -51,6 +51,11 @@ fn first_schedule(job: Job, previous: Plan, max_rounds: Int) -> Schedule {
 
   insert_all(job, edit schedule, newcomers)
   schedule
+}
+
+// Returns a schedule of just what's left of a plan.
+pub fn carried_schedule(job: Job, plan: Plan) -> Schedule {
+  carried_over(job, surviving_batches(job, plan))
 }
 
 // Gives each machine its batches, in order.
