@@ -1,17 +1,17 @@
 // How one schedule is ranked against another.
 
-import ./request { Seconds, Time }
+import ./request { Time }
 
 // Lower is better. Costs are compared field by field, so each only settles ties in those above it.
 pub data Cost {
-  // The trays that are ready after the time that the job promises them, and are rush trays or lack
-  // their margin. These come before all else, by rules 4 and 8.
+  // The trays that are ready after their cutoffs. These come before all else, by rules 4 and 8.
   broken_promises: Int = 0,
   late_rush_trays: Int = 0,
   // The sum of the rush trays' ready times.
   rush_total: i128 = 0,
-  // The trays that are late and were on time in the previous plan, whether they've changed or not.
-  // One whose promise has lapsed counts for more than all those that have changed.
+  // A stranded tray gives way to rush trays, but still comes before those that have changed.
+  late_stranded_trays: Int = 0,
+  // The trays that are late and were on time, whether they've changed or not.
   newly_late: Int = 0,
   late_trays: Int = 0,
   late_seconds: i128 = 0,
@@ -24,32 +24,35 @@ pub data Cost {
 
 pub Cost is Ordered
 
-// The cost of one tray. No field falls as `ready_at` rises, which the search's pruning relies on.
-pub fn Cost.of_tray(
-  ready_at: Int,
+// All that a tray's cost depends on, but for when it's ready.
+pub data Stakes {
   deadline: Time,
-  margin: Seconds,
-  promised_by: Int?,
-  was_on_time: Bool,
-) -> Cost {
-  if ready_at <= deadline - margin { return Cost { ready_total: ready_at } }
-
-  broken_promises = Int(promised_by is some(time) and ready_at > time)
-  tight = Cost { broken_promises, tight_trays: 1, ready_total: ready_at }
-  if ready_at <= deadline { return tight }
-
-  Cost { ..tight, newly_late: Int(was_on_time), late_trays: 1, late_seconds: ready_at - deadline }
+  // It has the policy's margin to spare if it's ready by then.
+  safe_until: Int,
+  // The latest that a rule lets it be ready, if any does. Job.new and Job.around each give these.
+  cutoff: Int? = none,
+  is_rush: Bool = false,
+  was_on_time: Bool = false,
+  // It has lost its promise, and so its cutoff (stranded.stet).
+  is_stranded: Bool = false,
 }
 
-// What a rush tray costs on top of that. No field falls here either. Having its margin doesn't
-// excuse a broken promise, as it does for any other tray.
-pub fn Cost.of_rush(ready_at: Int, deadline: Time, margin: Seconds, promised_by: Int?) -> Cost {
-  is_broken = ready_at <= deadline - margin and promised_by is some(time) and ready_at > time
-  Cost {
-    broken_promises: Int(is_broken),
-    late_rush_trays: Int(ready_at > deadline),
-    rush_total: ready_at,
-  }
+// Adds the cost of one tray. No field falls as `ready_at` rises, which the search's pruning relies
+// on.
+pub inline fn Cost.add_tray(edit self, tray: Stakes, ready_at: Int) {
+  @ready_total += ready_at
+  if tray.is_rush { @rush_total += ready_at }
+  if tray.cutoff is some(time) and ready_at > time { @broken_promises += 1 }
+  if ready_at <= tray.safe_until { return }
+
+  @tight_trays += 1
+  if ready_at <= tray.deadline { return }
+
+  @late_trays += 1
+  @late_seconds += ready_at - tray.deadline
+  if tray.was_on_time { @newly_late += 1 }
+  if tray.is_stranded { @late_stranded_trays += 1 }
+  if tray.is_rush { @late_rush_trays += 1 }
 }
 
 pub type Total = i128 where it >= 0
@@ -60,8 +63,16 @@ pub fn Cost.rush_rank(self) -> (Total, Total, Total) {
 }
 
 // The part that settles how late any tray is.
-pub fn Cost.lateness_rank(self) -> (Total, Total, Total, Total, Total, Total) {
-  (@broken_promises, @late_rush_trays, @rush_total, @newly_late, @late_trays, @late_seconds)
+pub fn Cost.lateness_rank(self) -> (Total, Total, Total, Total, Total, Total, Total) {
+  (
+    @broken_promises,
+    @late_rush_trays,
+    @rush_total,
+    @late_stranded_trays,
+    @newly_late,
+    @late_trays,
+    @late_seconds,
+  )
 }
 
 pub fn Cost.plus(self, other: Cost) -> Cost {
@@ -69,6 +80,7 @@ pub fn Cost.plus(self, other: Cost) -> Cost {
     broken_promises: @broken_promises + other.broken_promises,
     late_rush_trays: @late_rush_trays + other.late_rush_trays,
     rush_total: @rush_total + other.rush_total,
+    late_stranded_trays: @late_stranded_trays + other.late_stranded_trays,
     newly_late: @newly_late + other.newly_late,
     late_trays: @late_trays + other.late_trays,
     late_seconds: @late_seconds + other.late_seconds,
@@ -83,6 +95,7 @@ pub fn Cost.minus(self, other: Cost) -> Cost {
     broken_promises: @broken_promises - other.broken_promises,
     late_rush_trays: @late_rush_trays - other.late_rush_trays,
     rush_total: @rush_total - other.rush_total,
+    late_stranded_trays: @late_stranded_trays - other.late_stranded_trays,
     newly_late: @newly_late - other.newly_late,
     late_trays: @late_trays - other.late_trays,
     late_seconds: @late_seconds - other.late_seconds,

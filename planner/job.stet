@@ -1,6 +1,6 @@
 // A request, with what the search works out about it once.
 
-import ./cost { Cost }
+import ./cost { Cost, Stakes }
 import ./plans { Plan }
 import ./previous { on_time_trays }
 import ./promises { promises_match }
@@ -15,11 +15,7 @@ pub data Job {
   // The previous plan had it neither on time nor late, and it isn't a rush tray, so it's placed
   // last.
   is_new: List<Bool>,
-  was_on_time: List<Bool>,
-  // When it has to be ready, before all else, unless it has the margin to spare and isn't rush.
-  promised_by: List<Int?>,
-  // Its promise has lapsed, so it comes after the rush trays, though still before all others.
-  has_lapsed: List<Bool>,
+  stakes: List<Stakes>,
   // The rush trays that some machine can take.
   rush_trays: List<Size>,
   // Some tray is expected, so a run may be held.
@@ -28,8 +24,9 @@ pub data Job {
   had_expected: Bool,
 }
 
-// `unchanged` is the previous plan without the trays that have changed. Each tray that it had on
-// time is promised by its deadline.
+// The job of planning the packed trays. `unchanged` is the previous plan without the trays that
+// have changed. Each tray that it has on time has a promise, so its cutoff is its deadline (rule
+// 4).
 pub fn Job.new(request: Request, previous: Plan = Plan {}, unchanged: Plan = Plan {}) -> Job {
   from request
   claim identical(result.request, request) and promises_match(result, unchanged)
@@ -51,13 +48,17 @@ pub fn Job.new(request: Request, previous: Plan = Plan {}, unchanged: Plan = Pla
       and not request.trays[at].goes_first(),
   )
   is_promised = on_time_trays(request, unchanged)
-  promised_by: List<Int?> = List.filled_by(request.trays.size, at => if is_promised[at] {
-    Int(request.trays[at].deadline)
-  } else {
-    none
+  stakes = List.filled_by(request.trays.size, at => {
+    tray = request.trays[at]
+    Stakes {
+      deadline: tray.deadline,
+      safe_until: tray.deadline - request.policy.margin_seconds,
+      cutoff: if is_promised[at] { Int(tray.deadline) } else { none },
+      is_rush: tray.goes_first(),
+      was_on_time: was_on_time[at],
+    }
   })
 
-  has_lapsed = List.filled(request.trays.size, false)
   var rush_trays = List<Size>()
   for at, tray in request.trays {
     if tray.goes_first() and not routes[at].is_empty() { rush_trays.push(at) }
@@ -68,36 +69,33 @@ pub fn Job.new(request: Request, previous: Plan = Plan {}, unchanged: Plan = Pla
     queue => queue.loads.any(load => load.placements.any(place => place.is_expected))
   )
 
-  Job {
-    request,
-    routes,
-    is_new,
-    was_on_time,
-    promised_by,
-    has_lapsed,
-    rush_trays,
-    has_expected,
-    had_expected,
-  }
+  Job { request, routes, is_new, stakes, rush_trays, has_expected, had_expected }
 }
 
-// The job of adding the expected trays to a plan of the packed ones. Each of those is promised the
-// time that it has in that plan.
+// The job of adding the expected trays to a plan of the packed ones. Each of those may be later
+// than in that plan only if it keeps its margin and isn't rush, which sets its cutoff (rule 8).
 pub fn Job.around(request: Request, packed_plan: Plan) -> Job {
   claim identical(result.request, request)
 
   ready = ready_by_id(packed_plan)
-  promised_by = request.trays.map(tray => ready.get(tray.id))
-  Job { ..Job(request, packed_plan, packed_plan), promised_by }
+  was_on_time = on_time_trays(request, packed_plan)
+  var job = Job(request)
+  for at, edit stakes in job.stakes {
+    time = ready.get(request.trays[at].id) else continue
+    stakes.was_on_time = was_on_time[at]
+    stakes.cutoff = if stakes.is_rush { time } else { max(time, stakes.safe_until) }
+  }
+
+  job
 }
 
-// Ends each promise that those ready times wouldn't keep. A time of 0 is for a tray that's in no
-// run.
-pub fn Job.with_promises_lapsed(take self, ready_times: [Int]) -> Job {
+// Strands each promised tray that those ready times would have late. A time of 0 is for a tray
+// that's in no run.
+pub fn Job.with_stranded(take self, ready_times: [Int]) -> Job {
   for tray, ready_at in ready_times {
-    if @promised_by[tray] is some(time) and (ready_at == 0 or ready_at > time) {
-      @promised_by[tray] = none
-      @has_lapsed[tray] = true
+    if @stakes[tray].cutoff is some(time) and (ready_at == 0 or ready_at > time) {
+      @stakes[tray].cutoff = none
+      @stakes[tray].is_stranded = true
     }
   }
 
@@ -119,29 +117,13 @@ pub fn ready_by_id(plan: Plan) -> Map<Int, Int> {
   ready
 }
 
-pub fn Job.is_rush(self, tray: Size) -> Bool { @request.trays[tray].goes_first() }
+pub fn Job.has_stranded(self) -> Bool { @stakes.any(tray => tray.is_stranded) }
+
+pub fn Job.is_rush(self, tray: Size) -> Bool { @stakes[tray].is_rush }
 
 pub fn Job.tray_cost(self, tray: Size, ready_at: Int) -> Cost {
-  usual = @usual_cost(tray, ready_at)
-  if @rush_trays.is_empty() { usual } else { usual.plus(@rush_cost(tray, ready_at)) }
-}
-
-// What the tray would cost in a department with no rush trays.
-pub fn Job.usual_cost(self, tray: Size, ready_at: Int) -> Cost {
-  deadline = @request.trays[tray].deadline
-  margin = @request.policy.margin_seconds
-  Cost.of_tray(ready_at, deadline, margin, @promised_by[tray], @was_on_time[tray])
-}
-
-// What it costs on top of that in one that has some.
-pub fn Job.rush_cost(self, tray: Size, ready_at: Int) -> Cost {
-  deadline = @request.trays[tray].deadline
   var cost = Cost {}
-  if @is_rush(tray) {
-    cost = Cost.of_rush(ready_at, deadline, @request.policy.margin_seconds, @promised_by[tray])
-  }
-
-  if @has_lapsed[tray] and ready_at > deadline { cost.newly_late = @request.trays.size }
+  cost.add_tray(@stakes[tray], ready_at)
   cost
 }
 

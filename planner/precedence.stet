@@ -71,7 +71,7 @@ pub proof fn was_late_alone(
 pub fn leaves_fixed_trays_alone(job: Job, schedule: Schedule) -> Bool {
   packed = packed_part(job, schedule)
   for tray, ready_at in packed.ready_times(job) {
-    time = job.promised_by[tray] else continue
+    time = job.stakes[tray].cutoff else continue
     is_fixed = time > job.request.trays[tray].deadline or job.is_rush(tray)
     if is_fixed and ready_at < time { return false }
   }

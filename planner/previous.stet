@@ -39,8 +39,8 @@ pub fn surviving_batches(job: Job, previous: Plan) -> List<List<Batch>> {
   }
 
   claim if is_kept {
-    every tray, promise in job.promised_by {
-      promise is none or any batches in result { carry(batches, tray) }
+    every tray, stakes in job.stakes {
+      stakes.cutoff is none or any batches in result { carry(batches, tray) }
     }
   }
 

@@ -75,8 +75,8 @@ proof fn carries_every_promise(job: Job, previous: Plan, queues: [List<Batch>]) 
   require queues.size == job.request.machines.size
   require if is_followed(job, previous) { are_carried(job.request, previous, queues, queues.size) }
   claim if is_followed(job, previous) {
-    every tray, promise in job.promised_by {
-      promise is none or any batches in queues { carry(batches, tray) }
+    every tray, stakes in job.stakes {
+      stakes.cutoff is none or any batches in queues { carry(batches, tray) }
     }
   }
 

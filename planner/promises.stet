@@ -4,7 +4,7 @@
 import ./course
 import ./job { Job }
 import ./packing { Batch }
-import ./plans { LateTray, Placement, Plan, Queue }
+import ./plans { LateTray, Load, Placement, Plan, Queue }
 import ./request { Downtime, Machine, Request, Tray, end_of_time }
 import ./rules
 
@@ -18,24 +18,12 @@ pub spec fn ready_time(machine: Machine, batch: Batch, start: Int) -> Int {
   start + cycle.run_seconds + cycle.cooling_seconds + rules.test_seconds(cycle, batch.needs_test)
 }
 
-// Whether being ready then is too late for a promised tray. Having its margin is no excuse for a
-// rush tray, though the search only looks for one in a job that lists some.
 pub spec fn breaks_promise(job: Job, tray: Int, ready_at: Int) -> Bool {
-  job.promised_by.get(tray) is some(promise)
-    and promise is some(time)
-    and ready_at > time
-    and job.request.trays.get(tray) is some(promised)
-    and (lacks_margin(job, tray, ready_at)
-      or (rules.is_rush(promised) and not job.rush_trays.is_empty()))
-}
-
-pub spec fn lacks_margin(job: Job, tray: Int, ready_at: Int) -> Bool {
-  job.request.trays.get(tray) is some(one)
-    and ready_at + job.request.policy.margin_seconds > one.deadline
+  job.stakes.get(tray) is some(stakes) and stakes.cutoff is some(time) and ready_at > time
 }
 
 pub spec fn is_unpromised(job: Job, tray: Int) -> Bool {
-  job.promised_by.get(tray) is some(promise) and promise is none
+  job.stakes.get(tray) is some(stakes) and stakes.cutoff is none
 }
 
 pub spec fn is_soon_enough(job: Job, batch: Batch, ready_at: Int) -> Bool {
@@ -82,8 +70,8 @@ pub spec fn carry(batches: [Batch], tray: Int) -> Bool {
 
 // Whether the job's promised trays are just those that were on time in the previous plan.
 pub spec fn promises_match(job: Job, previous: Plan) -> Bool {
-  job.promised_by.size == job.request.trays.size and every at, tray in job.request.trays {
-    match job.promised_by[at] {
+  job.stakes.size == job.request.trays.size and every at, tray in job.request.trays {
+    match job.stakes[at].cutoff {
       some(time) => course.is_on_time(previous, tray.id) and time == tray.deadline
       none => not course.is_on_time(previous, tray.id)
     }
@@ -102,15 +90,21 @@ pub spec fn is_followed(job: Job, previous: Plan) -> Bool {
     and course.is_on_course(job.request, previous)
 }
 
-pub spec fn is_kept_by(job: Job, queue: Queue) -> Bool {
-  every load in queue.loads {
-    every place in load.placements { not breaks_promise(job, place.tray_index, load.ready_at) }
+// Whether each tray is ready by its cutoff, or else has the margin to spare and isn't rush.
+pub spec fn are_in_time(job: Job, loads: [Load]) -> Bool {
+  every load in loads {
+    every place in load.placements {
+      not breaks_promise(job, place.tray_index, load.ready_at)
+        or (job.request.trays.get(place.tray_index) is some(tray)
+          and not rules.is_rush(tray)
+          and load.ready_at + job.request.policy.margin_seconds <= tray.deadline)
+    }
   }
 }
 
 // A promised tray fits where it was planned, so it's in a load, and that load is soon enough.
 pub proof fn none_is_listed_late(job: Job, previous: Plan, queues: [Queue], late: [LateTray]) {
-  require is_followed(job, previous) and every queue in queues { is_kept_by(job, queue) }
+  require is_followed(job, previous) and every queue in queues { are_in_time(job, queue.loads) }
   require rules.places_every_tray(job.request, queues)
     and rules.reports_lateness(job.request, queues, late)
   claim every entry in late { not course.is_on_time(previous, entry.tray_id) }

@@ -36,7 +36,7 @@ fn plan_against(request: Request, previous: Plan, rival: read Plan? = none) -> P
   var job = Job(request, previous, unchanged)
   spec is_on_course = is_followed(job, unchanged)
   job = with_binding_promises(job, unchanged)
-  prove if is_on_course { not job.has_lapsed.has(true) }
+  prove if is_on_course { not job.has_stranded() }
 
   var schedule = packed_schedule(job, previous, unchanged)
   if rival is some(theirs) { catch_up(job, edit schedule, theirs) }

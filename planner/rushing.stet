@@ -113,7 +113,7 @@ fn trays_in_the_way(job: Job, runs: [Run], edit rng: Rng) -> List<Size>? {
 fn first_promise(job: Job, run: Run) -> Int {
   if run.batch.has_rush(job.request.trays) { return 0 }
 
-  promises = run.batch.placements.filter_map(place => job.promised_by[place.tray_index])
+  promises = run.batch.placements.filter_map(place => job.stakes[place.tray_index].cutoff)
   promises.min() else Int.max_value()
 }
 
@@ -161,8 +161,8 @@ fn fit_promised(
 
   put_in_some_order(job, edit trays, edit rng)
   rank = schedule.cost().rush_rank()
-  var left = trays.filter(tray => job.promised_by[tray] is none)
-  for tray in trays.filter(tray => job.promised_by[tray] is not none) {
+  var left = trays.filter(tray => job.stakes[tray].cutoff is none)
+  for tray in trays.filter(tray => job.stakes[tray].cutoff is not none) {
     schedule.insert(job, tray, job.routes[tray])
     if schedule.cost().rush_rank() > rank {
       schedule.remove(job, [tray])
@@ -176,6 +176,6 @@ fn fit_promised(
 // A rough measure of how hard it is to find room for the promised ones among these trays.
 fn promised_bulk(job: Job, trays: [Size]) -> i128 {
   trays
-    .filter(tray => job.promised_by[tray] is not none)
+    .filter(tray => job.stakes[tray].cutoff is not none)
     .sum(tray => i128(job.request.trays[tray].space.width_mm) * job.request.trays[tray].grams)
 }

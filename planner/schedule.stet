@@ -8,8 +8,8 @@ import ./job { Job }
 import ./packing { Batch }
 import ./plans { Load }
 import ./promises {
-  breaks_promise, first_chance, is_soon_enough, is_unpromised, ready_time, run_seconds, start_time,
-  is_all_packed, lacks_margin,
+  are_in_time, breaks_promise, first_chance, is_soon_enough, is_unpromised, ready_time, run_seconds,
+  start_time, is_all_packed,
 }
 import ./request { Machine }
 import ./routes { Route }
@@ -485,19 +485,10 @@ inline fn batch_cost(job: Job, batch: Batch, ready_at: Int) -> Cost {
 
   var total = Cost { loads: 1 }
   for at, place in batch.placements {
-    invariant (total.broken_promises == 0) == every done in batch.placements[..at] {
-      not (breaks_promise(job, done.tray_index, ready_at)
-        and lacks_margin(job, done.tray_index, ready_at))
-    }
+    invariant (total.broken_promises == 0)
+      == every done in batch.placements[..at] { not breaks_promise(job, done.tray_index, ready_at) }
 
-    total = total.plus(job.usual_cost(place.tray_index, ready_at))
-  }
-
-  // With a loop of their own, rush trays don't slow a department that has none.
-  if job.rush_trays.is_empty() { return total }
-
-  for place in batch.placements {
-    total = total.plus(job.rush_cost(place.tray_index, ready_at))
+    total.add_tray(job.stakes[place.tray_index], ready_at)
   }
 
   total

@@ -121,11 +121,7 @@ pub proof fn loads_keep_promises(job: Job, schedule: Schedule, at: Int, loads: [
   require every load in loads { rules.is_safe(job.request, machine, load) }
   require rules.start_for_their_reasons(job.request, machine, loads)
 
-  claim if schedule.keeps_promises() {
-    every load in loads {
-      every place in load.placements { not breaks_promise(job, place.tray_index, load.ready_at) }
-    }
-  }
+  claim if schedule.keeps_promises() { are_in_time(job, loads) }
 
   prove every next, load in loads { load.earliest_start == runs[next].slot.start } by {
     starts_with_its_run(job, machine, runs, loads, next)

@@ -230,7 +230,7 @@ fn rescue_late_trays(job: Job, edit schedule: Schedule) {
 
   var before = schedule.cost().lateness_rank()
   loop {
-    decreases (before.0, before.1, before.2, before.3, before.4, before.5)
+    decreases (before.0, before.1, before.2, before.3, before.4, before.5, before.6)
 
     late = schedule.late_trays(job)
     for tray in late {
@@ -258,7 +258,7 @@ fn bring_forward(job: Job, edit schedule: Schedule) {
 
   var before = schedule.cost().lateness_rank()
   loop {
-    decreases (before.0, before.1, before.2, before.3, before.4, before.5)
+    decreases (before.0, before.1, before.2, before.3, before.4, before.5, before.6)
 
     for tray in schedule.left_behind(job) {
       trial = with_tray_moved(job, schedule, tray)

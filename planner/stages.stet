@@ -10,7 +10,7 @@ import ./holding { are_holds_allowed, no_rush_waits }
 import ./job { Job }
 import ./lateness { late_trays, leaves_none_behind }
 import ./plans { Plan, Queue }
-import ./promises { is_followed, is_kept_by, none_is_listed_late }
+import ./promises { are_in_time, is_followed, none_is_listed_late }
 import ./request { Request, Tray }
 import ./rules
 import ./schedule { Schedule, loads_keep_promises }
@@ -65,13 +65,13 @@ fn written_out(job: Job, schedule: Schedule) -> Plan {
   proved require schedule.is_sound(job)
   claim if rules.is_well_formed(job.request) { rules.are_kept_by(job.request, result) }
   claim if schedule.keeps_promises() {
-    every queue in result.queues { is_kept_by(job, queue) }
+    every queue in result.queues { are_in_time(job, queue.loads) }
   }
 
   var queues = List<Queue>()
   for at, machine in job.request.machines {
     invariant if schedule.keeps_promises() {
-      every done in queues { is_kept_by(job, done) }
+      every done in queues { are_in_time(job, done.loads) }
     }
 
     queue = queue_for(job.request, machine, schedule.queues[at])

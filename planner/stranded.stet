@@ -15,8 +15,8 @@ pub fn with_binding_promises(take job: Job, followed: Plan) -> Job {
   survivors = surviving_batches(job, followed)
   schedule = carried_over(job, survivors)
   is_on_course = schedule.cost().broken_promises == 0
-    and left_to_place(job, survivors).all(tray => job.promised_by[tray] is none)
-  if is_on_course { job } else { job.with_promises_lapsed(schedule.ready_times(job)) }
+    and left_to_place(job, survivors).all(tray => job.stakes[tray].cutoff is none)
+  if is_on_course { job } else { job.with_stranded(schedule.ready_times(job)) }
 }
 
 // In `schedule`, the promises that still bind have held off the stranded trays as well as the rush
@@ -31,11 +31,11 @@ pub fn trade_for_stranded(
 ) {
   proved require schedule.is_sound(job)
   claim schedule.is_sound(job) and identical(job.request, (old job).request)
-  claim if not (old job).has_lapsed.has(true) {
+  claim if not (old job).has_stranded() {
     identical(job, old job) and identical(schedule, old schedule)
   }
 
-  if not job.has_lapsed.has(true) { return }
+  if not job.has_stranded() { return }
 
   traded = with_binding_promises(Job(job.request, previous, unchanged), unmarked)
   trial = best_schedule(traded, unmarked)

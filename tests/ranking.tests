@@ -10,7 +10,7 @@ import ./helpers/model { PlainRun, timed }
 import ./helpers/random_departments { random_request, rush_some }
 
 // What README.md says that the planner prefers, in its order. Lower is better.
-type Rank = (Int, Int, Int, Int, Int, Int, Int, Int, Int)
+type Rank = (Int, Int, Int, Int, Int, Int, Int, Int, Int, Int)
 
 test "a tray goes to the best place that there is, and the cost is always true" {
   var rng = random.new(each(0..100)), request = random_request(edit rng, 14, 2)
@@ -21,14 +21,16 @@ test "a tray goes to the best place that there is, and the cost is always true" 
   if each(false, true) { rush_some(edit rng, edit request) }
 
   was_on_time = request.trays.map(_ => rng.chance(0.5))
-  job = Job {
-    ..Job(request),
-    was_on_time,
-    promised_by: List.filled_by(was_on_time.size, at => if was_on_time[at] and rng.chance(0.6) {
-      Int(request.trays[at].deadline)
+  var job = Job(request)
+  for at, edit stakes in job.stakes {
+    if not was_on_time[at] { continue }
+
+    stakes.was_on_time = true
+    if rng.chance(0.6) {
+      stakes.cutoff = Int(request.trays[at].deadline)
     } else {
-      none
-    }),
+      stakes.is_stranded = at % 2 == 0
+    }
   }
 
   var schedule = Schedule(job), placed = Set<Int>()
@@ -62,6 +64,7 @@ fn as_rank(cost: Cost) -> Rank {
     cost.broken_promises,
     cost.late_rush_trays,
     Int(cost.rush_total),
+    cost.late_stranded_trays,
     cost.newly_late,
     cost.late_trays,
     Int(cost.late_seconds),
@@ -100,10 +103,11 @@ fn rank(job: Job, queues: [List<PlainRun>]) -> Rank {
   overdue = ready.map((tray, time) => (tray, time - job.request.trays[tray].deadline))
   late = overdue.filter(((_, seconds)) => seconds > 0)
   (
-    ready.count((tray, time) => job.promised_by[tray] is some(promised) and time > promised),
+    ready.count((tray, time) => job.stakes[tray].cutoff is some(cutoff) and time > cutoff),
     late.count(((tray, _)) => job.request.trays[tray].is_rush),
     ready.map((tray, time) => if job.request.trays[tray].is_rush { time } else { 0 }).sum(),
-    late.count(((tray, _)) => job.was_on_time[tray]),
+    late.count(((tray, _)) => job.stakes[tray].is_stranded),
+    late.count(((tray, _)) => job.stakes[tray].was_on_time),
     late.size,
     late.sum(((_, seconds)) => seconds),
     overdue.count(((_, seconds)) => -seconds < job.request.policy.margin_seconds),
