@@ -5,7 +5,7 @@ import ./request { Time }
 // Lower is better. Costs are compared field by field, so each only settles ties in those above it.
 pub data Cost {
   // The trays that are ready after their cutoffs. These come before all else, by rules 4 and 8.
-  broken_promises: Int = 0,
+  missed_cutoffs: Int = 0,
   late_rush_trays: Int = 0,
   // The sum of the rush trays' ready times.
   rush_total: i128 = 0,
@@ -42,7 +42,7 @@ pub data Stakes {
 pub inline fn Cost.add_tray(edit self, tray: Stakes, ready_at: Int) {
   @ready_total += ready_at
   if tray.is_rush { @rush_total += ready_at }
-  if tray.cutoff is some(time) and ready_at > time { @broken_promises += 1 }
+  if tray.cutoff is some(time) and ready_at > time { @missed_cutoffs += 1 }
   if ready_at <= tray.safe_until { return }
 
   @tight_trays += 1
@@ -59,13 +59,13 @@ pub type Total = i128 where it >= 0
 
 // The part of a whole schedule's cost that settles where rush trays go.
 pub fn Cost.rush_rank(self) -> (Total, Total, Total) {
-  (@broken_promises, @late_rush_trays, @rush_total)
+  (@missed_cutoffs, @late_rush_trays, @rush_total)
 }
 
 // The part that settles how late any tray is.
 pub fn Cost.lateness_rank(self) -> (Total, Total, Total, Total, Total, Total, Total) {
   (
-    @broken_promises,
+    @missed_cutoffs,
     @late_rush_trays,
     @rush_total,
     @late_stranded_trays,
@@ -77,7 +77,7 @@ pub fn Cost.lateness_rank(self) -> (Total, Total, Total, Total, Total, Total, To
 
 pub fn Cost.plus(self, other: Cost) -> Cost {
   Cost {
-    broken_promises: @broken_promises + other.broken_promises,
+    missed_cutoffs: @missed_cutoffs + other.missed_cutoffs,
     late_rush_trays: @late_rush_trays + other.late_rush_trays,
     rush_total: @rush_total + other.rush_total,
     late_stranded_trays: @late_stranded_trays + other.late_stranded_trays,
@@ -92,7 +92,7 @@ pub fn Cost.plus(self, other: Cost) -> Cost {
 
 pub fn Cost.minus(self, other: Cost) -> Cost {
   Cost {
-    broken_promises: @broken_promises - other.broken_promises,
+    missed_cutoffs: @missed_cutoffs - other.missed_cutoffs,
     late_rush_trays: @late_rush_trays - other.late_rush_trays,
     rush_total: @rush_total - other.rush_total,
     late_stranded_trays: @late_stranded_trays - other.late_stranded_trays,

@@ -25,8 +25,8 @@ pub data Job {
 }
 
 // The job of planning the packed trays. `unchanged` is the previous plan without the trays that
-// have changed. Each tray that it has on time has a promise, so its cutoff is its deadline (rule
-// 4).
+// have changed. By rule 4, each tray that it has on time has a promise, so its cutoff is its
+// deadline.
 pub fn Job.new(request: Request, previous: Plan = Plan {}, unchanged: Plan = Plan {}) -> Job {
   from request
   claim identical(result.request, request) and promises_match(result, unchanged)

@@ -18,16 +18,16 @@ pub spec fn ready_time(machine: Machine, batch: Batch, start: Int) -> Int {
   start + cycle.run_seconds + cycle.cooling_seconds + rules.test_seconds(cycle, batch.needs_test)
 }
 
-pub spec fn breaks_promise(job: Job, tray: Int, ready_at: Int) -> Bool {
+pub spec fn misses_cutoff(job: Job, tray: Int, ready_at: Int) -> Bool {
   job.stakes.get(tray) is some(stakes) and stakes.cutoff is some(time) and ready_at > time
 }
 
-pub spec fn is_unpromised(job: Job, tray: Int) -> Bool {
+pub spec fn has_no_cutoff(job: Job, tray: Int) -> Bool {
   job.stakes.get(tray) is some(stakes) and stakes.cutoff is none
 }
 
 pub spec fn is_soon_enough(job: Job, batch: Batch, ready_at: Int) -> Bool {
-  every place in batch.placements { not breaks_promise(job, place.tray_index, ready_at) }
+  every place in batch.placements { not misses_cutoff(job, place.tray_index, ready_at) }
 }
 
 pub spec fn first_chance(downtime: [Downtime], from: Int, run: Int) -> Int {
@@ -94,7 +94,7 @@ pub spec fn is_followed(job: Job, previous: Plan) -> Bool {
 pub spec fn are_in_time(job: Job, loads: [Load]) -> Bool {
   every load in loads {
     every place in load.placements {
-      not breaks_promise(job, place.tray_index, load.ready_at)
+      not misses_cutoff(job, place.tray_index, load.ready_at)
         or (job.request.trays.get(place.tray_index) is some(tray)
           and not rules.is_rush(tray)
           and load.ready_at + job.request.policy.margin_seconds <= tray.deadline)

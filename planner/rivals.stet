@@ -61,7 +61,7 @@ fn without_marks(request: Request) -> Request {
 fn catch_up(job: Job, edit schedule: Schedule, rival: Plan) {
   proved require schedule.is_sound(job)
   claim schedule.is_sound(job)
-  claim if (old schedule).keeps_promises() { schedule.keeps_promises() }
+  claim if (old schedule).meets_cutoffs() { schedule.meets_cutoffs() }
 
   theirs = carried_schedule(job, rival)
   if theirs.cost().rush_rank() >= schedule.cost().rush_rank() { return }

@@ -8,7 +8,7 @@ part of search
 fn settle(job: Job, edit schedule: Schedule) {
   proved require schedule.is_sound(job)
   claim schedule.is_sound(job)
-  claim if (old schedule).keeps_promises() { schedule.keeps_promises() }
+  claim if (old schedule).meets_cutoffs() { schedule.meets_cutoffs() }
 
   rescue_late_trays(job, edit schedule)
 
@@ -32,7 +32,7 @@ fn settle(job: Job, edit schedule: Schedule) {
 fn move_up_each(job: Job, edit schedule: Schedule) {
   proved require schedule.is_sound(job)
   claim schedule.is_sound(job)
-  claim if (old schedule).keeps_promises() { schedule.keeps_promises() }
+  claim if (old schedule).meets_cutoffs() { schedule.meets_cutoffs() }
 
   for tray in job.rush_trays {
     trial = with_tray_moved(job, schedule, tray)
@@ -45,7 +45,7 @@ fn move_up_each(job: Job, edit schedule: Schedule) {
 fn make_way(job: Job, edit schedule: Schedule, max_rounds: Int) {
   proved require schedule.is_sound(job)
   claim schedule.is_sound(job)
-  claim if (old schedule).keeps_promises() { schedule.keeps_promises() }
+  claim if (old schedule).meets_cutoffs() { schedule.meets_cutoffs() }
 
   if job.has_expected or job.rush_trays.is_empty() { return }
 
@@ -100,21 +100,21 @@ fn pushed_ahead(
   refilled(job, trial, moving.filter(other => not job.is_rush(other)), patience, edit rng)
 }
 
-// If one of the runs breaks a promise, returns its trays or those of a run ahead of it. That's most
+// If one of the runs misses a cutoff, returns its trays or those of a run ahead of it. That's most
 // often the one that can wait longest.
 fn trays_in_the_way(job: Job, runs: [Run], edit rng: Rng) -> List<Size>? {
-  broken = try runs.find_where(run => run.breaks_a_promise())
-  slackest = try runs[..broken + 1].find_max_by(run => first_promise(job, run))
-  at = if rng.below(3) == 0 { rng.between(0, broken) } else { slackest }
+  missing = try runs.find_where(run => run.misses_a_cutoff())
+  slackest = try runs[..missing + 1].find_max_by(run => first_cutoff(job, run))
+  at = if rng.below(3) == 0 { rng.between(0, missing) } else { slackest }
   runs[at].batch.placements.map(place => place.tray_index)
 }
 
 // A run with a rush tray can't wait at all.
-fn first_promise(job: Job, run: Run) -> Int {
+fn first_cutoff(job: Job, run: Run) -> Int {
   if run.batch.has_rush(job.request.trays) { return 0 }
 
-  promises = run.batch.placements.filter_map(place => job.stakes[place.tray_index].cutoff)
-  promises.min() else Int.max_value()
+  cutoffs = run.batch.placements.filter_map(place => job.stakes[place.tray_index].cutoff)
+  cutoffs.min() else Int.max_value()
 }
 
 // Puts the trays in, with no promise broken and no rush tray later, or returns none. While a

@@ -8,7 +8,7 @@ import ./job { Job }
 import ./packing { Batch }
 import ./plans { Load }
 import ./promises {
-  are_in_time, breaks_promise, first_chance, is_soon_enough, is_unpromised, ready_time, run_seconds,
+  are_in_time, misses_cutoff, first_chance, is_soon_enough, has_no_cutoff, ready_time, run_seconds,
   start_time, is_all_packed,
 }
 import ./request { Machine }
@@ -36,9 +36,9 @@ pub spec fn Schedule.is_sound(self, job: Job) -> Bool {
   }
 }
 
-// Whether no run is too late for a tray that the job has promised.
-pub spec fn Schedule.keeps_promises(self) -> Bool {
-  every queue in @queues { keep_promises(queue) }
+// Whether every tray that has a cutoff is ready by then.
+pub spec fn Schedule.meets_cutoffs(self) -> Bool {
+  every queue in @queues { meet_cutoffs(queue) }
 }
 
 // When a machine is done with all of its runs.
@@ -64,9 +64,9 @@ pub fn Schedule.append(edit self, job: Job, machine: Size, take batch: Batch) {
   claim @is_sound(job)
   claim @free_at(job, machine) == start + run_seconds(runner, batch)
   claim every at, queue in @queues { at == machine or identical(queue, (old @queues)[at]) }
-  claim if (old self).keeps_promises()
+  claim if (old self).meets_cutoffs()
       and is_soon_enough(job, batch, ready_time(runner, batch, start)) {
-    @keeps_promises()
+    @meets_cutoffs()
   }
 
   edit queue = @queues[machine]
@@ -76,9 +76,9 @@ pub fn Schedule.append(edit self, job: Job, machine: Size, take batch: Batch) {
 
 pub fn Schedule.cost(self) -> Cost {
   claim if every queue in @queues {
-    every run in queue { run.slot.cost.broken_promises >= 0 }
+    every run in queue { run.slot.cost.missed_cutoffs >= 0 }
   } {
-    result.broken_promises >= 0 and (result.broken_promises == 0) == @keeps_promises()
+    result.missed_cutoffs >= 0 and (result.missed_cutoffs == 0) == @meets_cutoffs()
   }
 
   var total = Cost {}
@@ -186,14 +186,14 @@ pub fn Schedule.places_before(self, job: Job, tray: Size, limit: Int) -> List<(R
   places.sorted_by(place => place.0).map(((_, route, at)) => (route, at))
 }
 
-pub fn Run.breaks_a_promise(self) -> Bool { @slot.cost.broken_promises > 0 }
+pub fn Run.misses_a_cutoff(self) -> Bool { @slot.cost.missed_cutoffs > 0 }
 
 // Puts a tray where it adds the least cost, and takes no hold past its limits. `routes` has to be
 // some of the tray's own.
 pub fn Schedule.insert(edit self, job: Job, tray: Size, routes: [Route]) {
   proved require @is_sound(job)
   claim @is_sound(job)
-  claim if (old self).takes_newcomer(job, tray) { @keeps_promises() }
+  claim if (old self).takes_newcomer(job, tray) { @meets_cutoffs() }
 
   spec is_newcomer = @takes_newcomer(job, tray)
 
@@ -207,7 +207,7 @@ pub fn Schedule.insert(edit self, job: Job, tray: Size, routes: [Route]) {
 
   for tried, route in routes {
     invariant if is_newcomer {
-      @is_honest(job, tray, best) and (tried == 0 or breaks_none(best))
+      @is_honest(job, tray, best) and (tried == 0 or misses_none(best))
     }
 
     @try_new_runs(job, tray, route, edit best)
@@ -326,9 +326,9 @@ inline fn Schedule.try_joining(self, job: Job, tray: Size, route: Route, edit be
 }
 
 fn Schedule.try_new_runs(self, job: Job, tray: Size, route: Route, edit best: Spot?) {
-  // A run after all the others holds nobody up, so the best spot breaks no promise.
+  // A run after all the others holds nobody up, so the best spot misses no cutoff.
   spec stays_honest = @takes_newcomer(job, tray) and @is_honest(job, tray, old best)
-  claim if stays_honest { @is_honest(job, tray, best) and breaks_none(best) }
+  claim if stays_honest { @is_honest(job, tray, best) and misses_none(best) }
 
   machine = job.request.machines[route.machine]
   cycle = machine.cycles[route.cycle]
@@ -342,7 +342,7 @@ fn Schedule.try_new_runs(self, job: Job, tray: Size, route: Route, edit best: Sp
 
   for at in reverse 0..queue.size + 1 {
     invariant if stays_honest {
-      @is_honest(job, tray, best) and (at > queue.size or breaks_none(best))
+      @is_honest(job, tray, best) and (at > queue.size or misses_none(best))
     }
 
     from = max(free_before(job, machine, queue, at), expected_at)
@@ -370,21 +370,21 @@ inline fn with_delays(
 ) -> Cost {
   require at <= queue.size
   spec is_sound =
-    are_timed(job, machine, queue, queue.size) and keep_promises(queue) and own.broken_promises == 0
+    are_timed(job, machine, queue, queue.size) and meet_cutoffs(queue) and own.missed_cutoffs == 0
   spec is_kept = could_keep(job, machine, queue[at..], busy_until)
   claim if is_sound {
-    result.broken_promises >= 0 and (at < queue.size or result.broken_promises == 0)
+    result.missed_cutoffs >= 0 and (at < queue.size or result.missed_cutoffs == 0)
   }
 
-  claim if is_sound and result.broken_promises == 0 and beats(result, best) { is_kept }
+  claim if is_sound and result.missed_cutoffs == 0 and beats(result, best) { is_kept }
 
   var added = own, free_at = busy_until
   for behind, run in queue[at..] {
     invariant if is_sound {
-      added.broken_promises >= 0 and (behind > 0 or added.broken_promises == 0)
+      added.missed_cutoffs >= 0 and (behind > 0 or added.missed_cutoffs == 0)
     }
 
-    invariant if is_sound and added.broken_promises == 0 {
+    invariant if is_sound and added.missed_cutoffs == 0 {
       is_kept == could_keep(job, machine, queue[at + behind..], free_at)
     }
 
@@ -454,14 +454,14 @@ fn retime(job: Job, machine: Machine, edit queue: [Run], from: Size) {
   claim are_timed(job, machine, queue, queue.size)
   claim queue.size == old queue.size
   claim every at in 0..from { identical(queue[at], (old queue)[at]) }
-  spec will_keep = keep_promises((old queue)[..from])
+  spec will_keep = meet_cutoffs((old queue)[..from])
     and could_keep(job, machine, (old queue)[from..], free_time(job, machine, old queue, from))
-  claim if will_keep { keep_promises(queue) }
+  claim if will_keep { meet_cutoffs(queue) }
   claim every at, run in queue { identical(run.batch, (old queue)[at].batch) }
 
   for at in from..queue.size {
     invariant if will_keep {
-      keep_promises(queue[..at])
+      meet_cutoffs(queue[..at])
         and could_keep(job, machine, (old queue)[at..], free_time(job, machine, queue, at))
     }
 
@@ -480,13 +480,13 @@ fn timed(job: Job, machine: Machine, batch: Batch, free_at: Int) -> Slot {
 
 // The search spends most of its time here.
 inline fn batch_cost(job: Job, batch: Batch, ready_at: Int) -> Cost {
-  claim result.broken_promises >= 0
-  claim (result.broken_promises == 0) == is_soon_enough(job, batch, ready_at)
+  claim result.missed_cutoffs >= 0
+  claim (result.missed_cutoffs == 0) == is_soon_enough(job, batch, ready_at)
 
   var total = Cost { loads: 1 }
   for at, place in batch.placements {
-    invariant (total.broken_promises == 0)
-      == every done in batch.placements[..at] { not breaks_promise(job, done.tray_index, ready_at) }
+    invariant (total.missed_cutoffs == 0)
+      == every done in batch.placements[..at] { not misses_cutoff(job, done.tray_index, ready_at) }
 
     total.add_tray(job.stakes[place.tray_index], ready_at)
   }

@@ -13,7 +13,7 @@ spec fn are_timed(job: Job, machine: Machine, queue: [Run], count: Int) -> Bool 
   }
 }
 
-// Of a slot's cost, the proofs only need to know whether it breaks a promise.
+// Of a slot's cost, the proofs only need to know whether it misses a cutoff.
 spec fn is_slot_for(job: Job, machine: Machine, batch: Batch, free_at: Int, slot: Slot) -> Bool {
   rules.is_first_chance(
     machine.downtime,
@@ -22,8 +22,8 @@ spec fn is_slot_for(job: Job, machine: Machine, batch: Batch, free_at: Int, slot
     slot.start,
   )
     and slot.end == slot.start + run_seconds(machine, batch)
-    and slot.cost.broken_promises >= 0
-    and (slot.cost.broken_promises == 0)
+    and slot.cost.missed_cutoffs >= 0
+    and (slot.cost.missed_cutoffs == 0)
       == is_soon_enough(job, batch, ready_time(machine, batch, slot.start))
 }
 
@@ -40,11 +40,11 @@ proof fn keeps_prefix(queue: [Run], count: Int) {
   claim count <= kept.size and identical(kept[..count], queue[..count])
 }
 
-spec fn keep_promises(runs: [Run]) -> Bool {
-  every run in runs { run.slot.cost.broken_promises == 0 }
+spec fn meet_cutoffs(runs: [Run]) -> Bool {
+  every run in runs { run.slot.cost.missed_cutoffs == 0 }
 }
 
-// Whether the runs would keep their promises, if they were timed again from `free_at`.
+// Whether the runs would meet their cutoffs, if they were timed again from `free_at`.
 spec fn could_keep(job: Job, machine: Machine, runs: [Run], free_at: Int) -> Bool {
   run = runs.first() else return true
   start = start_time(machine, run.batch, free_at)
@@ -52,9 +52,9 @@ spec fn could_keep(job: Job, machine: Machine, runs: [Run], free_at: Int) -> Boo
     and could_keep(job, machine, runs[1..], start + run_seconds(machine, run.batch))
 }
 
-// Runs that keep their promises still do if the machine is free in time for the first of them.
+// Runs that meet their cutoffs still do if the machine is free in time for the first of them.
 proof fn sooner_is_harmless(job: Job, machine: Machine, queue: [Run], at: Int, free_at: Int) {
-  require are_timed(job, machine, queue, queue.size) and keep_promises(queue)
+  require are_timed(job, machine, queue, queue.size) and meet_cutoffs(queue)
   require 0 <= at <= queue.size and (at == queue.size or free_at <= queue[at].slot.start)
   decreases queue.size - at
   claim could_keep(job, machine, queue[at..], free_at)
@@ -66,14 +66,14 @@ proof fn sooner_is_harmless(job: Job, machine: Machine, queue: [Run], at: Int, f
   }
 }
 
-// Whether the best spot so far only claims to break no promise if that's true.
+// Whether the best spot so far only claims to miss no cutoff if that's true.
 spec fn Schedule.is_honest(self, job: Job, tray: Int, best: Spot?) -> Bool {
   spot = best else return true
-  spot.added.broken_promises > 0
-    or (spot.added.broken_promises == 0 and @is_harmless(job, tray, spot))
+  spot.added.missed_cutoffs > 0
+    or (spot.added.missed_cutoffs == 0 and @is_harmless(job, tray, spot))
 }
 
-// Whether the trays that are already placed would keep their promises, with this one in that spot.
+// Whether the trays that are already placed would meet their cutoffs, with this one in that spot.
 spec fn Schedule.is_harmless(self, job: Job, tray: Int, spot: Spot) -> Bool {
   machine = job.request.machines.get(spot.route.machine) else return false
   cycle = machine.cycles.get(spot.route.cycle) else return false
@@ -95,12 +95,12 @@ spec fn Schedule.is_harmless(self, job: Job, tray: Int, spot: Spot) -> Bool {
     and is_soon_enough(job, run.batch, run.slot.end + cycle.cooling_seconds + testing)
 }
 
-// The case in which an insertion is proved to break no promise.
+// The case in which an insertion is proved to miss no cutoff.
 spec fn Schedule.takes_newcomer(self, job: Job, tray: Int) -> Bool {
-  @is_sound(job) and @keeps_promises() and is_all_packed(job) and is_unpromised(job, tray)
+  @is_sound(job) and @meets_cutoffs() and is_all_packed(job) and has_no_cutoff(job, tray)
 }
 
-spec fn breaks_none(best: Spot?) -> Bool { best is some(spot) and spot.added.broken_promises <= 0 }
+spec fn misses_none(best: Spot?) -> Bool { best is some(spot) and spot.added.missed_cutoffs <= 0 }
 
 pub spec fn are_loads_of(runs: [Run], loads: [Load]) -> Bool {
   loads.size == runs.size and every at, load in loads {
@@ -109,9 +109,9 @@ pub spec fn are_loads_of(runs: [Run], loads: [Load]) -> Bool {
   }
 }
 
-// The loads that are made from a machine's runs keep the promises that the runs do. Each starts
-// when its run does, or else waits, and then all of its trays are on time and none is rush.
-pub proof fn loads_keep_promises(job: Job, schedule: Schedule, at: Int, loads: [Load]) {
+// The loads that are made from a machine's runs are in time if the runs are. Each starts when its
+// run does, or else waits, and then all of its trays have their margin and none is rush.
+pub proof fn loads_are_in_time(job: Job, schedule: Schedule, at: Int, loads: [Load]) {
   require schedule.is_sound(job) and 0 <= at < schedule.queues.size
 
   spec machine = job.request.machines[at]
@@ -121,7 +121,7 @@ pub proof fn loads_keep_promises(job: Job, schedule: Schedule, at: Int, loads: [
   require every load in loads { rules.is_safe(job.request, machine, load) }
   require rules.start_for_their_reasons(job.request, machine, loads)
 
-  claim if schedule.keeps_promises() { are_in_time(job, loads) }
+  claim if schedule.meets_cutoffs() { are_in_time(job, loads) }
 
   prove every next, load in loads { load.earliest_start == runs[next].slot.start } by {
     starts_with_its_run(job, machine, runs, loads, next)

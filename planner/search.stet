@@ -12,7 +12,7 @@ import ./packing { Batch }
 import ./plans { Plan }
 import ./precedence { leaves_fixed_trays_alone }
 import ./previous { surviving_batches }
-import ./promises { carry, done_at, is_all_packed, is_followed, is_unpromised, keep_in_turn }
+import ./promises { carry, done_at, is_all_packed, is_followed, has_no_cutoff, keep_in_turn }
 import ./schedule { Run, Schedule }
 import ./timetable { queue_for }
 
@@ -20,7 +20,7 @@ import ./timetable { queue_for }
 // which only make it better, so tests lower `max_rounds` to see what holds without their luck.
 pub fn best_schedule(job: Job, previous: Plan, max_rounds: Int = Int.max_value()) -> Schedule {
   claim result.is_sound(job)
-  claim if is_followed(job, previous) { result.keeps_promises() }
+  claim if is_followed(job, previous) { result.meets_cutoffs() }
 
   var best = first_schedule(job, previous, max_rounds)
   improve(job, edit best, max_rounds)
@@ -30,13 +30,13 @@ pub fn best_schedule(job: Job, previous: Plan, max_rounds: Int = Int.max_value()
 fn first_schedule(job: Job, previous: Plan, max_rounds: Int) -> Schedule {
   spec is_kept = is_followed(job, previous)
   claim result.is_sound(job)
-  claim if is_kept { result.keeps_promises() }
+  claim if is_kept { result.meets_cutoffs() }
 
   survivors = surviving_batches(job, previous)
   var schedule = carried_over(job, survivors)
   others = left_to_place(job, survivors)
   prove if is_kept {
-    every tray in others { is_unpromised(job, tray) }
+    every tray in others { has_no_cutoff(job, tray) }
   }
 
   insert_all(job, edit schedule, others.filter(tray => not job.is_new[tray]))
@@ -72,15 +72,15 @@ fn carried_over(job: Job, survivors: [List<Batch>]) -> Schedule {
   }
 
   claim result.is_sound(job)
-  claim if is_kept { result.keeps_promises() }
+  claim if is_kept { result.meets_cutoffs() }
 
   var schedule = Schedule(job)
   for machine, batches in survivors {
     invariant every at, queue in schedule.queues { at < machine or queue.is_empty() }
-    invariant if is_kept { schedule.keeps_promises() }
+    invariant if is_kept { schedule.meets_cutoffs() }
 
     for next, batch in batches {
-      invariant if is_kept { schedule.keeps_promises() }
+      invariant if is_kept { schedule.meets_cutoffs() }
       invariant schedule.free_at(job, machine)
         == done_at(job.request, job.request.machines[machine], batches[..next])
 
@@ -93,11 +93,11 @@ fn carried_over(job: Job, survivors: [List<Batch>]) -> Schedule {
 
 fn insert_all(job: Job, edit schedule: Schedule, trays: [Size]) {
   proved require schedule.is_sound(job)
-  spec is_kept = (old schedule).keeps_promises()
+  spec is_kept = (old schedule).meets_cutoffs()
     and is_all_packed(job)
-    and every tray in trays { is_unpromised(job, tray) }
+    and every tray in trays { has_no_cutoff(job, tray) }
   claim schedule.is_sound(job)
-  claim if is_kept { schedule.keeps_promises() }
+  claim if is_kept { schedule.meets_cutoffs() }
 
   for tray in trays { schedule.insert(job, tray, job.routes[tray]) }
 }
@@ -106,11 +106,11 @@ fn insert_all(job: Job, edit schedule: Schedule, trays: [Size]) {
 fn improve(job: Job, edit schedule: Schedule, max_rounds: Int) {
   proved require schedule.is_sound(job)
   claim schedule.is_sound(job)
-  claim if (old schedule).keeps_promises() { schedule.keeps_promises() }
+  claim if (old schedule).meets_cutoffs() { schedule.meets_cutoffs() }
 
   var rng = random.new(0)  // The seed is fixed, so that a request always gets the same plan.
   for _ in 0..min(rounds_for(schedule.tray_count()), max_rounds) {
-    invariant if (old schedule).keeps_promises() { schedule.keeps_promises() }
+    invariant if (old schedule).meets_cutoffs() { schedule.meets_cutoffs() }
 
     trial = reshuffled(job, schedule, edit rng)
     if trial.cost() < schedule.cost()
@@ -226,7 +226,7 @@ fn put_in_some_order(job: Job, edit trays: [Size], edit rng: Rng) {
 fn rescue_late_trays(job: Job, edit schedule: Schedule) {
   proved require schedule.is_sound(job)
   claim schedule.is_sound(job)
-  claim if (old schedule).keeps_promises() { schedule.keeps_promises() }
+  claim if (old schedule).meets_cutoffs() { schedule.meets_cutoffs() }
 
   var before = schedule.cost().lateness_rank()
   loop {
@@ -254,7 +254,7 @@ fn rescue_late_trays(job: Job, edit schedule: Schedule) {
 fn bring_forward(job: Job, edit schedule: Schedule) {
   proved require schedule.is_sound(job)
   claim schedule.is_sound(job)
-  claim if (old schedule).keeps_promises() { schedule.keeps_promises() }
+  claim if (old schedule).meets_cutoffs() { schedule.meets_cutoffs() }
 
   var before = schedule.cost().lateness_rank()
   loop {
@@ -286,7 +286,7 @@ fn with_tray_moved(job: Job, schedule: Schedule, tray: Size) -> Schedule {
 fn rescued(job: Job, schedule: Schedule, tray: Size) -> Schedule? {
   proved require schedule.is_sound(job)
   claim if result is some(better) { better.is_sound(job) }
-  claim if result is some(better) and schedule.keeps_promises() { better.keeps_promises() }
+  claim if result is some(better) and schedule.meets_cutoffs() { better.meets_cutoffs() }
 
   var trial = with_tray_moved(job, schedule, tray)
   if not saves_a_tray(trial, schedule) { return none }

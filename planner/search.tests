@@ -174,7 +174,7 @@ test "the search starts from the last plan's loads, in their order and on their 
   reorder(edit rng, edit request)
 
   schedule = first_schedule(Job(request, previous, previous), previous, max_rounds: 0)
-  expect schedule.cost().broken_promises == 0
+  expect schedule.cost().missed_cutoffs == 0
   for queue in previous.queues {
     at = request.machines.find_where(one => one.id == queue.machine_id) else panic("it's listed")
     batches = schedule.queues[at].map(run => run.batch)

@@ -13,7 +13,7 @@ import ./plans { Plan, Queue }
 import ./promises { are_in_time, is_followed, none_is_listed_late }
 import ./request { Request, Tray }
 import ./rules
-import ./schedule { Schedule, loads_keep_promises }
+import ./schedule { Schedule, loads_are_in_time }
 import ./search {
   best_schedule, carried_schedule, full_schedule, packed_schedule, trade_for_stranded,
   with_binding_promises,
@@ -64,13 +64,13 @@ pub fn add_expected(request: Request, previous: Plan, packed_plan: Plan) -> Plan
 fn written_out(job: Job, schedule: Schedule) -> Plan {
   proved require schedule.is_sound(job)
   claim if rules.is_well_formed(job.request) { rules.are_kept_by(job.request, result) }
-  claim if schedule.keeps_promises() {
+  claim if schedule.meets_cutoffs() {
     every queue in result.queues { are_in_time(job, queue.loads) }
   }
 
   var queues = List<Queue>()
   for at, machine in job.request.machines {
-    invariant if schedule.keeps_promises() {
+    invariant if schedule.meets_cutoffs() {
       every done in queues { are_in_time(job, done.loads) }
     }
 
@@ -80,7 +80,7 @@ fn written_out(job: Job, schedule: Schedule) -> Plan {
     }
 
     proof no_rush_waits(job.request, machine, queue.loads)
-    proof loads_keep_promises(job, schedule, at, queue.loads)
+    proof loads_are_in_time(job, schedule, at, queue.loads)
     queues.push(queue)
   }
 

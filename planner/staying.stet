@@ -7,7 +7,7 @@ part of search
 // without the trays that have changed.
 pub fn packed_schedule(job: Job, previous: Plan, unchanged: Plan) -> Schedule {
   claim result.is_sound(job)
-  claim if is_followed(job, unchanged) { result.keeps_promises() }
+  claim if is_followed(job, unchanged) { result.meets_cutoffs() }
 
   found = best_schedule(job, unchanged)
   if not job.had_expected and not has_arrivals(job, previous) { return found }
@@ -43,7 +43,7 @@ pub fn full_schedule(job: Job, previous: Plan, packed_plan: Plan) -> Schedule {
   max_rounds = if has_any_to_add { Int.max_value() } else { 0 }
 
   var kept = unmoved(job, previous) else return best_schedule(job, packed_plan, max_rounds)
-  if kept.cost().broken_promises > 0 or not is_allowed(job, kept) {
+  if kept.cost().missed_cutoffs > 0 or not is_allowed(job, kept) {
     return best_schedule(job, packed_plan, max_rounds)
   }
 
@@ -58,7 +58,7 @@ pub fn full_schedule(job: Job, previous: Plan, packed_plan: Plan) -> Schedule {
 }
 
 // Returns what's left of the previous plan, with the other trays fitted in, or none if nothing is
-// left. It may break a promise, or the limits on a hold.
+// left. It may miss a cutoff, or break the limits on a hold.
 fn unmoved(job: Job, previous: Plan) -> Schedule? {
   claim if result is some(schedule) { schedule.is_sound(job) }
 

@@ -14,7 +14,7 @@ pub fn with_binding_promises(take job: Job, followed: Plan) -> Job {
 
   survivors = surviving_batches(job, followed)
   schedule = carried_over(job, survivors)
-  is_on_course = schedule.cost().broken_promises == 0
+  is_on_course = schedule.cost().missed_cutoffs == 0
     and left_to_place(job, survivors).all(tray => job.stakes[tray].cutoff is none)
   if is_on_course { job } else { job.with_stranded(schedule.ready_times(job)) }
 }

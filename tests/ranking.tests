@@ -61,7 +61,7 @@ fn plain_run(batch: Batch) -> PlainRun {
 
 fn as_rank(cost: Cost) -> Rank {
   (
-    cost.broken_promises,
+    cost.missed_cutoffs,
     cost.late_rush_trays,
     Int(cost.rush_total),
     cost.late_stranded_trays,
