@@ -4,7 +4,7 @@
 import ./course
 import ./packing { Batch }
 import ./plans { Load, Placement, Plan, Queue }
-import ./previous { indexes_by_id, part_weighs_less, waiting_grows }
+import ./carrying { indexes_by_id, part_weighs_less, waiting_grows }
 import ./request { Machine, Request, Tray }
 import ./rules
 

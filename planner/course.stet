@@ -72,30 +72,25 @@ pub spec fn has_changed(request: Request, plan: Plan, load: Load, place: Placeme
       or (tray.deadline < load.ready_at and every entry in plan.late { entry.tray_id != id }))
 }
 
-// Whether each load of the previous plan that still has a tray waiting could run as it was planned,
+// Whether each load of the plan that still has a tray waiting could run as it was planned,
 // or else as much later as its machine is behind.
 // The request may have any new trays and machines, lack any of the old trays, and be in any order.
-pub spec fn is_on_course(request: Request, previous: Plan) -> Bool {
-  has_no_repeats(previous) and every queue in previous.queues {
+pub spec fn is_on_course(request: Request, plan: Plan) -> Bool {
+  has_no_repeats(plan) and every queue in plan.queues {
     (every load in queue.loads { still_waiting(request, load.placements).is_empty() })
       or any machine in request.machines {
-        machine.id == queue.machine_id and can_run_in_turn(request, previous, machine, queue.loads)
+        machine.id == queue.machine_id and can_run_in_turn(request, plan, machine, queue.loads)
       }
   }
 }
 
-pub spec fn can_run_in_turn(
-  request: Request,
-  previous: Plan,
-  machine: Machine,
-  loads: [Load],
-) -> Bool {
+pub spec fn can_run_in_turn(request: Request, plan: Plan, machine: Machine, loads: [Load]) -> Bool {
   delay = time_behind(request, machine, loads)
   every at, load in loads {
     still_waiting(request, load.placements).is_empty()
       or ((every earlier in loads[..at] { earlier.ends_at <= load.starts_at })
         and any cycle in machine.cycles {
-          cycle.id == load.cycle_id and can_run(request, previous, machine, cycle, load, delay)
+          cycle.id == load.cycle_id and can_run(request, plan, machine, cycle, load, delay)
         })
   }
 }
@@ -118,7 +113,7 @@ pub spec fn time_behind(request: Request, machine: Machine, loads: [Load]) -> In
 // and be ready in time for the trays that it was in time for.
 pub spec fn can_run(
   request: Request,
-  previous: Plan,
+  plan: Plan,
   machine: Machine,
   cycle: Cycle,
   load: Load,
@@ -130,7 +125,7 @@ pub spec fn can_run(
     and load.ends_at == load.starts_at + cycle.run_seconds
     and rules.avoids(machine.downtime, load.starts_at + delay, load.ends_at + delay)
     and every place in left {
-      if is_on_time(previous, place.tray_id) and request.trays.get(place.tray_index) is some(tray) {
+      if is_on_time(plan, place.tray_id) and request.trays.get(place.tray_index) is some(tray) {
         load.ends_at + delay + cycle.cooling_seconds + testing <= tray.deadline
       }
     }

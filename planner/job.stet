@@ -2,7 +2,7 @@
 
 import ./cost { Cost, Stakes }
 import ./plans { Plan }
-import ./previous { on_time_trays }
+import ./carrying { on_time_trays }
 import ./promises { promises_match }
 import ./request { Request }
 import ./routes { Route, routes_for }

@@ -1,5 +1,5 @@
-// Terms for proving that a tray that was on time stays on time. Such a tray is "promised". Here and
-// in the search, the previous plan has already lost the trays that have changed (changes.stet).
+// Terms for proving that a promised tray stays on time (rule 4). The proof is about a search whose
+// starting plan is the previous plan without the trays that have changed (changes.stet).
 
 import ./course
 import ./job { Job }
@@ -68,12 +68,12 @@ pub spec fn carry(batches: [Batch], tray: Int) -> Bool {
   }
 }
 
-// Whether the job's promised trays are just those that were on time in the previous plan.
-pub spec fn promises_match(job: Job, previous: Plan) -> Bool {
+// Whether the job's cutoffs are just the deadlines of the trays that the plan has on time.
+pub spec fn promises_match(job: Job, starting_plan: Plan) -> Bool {
   job.stakes.size == job.request.trays.size and every at, tray in job.request.trays {
     match job.stakes[at].cutoff {
-      some(time) => course.is_on_time(previous, tray.id) and time == tray.deadline
-      none => not course.is_on_time(previous, tray.id)
+      some(time) => course.is_on_time(starting_plan, tray.id) and time == tray.deadline
+      none => not course.is_on_time(starting_plan, tray.id)
     }
   }
 }
@@ -83,11 +83,11 @@ pub spec fn is_all_packed(job: Job) -> Bool {
 }
 
 // The case in which every promise is proved to be kept.
-pub spec fn is_followed(job: Job, previous: Plan) -> Bool {
+pub spec fn is_followed(job: Job, starting_plan: Plan) -> Bool {
   rules.is_well_formed(job.request)
     and is_all_packed(job)
-    and promises_match(job, previous)
-    and course.is_on_course(job.request, previous)
+    and promises_match(job, starting_plan)
+    and course.is_on_course(job.request, starting_plan)
 }
 
 // Whether each tray is ready by its cutoff, or else has the margin to spare and isn't rush.
@@ -103,27 +103,29 @@ pub spec fn are_in_time(job: Job, loads: [Load]) -> Bool {
 }
 
 // A promised tray fits where it was planned, so it's in a load, and that load is soon enough.
-pub proof fn none_is_listed_late(job: Job, previous: Plan, queues: [Queue], late: [LateTray]) {
-  require is_followed(job, previous) and every queue in queues { are_in_time(job, queue.loads) }
+pub proof fn none_is_listed_late(job: Job, starting_plan: Plan, queues: [Queue], late: [LateTray]) {
+  require is_followed(job, starting_plan)
+    and every queue in queues { are_in_time(job, queue.loads) }
   require rules.places_every_tray(job.request, queues)
     and rules.reports_lateness(job.request, queues, late)
-  claim every entry in late { not course.is_on_time(previous, entry.tray_id) }
+  claim every entry in late { not course.is_on_time(starting_plan, entry.tray_id) }
 
-  prove every entry in late { not course.is_on_time(previous, entry.tray_id) } by {
-    if course.is_on_time(previous, entry.tray_id) {
-      fits_somewhere(job.request, previous, entry.tray_index)
+  prove every entry in late { not course.is_on_time(starting_plan, entry.tray_id) } by {
+    if course.is_on_time(starting_plan, entry.tray_id) {
+      fits_somewhere(job.request, starting_plan, entry.tray_index)
       is_in_a_load(queues, entry.tray_index)
     }
   }
 }
 
-proof fn fits_somewhere(request: Request, previous: Plan, tray: Int) {
-  require rules.is_well_formed(request) and course.is_on_course(request, previous)
-  require 0 <= tray < request.trays.size and course.is_on_time(previous, request.trays[tray].id)
+proof fn fits_somewhere(request: Request, starting_plan: Plan, tray: Int) {
+  require rules.is_well_formed(request) and course.is_on_course(request, starting_plan)
+  require 0 <= tray < request.trays.size
+    and course.is_on_time(starting_plan, request.trays[tray].id)
   claim not rules.fits_nowhere(request.machines, request.trays[tray])
 
   spec id = request.trays[tray].id
-  prove every queue in previous.queues {
+  prove every queue in starting_plan.queues {
     every load in queue.loads {
       if course.holds(load.placements, id) {
         not rules.fits_nowhere(request.machines, request.trays[tray])
@@ -136,7 +138,7 @@ proof fn fits_somewhere(request: Request, previous: Plan, tray: Int) {
       every cycle in machine.cycles {
         every at, place in left {
           delay = course.time_behind(request, machine, queue.loads)
-          if course.can_run(request, previous, machine, cycle, load, delay)
+          if course.can_run(request, starting_plan, machine, cycle, load, delay)
               and place.tray_index == tray {
             rules.fits_alone(machine, cycle, place.shelf, request.trays[tray])
           }

@@ -1,6 +1,10 @@
-// Looks for the schedule with the lowest cost. It starts from the previous plan, inserts the other
-// trays by urgency with newcomers last, and then keeps taking a few out and putting them back
-// differently. It runs for the packed trays, and again for all of them if some are expected.
+// Looks for the schedule with the lowest cost. It carries over the loads of a starting plan,
+// inserts the other trays by urgency with newcomers last, and then keeps taking a few out and
+// putting them back differently. It runs for the packed trays, and again for all of them if some
+// are expected.
+//
+// The starting plan may be the unchanged part of the previous plan, a rival (rivals.stet) or the
+// plan of the packed trays. In planner/, `previous` is only ever the plan that the caller passed.
 
 part rushing, staying, stranded
 
@@ -11,28 +15,28 @@ import ./job { Job, ready_by_id }
 import ./packing { Batch }
 import ./plans { Plan }
 import ./precedence { leaves_fixed_trays_alone }
-import ./previous { surviving_batches }
+import ./carrying { surviving_batches }
 import ./promises { carry, done_at, is_all_packed, is_followed, has_no_cutoff, keep_in_turn }
 import ./schedule { Run, Schedule }
 import ./timetable { queue_for }
 
 // Returns a schedule with every tray that some machine can take. No rule depends on the rounds,
 // which only make it better, so tests lower `max_rounds` to see what holds without their luck.
-pub fn best_schedule(job: Job, previous: Plan, max_rounds: Int = Int.max_value()) -> Schedule {
+pub fn best_schedule(job: Job, starting_plan: Plan, max_rounds: Int = Int.max_value()) -> Schedule {
   claim result.is_sound(job)
-  claim if is_followed(job, previous) { result.meets_cutoffs() }
+  claim if is_followed(job, starting_plan) { result.meets_cutoffs() }
 
-  var best = first_schedule(job, previous, max_rounds)
+  var best = first_schedule(job, starting_plan, max_rounds)
   improve(job, edit best, max_rounds)
   best
 }
 
-fn first_schedule(job: Job, previous: Plan, max_rounds: Int) -> Schedule {
-  spec is_kept = is_followed(job, previous)
+fn first_schedule(job: Job, starting_plan: Plan, max_rounds: Int) -> Schedule {
+  spec is_kept = is_followed(job, starting_plan)
   claim result.is_sound(job)
   claim if is_kept { result.meets_cutoffs() }
 
-  survivors = surviving_batches(job, previous)
+  survivors = surviving_batches(job, starting_plan)
   var schedule = carried_over(job, survivors)
   others = left_to_place(job, survivors)
   prove if is_kept {

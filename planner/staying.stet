@@ -57,12 +57,12 @@ pub fn full_schedule(job: Job, previous: Plan, packed_plan: Plan) -> Schedule {
   fresh
 }
 
-// Returns what's left of the previous plan, with the other trays fitted in, or none if nothing is
+// Returns what's left of a plan, with the other trays fitted in, or none if nothing is
 // left. It may miss a cutoff, or break the limits on a hold.
-fn unmoved(job: Job, previous: Plan) -> Schedule? {
+fn unmoved(job: Job, starting_plan: Plan) -> Schedule? {
   claim if result is some(schedule) { schedule.is_sound(job) }
 
-  survivors = surviving_batches(job, previous)
+  survivors = surviving_batches(job, starting_plan)
   if survivors.all(batches => batches.is_empty()) { return none }
 
   var schedule = carried_over(job, survivors), others = left_to_place(job, survivors)

@@ -1,7 +1,7 @@
-// Carries the last plan over into the next. A load waits because its trays will still be on time,
-// and that only stays true if later plans don't give their place away.
+// Carries a plan's loads over into the schedule that a search starts from. A load waits because its
+// trays will still be on time, and that only stays true if later plans don't give their place away.
 
-part previous_proofs
+part carrying_proofs
 
 import ./course { any_holds, holds, index_of, is_on_time, still_waiting }
 import ./job { Job }
@@ -11,22 +11,22 @@ import ./promises { carry, done_at, is_all_packed, is_followed, keep_in_turn, pr
 import ./request { Machine, Request, Tray }
 import ./rules
 
-// Says for each tray whether the previous plan had it ready in time.
-pub fn on_time_trays(request: Request, previous: Plan) -> List<Bool> {
+// Says for each tray whether the plan had it ready in time.
+pub fn on_time_trays(request: Request, plan: Plan) -> List<Bool> {
   claim result.size == request.trays.size
-  claim every at, tray in request.trays { result[at] == is_on_time(previous, tray.id) }
+  claim every at, tray in request.trays { result[at] == is_on_time(plan, tray.id) }
 
-  loads = previous.queues.flat_map(queue => queue.loads)
+  loads = plan.queues.flat_map(queue => queue.loads)
   planned = Set.of(loads.flat_map(load => load.placements.map(place => place.tray_id)))
-  late = Set.of(previous.late.map(entry => entry.tray_id))
+  late = Set.of(plan.late.map(entry => entry.tray_id))
   request.trays.map(tray => planned.has(tray.id) and not late.has(tray.id))
 }
 
-// Returns the previous plan's batches for each machine, with the trays that are still waiting and
+// Returns the starting plan's batches for each machine, with the trays that are still waiting and
 // still allowed there. It goes by ids, since the request's lists may have been reordered, and it
 // packs each tray again, since a tray or a machine may have changed.
-pub fn surviving_batches(job: Job, previous: Plan) -> List<List<Batch>> {
-  spec is_kept = is_followed(job, previous)
+pub fn surviving_batches(job: Job, starting_plan: Plan) -> List<List<Batch>> {
+  spec is_kept = is_followed(job, starting_plan)
   claim result.size == job.request.machines.size
   claim every at, batches in result {
     every batch in batches {
@@ -62,16 +62,16 @@ pub fn surviving_batches(job: Job, previous: Plan) -> List<List<Batch>> {
       every on, batches in queues { keep_in_turn(job, request.machines[on], batches) }
     }
 
-    invariant if is_kept { are_carried(request, previous, queues, at) }
-    invariant if is_kept { are_untouched(request, previous, unplaced, at) }
+    invariant if is_kept { are_carried(request, starting_plan, queues, at) }
+    invariant if is_kept { are_untouched(request, starting_plan, unplaced, at) }
 
-    queue = previous.queues.first_where(queue => queue.machine_id == machine.id) else continue
+    queue = starting_plan.queues.first_where(queue => queue.machine_id == machine.id) else continue
     prove if is_kept {
       every on, other in request.machines { on == at or other.id != machine.id }
     }
 
     prove if is_kept {
-      course.can_run_in_turn(request, previous, machine, queue.loads)
+      course.can_run_in_turn(request, starting_plan, machine, queue.loads)
     }
 
     prove if is_kept {
@@ -79,10 +79,11 @@ pub fn surviving_batches(job: Job, previous: Plan) -> List<List<Batch>> {
     }
 
     prove if is_kept { rules.are_distinct(machine.cycles.map(cycle => cycle.id)) }
-    queues[at] = surviving_queue(job, machine, queue.loads, edit unplaced, proof_only(previous))
+    queues[at] =
+      surviving_queue(job, machine, queue.loads, edit unplaced, proof_only(starting_plan))
   }
 
-  proof carries_every_promise(job, previous, queues)
+  proof carries_every_promise(job, starting_plan, queues)
   queues
 }
 
@@ -111,19 +112,19 @@ pub fn indexes_by_id(request: Request) -> Map<Int, Size> {
   indexes
 }
 
-// Does the same for one machine. The previous plan is only there for the claims.
+// Does the same for one machine. The starting plan is only there for the claims.
 fn surviving_queue(
   job: Job,
   machine: Machine,
   loads: [Load],
   edit unplaced: Map<Int, Size>,
-  previous: ProofOnly<Plan>,
+  starting_plan: ProofOnly<Plan>,
 ) -> List<Batch> {
   spec request = job.request
-  spec is_kept = promises_match(job, previous)
+  spec is_kept = promises_match(job, starting_plan)
     and is_all_packed(job)
     and rules.are_distinct(machine.cycles.map(cycle => cycle.id))
-    and course.can_run_in_turn(request, previous, machine, loads)
+    and course.can_run_in_turn(request, starting_plan, machine, loads)
     and course.repeats_no_tray(loads)
     and awaits_all(request, old unplaced, loads)
 
@@ -157,7 +158,7 @@ fn surviving_queue(
     cycle = machine.cycles.find_where(cycle => cycle.id == load.cycle_id) else continue
     prove if is_kept { awaits(request, unplaced, load.placements) }
     prove if is_kept and not left.is_empty() {
-      course.can_run(request, previous, machine, machine.cycles[cycle], load, delay)
+      course.can_run(request, starting_plan, machine, machine.cycles[cycle], load, delay)
     }
 
     batch = repacked(job.request, machine, cycle, load.placements, edit unplaced)

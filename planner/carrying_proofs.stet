@@ -1,6 +1,6 @@
-// The terms and lemmas that only the proofs of previous.stet and changes.stet need.
+// The terms and lemmas that only the proofs of carrying.stet and changes.stet need.
 
-part of previous
+part of carrying
 
 // Whether each of these trays that's in the request is still to be placed.
 spec fn awaits(request: Request, unplaced: Map<Int, Size>, placements: [Placement]) -> Bool {
@@ -44,9 +44,14 @@ spec fn carry_all(request: Request, batches: [Batch], loads: [Load]) -> Bool {
   }
 }
 
-// Whether the first `count` machines have all that the previous plan gave them.
-spec fn are_carried(request: Request, previous: Plan, queues: [List<Batch>], count: Int) -> Bool {
-  queues.size == request.machines.size and every queue in previous.queues {
+// Whether the first `count` machines have all that the starting plan gave them.
+spec fn are_carried(
+  request: Request,
+  starting_plan: Plan,
+  queues: [List<Batch>],
+  count: Int,
+) -> Bool {
+  queues.size == request.machines.size and every queue in starting_plan.queues {
     every at, machine in request.machines {
       if at < count and machine.id == queue.machine_id {
         carry_all(request, queues[at], queue.loads)
@@ -58,11 +63,11 @@ spec fn are_carried(request: Request, previous: Plan, queues: [List<Batch>], cou
 // Whether none of the trays that it gave the later machines has been placed.
 spec fn are_untouched(
   request: Request,
-  previous: Plan,
+  starting_plan: Plan,
   unplaced: Map<Int, Size>,
   count: Int,
 ) -> Bool {
-  every queue in previous.queues {
+  every queue in starting_plan.queues {
     every at, machine in request.machines {
       if at >= count and machine.id == queue.machine_id {
         awaits_all(request, unplaced, queue.loads)
@@ -71,18 +76,21 @@ spec fn are_untouched(
   }
 }
 
-proof fn carries_every_promise(job: Job, previous: Plan, queues: [List<Batch>]) {
+proof fn carries_every_promise(job: Job, starting_plan: Plan, queues: [List<Batch>]) {
   require queues.size == job.request.machines.size
-  require if is_followed(job, previous) { are_carried(job.request, previous, queues, queues.size) }
-  claim if is_followed(job, previous) {
+  require if is_followed(job, starting_plan) {
+    are_carried(job.request, starting_plan, queues, queues.size)
+  }
+
+  claim if is_followed(job, starting_plan) {
     every tray, stakes in job.stakes {
       stakes.cutoff is none or any batches in queues { carry(batches, tray) }
     }
   }
 
-  if is_followed(job, previous) {
+  if is_followed(job, starting_plan) {
     prove every index, tray in job.request.trays {
-      every queue in previous.queues {
+      every queue in starting_plan.queues {
         every load in queue.loads {
           if holds(load.placements, tray.id) {
             any batches in queues { carry(batches, index) }
