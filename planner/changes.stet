@@ -1,10 +1,10 @@
 // Finds the trays that have changed since the last plan. If one of them kept the promise that its
 // old load carried, it could claim the place of a tray that hasn't changed.
 
+import ./carrying { indexes_by_id, part_weighs_less, waiting_grows }
 import ./course
 import ./packing { Batch }
 import ./plans { Load, Placement, Plan, Queue }
-import ./carrying { indexes_by_id, part_weighs_less, waiting_grows }
 import ./request { Machine, Request, Tray }
 import ./rules
 

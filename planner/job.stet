@@ -1,8 +1,8 @@
 // A request, with what the search works out about it once.
 
+import ./carrying { on_time_trays }
 import ./cost { Cost, Stakes }
 import ./plans { Plan }
-import ./carrying { on_time_trays }
 import ./promises { promises_match }
 import ./request { Request }
 import ./routes { Route, routes_for }

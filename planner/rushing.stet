@@ -3,31 +3,6 @@
 
 part of search
 
-// Leaves no rush tray that moving just that one would have sooner, and rescues the late
-// trays. Either kind of move can make room for the other.
-fn settle(job: Job, edit schedule: Schedule) {
-  proved require schedule.is_sound(job)
-  claim schedule.is_sound(job)
-  claim if (old schedule).meets_cutoffs() { schedule.meets_cutoffs() }
-
-  rescue_late_trays(job, edit schedule)
-
-  // The rush trays had their turn before the expected ones were added.
-  if job.has_expected { return }
-
-  var before = schedule.cost().rush_rank()
-  loop {
-    decreases (before.0, before.1, before.2)
-
-    move_up_each(job, edit schedule)
-    after = schedule.cost().rush_rank()
-    if after >= before { return }
-
-    rescue_late_trays(job, edit schedule)
-    before = after
-  }
-}
-
 // Gives each rush tray in turn its best place.
 fn move_up_each(job: Job, edit schedule: Schedule) {
   proved require schedule.is_sound(job)
@@ -47,7 +22,7 @@ fn make_way(job: Job, edit schedule: Schedule, max_rounds: Int) {
   claim schedule.is_sound(job)
   claim if (old schedule).meets_cutoffs() { schedule.meets_cutoffs() }
 
-  if job.has_expected or job.rush_trays.is_empty() { return }
+  if job.rush_trays.is_empty() { return }
 
   move_up_each(job, edit schedule)
   rounds = min(rounds_for(schedule.tray_count()), max_rounds)

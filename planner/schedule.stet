@@ -8,8 +8,8 @@ import ./job { Job }
 import ./packing { Batch }
 import ./plans { Load }
 import ./promises {
-  are_in_time, misses_cutoff, first_chance, is_soon_enough, has_no_cutoff, ready_time, run_seconds,
-  start_time, is_all_packed,
+  are_in_time, first_chance, has_no_cutoff, is_all_packed, is_soon_enough, misses_cutoff,
+  ready_time, run_seconds, start_time,
 }
 import ./request { Machine }
 import ./routes { Route }

@@ -1,33 +1,34 @@
 // Looks for the schedule with the lowest cost. It carries over the loads of a starting plan,
-// inserts the other trays by urgency with newcomers last, and then keeps taking a few out and
-// putting them back differently. It runs for the packed trays, and again for all of them if some
-// are expected.
+// inserts the other trays by urgency with newcomers last, and then runs rounds. Each round takes a
+// few trays out, and puts them back differently. This is the search for the packed trays, and
+// expecting.stet uses the same rounds to add the expected ones.
 //
 // The starting plan may be the unchanged part of the previous plan, a rival (rivals.stet) or the
 // plan of the packed trays. In planner/, `previous` is only ever the plan that the caller passed.
 
-part rushing, staying, stranded
+part expecting, rushing, settling, staying, stranded
 
 import random { Rng }
+import ./carrying { surviving_batches }
 import ./cost { Cost }
 import ./holding { are_holds_allowed }
 import ./job { Job, ready_by_id }
 import ./packing { Batch }
 import ./plans { Plan }
 import ./precedence { leaves_fixed_trays_alone }
-import ./carrying { surviving_batches }
-import ./promises { carry, done_at, is_all_packed, is_followed, has_no_cutoff, keep_in_turn }
+import ./promises { carry, done_at, has_no_cutoff, is_all_packed, is_followed, keep_in_turn }
 import ./schedule { Run, Schedule }
 import ./timetable { queue_for }
 
-// Returns a schedule with every tray that some machine can take. No rule depends on the rounds,
-// which only make it better, so tests lower `max_rounds` to see what holds without their luck.
+// Returns a schedule with every packed tray that some machine can take. No rule depends on the
+// rounds, which only make it better, so tests lower `max_rounds` to see what holds without their
+// luck.
 pub fn best_schedule(job: Job, starting_plan: Plan, max_rounds: Int = Int.max_value()) -> Schedule {
   claim result.is_sound(job)
   claim if is_followed(job, starting_plan) { result.meets_cutoffs() }
 
   var best = first_schedule(job, starting_plan, max_rounds)
-  improve(job, edit best, max_rounds)
+  improve_packed(job, edit best, max_rounds)
   best
 }
 
@@ -50,7 +51,7 @@ fn first_schedule(job: Job, starting_plan: Plan, max_rounds: Int) -> Schedule {
   // one. So if any are late, the search first does all that it would have done with no newcomers.
   newcomers = others.filter(tray => job.is_new[tray])
   if schedule.cost().newly_late > 0 and not newcomers.is_empty() {
-    improve(job, edit schedule, max_rounds)
+    improve_packed(job, edit schedule, max_rounds)
   }
 
   insert_all(job, edit schedule, newcomers)
@@ -106,8 +107,17 @@ fn insert_all(job: Job, edit schedule: Schedule, trays: [Size]) {
   for tray in trays { schedule.insert(job, tray, job.routes[tray]) }
 }
 
-// Rearranges the trays that are in the schedule. It depends on no others.
-fn improve(job: Job, edit schedule: Schedule, max_rounds: Int) {
+// Rearranges the packed trays that are in the schedule. It depends on no others.
+fn improve_packed(job: Job, edit schedule: Schedule, max_rounds: Int) {
+  proved require schedule.is_sound(job)
+  claim schedule.is_sound(job)
+  claim if (old schedule).meets_cutoffs() { schedule.meets_cutoffs() }
+
+  run_rounds(job, edit schedule, max_rounds)
+  settle_packed(job, edit schedule)
+}
+
+fn run_rounds(job: Job, edit schedule: Schedule, max_rounds: Int) {
   proved require schedule.is_sound(job)
   claim schedule.is_sound(job)
   claim if (old schedule).meets_cutoffs() { schedule.meets_cutoffs() }
@@ -123,8 +133,6 @@ fn improve(job: Job, edit schedule: Schedule, max_rounds: Int) {
       schedule = trial
     }
   }
-
-  settle(job, edit schedule)
 }
 
 // Whether the schedule keeps the rules on expected trays that its cost doesn't show.
@@ -223,98 +231,6 @@ fn put_in_some_order(job: Job, edit trays: [Size], edit rng: Rng) {
     1 => trays.sort_by(tray => -job.request.trays[tray].space.width_mm)
     else => {}
   }
-}
-
-// The rounds are random, and may overlook a tray. This moves each late one if that saves it, and
-// makes sure that none is later than rule 11 allows.
-fn rescue_late_trays(job: Job, edit schedule: Schedule) {
-  proved require schedule.is_sound(job)
-  claim schedule.is_sound(job)
-  claim if (old schedule).meets_cutoffs() { schedule.meets_cutoffs() }
-
-  var before = schedule.cost().lateness_rank()
-  loop {
-    decreases (before.0, before.1, before.2, before.3, before.4, before.5, before.6)
-
-    late = schedule.late_trays(job)
-    for tray in late {
-      // The packed trays had their turn before the expected ones were added.
-      if job.has_expected and not job.request.trays[tray].is_expected { continue }
-
-      if rescued(job, schedule, tray) is some(better) { schedule = better }
-    }
-
-    bring_forward(job, edit schedule)
-    after = schedule.cost().lateness_rank()
-    if after >= before { return }
-
-    // A pass is slow, and only expected trays are owed another when this one has saved none.
-    if not job.has_expected and schedule.cost().late_trays >= late.size { return }
-    before = after
-  }
-}
-
-// Gives each tray that's left behind its best place. That can free a machine sooner for another.
-fn bring_forward(job: Job, edit schedule: Schedule) {
-  proved require schedule.is_sound(job)
-  claim schedule.is_sound(job)
-  claim if (old schedule).meets_cutoffs() { schedule.meets_cutoffs() }
-
-  var before = schedule.cost().lateness_rank()
-  loop {
-    decreases (before.0, before.1, before.2, before.3, before.4, before.5, before.6)
-
-    for tray in schedule.left_behind(job) {
-      trial = with_tray_moved(job, schedule, tray)
-      if trial.cost() < schedule.cost() and allows_holds(job, trial) { schedule = trial }
-    }
-
-    after = schedule.cost().lateness_rank()
-    if after >= before { return }
-    before = after
-  }
-}
-
-// Takes a tray out, and puts it where it adds the least cost.
-fn with_tray_moved(job: Job, schedule: Schedule, tray: Size) -> Schedule {
-  proved require schedule.is_sound(job)
-  claim result.is_sound(job)
-
-  var trial = schedule
-  trial.remove(job, [tray])
-  trial.insert(job, tray, job.routes[tray])
-  trial
-}
-
-// Returns a better schedule with fewer late trays, if moving just this one gives one.
-fn rescued(job: Job, schedule: Schedule, tray: Size) -> Schedule? {
-  proved require schedule.is_sound(job)
-  claim if result is some(better) { better.is_sound(job) }
-  claim if result is some(better) and schedule.meets_cutoffs() { better.meets_cutoffs() }
-
-  var trial = with_tray_moved(job, schedule, tray)
-  if not saves_a_tray(trial, schedule) { return none }
-  if allows_holds(job, trial) { return trial }
-
-  // Taking the tray out has left a load held for too long. Only a load of its own on that machine
-  // can fill the gap.
-  var rest = schedule
-  rest.remove(job, [tray])
-  for route in job.routes[tray] {
-    if allows_holds_on(job, rest, route.machine) { continue }
-
-    for at in 0..=rest.queues[route.machine].size {
-      trial = rest
-      trial.insert_alone(job, tray, route, at)
-      if saves_a_tray(trial, schedule) and allows_holds(job, trial) { return trial }
-    }
-  }
-
-  none
-}
-
-fn saves_a_tray(trial: Schedule, schedule: Schedule) -> Bool {
-  trial.cost() < schedule.cost() and trial.cost().late_trays < schedule.cost().late_trays
 }
 
 // Picks up to three runs, and all or some of the trays in each.

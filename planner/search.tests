@@ -21,7 +21,7 @@ test "a late tray is moved to an idle machine" {
   schedule.insert(job, 0, [Route { machine: 0, cycle: 0 }])
   expect schedule.late_trays(job) == [0]
 
-  rescue_late_trays(job, edit schedule)
+  rescue_packed(job, edit schedule)
   expect schedule.late_trays(job).is_empty()
 }
 
@@ -32,7 +32,7 @@ test "a tray that's only late because of its test is moved too" {
 
   var schedule = Schedule(job)
   schedule.insert(job, 0, [Route { machine: 0, cycle: 0 }])
-  rescue_late_trays(job, edit schedule)
+  rescue_packed(job, edit schedule)
   expect schedule.queues.map(queue => queue.size) == [0, 1]
 }
 
@@ -60,7 +60,7 @@ test "a late tray is looked at again once another has made room for it" {
   }
 
   expect schedule.late_trays(job) == [0, 1]
-  rescue_late_trays(job, edit schedule)
+  rescue_packed(job, edit schedule)
   expect schedule.late_trays(job).is_empty()
 }
 
@@ -87,7 +87,7 @@ test "with no rounds at all, a long breakdown leaves no late tray behind" (seed:
 fn plan_with_no_rounds(request: Request, previous: Plan) -> Plan {
   packed = request.without_expected()
   alone = as_plan(packed, best_schedule(Job(packed, previous, previous), previous, max_rounds: 0))
-  as_plan(request, best_schedule(Job.around(request, alone), alone, max_rounds: 0))
+  as_plan(request, best_around(Job.around(request, alone), alone, max_rounds: 0))
 }
 
 test "with no rounds at all, a tray that's marked as rush is as soon as it could be alone" (
@@ -129,7 +129,7 @@ test "with no rounds at all, no expected tray is late that a load of its own wou
   expect_some(edit rng, edit request)
   packed = request.without_expected()
   packed_plan = as_plan(packed, best_schedule(Job(packed), Plan {}, max_rounds: 0))
-  schedule = best_schedule(Job.around(request, packed_plan), packed_plan, max_rounds: 0)
+  schedule = best_around(Job.around(request, packed_plan), packed_plan, max_rounds: 0)
   inspect(request, as_plan(request, schedule))
   expect_none_could_be_saved(
     request,
@@ -159,7 +159,7 @@ test "an expected tray is saved on its own machine, if leaving would leave that 
   schedule.insert(job, 2, job.routes[2])
   expect schedule.late_trays(job) == [0] and allows_holds(job, schedule)
 
-  rescue_late_trays(job, edit schedule)
+  settle_expected(job, edit schedule)
   expect schedule.late_trays(job).is_empty() and allows_holds(job, schedule)
   expect schedule.queues.map(queue => queue.size) == [2, 0]
 }

@@ -19,7 +19,7 @@ pub fn packed_schedule(job: Job, previous: Plan, unchanged: Plan) -> Schedule {
   // Settling is slow when many trays are late, so it's skipped if the fit is beaten already.
   if not job.had_expected and found.cost() < kept.cost() { return found }
 
-  settle(job, edit kept)
+  settle_packed(job, edit kept)
   if found.cost() < kept.cost() { found } else { kept }
 }
 
@@ -31,30 +31,6 @@ fn has_arrivals(job: Job, previous: Plan) -> Bool {
   }
 
   false
-}
-
-// Returns a schedule of a request that has expected trays. `packed_plan` is the plan of its packed
-// trays alone, which sets their limits.
-pub fn full_schedule(job: Job, previous: Plan, packed_plan: Plan) -> Schedule {
-  claim result.is_sound(job)
-
-  // Trays that are only overdue leave the packed trays' search nothing to add.
-  has_any_to_add = job.request.trays.any(tray => tray.expected_at() > job.request.now)
-  max_rounds = if has_any_to_add { Int.max_value() } else { 0 }
-
-  var kept = unmoved(job, previous) else return best_schedule(job, packed_plan, max_rounds)
-  if kept.cost().missed_cutoffs > 0 or not is_allowed(job, kept) {
-    return best_schedule(job, packed_plan, max_rounds)
-  }
-
-  improve(job, edit kept, max_rounds)
-
-  // The packed trays' search may have found a gain that this one hasn't.
-  var fresh = first_schedule(job, packed_plan, max_rounds)
-  if kept.cost() <= fresh.cost() { return kept }
-
-  improve(job, edit fresh, max_rounds)
-  fresh
 }
 
 // Returns what's left of a plan, with the other trays fitted in, or none if nothing is
