@@ -20,8 +20,8 @@ pub data Job {
   rush_trays: List<Size>,
   // Some tray is expected, so a run may be held.
   has_expected: Bool,
-  // Some load of the previous plan had a tray that was expected.
-  had_expected: Bool,
+  // The rounds refuse what `only_trades_time` describes. They do after a plan with expected trays.
+  refuses_time_trades: Bool,
 }
 
 // The job of planning the packed trays. `unchanged` is the previous plan without the trays that
@@ -64,12 +64,15 @@ pub fn Job.new(request: Request, previous: Plan = Plan {}, unchanged: Plan = Pla
     if tray.goes_first() and not routes[at].is_empty() { rush_trays.push(at) }
   }
 
-  has_expected = request.trays.any(tray => tray.is_expected)
-  had_expected = previous.queues.any(
-    queue => queue.loads.any(load => load.placements.any(place => place.is_expected))
-  )
-
-  Job { request, routes, is_new, stakes, rush_trays, has_expected, had_expected }
+  Job {
+    request,
+    routes,
+    is_new,
+    stakes,
+    rush_trays,
+    has_expected: request.trays.any(tray => tray.is_expected),
+    refuses_time_trades: lists_expected_trays(previous),
+  }
 }
 
 // The job of adding the expected trays to a plan of the packed ones. Each of those may be later
@@ -100,6 +103,10 @@ pub fn Job.with_stranded(take self, ready_times: [Int]) -> Job {
   }
 
   self
+}
+
+pub fn lists_expected_trays(plan: Plan) -> Bool {
+  plan.queues.any(queue => queue.loads.any(load => load.placements.any(place => place.is_expected)))
 }
 
 pub fn ready_by_id(plan: Plan) -> Map<Int, Int> {

@@ -1,7 +1,18 @@
-// Moves rush trays up. The rounds pick their trays at random, and in a large backlog they seldom
-// pick these.
+// Moves rush trays up within one search, and the promised trays out of their way. The rounds pick
+// their trays at random, and in a large backlog they seldom pick these. rivals.stet says which
+// searches a call with rush trays makes, and stranded.stet says which promises bind them.
 
 part of search
+
+// Both limits trade time for how soon a rush tray goes, and no rule depends on them. With these
+// values, a new rush tray was as soon as if it were alone on 25 of 30 overloaded days of 300 trays.
+
+// This keeps a few rush trays from taking as long as a whole search does.
+const max_attempts_per_rush_tray = 200
+
+// A patient attempt may repack once for each tray in the schedule, and each time counts as a round.
+// A backlog of thousands has so few rounds that, with no limit, it would get no such attempt.
+const max_patience = 300
 
 // Gives each rush tray in turn its best place.
 fn move_up_each(job: Job, edit schedule: Schedule) {
@@ -30,8 +41,9 @@ fn make_way(job: Job, edit schedule: Schedule, max_rounds: Int) {
 
   // Many quick tries find a load that can drop back. Where every load is needed, it takes a few
   // patient ones, which repack other loads to make room.
-  for patience in [0, min(schedule.tray_count(), 300)] {
-    for attempt in 0..min(200 * job.rush_trays.size, rounds / (1 + patience)) {
+  for patience in [0, min(schedule.tray_count(), max_patience)] {
+    attempts = min(max_attempts_per_rush_tray * job.rush_trays.size, rounds / (1 + patience))
+    for attempt in 0..attempts {
       tray = job.rush_trays[attempt % job.rush_trays.size]
       trial = pushed_ahead(job, schedule, tray, patience, edit rng) else continue
       if trial.cost().rush_rank() < schedule.cost().rush_rank() { schedule = trial }

@@ -12,7 +12,7 @@ import random { Rng }
 import ./carrying { surviving_batches }
 import ./cost { Cost }
 import ./holding { are_holds_allowed }
-import ./job { Job, ready_by_id }
+import ./job { Job, lists_expected_trays, ready_by_id }
 import ./packing { Batch }
 import ./plans { Plan }
 import ./precedence { leaves_fixed_trays_alone }
@@ -129,7 +129,7 @@ fn run_rounds(job: Job, edit schedule: Schedule, max_rounds: Int) {
     trial = reshuffled(job, schedule, edit rng)
     if trial.cost() < schedule.cost()
         and is_allowed(job, trial)
-        and not (job.had_expected and only_trades_time(job, schedule, trial)) {
+        and not (job.refuses_time_trades and only_trades_time(job, schedule, trial)) {
       schedule = trial
     }
   }

@@ -10,14 +10,27 @@ pub fn packed_schedule(job: Job, previous: Plan, unchanged: Plan) -> Schedule {
   claim if is_followed(job, unchanged) { result.meets_cutoffs() }
 
   found = best_schedule(job, unchanged)
-  if not job.had_expected and not has_arrivals(job, previous) { return found }
 
-  // The search may have moved planned trays for a gain that moving only the new ones would give. It
-  // also gave each tray that has changed a new place, which stands unless some were expected.
-  var kept = unmoved(job, if job.had_expected { previous } else { unchanged }) else return found
+  // The search gave each tray that has changed a new place. After a plan with expected trays, even
+  // those keep their old ones if they can (rule 9).
+  if lists_expected_trays(previous) {
+    kept = unmoved(job, previous) else return found
+    return kept_unless_beaten(job, kept, found)
+  }
+
+  // The search may have moved planned trays for a gain that moving only the new ones would give.
+  if not has_arrivals(job, previous) { return found }
+  kept = unmoved(job, unchanged) else return found
 
   // Settling is slow when many trays are late, so it's skipped if the fit is beaten already.
-  if not job.had_expected and found.cost() < kept.cost() { return found }
+  if found.cost() < kept.cost() { found } else { kept_unless_beaten(job, kept, found) }
+}
+
+// Settles the schedule that keeps trays in their places, and returns it unless the other is better.
+fn kept_unless_beaten(job: Job, take kept: Schedule, take found: Schedule) -> Schedule {
+  proved require kept.is_sound(job) and found.is_sound(job)
+  claim result.is_sound(job)
+  claim if (old found).meets_cutoffs() { result.meets_cutoffs() }
 
   settle_packed(job, edit kept)
   if found.cost() < kept.cost() { found } else { kept }
