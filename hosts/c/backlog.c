@@ -28,10 +28,8 @@ int main(int argc, char **argv) {
   int tray_count = atoi(argv[1]), machine_count = atoi(argv[2]), hours = atoi(argv[3]);
   if (tray_count < 1 || machine_count < 2 || hours < 1) return 2;
 
-  sterilizer_Tray *trays = calloc(tray_count + URGENT, sizeof *trays);
-  sterilizer_Machine *machines = calloc(machine_count, sizeof *machines);
-  if (!trays || !machines) return 1;
-  for (int i = 0; i < tray_count; i++) trays[i] = random_tray(i, hours);
+  sterilizer_Request request = new_backlog(tray_count, URGENT, machine_count, hours);
+  sterilizer_Tray *trays = request.trays.data;
   for (int i = 0, percent = argc > 4 ? atoi(argv[4]) : 0; i < tray_count; i++) {
     trays[i].is_expected = i % 100 < percent;
     if (trays[i].is_expected) trays[i].waiting_since = 1 + rand() % (trays[i].deadline - HOUR);
@@ -39,14 +37,6 @@ int main(int argc, char **argv) {
 
   int rush_count = argc > 5 ? atoi(argv[5]) : 0;
   for (int i = 0; i < tray_count; i++) trays[i].is_rush = tray_count - i <= rush_count;
-
-  for (int i = 0; i < machine_count; i++) machines[i] = nth_machine(i);
-
-  sterilizer_Request request = {
-    .trays = {.data = trays, .size = tray_count},
-    .machines = {.data = machines, .size = machine_count},
-    .policy = policy,
-  };
 
   clock_t began = clock();
   sterilizer_PlanOrProblem result = sterilizer_plan(&request, &no_plan);
@@ -72,7 +62,6 @@ int main(int argc, char **argv) {
 
   sterilizer_drop_Plan(&next.ok);
   sterilizer_drop_Plan(&result.ok);
-  free(trays);
-  free(machines);
+  free_backlog(&request);
   return placed == (size_t)tray_count && is_kept ? 0 : 1;
 }

@@ -19,4 +19,25 @@ static sterilizer_Tray random_tray(int64_t id, int hours) {
 }
 
 static sterilizer_Machine nth_machine(int id) { return id % 4 == 1 ? peroxide_machine(id) : steam_machine(id); }
+
+// A request at time 0, with deadlines spread over that many hours. Its list of trays has room for
+// `spare` more. Give it to free_backlog afterward.
+static sterilizer_Request new_backlog(int tray_count, int spare, int machine_count, int hours) {
+  sterilizer_Tray *trays = calloc(tray_count + spare, sizeof *trays);
+  sterilizer_Machine *machines = calloc(machine_count, sizeof *machines);
+  if (!trays || !machines) exit(1);
+  for (int i = 0; i < tray_count; i++) trays[i] = random_tray(i, hours);
+  for (int i = 0; i < machine_count; i++) machines[i] = nth_machine(i);
+
+  return (sterilizer_Request){
+    .trays = {.data = trays, .size = tray_count},
+    .machines = {.data = machines, .size = machine_count},
+    .policy = policy,
+  };
+}
+
+static void free_backlog(sterilizer_Request *request) {
+  free(request->trays.data);
+  free(request->machines.data);
+}
 #endif

@@ -9,24 +9,13 @@ int main(int argc, char **argv) {
   int tray_count = atoi(argv[1]), machine_count = atoi(argv[2]), hours = atoi(argv[3]), limit = atoi(argv[5]);
   if (tray_count < 1 || machine_count < 3 || hours < 1) return 2;
 
-  sterilizer_Tray *trays = calloc(tray_count, sizeof *trays);
-  sterilizer_Machine *machines = calloc(machine_count, sizeof *machines);
-  if (!trays || !machines) return 1;
   srand(atoi(argv[4]));
-  for (int i = 0; i < tray_count; i++) trays[i] = random_tray(i, hours);
-  for (int i = 0; i < machine_count; i++) machines[i] = nth_machine(i);
-
-  sterilizer_Request request = {
-    .trays = {.data = trays, .size = tray_count},
-    .machines = {.data = machines, .size = machine_count},
-    .policy = policy,
-  };
-
+  sterilizer_Request request = new_backlog(tray_count, 0, machine_count, hours);
   sterilizer_PlanOrProblem first = sterilizer_plan(&request, &no_plan);
   if (first.kind != sterilizer_PlanOrProblem_ok) return 1;
 
   sterilizer_Downtime week[] = {{.from = 0, .until = 7 * 24 * HOUR}};
-  machines[0].downtime = (sterilizer_DowntimeList)LIST(week);
+  request.machines.data[0].downtime = (sterilizer_DowntimeList)LIST(week);
   sterilizer_PlanOrProblem next = sterilizer_plan(&request, &first.ok);
   if (next.kind != sterilizer_PlanOrProblem_ok) return 1;
 
@@ -42,7 +31,6 @@ int main(int argc, char **argv) {
 
   sterilizer_drop_Plan(&next.ok);
   sterilizer_drop_Plan(&first.ok);
-  free(trays);
-  free(machines);
+  free_backlog(&request);
   return left_behind == 0 ? 0 : 1;
 }
