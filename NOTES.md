@@ -57,14 +57,10 @@ Comments in the code cite the rules by their numbers.
 
 ## Other rules
 Loads and waiting:
-- A test holds the whole load, and runs after the cooling.
 - On a machine with one shelf, that shelf is both the top and the bottom.
-- A load is full at `full_percent` of the machine's total shelf width, or of the weight that the
-  cycle and the shelves allow, whichever comes first.
 - A tray that's late anyway may be put behind trays that can still be saved, unless it's rush.
 - A tray may queue past the wait limit to share a load on a busy machine while another is idle, if that
   saves a load and it keeps its margin.
-- If several limits end a wait at the same moment, `start_reason` may name any one of them.
 - Whether a load is held is judged as if the load ahead didn't wait, since that one only waits because
   of the hold. If the held load is what ends that wait, the reason is `another_load_follows`.
 - A hold counts as a wait for each of the load's trays that could have gone sooner, packed or expected.

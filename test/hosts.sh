@@ -7,6 +7,13 @@ for program in tracker tests backlog breakdown; do
   cc -O2 -Wall -Wextra -iquote dist/c "hosts/c/$program.c" dist/c/libsterilizer.a -pthread -o "dist/$program"
 done
 
+# README.md's example has to print what README.md shows.
+block() { sed -n "/^\`\`\`$1\$/,/^\`\`\`\$/p" README.md | sed '1d;$d'; }
+block c > dist/example.c
+cc -O2 -Wall -Wextra -iquote dist/c dist/example.c dist/c/libsterilizer.a -pthread -o dist/example
+dist/example > dist/example.txt
+block text | diff - dist/example.txt
+
 dist/tests
 dist/tracker > dist/tracker.txt 2> dist/tracker.log
 diff hosts/c/tracker.txt dist/tracker.txt
