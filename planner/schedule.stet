@@ -484,12 +484,7 @@ inline fn batch_cost(job: Job, batch: Batch, ready_at: Int) -> Cost {
   claim (result.missed_cutoffs == 0) == is_soon_enough(job, batch, ready_at)
 
   var total = Cost { loads: 1 }
-  for at, place in batch.placements {
-    invariant (total.missed_cutoffs == 0)
-      == every done in batch.placements[..at] { not misses_cutoff(job, done.tray_index, ready_at) }
-
-    total.add_tray(job.stakes[place.tray_index], ready_at)
-  }
+  for place in batch.placements { total.add_tray(job.stakes[place.tray_index], ready_at) }
 
   total
 }

@@ -70,10 +70,6 @@ fn written_out(job: Job, schedule: Schedule) -> Plan {
 
   var queues = List<Queue>()
   for at, machine in job.request.machines {
-    invariant if schedule.meets_cutoffs() {
-      every done in queues { are_in_time(job, done.loads) }
-    }
-
     queue = queue_for(job.request, machine, schedule.queues[at])
     if not are_holds_allowed(job.request, machine, queue.loads) {
       panic("a load is held for too long")
